@@ -1,0 +1,148 @@
+// What the daemon says about its cluster, and what follows from that alone.
+//
+// A machine or a service is known by its position in the list that the daemon gave. Amounts are
+// u32s and positions are checked here, so that no number from C can break a type's range.
+
+pub type Seconds = u32
+pub type Watts = u32
+pub type Megabytes = u32
+
+// A service counts as being as important as the most important one that needs it.
+pub type Importance = optional | normal | essential
+
+pub data Machine {
+  // What it draws under full load.
+  watts: Watts,
+  // The memory that it has for services.
+  memory: Megabytes,
+  boot_time: Seconds,
+  halt_time: Seconds,
+}
+
+pub data Service {
+  importance: Importance,
+  start_time: Seconds,
+  // A stop that isn't confirmed within this time has timed out.
+  stop_time: Seconds,
+  memory: Megabytes,
+  // The services that it uses, such as its storage.
+  needs: List<Int>,
+  // The machine that it runs on in normal times.
+  home: Int,
+  // The other machines that it can run on.
+  can_move_to: List<Int>,
+}
+
+pub data Policy {
+  // The longest time between two steps.
+  poll_time: Seconds,
+  // How long before the battery is empty every machine should be off.
+  margin: Seconds,
+  // Nothing is shed or gathered this soon after an outage begins.
+  ride_through: Seconds,
+  // How long before the final shutdown optional services stop.
+  shed_ahead: Seconds,
+  // How long before the final shutdown normal services stop and essential ones are gathered.
+  gather_ahead: Seconds,
+  // How long mains has to stay on to count as steady.
+  steady_time: Seconds,
+  // What else the battery feeds, such as a switch.
+  other_watts: Watts,
+}
+
+pub data Setup {
+  machines: List<Machine>,
+  services: List<Service>,
+  policy: Policy,
+  // The machine that the daemon runs on, if it's one of these. It's powered off last.
+  daemon_machine: Int?,
+}
+
+// Each case holds the position of the service or the machine that's at fault.
+pub type BadSetup =
+  | no_machines
+  | no_poll_time
+  | unknown_daemon_machine
+  | machine_without_watts(Int)
+  | machine_over_memory(Int)
+  | service_with_unknown_machine(Int)
+  | service_with_unknown_need(Int)
+  | service_with_circular_needs(Int)
+
+// A setup that has been checked.
+pub type Cluster {
+  pub readonly machines: List<Machine>,
+  // Each has the importance that it inherits from its users.
+  pub readonly services: List<Service>,
+  pub readonly policy: Policy,
+  pub readonly daemon_machine: Int?,
+  // Every service comes after the ones that it needs.
+  pub readonly start_order: List<Int>,
+}
+
+pub fn Cluster.new(setup: Setup) -> Cluster fails BadSetup {
+  check_positions(setup)
+  if setup.policy.poll_time == 0 { fail :no_poll_time }
+  for at, machine in setup.machines {
+    if machine.watts == 0 { fail :machine_without_watts(at) }
+    needed = setup.services.sum(service => if service.home == at { Int(service.memory) } else { 0 })
+    if needed > machine.memory { fail :machine_over_memory(at) }
+  }
+
+  start_order = order_by_needs(setup.services)
+  Cluster {
+    machines: setup.machines,
+    services: with_inherited_importance(setup.services, start_order),
+    policy: setup.policy,
+    daemon_machine: setup.daemon_machine,
+    start_order,
+  }
+}
+
+fn check_positions(setup: Setup) fails BadSetup {
+  machine_count = setup.machines.size
+  if machine_count == 0 { fail :no_machines }
+  if setup.daemon_machine is some(machine) and not 0 <= machine < machine_count {
+    fail :unknown_daemon_machine
+  }
+
+  for at, service in setup.services {
+    if not 0 <= service.home < machine_count
+        or not service.can_move_to.all(machine => 0 <= machine < machine_count) {
+      fail :service_with_unknown_machine(at)
+    }
+
+    if not service.needs.all(need => 0 <= need < setup.services.size) {
+      fail :service_with_unknown_need(at)
+    }
+  }
+}
+
+// If there's a circle, it names the first service that's in one or waits for one.
+fn order_by_needs(services: [Service]) -> List<Int> fails BadSetup {
+  var order = List<Int>(), is_placed = List.filled(services.size, false)
+  while is_placed.find(false) is some(first_left) {
+    size_before = order.size
+    for at, service in services {
+      if not is_placed[at] and service.needs.all(need => is_placed[need]) {
+        is_placed[at] = true
+        order.push(at)
+      }
+    }
+
+    if order.size == size_before { fail :service_with_circular_needs(first_left) }
+  }
+
+  order
+}
+
+fn with_inherited_importance(take services: List<Service>, start_order: [Int]) -> List<Service> {
+  for _, user in reverse start_order {
+    importance = services[user].importance
+    for need in copy services[user].needs {
+      if Int(services[need].importance) < Int(importance) { services[need].importance = importance }
+    }
+  }
+
+  services
+}
