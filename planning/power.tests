@@ -1,0 +1,37 @@
+const steady_time = 120
+
+fn Power.on_battery(self, now: u32, left: Int) -> Power {
+  @after(Reading { now, is_on_mains: false, charge: 0, draw: 0 }, left, steady_time)
+}
+
+fn Power.on_mains(self, now: u32) -> Power {
+  @after(Reading { now, is_on_mains: true, charge: 0, draw: 0 }, 0, steady_time)
+}
+
+expect seconds_left(100_000, 100) == 3600
+expect seconds_left(27, 100) == 0
+expect seconds_left(u32.max_value(), 1) == 15_461_882_262
+
+test "a gauge that's stuck, or falls slowly, doesn't move the empty time" {
+  power = Power.unknown.on_battery(0, 600).on_battery(100, each(600, 590, 500))
+  expect power is :battery(Estimate { empty_at: 600, .. })
+}
+
+test "a heavier load brings the empty time forward, and a lighter one puts it back" {
+  heavier = Power.unknown.on_battery(0, 600).on_battery(100, 200)
+  expect heavier is :battery(Estimate { empty_at: 300, .. })
+  expect heavier.on_battery(110, 900) is :battery(Estimate { empty_at: 1010, .. })
+}
+
+test "mains is steady once it has stayed on, counting from the last flicker" {
+  power = Power.unknown.on_mains(0).on_battery(100, 600).on_mains(101)
+  expect not power.on_mains(220).is_steady(220, steady_time)
+  expect power.on_mains(221).is_steady(221, steady_time)
+  expect not power.on_mains(221).on_battery(222, 600).is_steady(222, steady_time)
+}
+
+test "flickers are one outage until mains has been steady" {
+  power = Power.unknown.on_battery(10, 600).on_mains(20)
+  expect power.on_mains(139).on_battery(150, 600) is :battery(Estimate { outage_began: 10, .. })
+  expect power.on_mains(140).on_battery(150, 600) is :battery(Estimate { outage_began: 150, .. })
+}
