@@ -1,6 +1,7 @@
 // The closet that the tests share.
 
 import ./cluster { Importance, Machine, Policy, Service, Setup }
+import ./ledger { Action, Census, Placement }
 
 pub const nas = 0
 pub const tower = 1
@@ -50,3 +51,13 @@ pub fn closet() -> Setup {
     daemon_machine: nas,
   }
 }
+
+pub fn all_at_home(setup: Setup) -> Census {
+  Census {
+    machines_on: List.filled(setup.machines.size, true),
+    services_running_on: setup.services.map(each_one => some(each_one.home)),
+  }
+}
+
+pub fn stop(what: Int, on: Int) -> Action { :stop(Placement { service: what, machine: on }) }
+pub fn start(what: Int, on: Int) -> Action { :start(Placement { service: what, machine: on }) }

@@ -1,0 +1,200 @@
+// Keeps track of what is running where, and is the only place where orders are made. The rest of
+// the planner proposes actions, and the ledger lets through the ones that are safe now.
+
+import ./cluster { Cluster, Seconds }
+
+pub data Placement { service: Int, machine: Int }
+
+// `power_off` and `power_on` hold the machine's position.
+pub type Action = stop(Placement) | start(Placement) | power_off(Int) | power_on(Int)
+
+// The daemon confirms an order by its id once the action is complete.
+pub data Order { id: Int, action: Action }
+
+// An order that hasn't been confirmed. It has timed out once the time is past its deadline.
+pub data Pending { order: Int, machine: Int, deadline: Int }
+
+// `running` holds the machine's position. A service that has timed out is still `stopping`, since
+// it may still be running.
+pub type ServiceState = stopped | starting(Pending) | running(Int) | stopping(Pending)
+pub type MachineState = off | booting(Pending) | on | halting(Pending)
+
+// Returns the machine that the service may be running on.
+pub fn ServiceState.machine(self) -> Int? {
+  match self {
+    :stopped => none
+    :running(machine) => machine
+    :starting(pending) | :stopping(pending) => pending.machine
+  }
+}
+
+pub fn ServiceState.is_active(self) -> Bool { self is :starting(_) | :running(_) }
+
+// The clock counts whole seconds, so at the deadline itself part of a second may still be owed.
+pub fn ServiceState.has_stopped_or_timed_out(self, now: Seconds) -> Bool {
+  self is :stopped or (self is :stopping(pending) and now > pending.deadline)
+}
+
+// What the daemon finds when it starts.
+pub data Census {
+  // Whether each machine is on.
+  machines_on: List<Bool>,
+  // The machine that each service is running on, or may be, if any.
+  services_running_on: List<Int?>,
+}
+
+pub type BadCensus =
+  | wrong_machine_count
+  | wrong_service_count
+  | daemon_machine_is_off
+  // This holds the service's position.
+  | machine_is_not_on(Int)
+
+pub type Ledger {
+  pub readonly services: List<ServiceState>,
+  pub readonly machines: List<MachineState>,
+  next_id: Int = 1,
+}
+
+pub fn Ledger.new(cluster: Cluster, census: Census) -> Ledger fails BadCensus {
+  if census.machines_on.size != cluster.machines.size { fail :wrong_machine_count }
+  if census.services_running_on.size != cluster.services.size { fail :wrong_service_count }
+  if cluster.daemon_machine is some(machine) and not census.machines_on[machine] {
+    fail :daemon_machine_is_off
+  }
+
+  for service, place in census.services_running_on {
+    if place is some(machine) and census.machines_on.get(machine) != true {
+      fail :machine_is_not_on(service)
+    }
+  }
+
+  Ledger {
+    services: census.services_running_on.map(place => if place is some(machine) {
+      ServiceState.running(machine)
+    } else {
+      :stopped
+    }),
+    machines: census.machines_on.map(is_on => if is_on { MachineState.on } else { :off }),
+  }
+}
+
+// Turns each proposal that's allowed into an order, in sequence, and drops the others.
+pub fn Ledger.issue(edit self, cluster: Cluster, proposals: [Action], now: Seconds) -> List<Order> {
+  var orders = List<Order>()
+  for action in proposals {
+    if @allows(cluster, action, now) { orders.push(@record(cluster, action, now)) }
+  }
+
+  orders
+}
+
+fn Ledger.allows(self, cluster: Cluster, action: Action, now: Seconds) -> Bool {
+  match action {
+    :stop(placement) => @may_stop(cluster, placement, now)
+    :start(placement) => @may_start(cluster, placement)
+    :power_off(machine) => @may_power_off(cluster, machine, now)
+    :power_on(machine) => @machines[machine] is :off
+  }
+}
+
+fn Ledger.may_stop(self, cluster: Cluster, placement: Placement, now: Seconds) -> Bool {
+  state = @services[placement.service]
+  if not state.is_active() or state.machine() != placement.machine { return false }
+  for at, user in cluster.services {
+    if user.needs.has(placement.service) and not @services[at].has_stopped_or_timed_out(now) {
+      return false
+    }
+  }
+
+  true
+}
+
+fn Ledger.may_start(self, cluster: Cluster, placement: Placement) -> Bool {
+  service = cluster.services[placement.service]
+  @services[placement.service] is :stopped
+    and @machines[placement.machine] is :on
+    and service.needs.all(need => @services[need] is :running(_))
+    and service.memory <= @free_memory(cluster, placement.machine)
+}
+
+fn Ledger.free_memory(self, cluster: Cluster, machine: Int) -> Int {
+  var free = Int(cluster.machines[machine].memory)
+  for at, state in @services {
+    if state.machine() == machine { free -= cluster.services[at].memory }
+  }
+
+  free
+}
+
+fn Ledger.may_power_off(self, cluster: Cluster, machine: Int, now: Seconds) -> Bool {
+  if @machines[machine] is :off | :halting(_) { return false }
+
+  // Once the daemon's machine has gone, there's nobody to give the remaining orders.
+  if cluster.daemon_machine == machine
+      and @machines.count(state => state is :on | :booting(_)) > 1 {
+    return false
+  }
+
+  @services.all(state => state.machine() != machine or state.has_stopped_or_timed_out(now))
+}
+
+fn Ledger.record(edit self, cluster: Cluster, action: Action, now: Seconds) -> Order {
+  id = @next_id
+  @next_id += 1
+  match action {
+    :stop(Placement { service, machine }) => {
+      deadline = Int(now) + cluster.services[service].stop_time
+      @services[service] = :stopping(Pending { order: id, machine, deadline })
+    }
+    :start(Placement { service, machine }) => {
+      deadline = Int(now) + cluster.services[service].start_time
+      @services[service] = :starting(Pending { order: id, machine, deadline })
+    }
+    :power_off(machine) => {
+      deadline = Int(now) + cluster.machines[machine].halt_time
+      @machines[machine] = :halting(Pending { order: id, machine, deadline })
+    }
+    :power_on(machine) => {
+      deadline = Int(now) + cluster.machines[machine].boot_time
+      @machines[machine] = :booting(Pending { order: id, machine, deadline })
+    }
+  }
+
+  Order { id, action }
+}
+
+// Returns false, and changes nothing, if nothing is waiting for that order.
+pub fn Ledger.confirm(edit self, order: Int) -> Bool {
+  for at in 0..@services.size {
+    if @services[at] is :starting(pending) and pending.order == order {
+      @services[at] = :running(pending.machine)
+      return true
+    }
+
+    if @services[at] is :stopping(pending) and pending.order == order {
+      @services[at] = :stopped
+      return true
+    }
+  }
+
+  for machine in 0..@machines.size {
+    if @machines[machine] is :booting(pending) and pending.order == order {
+      @machines[machine] = :on
+      return true
+    }
+
+    if @machines[machine] is :halting(pending) and pending.order == order {
+      @machines[machine] = :off
+
+      // Whatever hung there has gone with it.
+      for edit state in @services {
+        if state.machine() == machine { state = :stopped }
+      }
+
+      return true
+    }
+  }
+
+  false
+}
