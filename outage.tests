@@ -1,0 +1,96 @@
+import ./planning/ledger { Action }
+import ./planning/samples { all_at_home, closet, database, disks, dns, games, home_control }
+import ./planning/samples { mini, nas, photos, stop, tower }
+
+fn running(setup: Setup) -> Planner { Planner(setup, all_at_home(setup)) }
+
+// At 180 W, each second takes 50 mWh.
+fn battery(now: Int, left: Int) -> Reading {
+  Reading { now: u32(now), is_on_mains: false, charge: u32(left * 50), draw: 180 }
+}
+
+fn mains(now: Int, left: Int) -> Reading { Reading { ..battery(now, left), is_on_mains: true } }
+
+// Steps as a daemon would whose commands all hang.
+fn Planner.hang(edit self, reading: Reading) -> List<Action> {
+  @step(reading).map(order => order.action)
+}
+
+// Steps as a daemon would whose commands all finish at once.
+fn Planner.obey(edit self, reading: Reading) -> List<Action> {
+  orders = @step(reading)
+  for order in orders { expect @confirm(order.id) }
+  orders.map(order => order.action)
+}
+
+// Drains the battery at a steady rate, and returns each action with its time.
+fn Planner.drain(edit self, empty_at: Int, does_hang: Bool = false) -> List<(Int, Action)> {
+  var log = List<(Int, Action)>()
+  for now in 0..empty_at by 5 {
+    reading = battery(now, empty_at - now)
+    actions = if does_hang { @hang(reading) } else { @obey(reading) }
+    for action in actions { log.push((now, action)) }
+  }
+
+  log
+}
+
+// The closet, with every service tied to its home.
+fn tied_closet() -> Setup {
+  var setup = closet()
+  for edit service in setup.services { service.can_move_to = [] }
+  setup
+}
+
+test "a long outage stops services by importance, storage last, and then the machines" {
+  var planner = running(tied_closet())
+  expect planner.drain(3600, does_hang: each(false, true)) == [
+    (2210, stop(games, tower)),
+    (2810, stop(photos, nas)),
+    (3410, stop(home_control, tower)),
+    (3445, stop(database, tower)),
+    (3480, stop(disks, nas)),
+    (3480, stop(dns, mini)),
+    (3515, :power_off(tower)),
+    (3515, :power_off(mini)),
+    (3515, :power_off(nas)),
+  ]
+}
+
+test "a flicker stops nothing, and leaves no plan" {
+  var planner = running(closet())
+  expect planner.obey(battery(0, 500)) == []
+  expect planner.obey(battery(25, 475)) == []
+  expect planner.obey(mains(30, 475)) == []
+  expect planner.plan() is none
+}
+
+test "when the estimate collapses, storage still waits for its users" {
+  var planner = running(closet())
+  expect planner.hang(battery(0, 3600)) == []
+  expect planner.hang(battery(5, 0))
+    == [stop(home_control, tower), stop(dns, mini), stop(photos, nas), stop(games, tower)]
+  expect planner.hang(battery(35, 0)) == []
+  expect planner.hang(battery(36, 0)) == [stop(database, tower), :power_off(mini)]
+  expect planner.hang(battery(67, 0)) == [stop(disks, nas), :power_off(tower)]
+  expect planner.hang(battery(98, 0)) == [:power_off(nas)]
+}
+
+test "a gauge that's stuck doesn't put off the shutdown" {
+  var planner = running(tied_closet())
+  for now in 0..=600 by 5 { _ = planner.obey(battery(now, 600)) }
+  expect planner.machines().all(state => state is :off)
+}
+
+test "a draw of 0 stands for the full load of the machines that aren't off" {
+  var planner = running(closet())
+  _ = planner.obey(Reading { ..battery(0, 3600), draw: 0 })
+  expect planner.plan()?.empty_at == 3600
+}
+
+test "a reading from the past is refused" {
+  var planner = running(closet())
+  _ = planner.obey(mains(100, 3600))
+  expect planner.step(battery(99, 0)) fails :clock_went_back
+  expect planner.obey(mains(100, 3600)) == []
+}
