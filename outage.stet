@@ -5,6 +5,7 @@ import ./planning/cluster { BadSetup, Cluster, Seconds, Setup }
 import ./planning/goals { Goals }
 import ./planning/ledger { BadCensus, Census, Ledger, MachineState, Order, ServiceState }
 import ./planning/power { Power, Reading, seconds_left }
+import ./planning/restart
 import ./planning/timetable { Plan, Timetable }
 
 pub type BadReading = clock_went_back
@@ -39,7 +40,12 @@ export fn Planner.step(edit self, reading: Reading) -> List<Order> fails BadRead
     is_last_call = @now >= plan.power_off_at
   }
 
-  @ledger.issue(@cluster, @goals.shutdown_actions(@cluster, @ledger, is_last_call), @now)
+  may_restart = @may_restart(reading)
+  if may_restart { @goals.recover(@cluster, @ledger, @now) }
+
+  var proposals = @goals.shutdown_actions(@cluster, @ledger, is_last_call)
+  if may_restart { proposals += @goals.restart_actions(@cluster) }
+  @ledger.issue(@cluster, proposals, @now)
 }
 
 // Reports that an order's action is complete, however late. Returns false, and changes nothing, if
@@ -53,6 +59,17 @@ export fn Planner.plan(self) -> Plan? {
 
 export fn Planner.services(self) -> [ServiceState] { @ledger.services }
 export fn Planner.machines(self) -> [MachineState] { @ledger.machines }
+
+// Returns the least charge, in milliwatt-hours, at which anything restarts. Check at startup that
+// the battery holds this much, since otherwise nothing ever will.
+export fn Planner.restart_charge(self) -> Int {
+  restart.charge_needed(@cluster, @timetable.shutdown_time, 0)
+}
+
+fn Planner.may_restart(self, reading: Reading) -> Bool {
+  @power.is_steady(reading.now, @cluster.policy.steady_time)
+    and reading.charge >= restart.charge_needed(@cluster, @timetable.shutdown_time, reading.draw)
+}
 
 // Many batteries report 0 for a light load, which mustn't be taken to mean that they last forever.
 fn Planner.draw(self, reading: Reading) -> Int {

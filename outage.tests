@@ -1,6 +1,7 @@
+import ./planning/cluster { Machine }
 import ./planning/ledger { Action }
 import ./planning/samples { all_at_home, closet, database, disks, dns, games, home_control }
-import ./planning/samples { mini, nas, photos, stop, tower }
+import ./planning/samples { mini, nas, photos, start, stop, tower }
 
 fn running(setup: Setup) -> Planner { Planner(setup, all_at_home(setup)) }
 
@@ -93,4 +94,83 @@ test "a reading from the past is refused" {
   _ = planner.obey(mains(100, 3600))
   expect planner.step(battery(99, 0)) fails :clock_went_back
   expect planner.obey(mains(100, 3600)) == []
+}
+
+// The daemon's machine has booted by itself after the battery ran out.
+fn cold(setup: Setup) -> Planner {
+  services_running_on: List<Int?> = List.filled(setup.services.size, none)
+  Planner(setup, Census { machines_on: [true, false, false], services_running_on })
+}
+
+fn Planner.is_all_at_home(self) -> Bool {
+  @services() == @cluster.services.map(service => ServiceState.running(service.home))
+}
+
+test "a restart powers the machines on, and then starts storage before its users" {
+  var planner = cold(closet())
+  expect planner.obey(mains(0, 3600)) == []
+  expect planner.obey(mains(119, 3600)) == []
+  expect planner.obey(mains(120, 3600)) == [:power_on(tower), :power_on(mini)]
+  expect planner.obey(mains(125, 3600))
+    == [start(disks, nas), start(dns, mini), start(games, tower)]
+  expect planner.obey(mains(130, 3600)) == [start(database, tower), start(photos, nas)]
+  expect planner.obey(mains(135, 3600)) == [start(home_control, tower)]
+  expect planner.is_all_at_home()
+}
+
+test "a flicker starts the wait again, even in the middle of a restart" {
+  var planner = cold(closet())
+  _ = planner.obey(mains(0, 3600))
+  expect planner.obey(mains(120, 3600)).size == 2
+  expect planner.obey(mains(125, 3600)).size == 3
+  expect planner.obey(battery(130, 3600)) == []
+  expect planner.obey(mains(131, 3600)) == []
+  expect planner.obey(mains(250, 3600)) == []
+  expect planner.obey(mains(251, 3600)) == [start(database, tower), start(photos, nas)]
+}
+
+test "a restart needs the charge for a boot and a shutdown at full load, whatever the draw is now" {
+  var planner = cold(closet())
+  expect planner.restart_charge() == (60 + 190) * 50
+  _ = planner.obey(mains(0, 0))
+  expect planner.obey(Reading { ..mains(120, 0), charge: 12_499, draw: each(0, 10, 180) }) == []
+  expect planner.obey(Reading { ..mains(120, 0), charge: 12_500, draw: 181 }) == []
+  expect planner.obey(Reading { ..mains(120, 0), charge: 12_500, draw: 10 }).size == 2
+}
+
+test "what was shed stays stopped if the estimate rises, and returns with steady power" {
+  var planner = running(closet())
+  _ = planner.obey(battery(0, 1000))
+  expect planner.obey(battery(30, 970)) == [stop(games, tower)]
+  expect planner.obey(battery(35, 9000)) == []
+  expect planner.obey(mains(40, 9000)) == []
+  expect planner.obey(mains(160, 9000)) == [start(games, tower)]
+}
+
+test "if a machine doesn't boot, its essential services run elsewhere until it does" {
+  var planner = cold(closet())
+  _ = planner.obey(mains(0, 3600))
+  [tower_on, mini_on] = planner.step(mains(120, 3600)) else panic("two machines are off")
+  expect planner.confirm(mini_on.id)
+  expect planner.obey(mains(180, 3600)) == []
+  for now in 181..190 { _ = planner.obey(mains(now, 3600)) }
+  expect planner.ledger.places() == [nas, nas, nas, mini, nas, none]
+
+  expect planner.confirm(tower_on.id)
+  for now in 190..200 { _ = planner.obey(mains(now, 3600)) }
+  expect planner.is_all_at_home()
+}
+
+test "the largest numbers that C can pass don't overflow" {
+  most = u32.max_value()
+  var setup = closet()
+  for edit machine in setup.machines {
+    machine = Machine { watts: most, memory: most, boot_time: most, halt_time: most }
+  }
+
+  var planner = cold(setup)
+  _ = planner.obey(mains(0, 0))
+  expect planner.obey(Reading { now: most, is_on_mains: true, charge: most, draw: most }) == []
+  expect planner.obey(Reading { now: most, is_on_mains: false, charge: most, draw: most })
+    == [:power_off(nas)]
 }

@@ -99,6 +99,16 @@ pub fn Cluster.new(setup: Setup) -> Cluster fails BadSetup {
   }
 }
 
+// Returns what a machine has left if each service is on the machine that `places` gives for it.
+pub fn Cluster.free_memory(self, places: [Int?], machine: Int) -> Int {
+  var free = Int(@machines[machine].memory)
+  for service, place in places {
+    if place == machine { free -= @services[service].memory }
+  }
+
+  free
+}
+
 fn check_positions(setup: Setup) fails BadSetup {
   machine_count = setup.machines.size
   if machine_count == 0 { fail :no_machines }

@@ -35,6 +35,14 @@ pub fn ServiceState.has_stopped_or_timed_out(self, now: Seconds) -> Bool {
   self is :stopped or (self is :stopping(pending) and now > pending.deadline)
 }
 
+pub fn MachineState.is_on_or_overdue(self, now: Seconds) -> Bool {
+  match self {
+    :on => true
+    :off => false
+    :booting(pending) | :halting(pending) => now > pending.deadline
+  }
+}
+
 // What the daemon finds when it starts.
 pub data Census {
   // Whether each machine is on.
@@ -115,17 +123,11 @@ fn Ledger.may_start(self, cluster: Cluster, placement: Placement) -> Bool {
   @services[placement.service] is :stopped
     and @machines[placement.machine] is :on
     and service.needs.all(need => @services[need] is :running(_))
-    and service.memory <= @free_memory(cluster, placement.machine)
+    and service.memory <= cluster.free_memory(@places(), placement.machine)
 }
 
-fn Ledger.free_memory(self, cluster: Cluster, machine: Int) -> Int {
-  var free = Int(cluster.machines[machine].memory)
-  for at, state in @services {
-    if state.machine() == machine { free -= cluster.services[at].memory }
-  }
-
-  free
-}
+// Returns the machine that each service may be running on.
+pub fn Ledger.places(self) -> List<Int?> { @services.map(state => state.machine()) }
 
 fn Ledger.may_power_off(self, cluster: Cluster, machine: Int, now: Seconds) -> Bool {
   if @machines[machine] is :off | :halting(_) { return false }
