@@ -33,6 +33,10 @@ pub data Service {
   can_move_to: List<Int>,
 }
 
+pub fn Service.can_run_on(self, machine: Int) -> Bool {
+  machine == @home or @can_move_to.has(machine)
+}
+
 pub data Policy {
   // The longest time between two steps.
   poll_time: Seconds,
