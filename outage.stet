@@ -5,6 +5,7 @@ import ./planning/cluster { BadSetup, Cluster, Seconds, Setup }
 import ./planning/goals { Goals }
 import ./planning/ledger { BadCensus, Census, Ledger, MachineState, Order, ServiceState }
 import ./planning/power { Power, Reading, seconds_left }
+import ./planning/proposals { Conditions, propose }
 import ./planning/restart
 import ./planning/timetable { Plan, Timetable }
 
@@ -34,18 +35,22 @@ export fn Planner.step(edit self, reading: Reading) -> List<Order> fails BadRead
   left = seconds_left(reading.charge, @draw(reading))
   @power = @power.after(reading, left, @cluster.policy.steady_time)
 
-  var is_last_call = false
-  if @plan() is some(plan) {
-    @goals.follow(plan, @now)
-    is_last_call = @now >= plan.power_off_at
-  }
-
+  plan = @plan()
   may_restart = @may_restart(reading)
+  if plan is some(due) { @goals.follow(@cluster, @ledger, due, @now) }
   if may_restart { @goals.recover(@cluster, @ledger, @now) }
 
-  var proposals = @goals.shutdown_actions(@cluster, @ledger, is_last_call)
-  if may_restart { proposals += @goals.restart_actions(@cluster) }
-  @ledger.issue(@cluster, proposals, @now)
+  conditions = Conditions {
+    now: @now,
+    is_last_call: plan is some(due) and @now >= due.power_off_at,
+    may_restart,
+    seconds_left: if plan is some(due) { due.empty_at - @now } else { left },
+    shutdown_time: @timetable.shutdown_time,
+  }
+
+  orders = @ledger.issue(@cluster, propose(@cluster, @ledger, @goals, conditions), @now)
+  @goals.note_moves(orders)
+  orders
 }
 
 // Reports that an order's action is complete, however late. Returns false, and changes nothing, if

@@ -1,5 +1,5 @@
 import ./planning/cluster { Machine }
-import ./planning/ledger { Action }
+import ./planning/ledger { Action, Placement }
 import ./planning/samples { all_at_home, closet, database, disks, dns, games, home_control }
 import ./planning/samples { mini, nas, photos, start, stop, tower }
 
@@ -43,16 +43,31 @@ fn tied_closet() -> Setup {
   setup
 }
 
-test "a long outage stops services by importance, storage last, and then the machines" {
+test "a long outage stops services by importance, storage last, and each machine once it's empty" {
   var planner = running(tied_closet())
-  expect planner.drain(3600, does_hang: each(false, true)) == [
+  expect planner.drain(3600) == [
+    (2210, stop(games, tower)),
+    (2810, stop(photos, nas)),
+    (3410, stop(home_control, tower)),
+    (3445, stop(database, tower)),
+    (3450, :power_off(tower)),
+    (3480, stop(disks, nas)),
+    (3480, stop(dns, mini)),
+    (3485, :power_off(mini)),
+    (3515, :power_off(nas)),
+  ]
+}
+
+test "the shutdown is on time even if every service hangs" {
+  var planner = running(tied_closet())
+  expect planner.drain(3600, does_hang: true) == [
     (2210, stop(games, tower)),
     (2810, stop(photos, nas)),
     (3410, stop(home_control, tower)),
     (3445, stop(database, tower)),
     (3480, stop(disks, nas)),
     (3480, stop(dns, mini)),
-    (3515, :power_off(tower)),
+    (3480, :power_off(tower)),
     (3515, :power_off(mini)),
     (3515, :power_off(nas)),
   ]
@@ -173,4 +188,101 @@ test "the largest numbers that C can pass don't overflow" {
   expect planner.obey(Reading { now: most, is_on_mains: true, charge: most, draw: most }) == []
   expect planner.obey(Reading { now: most, is_on_mains: false, charge: most, draw: most })
     == [:power_off(nas)]
+}
+
+// Steps every second for ten seconds, with the same time left.
+fn Planner.settle(edit self, reading: Reading) -> List<Action> {
+  var actions = List<Action>()
+  for later in 0..10 {
+    actions += @obey(Reading { ..reading, now: u32(reading.now + later) })
+  }
+
+  actions
+}
+
+// The power failed at 0, and gathering is due when the ride-through ends at 30.
+fn about_to_gather(setup: Setup) -> Planner {
+  var planner = running(setup)
+  expect planner.obey(battery(0, 730)) == []
+  planner
+}
+
+test "essential services gather on one machine, and go home when the power is back" {
+  var planner = about_to_gather(closet())
+  expect planner.settle(battery(30, 700)) == [
+    stop(photos, nas),
+    stop(games, tower),
+    stop(home_control, tower),
+    stop(dns, mini),
+    stop(database, tower),
+    :power_off(mini),
+    start(dns, nas),
+    :power_off(tower),
+    start(database, nas),
+    start(home_control, nas),
+  ]
+
+  expect planner.settle(mains(100, 700)) == []
+  _ = planner.settle(mains(220, 700))
+  expect planner.is_all_at_home()
+}
+
+test "the power that gathering saves puts the final shutdown back" {
+  var planner = about_to_gather(closet())
+  _ = planner.settle(battery(30, 700))
+  expect planner.obey(Reading { ..battery(40, 690), draw: 40 }) == []
+  expect planner.plan()?.empty_at == 40 + 3105
+}
+
+test "a user that stays put is stopped while its storage moves" {
+  var setup = closet()
+  setup.services[home_control].home = nas
+  setup.services[home_control].can_move_to = []
+  var planner = about_to_gather(setup)
+  actions = planner.settle(battery(30, 700))
+  expect actions.filter(action => action is :stop(Placement { service: 1 | 2, .. }))
+    == [stop(home_control, nas), stop(database, tower)]
+  expect planner.ledger.places() == [nas, nas, nas, nas, none, none]
+}
+
+test "essential services stay where they are while a hung one holds the room they need" {
+  var planner = about_to_gather(closet())
+  [photos_stop, games_stop] = planner.step(battery(30, 700)) else panic("two are shed")
+  expect planner.confirm(games_stop.id)
+  expect planner.settle(battery(100, 630)) == []
+  expect planner.confirm(photos_stop.id)
+  expect planner.obey(battery(110, 620)) == [stop(home_control, tower), stop(dns, mini)]
+}
+
+test "a service that hangs in a move starts only once its old machine is known to be off" {
+  var planner = about_to_gather(closet())
+  _ = planner.obey(battery(30, 700))
+  [control_stop, _] = planner.step(battery(31, 699)) else panic("two can leave")
+  expect planner.confirm(control_stop.id)
+  expect not planner.settle(battery(32, 698)).has(start(dns, nas))
+
+  [power_off] = planner.step(battery(62, 668)) else panic("dns has timed out")
+  expect power_off.action == :power_off(mini)
+  expect planner.obey(battery(200, 530)) == []
+  expect planner.confirm(power_off.id)
+  expect planner.obey(battery(201, 529)) == [start(dns, nas)]
+}
+
+test "a move is finished only if there's time to start and then shut down" {
+  var planner = about_to_gather(closet())
+  _ = planner.obey(battery(30, 700))
+  _ = planner.obey(battery(31, 699))
+  left = each(199, 200)
+  reading = each(battery(32, left), mains(32, left))
+  expect planner.obey(reading).has(start(dns, nas)) == (left == 200)
+}
+
+test "gathering doesn't start what a flicker kept from restarting" {
+  var planner = cold(closet())
+  _ = planner.obey(mains(0, 700))
+  _ = planner.obey(mains(120, 700))
+  _ = planner.obey(mains(125, 700))
+  _ = planner.obey(battery(130, 700))
+  expect planner.settle(battery(160, 670)).filter(action => action is :start(_))
+    == [start(dns, nas)]
 }

@@ -103,14 +103,18 @@ pub fn Cluster.new(setup: Setup) -> Cluster fails BadSetup {
   }
 }
 
-// Returns what a machine has left if each service is on the machine that `places` gives for it.
-pub fn Cluster.free_memory(self, places: [Int?], machine: Int) -> Int {
-  var free = Int(@machines[machine].memory)
+// Returns what's used of a machine's memory if each service is on the machine that `places` gives.
+pub fn Cluster.used_memory(self, places: [Int?], machine: Int) -> Int {
+  var used = 0
   for service, place in places {
-    if place == machine { free -= @services[service].memory }
+    if place == machine { used += @services[service].memory }
   }
 
-  free
+  used
+}
+
+pub fn Cluster.free_memory(self, places: [Int?], machine: Int) -> Int {
+  @machines[machine].memory - @used_memory(places, machine)
 }
 
 fn check_positions(setup: Setup) fails BadSetup {

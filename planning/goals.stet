@@ -1,50 +1,55 @@
-// Decides where each service should be, and proposes the actions that would get it there. A
-// proposal may be premature: the ledger drops it, and it's made again at the next step.
+// Decides where each service should be.
 
 import ./cluster { Cluster, Seconds }
-import ./ledger { Action, Ledger, Placement }
+import ./gather { gather }
+import ./ledger { Ledger, Order }
 import ./timetable { Plan }
 
 pub type Goals {
   // The machine that each service should run on, or none if it should be stopped.
   pub readonly targets: List<Int?>,
+  // Whether each service was stopped only to make a move, and hasn't been started since.
+  pub readonly is_moving: List<Bool>,
+  pub readonly is_gathered: Bool = false,
 }
 
-pub fn Goals.new(ledger: Ledger) -> Goals { Goals { targets: ledger.places() } }
+pub fn Goals.new(ledger: Ledger) -> Goals {
+  Goals { targets: ledger.places(), is_moving: List.filled(ledger.services.size, false) }
+}
 
-// Gives up whatever is due. That isn't undone if the estimate rises, as it does when the load
-// falls.
-pub fn Goals.follow(edit self, plan: Plan, now: Seconds) {
+// Does whatever is due. None of it is undone if the estimate rises, as it does when the load falls.
+pub fn Goals.follow(edit self, cluster: Cluster, ledger: Ledger, plan: Plan, now: Seconds) {
   for service, stop_at in plan.stop_at {
-    if now >= stop_at { @targets[service] = none }
+    if now >= stop_at { (@targets[service], @is_moving[service]) = (none, false) }
+  }
+
+  // This goes ahead even if there's no time to start the services again. Calling it off would let
+  // a falling estimate postpone their stops.
+  if now >= plan.gather_at and not @is_gathered {
+    for service, state in ledger.services {
+      // What's still waiting for a restart can't have one on battery, so it needs no machine.
+      if not state.is_active() and not @is_moving[service] { @targets[service] = none }
+    }
+
+    @targets = gather(cluster, @targets, ledger.machines.map(state => state is :on))
+    @is_gathered = true
   }
 }
 
-// With `is_last_call`, every machine is due to be powered off.
-pub fn Goals.shutdown_actions(
-  self,
-  cluster: Cluster,
-  ledger: Ledger,
-  is_last_call: Bool,
-) -> List<Action> {
-  var actions = List<Action>()
-  for service, state in ledger.services {
-    if state.machine() is some(machine) and @targets[service] != machine {
-      actions.push(:stop(Placement { service, machine }))
+pub fn Goals.note_moves(edit self, orders: [Order]) {
+  for order in orders {
+    match order.action {
+      :stop(placement) => @is_moving[placement.service] = @targets[placement.service] is not none
+      :start(placement) => @is_moving[placement.service] = false
+      :power_off(_) | :power_on(_) => {}
     }
   }
-
-  for machine in 0..cluster.machines.size {
-    if cluster.daemon_machine != machine and is_last_call { actions.push(:power_off(machine)) }
-  }
-
-  if is_last_call and cluster.daemon_machine is some(machine) { actions.push(:power_off(machine)) }
-  actions
 }
 
 // Sends services home. It waits for machines that are on their way up, so that a service isn't
 // started only to be stopped again when one that it needs goes home.
 pub fn Goals.recover(edit self, cluster: Cluster, ledger: Ledger, now: Seconds) {
+  @is_gathered = false
   if ledger.machines.all(state => state is :on) {
     @targets = cluster.services.map(service => some(service.home))
   } else if ledger.machines.all(state => state.is_on_or_overdue(now)) {
@@ -75,13 +80,4 @@ fn Goals.aim_if_room(edit self, cluster: Cluster, ledger: Ledger, service: Int, 
       and cluster.services[service].memory <= cluster.free_memory(@targets, machine) {
     @targets[service] = machine
   }
-}
-
-pub fn Goals.restart_actions(self, cluster: Cluster) -> List<Action> {
-  var actions = List.filled_by(cluster.machines.size, machine => Action.power_on(machine))
-  for service, target in @targets {
-    if target is some(machine) { actions.push(:start(Placement { service, machine })) }
-  }
-
-  actions
 }

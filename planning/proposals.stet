@@ -1,0 +1,96 @@
+// Proposes the actions that would bring the cluster nearer to its goals. A proposal may be
+// premature: the ledger drops it, and it's made again at the next step.
+
+import ./cluster { Cluster, Seconds }
+import ./gather { is_in_use }
+import ./goals { Goals }
+import ./ledger { Action, Ledger, Placement }
+
+// What the power supply calls for, and allows.
+pub data Conditions {
+  now: Seconds,
+  // Every machine is due to be powered off.
+  is_last_call: Bool,
+  may_restart: Bool,
+  // How long the battery would last from now.
+  seconds_left: Int,
+  shutdown_time: Int,
+}
+
+pub fn propose(
+  cluster: Cluster,
+  ledger: Ledger,
+  goals: Goals,
+  conditions: Conditions,
+) -> List<Action> {
+  is_leaving = find_leavers(cluster, ledger, goals, conditions.now)
+  var actions = List<Action>()
+  for service, state in ledger.services {
+    if is_leaving[service] and state.machine() is some(machine) {
+      actions.push(:stop(Placement { service, machine }))
+    }
+  }
+
+  for machine in 0..cluster.machines.size {
+    is_spare = goals.is_gathered and not is_in_use(cluster, goals.targets, machine)
+    if cluster.daemon_machine != machine and (conditions.is_last_call or is_spare) {
+      actions.push(:power_off(machine))
+    }
+
+    if conditions.may_restart { actions.push(:power_on(machine)) }
+  }
+
+  for at, service in cluster.services {
+    machine = goals.targets[at] else continue
+    has_time = conditions.seconds_left >= service.start_time + conditions.shutdown_time
+    if (conditions.may_restart or (goals.is_moving[at] and has_time))
+        and not service.needs.any(need => is_leaving[need]) {
+      actions.push(:start(Placement { service: at, machine }))
+    }
+  }
+
+  if conditions.is_last_call and cluster.daemon_machine is some(machine) {
+    actions.push(:power_off(machine))
+  }
+
+  actions
+}
+
+// Says which services have to stop, either for good, or because they or their needs are moving.
+fn find_leavers(cluster: Cluster, ledger: Ledger, goals: Goals, now: Seconds) -> List<Bool> {
+  may_move = has_room_for_moves(cluster, ledger, goals, now)
+  var is_leaving = List.filled(cluster.services.size, false)
+  for service in cluster.start_order {
+    state = ledger.services[service]
+    target = goals.targets[service]
+    is_leaving[service] = state.is_active()
+      and (target is none
+        or (may_move and target != state.machine())
+        or cluster.services[service].needs.any(need => is_leaving[need]))
+  }
+
+  is_leaving
+}
+
+// A service that's being shed may hang and keep its memory. So moves wait until the room is really
+// free, or an essential service could be stopped with nowhere to start. They wait together, since
+// a service that moves takes its users down with it.
+fn has_room_for_moves(cluster: Cluster, ledger: Ledger, goals: Goals, now: Seconds) -> Bool {
+  var left_behind = List<Int?>(), is_destination = List.filled(cluster.machines.size, false)
+  for service, state in ledger.services {
+    target = goals.targets[service]
+    is_astray = state.machine() != target
+    is_lingering = is_astray and (target is none or state.has_stopped_or_timed_out(now))
+    left_behind.push(if is_lingering { state.machine() } else { none })
+    if is_astray and state.is_active() and target is some(machine) {
+      is_destination[machine] = true
+    }
+  }
+
+  for machine in 0..cluster.machines.size {
+    needed = cluster.used_memory(goals.targets, machine) + cluster.used_memory(left_behind, machine)
+    if is_destination[machine] and needed > cluster.machines[machine].memory { return false }
+  }
+
+  true
+}
