@@ -1,0 +1,170 @@
+// Runs generated clusters through generated outages. World checks each order as it's given.
+
+import ../planning/cluster { Importance, Machine, Policy, Service, Setup }
+import ./world { Pace, World }
+
+type Position = Int where 0 <= it <= 2
+type Short = Int where 0 <= it <= 12
+type Long = Int where 0 <= it <= 300
+
+data MachineShape { watts: Short, spare: Short, boot_time: Short, halt_time: Short }
+
+data ServiceShape {
+  importance: Importance,
+  start_time: Short,
+  stop_time: Short,
+  memory: Position,
+  home: Position,
+  can_move_to: [Bool; 3],
+  // Counted from the next service in the list, so that there's no circle.
+  needs: [Position?; 2],
+}
+
+data Shape {
+  machines: [MachineShape; 3],
+  services: [ServiceShape; 6],
+  daemon_machine: Position?,
+  poll: Position,
+  margin: Short,
+  ride_through: Short,
+  shed_ahead: Long,
+  gather_ahead: Long,
+  steady_time: Short,
+}
+
+fn Shape.setup(self) -> Setup {
+  services = List.filled_by(6, at => {
+    shape = @services[at]
+    Service {
+      importance: shape.importance,
+      start_time: u32(shape.start_time),
+      stop_time: u32(shape.stop_time),
+      memory: u32(shape.memory + 1),
+      needs: shape.needs.filter_map(gap => gap.map(n => at + 1 + n)).filter(need => need < 6),
+      home: shape.home,
+      can_move_to: [0, 1, 2].filter(machine => shape.can_move_to[machine]),
+    }
+  })
+
+  machines = List.filled_by(3, at => {
+    shape = @machines[at]
+    used = services.filter(service => service.home == at).sum(service => Int(service.memory))
+    Machine {
+      watts: u32(10 * (shape.watts + 1)),
+      memory: u32(used + shape.spare),
+      boot_time: u32(shape.boot_time),
+      halt_time: u32(shape.halt_time),
+    }
+  })
+
+  policy = Policy {
+    poll_time: u32(@poll + 1),
+    margin: u32(@margin),
+    ride_through: u32(@ride_through),
+    shed_ahead: u32(@shed_ahead),
+    gather_ahead: u32(@gather_ahead),
+    steady_time: u32(@steady_time),
+    other_watts: 0,
+  }
+
+  Setup { machines, services, policy, daemon_machine: @daemon_machine.map(machine => Int(machine)) }
+}
+
+// A stretch of time in which the power and the pace of commands stay the same.
+data Spell { is_on_mains: Bool, left: Long, polls: Short, pace: Pace, frees_hung: Bool }
+
+fn after_spells(shape: Shape, spells: [Spell]) -> World {
+  var world = World(shape.setup())
+  for spell in spells {
+    world.pace = spell.pace
+    if spell.frees_hung { world.free_hung_commands() }
+    for poll in 0..=spell.polls {
+      world.poll(spell.is_on_mains, spell.left)
+      world.report_stale(poll)
+      world.wait(world.setup.policy.poll_time)
+    }
+  }
+
+  world
+}
+
+test "whatever has happened, steady power brings everything home" (
+  shape: Shape,
+  spells: [Spell; 8],
+) {
+  var world = after_spells(shape, spells)
+  world.pace = :quick
+  world.free_hung_commands()
+  for _ in 0..100 {
+    world.poll(true, 1000)
+    world.wait(world.setup.policy.poll_time)
+  }
+
+  expect world.has_power == [true, true, true]
+  expect world.processes.sorted() == List.filled_by(6, at => (at, world.setup.services[at].home))
+  expect world.planner.services().all(state => state is :running(_))
+}
+
+type Timely = Pace where it != :late
+
+test "whatever has happened, every machine is off before the battery is empty" (
+  shape: Shape,
+  spells: [Spell; 4],
+  paces: [Timely; 5],
+  extra: Long,
+) {
+  var world = after_spells(shape, spells)
+
+  // A reading on mains ends the last plan. Six stops and a halt take at most 105 s, with polls.
+  world.poll(true, 0)
+  off_by = world.now + 105 + extra
+  while world.now <= off_by {
+    world.pace = paces[world.now % 5]
+    world.poll(false, off_by + shape.margin - world.now)
+    world.wait(min(world.setup.policy.poll_time, max(off_by - world.now, 1)))
+    if world.now == off_by { break }
+  }
+
+  expect world.has_power == [false, false, false]
+}
+
+test "essential services run until the final shutdown, and the rest have stopped by then" (
+  shape: Shape,
+) {
+  var world = World(Shape { ..shape, gather_ahead: 300 }.setup())
+
+  // The final shutdown begins with at most 117 s left.
+  while world.now < 400 {
+    world.poll(false, 520 - world.now)
+    world.wait(world.setup.policy.poll_time)
+  }
+
+  var is_essential = world.setup.services.map(service => service.importance == :essential)
+  for at, service in world.setup.services {
+    for need in service.needs { is_essential[need] = is_essential[need] or is_essential[at] }
+  }
+
+  for at, state in world.planner.services() {
+    expect if is_essential[at] { state is :running(_) } else { state is :stopped }
+  }
+
+  for machine, has_power in world.has_power {
+    is_used = world.processes.any(process => process.1 == machine)
+    expect has_power == (is_used or world.setup.daemon_machine == machine)
+  }
+}
+
+test "nothing is planned for later while the estimate falls" (shape: Shape, falls: List<Short>) {
+  var world = World(shape.setup()), left = 400
+  world.poll(false, left)
+  for fall in falls {
+    before = world.planner.plan() else panic("it's on battery")
+    left = max(left - fall * fall, 0)
+    world.wait(world.setup.policy.poll_time)
+    world.poll(false, left)
+
+    plan = world.planner.plan() else panic("it's on battery")
+    expect plan.gather_at <= before.gather_at and plan.power_off_at <= before.power_off_at
+    for at, stop_at in plan.stop_at { expect stop_at <= before.stop_at[at] }
+  }
+}

@@ -1,0 +1,187 @@
+// A simulated closet that carries out a planner's orders, and fails the test if one would do harm.
+// It knows what's really running, and takes its rules from the spec and not from the planner.
+
+import ../outage { Planner }
+import ../planning/cluster { Setup }
+import ../planning/ledger { Action, Census, Order }
+import ../planning/power { Reading }
+
+// How long commands take. A late one takes three times its allowance.
+pub type Pace = quick | on_the_limit | late | hung
+
+data Job { order: Order, done_at: Int? }
+
+pub type World {
+  pub readonly setup: Setup,
+  pub readonly planner: Planner,
+  pub readonly now: Int = 0,
+  // Each pair is a service, and a machine on which some process of it may exist.
+  pub readonly processes: List<(Int, Int)>,
+  pub readonly has_power: List<Bool>,
+  // Services can hang. Machines are only ever slow.
+  pub pace: Pace = :quick,
+  is_ready: List<Bool>,
+  told_to_stop_at: List<Int?>,
+  // Stopped by an order, and not yet started again or past its planned stop.
+  may_be_moving: List<Bool>,
+  jobs: List<Job> = [],
+  last_order: Int = 0,
+  mains_since: Int? = none,
+}
+
+pub fn World.new(setup: Setup) -> World {
+  machines_on = setup.machines.map(_ => true)
+  services_running_on = setup.services.map(service => some(service.home))
+  World {
+    setup,
+    planner: Planner(setup, Census { machines_on, services_running_on }),
+    processes: List.filled_by(setup.services.size, at => (at, setup.services[at].home)),
+    has_power: machines_on,
+    is_ready: setup.services.map(_ => true),
+    told_to_stop_at: List.filled(setup.services.size, none),
+    may_be_moving: setup.services.map(_ => false),
+  }
+}
+
+pub fn World.full_load(self) -> Int { @setup.machines.sum(machine => Int(machine.watts)) }
+
+// Gives the planner a reading by which the battery would last `left` seconds at full load.
+pub fn World.poll(edit self, is_on_mains: Bool, left: Int) {
+  @mains_since = if is_on_mains { @mains_since else @now } else { none }
+  charge = u32((left * @full_load() * 10).ceil_div(36))
+  reading = Reading { now: u32(@now), is_on_mains, charge, draw: u32(@full_load()) }
+  orders = @planner.step(reading)
+  for order in orders { @begin(order, left) }
+
+  if @planner.plan() is some(plan) {
+    for service, stop_at in plan.stop_at {
+      if @now >= stop_at { @may_be_moving[service] = false }
+    }
+  }
+}
+
+pub fn World.wait(edit self, seconds: Int) {
+  @now += seconds
+  while @jobs.find_where(job => job.done_at is some(time) and time <= @now) is some(at) {
+    @finish(@jobs.remove(at).order)
+  }
+}
+
+pub fn World.free_hung_commands(edit self) {
+  for edit job in @jobs { job.done_at = job.done_at else @now }
+}
+
+// Reports an order again, or one that a later order has replaced.
+pub fn World.report_stale(edit self, orders_ago: Int) {
+  id = @last_order - orders_ago
+  if not @jobs.any(job => job.order.id == id) { expect not @planner.confirm(id) }
+}
+
+fn World.has_stopped_or_timed_out(self, service: Int) -> Bool {
+  not @processes.any(process => process.0 == service)
+    or (@told_to_stop_at[service] is some(time)
+      and @now - time > @setup.services[service].stop_time)
+}
+
+fn World.expect_users_gone(self, storage: Int) {
+  for user, service in @setup.services {
+    if service.needs.has(storage) { expect @has_stopped_or_timed_out(user) }
+  }
+}
+
+fn World.is_steady(self) -> Bool {
+  @mains_since is some(since) and @now - since >= @setup.policy.steady_time
+}
+
+// The time for a service and then all that it needs to stop, if each takes as long as it may.
+fn World.chain_time(self, at: Int) -> Int {
+  service = @setup.services[at]
+  service.stop_time + (service.needs.map(need => @chain_time(need)).max() else 0)
+}
+
+fn World.expect_time_to_shut_down(self, left: Int) {
+  stops = List.filled_by(@setup.services.size, at => @chain_time(at)).max() else 0
+  for machine in @setup.machines {
+    expect left >= stops + machine.halt_time + @setup.policy.margin
+  }
+}
+
+fn World.begin(edit self, order: Order, left: Int) {
+  expect order.id > @last_order
+  @last_order = order.id
+  match order.action {
+    :stop(placement) => {
+      at = placement.service
+      expect @processes.has((at, placement.machine))
+      @expect_users_gone(at)
+      (@is_ready[at], @told_to_stop_at[at], @may_be_moving[at]) = (false, @now, true)
+      @jobs.retain(job => not (job.order.action is :start(other) and other.service == at))
+      @queue(order, @setup.services[at].stop_time, can_hang: true)
+    }
+    :start(placement) => {
+      (at, machine) = (placement.service, placement.machine)
+      service = @setup.services[at]
+      expect not @processes.any(process => process.0 == at)
+      expect @is_steady() or @may_be_moving[at]
+      @expect_time_to_shut_down(left - service.start_time)
+      expect @has_power[machine] and not @jobs.any(job => is_about(job.order.action, machine))
+      expect service.home == machine or service.can_move_to.has(machine)
+      expect service.needs.all(need => @is_ready[need])
+
+      @processes.push((at, machine))
+      here = @processes.filter(process => process.1 == machine)
+      expect here.sum(process => Int(@setup.services[process.0].memory))
+        <= @setup.machines[machine].memory
+
+      (@told_to_stop_at[at], @may_be_moving[at]) = (none, false)
+      @queue(order, service.start_time, can_hang: true)
+    }
+    :power_off(machine) => {
+      for (service, place) in @processes {
+        if place == machine {
+          expect @has_stopped_or_timed_out(service)
+          @expect_users_gone(service)
+        }
+      }
+
+      @jobs.retain(job => not is_about(job.order.action, machine))
+      @queue(order, @setup.machines[machine].halt_time, can_hang: false)
+    }
+    :power_on(machine) => {
+      expect @is_steady() and not @has_power[machine]
+      @expect_time_to_shut_down(left - @setup.machines[machine].boot_time)
+      @has_power[machine] = true
+      @queue(order, @setup.machines[machine].boot_time, can_hang: false)
+    }
+  }
+}
+
+fn is_about(action: Action, machine: Int) -> Bool {
+  action == :power_off(machine) or action == :power_on(machine)
+}
+
+fn World.queue(edit self, order: Order, allowance: Int, can_hang: Bool) {
+  done_at: Int? = match @pace {
+    :quick => @now
+    :late => @now + 3 * allowance
+    :hung if can_hang => none
+    :on_the_limit | :hung => @now + allowance
+  }
+
+  @jobs.push(Job { order, done_at })
+}
+
+fn World.finish(edit self, order: Order) {
+  match order.action {
+    :stop(placement) => @processes.retain(process => process.0 != placement.service)
+    :start(placement) => @is_ready[placement.service] = true
+    :power_on(_) => {}
+    :power_off(machine) => {
+      @has_power[machine] = false
+      @processes.retain(process => process.1 != machine)
+      @jobs.retain(job => not (job.order.action is :stop(other) and other.machine == machine))
+    }
+  }
+
+  expect @planner.confirm(order.id)
+}
