@@ -16,7 +16,7 @@ pub type Planner {
   timetable: Timetable,
   ledger: Ledger,
   goals: Goals,
-  power: Power = :unknown,
+  power: Power = Power {},
   now: Seconds = 0,
 }
 
@@ -59,7 +59,7 @@ export fn Planner.confirm(edit self, order_id: Int) -> Bool { @ledger.confirm(or
 
 // Returns when things are due, going by the last reading, or none unless that was on battery.
 export fn Planner.plan(self) -> Plan? {
-  if @power is :battery(estimate) { @timetable.plan(estimate) } else { none }
+  if @power.mains_since is none { @timetable.plan(try @power.outage) } else { none }
 }
 
 export fn Planner.services(self) -> [ServiceState] { @ledger.services }

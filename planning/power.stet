@@ -21,13 +21,12 @@ pub data Estimate {
   empty_at: Int,
 }
 
-pub data Mains {
-  since: Int,
-  // When the outage began, unless mains has been steady since.
-  outage_began: Int?,
+pub data Power {
+  // When mains came back, if it's on.
+  mains_since: Int? = none,
+  // The latest estimate on battery. It's kept through flickers, until mains has been steady.
+  outage: Estimate? = none,
 }
-
-pub type Power = unknown | mains(Mains) | battery(Estimate)
 
 // Returns how many whole seconds a charge lasts. A milliwatt-hour is 3.6 watt-seconds.
 pub fn seconds_left(charge: u32, watts: Int) -> Int {
@@ -39,21 +38,21 @@ pub fn seconds_left(charge: u32, watts: Int) -> Int {
 
 // Returns the state after a reading, by which the battery would last for `left` seconds.
 pub fn Power.after(self, reading: Reading, left: Int, steady_time: Seconds) -> Power {
-  claim (result is :mains(_)) == reading.is_on_mains
-
   // The wait for steady power starts again after every flicker.
-  claim if result is :mains(mains) {
-    mains.since == if self is :mains(before) { before.since } else { reading.now }
+  claim (result.mains_since is not none) == reading.is_on_mains
+  claim if result.mains_since is some(since) {
+    since == (@mains_since else reading.now)
+      and result.outage == if reading.now - since >= steady_time { none } else { @outage }
   }
 
   // The plan never counts on more time than the reading gives.
   claim if not reading.is_on_mains {
-    result is :battery(estimate)
+    result.outage is some(estimate)
       and estimate.seconds_left == left
       and estimate.empty_at <= reading.now + left
   }
 
-  claim if self is :battery(before) and result is :battery(estimate) {
+  claim if not reading.is_on_mains and @outage is some(before) and result.outage is some(estimate) {
     estimate.outage_began == before.outage_began
       and if left <= before.seconds_left or reading.now + left <= before.empty_at {
         estimate.empty_at <= before.empty_at
@@ -64,29 +63,25 @@ pub fn Power.after(self, reading: Reading, left: Int, steady_time: Seconds) -> P
 
   now = Int(reading.now)
   if reading.is_on_mains {
-    since = if self is :mains(before) { before.since } else { now }
-    outage_began = if now - since >= steady_time { none } else { @outage_began() }
-    return :mains(Mains { since, outage_began })
+    since = @mains_since else now
+    return Power {
+      mains_since: since,
+      outage: if now - since >= steady_time { none } else { @outage },
+    }
   }
 
-  // A gauge that's coarse or stuck falls more slowly than the clock runs. Adding its answer to the
-  // time would push the shutdown back at every reading.
-  var empty_at = now + left
-  if self is :battery(before) and left <= before.seconds_left {
-    empty_at = min(empty_at, before.empty_at)
+  var estimate = Estimate { outage_began: now, seconds_left: left, empty_at: now + left }
+  if @outage is some(before) {
+    estimate.outage_began = before.outage_began
+
+    // A gauge that's coarse or stuck falls more slowly than the clock runs. Adding its answer to
+    // the time would push the shutdown back at every reading.
+    if left <= before.seconds_left { estimate.empty_at = min(estimate.empty_at, before.empty_at) }
   }
 
-  :battery(Estimate { outage_began: @outage_began() else now, seconds_left: left, empty_at })
-}
-
-fn Power.outage_began(self) -> Int? {
-  match self {
-    :unknown => none
-    :mains(mains) => mains.outage_began
-    :battery(estimate) => estimate.outage_began
-  }
+  Power { outage: estimate }
 }
 
 pub fn Power.is_steady(self, now: Seconds, steady_time: Seconds) -> Bool {
-  self is :mains(mains) and now - mains.since >= steady_time
+  @mains_since is some(since) and now - since >= steady_time
 }

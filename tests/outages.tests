@@ -115,8 +115,7 @@ test "whatever has happened, every machine is off before the battery is empty" (
 ) {
   var world = after_spells(shape, spells)
 
-  // A reading on mains ends the last plan. Six stops and a halt take at most 105 s, with polls.
-  world.poll(true, 0)
+  // Six stops and a halt take at most 105 s, with polls.
   off_by = world.now + 105 + extra
   while world.now <= off_by {
     world.pace = paces[world.now % 5]
