@@ -2,6 +2,7 @@
 // the planner proposes actions, and the ledger lets through the ones that are safe now.
 
 import ./cluster { Cluster, Seconds }
+import ./rules { is_ended_by, nothing_is_presumed_gone, place_of, was_safe }
 
 pub data Placement { service: Int, machine: Int }
 
@@ -89,8 +90,22 @@ pub fn Ledger.new(cluster: Cluster, census: Census) -> Ledger fails BadCensus {
 
 // Turns each proposal that's allowed into an order, in sequence, and drops the others.
 pub fn Ledger.issue(edit self, cluster: Cluster, proposals: [Action], now: Seconds) -> List<Order> {
+  proved require @services.size == cluster.services.size
+  claim every order in result { proposals.has(order.action) }
+  claim every order in result {
+    was_safe(order.action, cluster, (old self).services, @services, now)
+  }
+
+  claim nothing_is_presumed_gone(old @services, @services, now)
+
   var orders = List<Order>()
   for action in proposals {
+    invariant nothing_is_presumed_gone(old @services, @services, now)
+    invariant every order in orders { proposals.has(order.action) }
+    invariant every order in orders {
+      was_safe(order.action, cluster, old @services, @services, now)
+    }
+
     if @allows(cluster, action, now) { orders.push(@record(cluster, action, now)) }
   }
 
@@ -168,6 +183,16 @@ fn Ledger.record(edit self, cluster: Cluster, action: Action, now: Seconds) -> O
 
 // Returns false, and changes nothing, if nothing is waiting for that order.
 pub fn Ledger.confirm(edit self, order: Int) -> Bool {
+  claim @services.size == old @services.size
+  claim if not result { identical(self, old self) }
+
+  // **One place.** A service only leaves a machine when its own stop, or that machine's power-off,
+  // is confirmed.
+  claim every at in 0..@services.size {
+    place_of(@services[at]) == place_of((old @services)[at])
+      or (@services[at] is :stopped and is_ended_by(old self, at, order))
+  }
+
   for at in 0..@services.size {
     if @services[at] is :starting(pending) and pending.order == order {
       @services[at] = :running(pending.machine)

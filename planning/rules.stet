@@ -1,0 +1,73 @@
+// The words in which the claims are stated. They're kept apart from the code that they judge, and
+// call none of it.
+
+import ./cluster { Cluster }
+import ./ledger { Action, Ledger, Placement, ServiceState }
+
+// The rules that an order has to obey, given the services' states before and after its step.
+pub spec fn was_safe(
+  action: Action,
+  cluster: Cluster,
+  before: [ServiceState],
+  after: [ServiceState],
+  now: Int,
+) -> Bool {
+  before.size == after.size == cluster.services.size and match action {
+    // **Storage.** Every user had stopped or timed out, and isn't started in the same step.
+    :stop(Placement { service, .. }) => 0 <= service < after.size
+      and after[service] is :stopping(_)
+      and every user in 0..after.size {
+        if cluster.services[user].needs.has(service) {
+          is_gone(before[user], now) and is_gone(after[user], now)
+        }
+      }
+    // **One place.** It was known to be stopped, and is now on this machine alone.
+    :start(Placement { service, machine }) => 0 <= service < after.size
+      and before[service] is :stopped
+      and may_be_on(after[service], machine)
+    :power_off(machine) => every state in before {
+      if may_be_on(state, machine) { is_gone(state, now) }
+    }
+    :power_on(_) => true
+  }
+}
+
+// A step never forgets where a service may be running, and never cuts its stop time short.
+pub spec fn nothing_is_presumed_gone(
+  before: [ServiceState],
+  after: [ServiceState],
+  now: Int,
+) -> Bool {
+  after.size == before.size and every at in 0..after.size {
+    (if is_gone(after[at], now) { after[at] == before[at] })
+      and (before[at] is :stopped or place_of(after[at]) == place_of(before[at]))
+  }
+}
+
+pub spec fn is_gone(state: ServiceState, now: Int) -> Bool {
+  match state {
+    :stopped => true
+    :stopping(pending) => pending.deadline < now
+    :starting(_) | :running(_) => false
+  }
+}
+
+pub spec fn place_of(state: ServiceState) -> Int? {
+  match state {
+    :stopped => none
+    :running(machine) => machine
+    :starting(pending) | :stopping(pending) => pending.machine
+  }
+}
+
+pub spec fn may_be_on(state: ServiceState, machine: Int) -> Bool {
+  place_of(state) is some(place) and place == machine
+}
+
+// The order is the service's pending stop, or the pending power-off of the machine that it's on.
+pub spec fn is_ended_by(ledger: Ledger, service: Int, order: Int) -> Bool {
+  state = ledger.services.get(service) else return false
+  machine = place_of(state) else return false
+  (state is :stopping(stop) and stop.order == order)
+    or (ledger.machines.get(machine) is some(:halting(halt)) and halt.order == order)
+}
