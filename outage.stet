@@ -7,7 +7,9 @@ import ./planning/ledger { BadCensus, Census, Ledger, MachineState, Order, Servi
 import ./planning/power { Power, Reading, seconds_left }
 import ./planning/proposals { Conditions, propose }
 import ./planning/restart
-import ./planning/timetable { Plan, Timetable }
+import ./planning/rules { has_been_steady, has_fallen, is_ended_by, nothing_is_presumed_gone }
+import ./planning/rules { place_of, was_safe }
+import ./planning/timetable { Plan, Timetable, is_no_later }
 
 pub type BadReading = clock_went_back
 
@@ -19,6 +21,10 @@ pub type Planner {
   power: Power = Power {},
   now: Seconds = 0,
 }
+  claim @ledger.services.size == @cluster.services.size
+  claim every method {
+    identical(@cluster, old @cluster) and identical(@timetable, old @timetable)
+  }
 
 // Begins from what's running now, which may be anything from the whole cluster to nothing.
 export fn Planner.new(setup: Setup, census: Census) -> Planner fails BadSetup | BadCensus {
@@ -30,6 +36,41 @@ export fn Planner.new(setup: Setup, census: Census) -> Planner fails BadSetup | 
 // Takes a reading, and returns the orders to carry out now. Call it at least once in every
 // `poll_time`. Each order is given once, so keep trying until it's done, and then confirm it.
 export fn Planner.step(edit self, reading: Reading) -> List<Order> fails BadReading {
+  claim fails == (reading.now < old @now)
+  claim if fails { identical(self, old self) }
+
+  // **Storage** and **one place.**
+  claim nothing_is_presumed_gone(old @ledger.services, @ledger.services, reading.now)
+  claim if succeeds {
+    every order in result {
+      was_safe(order.action, @cluster, old @ledger.services, @ledger.services, reading.now)
+    }
+  }
+
+  // What the planner knows of the power comes from the readings.
+  claim if succeeds {
+    @power.mains_since
+      == if reading.is_on_mains { (old @power.mains_since) else reading.now } else { none }
+  }
+
+  claim if succeeds and not reading.is_on_mains and reading.draw > 0 {
+    @power.outage is some(estimate)
+      and estimate.seconds_left == reading.charge * 36 / (reading.draw * 10)
+  }
+
+  // **No postponing.** An outage is only forgotten once mains is steady, and until then, a falling
+  // estimate makes nothing later.
+  claim if succeeds and old @power.outage is some(before) {
+    if reading.is_on_mains {
+      @power.outage == before or has_been_steady(@power, @cluster, reading.now)
+    } else {
+      @power.outage is some(estimate)
+        and if has_fallen(estimate, before, reading.now) {
+          is_no_later(@timetable.plan(estimate), @timetable.plan(before))
+        }
+    }
+  }
+
   if reading.now < @now { fail :clock_went_back }
   @now = reading.now
   left = seconds_left(reading.charge, @draw(reading))
@@ -55,10 +96,27 @@ export fn Planner.step(edit self, reading: Reading) -> List<Order> fails BadRead
 
 // Reports that an order's action is complete, however late. Returns false, and changes nothing, if
 // the order is unknown, was confirmed already, or has been overtaken by a later one.
-export fn Planner.confirm(edit self, order_id: Int) -> Bool { @ledger.confirm(order_id) }
+export fn Planner.confirm(edit self, order_id: Int) -> Bool {
+  claim if not result { identical(self, old self) }
+
+  // **One place.**
+  claim every at in 0..@ledger.services.size {
+    place_of(@ledger.services[at]) == place_of((old @ledger.services)[at])
+      or (@ledger.services[at] is :stopped and is_ended_by(old @ledger, at, order_id))
+  }
+
+  @ledger.confirm(order_id)
+}
 
 // Returns when things are due, going by the last reading, or none unless that was on battery.
 export fn Planner.plan(self) -> Plan? {
+  claim result
+    == if @power.mains_since is none and @power.outage is some(estimate) {
+      @timetable.plan(estimate)
+    } else {
+      none
+    }
+
   if @power.mains_since is none { @timetable.plan(try @power.outage) } else { none }
 }
 

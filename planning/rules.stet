@@ -3,6 +3,7 @@
 
 import ./cluster { Cluster }
 import ./ledger { Action, Ledger, Placement, ServiceState }
+import ./power { Estimate, Power }
 
 // The rules that an order has to obey, given the services' states before and after its step.
 pub spec fn was_safe(
@@ -70,4 +71,13 @@ pub spec fn is_ended_by(ledger: Ledger, service: Int, order: Int) -> Bool {
   machine = place_of(state) else return false
   (state is :stopping(stop) and stop.order == order)
     or (ledger.machines.get(machine) is some(:halting(halt)) and halt.order == order)
+}
+
+// Either no more time is left than before, or the battery will be empty no later.
+pub spec fn has_fallen(estimate: Estimate, before: Estimate, now: Int) -> Bool {
+  estimate.seconds_left <= before.seconds_left or now + estimate.seconds_left <= before.empty_at
+}
+
+pub spec fn has_been_steady(power: Power, cluster: Cluster, now: Int) -> Bool {
+  power.mains_since is some(since) and since + cluster.policy.steady_time <= now
 }
