@@ -8,7 +8,7 @@ import ./planning/power { Power, Reading, seconds_left }
 import ./planning/proposals { Conditions, propose }
 import ./planning/restart
 import ./planning/rules { has_been_steady, has_fallen, is_ended_by, nothing_is_presumed_gone }
-import ./planning/rules { place_of, was_safe }
+import ./planning/rules { covers_full_load, is_no_restart, is_up, lasts_for, place_of, was_safe }
 import ./planning/timetable { Plan, Timetable, is_no_later }
 
 pub type BadReading = clock_went_back
@@ -21,13 +21,17 @@ pub type Planner {
   power: Power = Power {},
   now: Seconds = 0,
 }
-  claim @ledger.services.size == @cluster.services.size
+  claim @ledger.services.size == @cluster.services.size == @goals.is_kept_up.size
   claim every method {
     identical(@cluster, old @cluster) and identical(@timetable, old @timetable)
   }
 
 // Begins from what's running now, which may be anything from the whole cluster to nothing.
 export fn Planner.new(setup: Setup, census: Census) -> Planner fails BadSetup | BadCensus {
+  claim if succeeds {
+    result.power == Power {} and not result.goals.is_kept_up.has(true)
+  }
+
   cluster = Cluster(setup)
   ledger = Ledger(cluster, census)
   Planner { cluster, timetable: Timetable(cluster), ledger, goals: Goals(ledger) }
@@ -55,7 +59,7 @@ export fn Planner.step(edit self, reading: Reading) -> List<Order> fails BadRead
 
   claim if succeeds and not reading.is_on_mains and reading.draw > 0 {
     @power.outage is some(estimate)
-      and estimate.seconds_left == reading.charge * 36 / (reading.draw * 10)
+      and lasts_for(reading.charge, reading.draw, estimate.seconds_left)
   }
 
   // **No postponing.** An outage is only forgotten once mains is steady, and until then, a falling
@@ -71,6 +75,25 @@ export fn Planner.step(edit self, reading: Reading) -> List<Order> fails BadRead
     }
   }
 
+  // **Restart.** Without steady power and a charge for a full shutdown, only a move is finished.
+  claim if succeeds
+      and not (has_been_steady(@power, @cluster, reading.now)
+        and covers_full_load(reading, @cluster, @timetable.shutdown_time)) {
+    every order in result { is_no_restart(order.action, old @goals.is_kept_up) }
+  }
+
+  claim every at, is_kept in @goals.is_kept_up {
+    if is_kept {
+      (old @goals.is_kept_up)[at] or is_up((old @ledger.services)[at])
+    }
+  }
+
+  claim if succeeds and @plan() is some(plan) {
+    every at, stop_at in plan.stop_at {
+      if reading.now >= stop_at { @goals.is_given_up(at) }
+    }
+  }
+
   if reading.now < @now { fail :clock_went_back }
   @now = reading.now
   left = seconds_left(reading.charge, @draw(reading))
@@ -80,6 +103,7 @@ export fn Planner.step(edit self, reading: Reading) -> List<Order> fails BadRead
   may_restart = @may_restart(reading)
   if plan is some(due) { @goals.follow(@cluster, @ledger, due, @now) }
   if may_restart { @goals.recover(@cluster, @ledger, @now) }
+  @goals.note_what_is_up(@ledger)
 
   conditions = Conditions {
     now: @now,
@@ -89,15 +113,14 @@ export fn Planner.step(edit self, reading: Reading) -> List<Order> fails BadRead
     shutdown_time: @timetable.shutdown_time,
   }
 
-  orders = @ledger.issue(@cluster, propose(@cluster, @ledger, @goals, conditions), @now)
-  @goals.note_moves(orders)
-  orders
+  @ledger.issue(@cluster, propose(@cluster, @ledger, @goals, conditions), @now)
 }
 
 // Reports that an order's action is complete, however late. Returns false, and changes nothing, if
 // the order is unknown, was confirmed already, or has been overtaken by a later one.
 export fn Planner.confirm(edit self, order_id: Int) -> Bool {
   claim if not result { identical(self, old self) }
+  claim identical(self, Planner { ..old self, ledger: @ledger })
 
   // **One place.**
   claim every at in 0..@ledger.services.size {
@@ -130,6 +153,11 @@ export fn Planner.restart_charge(self) -> Int {
 }
 
 fn Planner.may_restart(self, reading: Reading) -> Bool {
+  claim if result {
+    has_been_steady(@power, @cluster, reading.now)
+      and covers_full_load(reading, @cluster, @timetable.shutdown_time)
+  }
+
   @power.is_steady(reading.now, @cluster.policy.steady_time)
     and reading.charge >= restart.charge_needed(@cluster, @timetable.shutdown_time, reading.draw)
 }

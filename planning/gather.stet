@@ -8,6 +8,8 @@ import ./cluster { Cluster }
 // Returns a placement of the same services that draws less power, or `places` if it finds none.
 // Services only move to machines that are on.
 pub fn gather(cluster: Cluster, places: [Int?], is_on: [Bool]) -> List<Int?> {
+  claim has_same_services(result, places)
+
   hungriest_first = List
     .filled_by(is_on.size, machine => machine)
     .filter(machine => cluster.daemon_machine != machine)
@@ -32,6 +34,10 @@ pub fn gather(cluster: Cluster, places: [Int?], is_on: [Bool]) -> List<Int?> {
   best
 }
 
+pub spec fn has_same_services(a: [Int?], b: [Int?]) -> Bool {
+  a.size == b.size and every at in 0..a.size { (a[at] is none) == (b[at] is none) }
+}
+
 pub fn is_in_use(cluster: Cluster, places: [Int?], machine: Int) -> Bool {
   cluster.daemon_machine == machine or places.has(some(machine))
 }
@@ -50,8 +56,12 @@ data Mover { service: Int, choices: List<Int> }
 // Moves every service off the machines that aren't kept, and leaves the others where they are.
 // Those with the fewest choices go first, and then the largest.
 fn pack(cluster: Cluster, places: [Int?], is_kept: [Bool]) -> List<Int?>? {
+  claim if result is some(packed) { has_same_services(packed, places) }
+
   var movers = List<Mover>()
   for at, service in cluster.services {
+    invariant every mover in movers { places.get(mover.service) is some(some(_)) }
+
     if places[at] is some(place) and not is_kept[place] {
       choices = List
         .filled_by(is_kept.size, machine => machine)
@@ -66,6 +76,8 @@ fn pack(cluster: Cluster, places: [Int?], is_kept: [Bool]) -> List<Int?>? {
   var packed = copy places
   var free = List.filled_by(is_kept.size, machine => cluster.free_memory(places, machine))
   for mover in movers {
+    invariant has_same_services(packed, places)
+
     memory = cluster.services[mover.service].memory
     machine = try mover.choices.first_where(choice => memory <= free[choice])
     packed[mover.service] = machine

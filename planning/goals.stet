@@ -2,25 +2,42 @@
 
 import ./cluster { Cluster, Seconds }
 import ./gather { gather }
-import ./ledger { Ledger, Order }
+import ./ledger { Ledger }
+import ./rules { is_up }
 import ./timetable { Plan }
 
 pub type Goals {
   // The machine that each service should run on, or none if it should be stopped.
   pub readonly targets: List<Int?>,
-  // Whether each service was stopped only to make a move, and hasn't been started since.
-  pub readonly is_moving: List<Bool>,
+  // Whether each service has been up since it was last given up. If one of those is stopped, it's
+  // in the middle of a move, and starting it again isn't a restart.
+  pub readonly is_kept_up: List<Bool>,
   pub readonly is_gathered: Bool = false,
 }
 
 pub fn Goals.new(ledger: Ledger) -> Goals {
-  Goals { targets: ledger.places(), is_moving: List.filled(ledger.services.size, false) }
+  Goals { targets: ledger.places(), is_kept_up: List.filled(ledger.services.size, false) }
+}
+
+pub spec fn Goals.is_given_up(self, service: Int) -> Bool {
+  0 <= service < min(@targets.size, @is_kept_up.size)
+    and @targets[service] is none
+    and not @is_kept_up[service]
 }
 
 // Does whatever is due. None of it is undone if the estimate rises, as it does when the load falls.
 pub fn Goals.follow(edit self, cluster: Cluster, ledger: Ledger, plan: Plan, now: Seconds) {
+  claim @is_kept_up.size == old @is_kept_up.size
+  claim every at, is_kept in @is_kept_up {
+    if is_kept { (old @is_kept_up)[at] }
+  }
+
+  claim every at, stop_at in plan.stop_at {
+    if now >= stop_at { @is_given_up(at) }
+  }
+
   for service, stop_at in plan.stop_at {
-    if now >= stop_at { (@targets[service], @is_moving[service]) = (none, false) }
+    if now >= stop_at { (@targets[service], @is_kept_up[service]) = (none, false) }
   }
 
   // This goes ahead even if there's no time to start the services again. Calling it off would let
@@ -28,7 +45,7 @@ pub fn Goals.follow(edit self, cluster: Cluster, ledger: Ledger, plan: Plan, now
   if now >= plan.gather_at and not @is_gathered {
     for service, state in ledger.services {
       // What's still waiting for a restart can't have one on battery, so it needs no machine.
-      if not state.is_active() and not @is_moving[service] { @targets[service] = none }
+      if not state.is_active() and not @is_kept_up[service] { @targets[service] = none }
     }
 
     @targets = gather(cluster, @targets, ledger.machines.map(state => state is :on))
@@ -36,13 +53,19 @@ pub fn Goals.follow(edit self, cluster: Cluster, ledger: Ledger, plan: Plan, now
   }
 }
 
-pub fn Goals.note_moves(edit self, orders: [Order]) {
-  for order in orders {
-    match order.action {
-      :stop(placement) => @is_moving[placement.service] = @targets[placement.service] is not none
-      :start(placement) => @is_moving[placement.service] = false
-      :power_off(_) | :power_on(_) => {}
-    }
+pub fn Goals.note_what_is_up(edit self, ledger: Ledger) {
+  proved require @is_kept_up.size == ledger.services.size
+  claim @is_kept_up.size == old @is_kept_up.size
+  claim every at, is_kept in @is_kept_up {
+    if is_kept { (old @is_kept_up)[at] or is_up(ledger.services[at]) }
+  }
+
+  claim every at in 0..@is_kept_up.size {
+    if (old self).is_given_up(at) { @is_given_up(at) }
+  }
+
+  for service, state in ledger.services {
+    if state.is_active() and @targets[service] is not none { @is_kept_up[service] = true }
   }
 }
 

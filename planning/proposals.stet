@@ -5,6 +5,7 @@ import ./cluster { Cluster, Seconds }
 import ./gather { is_in_use }
 import ./goals { Goals }
 import ./ledger { Action, Ledger, Placement }
+import ./rules { is_no_restart }
 
 // What the power supply calls for, and allows.
 pub data Conditions {
@@ -23,6 +24,10 @@ pub fn propose(
   goals: Goals,
   conditions: Conditions,
 ) -> List<Action> {
+  claim if not conditions.may_restart {
+    every action in result { is_no_restart(action, goals.is_kept_up) }
+  }
+
   is_leaving = find_leavers(cluster, ledger, goals, conditions.now)
   var actions = List<Action>()
   for service, state in ledger.services {
@@ -43,7 +48,7 @@ pub fn propose(
   for at, service in cluster.services {
     machine = goals.targets[at] else continue
     has_time = conditions.seconds_left >= service.start_time + conditions.shutdown_time
-    if (conditions.may_restart or (goals.is_moving[at] and has_time))
+    if (conditions.may_restart or (goals.is_kept_up[at] and has_time))
         and not service.needs.any(need => is_leaving[need]) {
       actions.push(:start(Placement { service: at, machine }))
     }

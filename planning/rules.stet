@@ -3,7 +3,7 @@
 
 import ./cluster { Cluster }
 import ./ledger { Action, Ledger, Placement, ServiceState }
-import ./power { Estimate, Power }
+import ./power { Estimate, Power, Reading }
 
 // The rules that an order has to obey, given the services' states before and after its step.
 pub spec fn was_safe(
@@ -80,4 +80,25 @@ pub spec fn has_fallen(estimate: Estimate, before: Estimate, now: Int) -> Bool {
 
 pub spec fn has_been_steady(power: Power, cluster: Cluster, now: Int) -> Bool {
   power.mains_since is some(since) and since + cluster.policy.steady_time <= now
+}
+
+// The charge would last for `seconds` with every machine at full load, and at the present draw.
+pub spec fn covers_full_load(reading: Reading, cluster: Cluster, seconds: Int) -> Bool {
+  full_load = cluster.policy.other_watts + cluster.machines.sum(machine => machine.watts)
+  reading.charge * 36 >= max(full_load, reading.draw) * seconds * 10
+}
+
+pub spec fn is_no_restart(action: Action, is_kept_up: [Bool]) -> Bool {
+  match action {
+    :start(placement) => is_kept_up.get(placement.service) == true
+    :power_on(_) => false
+    :stop(_) | :power_off(_) => true
+  }
+}
+
+pub spec fn is_up(state: ServiceState) -> Bool { state is :starting(_) | :running(_) }
+
+// The charge lasts for that many whole seconds, and no more.
+pub spec fn lasts_for(charge: Int, watts: Int, seconds: Int) -> Bool {
+  seconds * watts * 10 <= charge * 36 < (seconds + 1) * watts * 10
 }
