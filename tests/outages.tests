@@ -1,6 +1,9 @@
 // Runs generated clusters through generated outages. World checks each order as it's given.
 
-import ../planning/cluster { Importance, Machine, Policy, Service, Setup }
+import ../outage { Planner }
+import ../planning/cluster { BadSetup, Importance, Machine, Policy, Service, Setup }
+import ../planning/power { Reading }
+import ../planning/samples { all_at_home }
 import ./world { Pace, World }
 
 type Position = Int where 0 <= it <= 2
@@ -165,5 +168,32 @@ test "nothing is planned for later while the estimate falls" (shape: Shape, fall
     plan = world.planner.plan() else panic("it's on battery")
     expect plan.gather_at <= before.gather_at and plan.power_off_at <= before.power_off_at
     for at, stop_at in plan.stop_at { expect stop_at <= before.stop_at[at] }
+  }
+}
+
+// Positions are folded into range, since a setup with a bad one is refused before anything runs.
+test "no amounts or readings make the planner panic" (
+  machines: [Machine; 3],
+  drawn: [Service; 4],
+  policy: Policy,
+  readings: List<(Reading, Bool)>,
+) {
+  services = List.filled_by(4, at => Service {
+    ..drawn[at],
+    home: drawn[at].home.floor_mod(3),
+    can_move_to: drawn[at].can_move_to.map(machine => machine.floor_mod(3)),
+    needs: drawn[at].needs.map(need => need.floor_mod(4)).filter(need => need < at),
+  })
+
+  setup = Setup { machines: copy machines[..], services, policy, daemon_machine: none }
+  var planner = Planner(setup, all_at_home(setup)) catch BadSetup(problem) {
+    expect problem is :no_poll_time | :machine_without_watts(_) | :machine_over_memory(_)
+    return
+  }
+
+  for (reading, is_obeyed) in readings.sorted_by(pair => pair.0.now) {
+    for order in planner.step(reading) {
+      if is_obeyed { expect planner.confirm(order.id) }
+    }
   }
 }
