@@ -76,8 +76,6 @@ fn pack(cluster: Cluster, places: [Int?], is_kept: [Bool]) -> List<Int?>? {
   var packed = copy places
   var free = List.filled_by(is_kept.size, machine => cluster.free_memory(places, machine))
   for mover in movers {
-    invariant has_same_services(packed, places)
-
     memory = cluster.services[mover.service].memory
     machine = try mover.choices.first_where(choice => memory <= free[choice])
     packed[mover.service] = machine

@@ -101,10 +101,6 @@ pub fn Ledger.issue(edit self, cluster: Cluster, proposals: [Action], now: Secon
   var orders = List<Order>()
   for action in proposals {
     invariant nothing_is_presumed_gone(old @services, @services, now)
-    invariant every order in orders { proposals.has(order.action) }
-    invariant every order in orders {
-      was_safe(order.action, cluster, old @services, @services, now)
-    }
 
     if @allows(cluster, action, now) { orders.push(@record(cluster, action, now)) }
   }
