@@ -32,13 +32,26 @@ export fn Planner.new(setup: Setup, census: Census) -> Planner fails BadSetup | 
     result.power == Power {} and not result.goals.is_kept_up.has(true)
   }
 
+  // What the other claims know of each service is what the daemon said.
+  claim if succeeds {
+    result.cluster.services.size == setup.services.size == census.services_running_on.size
+      and every at, service in setup.services {
+        result.cluster.services[at].needs == service.needs
+          and result.cluster.services[at].stop_time == service.stop_time
+          and place_of(result.ledger.services[at]) == census.services_running_on[at]
+          and result.ledger.services[at] is not :stopping(_)
+      }
+  }
+
   cluster = Cluster(setup)
   ledger = Ledger(cluster, census)
   Planner { cluster, timetable: Timetable(cluster), ledger, goals: Goals(ledger) }
 }
 
 // Takes a reading, and returns the orders to carry out now. Call it at least once in every
-// `poll_time`. Each order is given once, so keep trying until it's done, and then confirm it.
+// `poll_time`. Each order is given once, so keep trying until it's done, and then confirm it. An
+// order replaces any unfinished one for the same service or machine, and a power-off replaces those
+// for the machine's services too.
 export fn Planner.step(edit self, reading: Reading) -> List<Order> fails BadReading {
   claim fails == (reading.now < old @now)
   claim if fails { identical(self, old self) }
@@ -82,6 +95,7 @@ export fn Planner.step(edit self, reading: Reading) -> List<Order> fails BadRead
     every order in result { is_no_restart(order.action, old @goals.is_kept_up) }
   }
 
+  // To count as moving, a service has to have been up since it was last due to stop.
   claim every at, is_kept in @goals.is_kept_up {
     if is_kept {
       (old @goals.is_kept_up)[at] or is_up((old @ledger.services)[at])
@@ -121,6 +135,11 @@ export fn Planner.step(edit self, reading: Reading) -> List<Order> fails BadRead
 export fn Planner.confirm(edit self, order_id: Int) -> Bool {
   claim if not result { identical(self, old self) }
   claim identical(self, Planner { ..old self, ledger: @ledger })
+
+  // **Storage.** A report can't make a service time out.
+  claim every at, state in @ledger.services {
+    if state is :stopping(_) { state == (old @ledger.services)[at] }
+  }
 
   // **One place.**
   claim every at in 0..@ledger.services.size {

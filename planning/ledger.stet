@@ -182,6 +182,10 @@ pub fn Ledger.confirm(edit self, order: Int) -> Bool {
   claim @services.size == old @services.size
   claim if not result { identical(self, old self) }
 
+  claim every at, state in @services {
+    if state is :stopping(_) { state == (old @services)[at] }
+  }
+
   // **One place.** A service only leaves a machine when its own stop, or that machine's power-off,
   // is confirmed.
   claim every at in 0..@services.size {

@@ -16,7 +16,8 @@ pub spec fn was_safe(
   before.size == after.size == cluster.services.size and match action {
     // **Storage.** Every user had stopped or timed out, and isn't started in the same step.
     :stop(Placement { service, .. }) => 0 <= service < after.size
-      and after[service] is :stopping(_)
+      and after[service] is :stopping(stop)
+      and stop.deadline == now + cluster.services[service].stop_time
       and every user in 0..after.size {
         if cluster.services[user].needs.has(service) {
           is_gone(before[user], now) and is_gone(after[user], now)
@@ -40,7 +41,7 @@ pub spec fn nothing_is_presumed_gone(
   now: Int,
 ) -> Bool {
   after.size == before.size and every at in 0..after.size {
-    (if is_gone(after[at], now) { after[at] == before[at] })
+    (if is_gone(after[at], now) or before[at] is :stopping(_) { after[at] == before[at] })
       and (before[at] is :stopped or place_of(after[at]) == place_of(before[at]))
   }
 }
