@@ -20,3 +20,23 @@
 4. No service runs in two places, even if it hangs or a report comes late or twice.
 5. If the estimate holds, every machine is off before the battery is empty, even if services hang.
 6. Once the power is back for good, everything runs at home again.
+
+## Other rules that a user would notice
+- Any service that another needs is treated as storage. When it moves, its users stop and start too.
+- A service has timed out once more than its `stop_time` has passed since it was told to stop.
+- What has come due isn't called off by a rising estimate or by unsteady mains, so one very low reading
+  can shut everything down until the power is steady.
+- The ride-through delays shedding and gathering, but never a service's last chance to stop. Flickers
+  share one ride-through until mains has been steady.
+- Optional services never outlast normal ones, even if `shed_ahead` is less than `gather_ahead`.
+- A draw of 0 means unknown, and the full load of the machines that aren't off is used instead.
+- Gathering happens once in an outage, and only moves services if that lowers the machines' rated watts.
+- A move that turns out to have no time left becomes an early stop. It isn't called off.
+- Moves wait while a hung service holds memory that one of them needs.
+- A service that hangs on a machine which stays on isn't started again until its stop is confirmed.
+- The daemon's machine stays on until the last moment, and is the last to be powered off.
+- The charge for a restart also covers the slowest boot or start, and the present draw if that's more
+  than the full load. A new planner waits for steady power too.
+- A restart powers on every machine and starts every service, including those that the census found off.
+- Services wait for all the machines to boot. If one is overdue, its essential services run elsewhere if
+  they can, and go home when it's confirmed. A machine whose power-off isn't confirmed is never powered on.
