@@ -45,7 +45,8 @@ The rules depend on the daemon doing its part:
 - Confirm only what's true. A stop is complete when no process of the service is left or about to start,
   and a power-off when the machine is really off. A confirmation is welcome however late it is.
 - Let nothing else start these services, such as a machine's own boot scripts.
-- After the daemon restarts, take a new census, and forget the old orders' ids.
+- After the daemon restarts, cancel the old commands or let them end, and only then take a new census. The
+  planner would never hear of a stop or a power-off that ended later. Forget the old ids, which begin again at 1.
 - If the daemon runs on one of the machines, arrange for that one to boot when mains returns.
 
 Make `gather_ahead` comfortably longer than your moves take, and `margin` large enough for your gauge's error.

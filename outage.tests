@@ -286,3 +286,20 @@ test "gathering doesn't start what a flicker kept from restarting" {
   expect planner.settle(battery(160, 670)).filter(action => action is :start(_))
     == [start(dns, nas)]
 }
+
+test "a service that's found where it isn't allowed is never started there" {
+  var setup = closet()
+  setup.services[home_control].can_move_to = []
+  var census = all_at_home(setup)
+  census.services_running_on[home_control] = nas
+  var planner = Planner(setup, census)
+  _ = planner.obey(battery(0, 730))
+
+  // It has to stop, since its database moves.
+  actions = planner.settle(battery(30, 700))
+  expect actions.has(stop(home_control, nas)) and not actions.has(start(home_control, nas))
+
+  _ = planner.obey(mains(100, 700))
+  _ = planner.settle(mains(220, 700))
+  expect planner.is_all_at_home()
+}

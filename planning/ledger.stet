@@ -133,6 +133,7 @@ fn Ledger.may_start(self, cluster: Cluster, placement: Placement) -> Bool {
   service = cluster.services[placement.service]
   @services[placement.service] is :stopped
     and @machines[placement.machine] is :on
+    and service.can_run_on(placement.machine)
     and service.needs.all(need => @services[need] is :running(_))
     and service.memory <= cluster.free_memory(@places(), placement.machine)
 }

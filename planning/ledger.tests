@@ -1,5 +1,5 @@
 import ./samples { all_at_home, closet, database, dns, games, home_control, mini, nas, start, stop }
-import ./samples { tower }
+import ./samples { photos, tower }
 
 fn running_closet() -> Ledger { Ledger(Cluster(closet()), all_at_home(closet())) }
 
@@ -71,6 +71,13 @@ test "a start waits for the service's needs, its machine and its memory" {
 
   ledger.carry_out(stop(dns, mini))
   expect ledger.propose(start(dns, nas), 0) is none
+}
+
+test "a service starts only where it's allowed" {
+  var ledger = running_closet()
+  ledger.carry_out(stop(photos, nas))
+  expect ledger.propose(start(photos, tower), 0) is none
+  ledger.carry_out(start(photos, nas))
 }
 
 test "the daemon's machine is powered off last" {

@@ -2,6 +2,7 @@
 
 import ../outage { Planner }
 import ../planning/cluster { BadSetup, Importance, Machine, Policy, Service, Setup }
+import ../planning/ledger { Census }
 import ../planning/power { Reading }
 import ../planning/samples { all_at_home }
 import ./world { Pace, World }
@@ -23,6 +24,11 @@ data ServiceShape {
   needs: [Position?; 2],
 }
 
+// A service may be found anywhere, even where it isn't allowed, doesn't fit or lacks its needs.
+type Whereabouts = at_home | stopped | on(Position)
+
+data Found { is_off: [Bool; 3], services: [Whereabouts; 6] }
+
 data Shape {
   machines: [MachineShape; 3],
   services: [ServiceShape; 6],
@@ -33,6 +39,8 @@ data Shape {
   shed_ahead: Long,
   gather_ahead: Long,
   steady_time: Short,
+  // What the first census finds, or none if everything is running at home.
+  found: Found?,
 }
 
 fn Shape.setup(self) -> Setup {
@@ -73,14 +81,38 @@ fn Shape.setup(self) -> Setup {
   Setup { machines, services, policy, daemon_machine: @daemon_machine.map(machine => Int(machine)) }
 }
 
+fn Shape.world(self) -> World {
+  setup = @setup()
+  found = @found else return World(setup, all_at_home(setup))
+  machines_on = List.filled_by(3, at => setup.daemon_machine == at or not found.is_off[at])
+  services_running_on: List<Int?> = List.filled_by(6, at => {
+    machine = match found.services[at] {
+      :at_home => setup.services[at].home
+      :stopped => return none
+      :on(position) => Int(position)
+    }
+
+    if machines_on[machine] { some(machine) } else { none }
+  })
+
+  World(setup, Census { machines_on, services_running_on })
+}
+
+type Prelude = nothing | free_hung_commands | restart_daemon(Bool)
+
 // A stretch of time in which the power and the pace of commands stay the same.
-data Spell { is_on_mains: Bool, left: Long, polls: Short, pace: Pace, frees_hung: Bool }
+data Spell { prelude: Prelude, is_on_mains: Bool, left: Long, polls: Short, pace: Pace }
 
 fn after_spells(shape: Shape, spells: [Spell]) -> World {
-  var world = World(shape.setup())
+  var world = shape.world()
   for spell in spells {
     world.pace = spell.pace
-    if spell.frees_hung { world.free_hung_commands() }
+    match spell.prelude {
+      :nothing => {}
+      :free_hung_commands => world.free_hung_commands()
+      :restart_daemon(lets_commands_end) => world.restart_daemon(lets_commands_end)
+    }
+
     for poll in 0..=spell.polls {
       world.poll(spell.is_on_mains, spell.left)
       world.report_stale(poll)
@@ -133,7 +165,7 @@ test "whatever has happened, every machine is off before the battery is empty" (
 test "essential services run until the final shutdown, and the rest have stopped by then" (
   shape: Shape,
 ) {
-  var world = World(Shape { ..shape, gather_ahead: 300 }.setup())
+  var world = Shape { ..shape, gather_ahead: 300, found: none }.world()
 
   // The final shutdown begins with at most 117 s left.
   while world.now < 400 {
@@ -157,7 +189,7 @@ test "essential services run until the final shutdown, and the rest have stopped
 }
 
 test "nothing is planned for later while the estimate falls" (shape: Shape, falls: List<Short>) {
-  var world = World(shape.setup()), left = 400
+  var world = shape.world(), left = 400
   world.poll(false, left)
   for fall in falls {
     before = world.planner.plan() else panic("it's on battery")

@@ -29,18 +29,39 @@ pub type World {
   mains_since: Int? = none,
 }
 
-pub fn World.new(setup: Setup) -> World {
-  machines_on = setup.machines.map(_ => true)
-  services_running_on = setup.services.map(service => some(service.home))
+pub fn World.new(setup: Setup, census: Census) -> World {
+  var processes = List<(Int, Int)>()
+  for service, place in census.services_running_on {
+    if place is some(machine) { processes.push((service, machine)) }
+  }
+
   World {
     setup,
-    planner: Planner(setup, Census { machines_on, services_running_on }),
-    processes: List.filled_by(setup.services.size, at => (at, setup.services[at].home)),
-    has_power: machines_on,
-    is_ready: setup.services.map(_ => true),
+    planner: Planner(setup, census),
+    processes,
+    has_power: census.machines_on,
+    is_ready: census.services_running_on.map(place => place is not none),
     told_to_stop_at: List.filled(setup.services.size, none),
     may_be_moving: setup.services.map(_ => false),
   }
+}
+
+// Starts a new daemon, which knows nothing but its census. The old one's commands have ended or
+// been canceled by then, so a service that hung is found running.
+pub fn World.restart_daemon(edit self, lets_commands_end: Bool) {
+  while lets_commands_end and @jobs.find_where(job => job.done_at is not none) is some(at) {
+    @finish(@jobs.remove(at).order)
+  }
+
+  // The daemon's own machine boots by itself.
+  if @setup.daemon_machine is some(machine) { @has_power[machine] = true }
+  services_running_on = List.filled_by(
+    @setup.services.size,
+    at => @processes.first_where(process => process.0 == at).map(process => process.1),
+  )
+
+  census = Census { machines_on: @has_power, services_running_on }
+  self = World { ..World(@setup, census), now: @now, pace: @pace }
 }
 
 pub fn World.full_load(self) -> Int { @setup.machines.sum(machine => Int(machine.watts)) }
