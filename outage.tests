@@ -303,3 +303,33 @@ test "a service that's found where it isn't allowed is never started there" {
   _ = planner.settle(mains(220, 700))
   expect planner.is_all_at_home()
 }
+
+test "with no draw reported, a machine counts until its power-off is confirmed" {
+  var setup = closet()
+  setup.policy.other_watts = 20
+  services_running_on: List<Int?> = [nas, none, none, none, none, none]
+  var planner = Planner(setup, Census { machines_on: [true, true, false], services_running_on })
+  expect planner.obey(Reading { ..battery(0, 730), draw: 0 }) == []
+
+  [power_off] = planner.step(Reading { ..battery(30, 700), draw: 0 }) else panic("tower is spare")
+  expect planner.obey(Reading { ..battery(40, 690), draw: 0 }) == []
+  expect planner.plan()?.empty_at == 730
+
+  expect planner.confirm(power_off.id)
+  expect planner.obey(Reading { ..battery(50, 680), draw: 0 }) == []
+  expect planner.plan()?.empty_at == 50 + 680 * 180 / (40 + 20)
+}
+
+test "a machine that hangs as it halts is powered on only once it's known to be off" {
+  services_running_on: List<Int?> = List.filled(6, none)
+  var planner = Planner(closet(), Census { machines_on: [true, false, true], services_running_on })
+  _ = planner.obey(battery(0, 730))
+  [power_off] = planner.step(battery(30, 700)) else panic("mini is spare")
+
+  _ = planner.obey(mains(40, 3600))
+  expect not planner.settle(mains(160, 3600)).has(:power_on(mini))
+  expect planner.ledger.places() == [nas, tower, tower, nas, nas, tower]
+
+  expect planner.confirm(power_off.id)
+  expect planner.settle(mains(170, 3600)) == [:power_on(mini), stop(dns, nas), start(dns, mini)]
+}

@@ -5,7 +5,7 @@ import ../planning/cluster { BadSetup, Importance, Machine, Policy, Service, Set
 import ../planning/ledger { Census }
 import ../planning/power { Reading }
 import ../planning/samples { all_at_home }
-import ./world { Pace, World }
+import ./world { Load, Pace, World }
 
 type Position = Int where 0 <= it <= 2
 type Short = Int where 0 <= it <= 12
@@ -39,6 +39,8 @@ data Shape {
   shed_ahead: Long,
   gather_ahead: Long,
   steady_time: Short,
+  other_watts: Short,
+  load: Load,
   // What the first census finds, or none if everything is running at home.
   found: Found?,
 }
@@ -75,7 +77,7 @@ fn Shape.setup(self) -> Setup {
     shed_ahead: u32(@shed_ahead),
     gather_ahead: u32(@gather_ahead),
     steady_time: u32(@steady_time),
-    other_watts: 0,
+    other_watts: u32(10 * @other_watts),
   }
 
   Setup { machines, services, policy, daemon_machine: @daemon_machine.map(machine => Int(machine)) }
@@ -83,10 +85,16 @@ fn Shape.setup(self) -> Setup {
 
 fn Shape.world(self) -> World {
   setup = @setup()
-  found = @found else return World(setup, all_at_home(setup))
-  machines_on = List.filled_by(3, at => setup.daemon_machine == at or not found.is_off[at])
+  var world =
+    World(setup, if @found is some(found) { found.census(setup) } else { all_at_home(setup) })
+  world.load = @load
+  world
+}
+
+fn Found.census(self, setup: Setup) -> Census {
+  machines_on = List.filled_by(3, at => setup.daemon_machine == at or not @is_off[at])
   services_running_on: List<Int?> = List.filled_by(6, at => {
-    machine = match found.services[at] {
+    machine = match @services[at] {
       :at_home => setup.services[at].home
       :stopped => return none
       :on(position) => Int(position)
@@ -95,7 +103,7 @@ fn Shape.world(self) -> World {
     if machines_on[machine] { some(machine) } else { none }
   })
 
-  World(setup, Census { machines_on, services_running_on })
+  Census { machines_on, services_running_on }
 }
 
 type Prelude = nothing | free_hung_commands | restart_daemon(Bool)
@@ -159,7 +167,54 @@ test "whatever has happened, every machine is off before the battery is empty" (
     if world.now == off_by { break }
   }
 
-  expect world.has_power == [false, false, false]
+  // A machine that hangs has been told to power off, and doesn't hold up the others.
+  expect world.has_power == world.stuck_machines()
+}
+
+// Mains is on or off for a while, and commands keep to their times unless a service hangs.
+data Stretch { is_on_mains: Bool, polls: Short, pace: Timely, frees_hung: Bool }
+  where pace != :all_hung
+
+// The charge is in watt-seconds.
+data Battery { charge: Int, charger_watts: Int }
+
+// Drains or charges the battery for one poll, and expects the margin to be left while anything is
+// on.
+fn World.live_through_poll(edit self, edit battery: Battery, is_on_mains: Bool) {
+  @read(is_on_mains, u32(battery.charge * 10 / 36))
+  @wait(0)  // What takes no time draws nothing.
+  for _ in 0..@setup.policy.poll_time {
+    battery.charge =
+      max(battery.charge + if is_on_mains { battery.charger_watts } else { -@draw() }, 0)
+    if @has_power.has(true) { expect battery.charge > @setup.policy.margin * @least_draw() }
+    @wait(1)
+  }
+}
+
+fn World.least_draw(self) -> Int {
+  @setup.policy.other_watts + (@setup.machines.map(machine => machine.watts).min() else 0)
+}
+
+test "however mains comes and goes, the battery never runs out under a machine" (
+  shape: Shape,
+  stretches: [Stretch; 8],
+  extra: Short,
+  charger_watts: Long,
+) {
+  var world = shape.world()
+
+  // It begins with little more than a shutdown needs, so that restarts have to wait for the
+  // charger.
+  var battery = Battery { charge: (106 + shape.margin + extra) * world.draw(), charger_watts }
+  for stretch in stretches {
+    world.pace = stretch.pace
+    if stretch.frees_hung { world.free_hung_commands() }
+    for _ in 0..=stretch.polls * stretch.polls {
+      world.live_through_poll(edit battery, stretch.is_on_mains)
+    }
+  }
+
+  while world.has_power.has(true) { world.live_through_poll(edit battery, false) }
 }
 
 test "essential services run until the final shutdown, and the rest have stopped by then" (

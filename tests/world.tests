@@ -7,7 +7,11 @@ import ../planning/ledger { Action, Census, Order }
 import ../planning/power { Reading }
 
 // How long commands take. A late one takes three times its allowance.
-pub type Pace = quick | on_the_limit | late | hung
+pub type Pace = quick | on_the_limit | late | services_hung | all_hung
+
+// The draw stays at full load, or falls as machines go off. An unreported one falls, but reads
+// as 0.
+pub type Load = constant | falling | unreported
 
 data Job { order: Order, done_at: Int? }
 
@@ -18,8 +22,8 @@ pub type World {
   // Each pair is a service, and a machine on which some process of it may exist.
   pub readonly processes: List<(Int, Int)>,
   pub readonly has_power: List<Bool>,
-  // Services can hang. Machines are only ever slow.
   pub pace: Pace = :quick,
+  pub load: Load = :constant,
   is_ready: List<Bool>,
   told_to_stop_at: List<Int?>,
   // Stopped by an order, and not yet started again or past its planned stop.
@@ -61,18 +65,34 @@ pub fn World.restart_daemon(edit self, lets_commands_end: Bool) {
   )
 
   census = Census { machines_on: @has_power, services_running_on }
-  self = World { ..World(@setup, census), now: @now, pace: @pace }
+  self = World { ..World(@setup, census), now: @now, pace: @pace, load: @load }
 }
 
-pub fn World.full_load(self) -> Int { @setup.machines.sum(machine => Int(machine.watts)) }
+pub fn World.full_load(self) -> Int {
+  @setup.policy.other_watts + @setup.machines.sum(machine => Int(machine.watts))
+}
 
-// Gives the planner a reading by which the battery would last `left` seconds at full load.
+pub fn World.draw(self) -> Int {
+  var watts = @full_load()
+  for at, machine in @setup.machines {
+    if @load != :constant and not @has_power[at] { watts -= machine.watts }
+  }
+
+  watts
+}
+
+// Gives the planner a reading by which the battery would last `left` seconds. That's at the present
+// draw on battery, and at full load on mains.
 pub fn World.poll(edit self, is_on_mains: Bool, left: Int) {
+  watts = if is_on_mains { @full_load() } else { @draw() }
+  @read(is_on_mains, u32((left * watts * 10).ceil_div(36)))
+}
+
+pub fn World.read(edit self, is_on_mains: Bool, charge: u32) {
   @mains_since = if is_on_mains { @mains_since else @now } else { none }
-  charge = u32((left * @full_load() * 10).ceil_div(36))
-  reading = Reading { now: u32(@now), is_on_mains, charge, draw: u32(@full_load()) }
-  orders = @planner.step(reading)
-  for order in orders { @begin(order, left) }
+  draw = if @load == :unreported { 0 } else { @draw() }
+  orders = @planner.step(Reading { now: u32(@now), is_on_mains, charge, draw: u32(draw) })
+  for order in orders { @begin(order, charge) }
 
   if @planner.plan() is some(plan) {
     for service, stop_at in plan.stop_at {
@@ -90,6 +110,14 @@ pub fn World.wait(edit self, seconds: Int) {
 
 pub fn World.free_hung_commands(edit self) {
   for edit job in @jobs { job.done_at = job.done_at else @now }
+}
+
+// Says, for each machine, whether it has been told to power off and has hung.
+pub fn World.stuck_machines(self) -> List<Bool> {
+  List.filled_by(
+    @has_power.size,
+    at => @jobs.any(job => job.order.action == :power_off(at) and job.done_at is none),
+  )
 }
 
 // Reports an order again, or one that a later order has replaced.
@@ -120,14 +148,15 @@ fn World.chain_time(self, at: Int) -> Int {
   service.stop_time + (service.needs.map(need => @chain_time(need)).max() else 0)
 }
 
-fn World.expect_time_to_shut_down(self, left: Int) {
+// The charge has to feed `watts` for `seconds`, and then for a whole shutdown.
+fn World.expect_time_to_shut_down(self, charge: Int, watts: Int, seconds: Int) {
   stops = List.filled_by(@setup.services.size, at => @chain_time(at)).max() else 0
   for machine in @setup.machines {
-    expect left >= stops + machine.halt_time + @setup.policy.margin
+    expect charge * 36 / 10 / watts >= seconds + stops + machine.halt_time + @setup.policy.margin
   }
 }
 
-fn World.begin(edit self, order: Order, left: Int) {
+fn World.begin(edit self, order: Order, charge: Int) {
   expect order.id > @last_order
   @last_order = order.id
   match order.action {
@@ -137,14 +166,15 @@ fn World.begin(edit self, order: Order, left: Int) {
       @expect_users_gone(at)
       (@is_ready[at], @told_to_stop_at[at], @may_be_moving[at]) = (false, @now, true)
       @jobs.retain(job => not (job.order.action is :start(other) and other.service == at))
-      @queue(order, @setup.services[at].stop_time, can_hang: true)
+      @queue(order, @setup.services[at].stop_time)
     }
     :start(placement) => {
       (at, machine) = (placement.service, placement.machine)
       service = @setup.services[at]
       expect not @processes.any(process => process.0 == at)
       expect @is_steady() or @may_be_moving[at]
-      @expect_time_to_shut_down(left - service.start_time)
+      watts = if @may_be_moving[at] { @draw() } else { @full_load() }
+      @expect_time_to_shut_down(charge, watts, service.start_time)
       expect @has_power[machine] and not @jobs.any(job => is_about(job.order.action, machine))
       expect service.home == machine or service.can_move_to.has(machine)
       expect service.needs.all(need => @is_ready[need])
@@ -155,7 +185,7 @@ fn World.begin(edit self, order: Order, left: Int) {
         <= @setup.machines[machine].memory
 
       (@told_to_stop_at[at], @may_be_moving[at]) = (none, false)
-      @queue(order, service.start_time, can_hang: true)
+      @queue(order, service.start_time)
     }
     :power_off(machine) => {
       for (service, place) in @processes {
@@ -166,13 +196,20 @@ fn World.begin(edit self, order: Order, left: Int) {
       }
 
       @jobs.retain(job => not is_about(job.order.action, machine))
-      @queue(order, @setup.machines[machine].halt_time, can_hang: false)
+      @queue(order, @setup.machines[machine].halt_time)
+
+      // There'll be nobody to give any more orders.
+      if @setup.daemon_machine == machine {
+        for other, has_power in @has_power {
+          expect not has_power or @jobs.any(job => job.order.action == :power_off(other))
+        }
+      }
     }
     :power_on(machine) => {
       expect @is_steady() and not @has_power[machine]
-      @expect_time_to_shut_down(left - @setup.machines[machine].boot_time)
+      @expect_time_to_shut_down(charge, @full_load(), @setup.machines[machine].boot_time)
       @has_power[machine] = true
-      @queue(order, @setup.machines[machine].boot_time, can_hang: false)
+      @queue(order, @setup.machines[machine].boot_time)
     }
   }
 }
@@ -181,12 +218,13 @@ fn is_about(action: Action, machine: Int) -> Bool {
   action == :power_off(machine) or action == :power_on(machine)
 }
 
-fn World.queue(edit self, order: Order, allowance: Int, can_hang: Bool) {
+fn World.queue(edit self, order: Order, allowance: Int) {
   done_at: Int? = match @pace {
     :quick => @now
     :late => @now + 3 * allowance
-    :hung if can_hang => none
-    :on_the_limit | :hung => @now + allowance
+    :all_hung => none
+    :services_hung if order.action is :stop(_) | :start(_) => none
+    :on_the_limit | :services_hung => @now + allowance
   }
 
   @jobs.push(Job { order, done_at })
