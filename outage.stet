@@ -9,11 +9,14 @@ import ./planning/proposals { Conditions, propose }
 import ./planning/restart
 import ./planning/rules { has_been_steady, has_fallen, is_ended_by, nothing_is_presumed_gone }
 import ./planning/rules { covers_full_load, is_no_restart, is_up, lasts_for, place_of, was_safe }
+import ./planning/rules { is_as_found, is_as_given }
 import ./planning/timetable { Plan, Timetable, is_no_later }
 
 pub type BadReading = clock_went_back
 
 pub type Planner {
+  // What the daemon gave to `new`.
+  setup: ProofOnly<Setup>,
   cluster: Cluster,
   timetable: Timetable,
   ledger: Ledger,
@@ -22,9 +25,7 @@ pub type Planner {
   now: Seconds = 0,
 }
   claim @ledger.services.size == @cluster.services.size == @goals.is_kept_up.size
-  claim every method {
-    identical(@cluster, old @cluster) and identical(@timetable, old @timetable)
-  }
+  claim is_as_given(@cluster, @setup)
 
 // Begins from what's running now, which may be anything from the whole cluster to nothing.
 export fn Planner.new(setup: Setup, census: Census) -> Planner fails BadSetup | BadCensus {
@@ -32,20 +33,18 @@ export fn Planner.new(setup: Setup, census: Census) -> Planner fails BadSetup | 
     result.power == Power {} and not result.goals.is_kept_up.has(true)
   }
 
-  // What the other claims know of each service is what the daemon said.
-  claim if succeeds {
-    result.cluster.services.size == setup.services.size == census.services_running_on.size
-      and every at, service in setup.services {
-        result.cluster.services[at].needs == service.needs
-          and result.cluster.services[at].stop_time == service.stop_time
-          and place_of(result.ledger.services[at]) == census.services_running_on[at]
-          and result.ledger.services[at] is not :stopping(_)
-      }
-  }
+  // What the other claims know of the cluster is what the daemon said.
+  claim if succeeds { result.setup == setup and is_as_found(result.ledger, census) }
 
   cluster = Cluster(setup)
   ledger = Ledger(cluster, census)
-  Planner { cluster, timetable: Timetable(cluster), ledger, goals: Goals(ledger) }
+  Planner {
+    setup: proof_only(setup),
+    cluster,
+    timetable: Timetable(cluster),
+    ledger,
+    goals: Goals(ledger),
+  }
 }
 
 // Takes a reading, and returns the orders to carry out now. Call it at least once in every
@@ -55,6 +54,8 @@ export fn Planner.new(setup: Setup, census: Census) -> Planner fails BadSetup | 
 export fn Planner.step(edit self, reading: Reading) -> List<Order> fails BadReading {
   claim fails == (reading.now < old @now)
   claim if fails { identical(self, old self) }
+  claim identical(@setup, old @setup)
+  claim identical(@cluster, old @cluster) and identical(@timetable, old @timetable)
 
   // **Storage** and **one place.**
   claim nothing_is_presumed_gone(old @ledger.services, @ledger.services, reading.now)

@@ -3,6 +3,8 @@
 // A machine or a service is known by its position in the list that the daemon gave. Amounts are
 // u32s and positions are checked here, so that no number from C can break a type's range.
 
+import ./rules { is_as_given, only_gained_importance }
+
 pub type Seconds = u32
 pub type Watts = u32
 pub type Megabytes = u32
@@ -85,6 +87,8 @@ pub type Cluster {
 }
 
 pub fn Cluster.new(setup: Setup) -> Cluster fails BadSetup {
+  claim if succeeds { is_as_given(result, setup) }
+
   check_positions(setup)
   if setup.policy.poll_time == 0 { fail :no_poll_time }
   for at, machine in setup.machines {
@@ -155,6 +159,8 @@ fn order_by_needs(services: [Service]) -> List<Int> fails BadSetup {
 }
 
 fn with_inherited_importance(take services: List<Service>, start_order: [Int]) -> List<Service> {
+  claim only_gained_importance(result, old services)
+
   for _, user in reverse start_order {
     importance = services[user].importance
     for need in copy services[user].needs {

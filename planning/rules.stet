@@ -1,9 +1,34 @@
 // The words in which the claims are stated. They're kept apart from the code that they judge, and
 // call none of it.
 
-import ./cluster { Cluster }
-import ./ledger { Action, Ledger, Placement, ServiceState }
+import ./cluster { Cluster, Service, Setup }
+import ./ledger { Action, Census, Ledger, Placement, ServiceState }
 import ./power { Estimate, Power, Reading }
+
+pub spec fn is_as_given(cluster: Cluster, setup: Setup) -> Bool {
+  cluster.machines == setup.machines
+    and cluster.policy == setup.policy
+    and cluster.daemon_machine == setup.daemon_machine
+    and only_gained_importance(cluster.services, setup.services)
+}
+
+pub spec fn only_gained_importance(services: [Service], given: [Service]) -> Bool {
+  services.size == given.size and every at, service in services {
+    Int(service.importance) >= Int(given[at].importance)
+      and identical(service, Service { ..given[at], importance: service.importance })
+  }
+}
+
+pub spec fn is_as_found(ledger: Ledger, census: Census) -> Bool {
+  ledger.services.size == census.services_running_on.size
+    and ledger.machines.size == census.machines_on.size
+    and every at, state in ledger.services {
+      state is :stopped | :running(_) and place_of(state) == census.services_running_on[at]
+    }
+    and every at, state in ledger.machines {
+      if census.machines_on[at] { state is :on } else { state is :off }
+    }
+}
 
 // The rules that an order has to obey, given the services' states before and after its step.
 pub spec fn was_safe(
