@@ -8,8 +8,8 @@ import ./planning/power { Power, Reading, seconds_left }
 import ./planning/proposals { Conditions, propose }
 import ./planning/restart
 import ./planning/rules { has_been_steady, has_fallen, is_ended_by, nothing_is_presumed_gone }
-import ./planning/rules { covers_full_load, is_no_restart, is_up, lasts_for, place_of, was_safe }
-import ./planning/rules { is_as_found, is_as_given }
+import ./planning/rules { is_fit_to_restart, is_no_restart, is_up, lasts_for, place_of, was_safe }
+import ./planning/rules { covers_restart, full_load, is_as_found, is_as_given }
 import ./planning/timetable { Plan, Timetable, is_no_later }
 
 pub type BadReading = clock_went_back
@@ -26,6 +26,7 @@ pub type Planner {
 }
   claim @ledger.services.size == @cluster.services.size == @goals.is_kept_up.size
   claim is_as_given(@cluster, @setup)
+  claim @timetable.is_long_enough_for(@cluster)
 
 // Begins from what's running now, which may be anything from the whole cluster to nothing.
 export fn Planner.new(setup: Setup, census: Census) -> Planner fails BadSetup | BadCensus {
@@ -90,9 +91,7 @@ export fn Planner.step(edit self, reading: Reading) -> List<Order> fails BadRead
   }
 
   // **Restart.** Without steady power and a charge for a full shutdown, only a move is finished.
-  claim if succeeds
-      and not (has_been_steady(@power, @cluster, reading.now)
-        and covers_full_load(reading, @cluster, @timetable.shutdown_time)) {
+  claim if succeeds and not is_fit_to_restart(reading, @power, @cluster, @timetable.shutdown_time) {
     every order in result { is_no_restart(order.action, old @goals.is_kept_up) }
   }
 
@@ -169,14 +168,16 @@ export fn Planner.machines(self) -> [MachineState] { @ledger.machines }
 // Returns the least charge, in milliwatt-hours, at which anything restarts. Check at startup that
 // the battery holds this much, since otherwise nothing ever will.
 export fn Planner.restart_charge(self) -> Int {
+  claim every charge: u32 {
+    (charge >= result)
+      == covers_restart(charge, full_load(@cluster), @cluster, @timetable.shutdown_time)
+  }
+
   restart.charge_needed(@cluster, @timetable.shutdown_time, 0)
 }
 
 fn Planner.may_restart(self, reading: Reading) -> Bool {
-  claim if result {
-    has_been_steady(@power, @cluster, reading.now)
-      and covers_full_load(reading, @cluster, @timetable.shutdown_time)
-  }
+  claim result == is_fit_to_restart(reading, @power, @cluster, @timetable.shutdown_time)
 
   @power.is_steady(reading.now, @cluster.policy.steady_time)
     and reading.charge >= restart.charge_needed(@cluster, @timetable.shutdown_time, reading.draw)

@@ -85,6 +85,18 @@ pub type Cluster {
   // Every service comes after the ones that it needs.
   pub readonly start_order: List<Int>,
 }
+  claim @policy.poll_time > 0
+  claim puts_needs_first(@start_order, @services)
+  claim every at in 0..@services.size { @start_order.has(at) }
+
+// The list has no service twice, and each comes after all that it needs.
+pub spec fn puts_needs_first(order: [Int], services: [Service]) -> Bool {
+  every position, at in order {
+    0 <= at < services.size
+      and not order[..position].has(at)
+      and every need in services[at].needs { order[..position].has(need) }
+  }
+}
 
 pub fn Cluster.new(setup: Setup) -> Cluster fails BadSetup {
   claim if succeeds { is_as_given(result, setup) }
@@ -142,10 +154,20 @@ fn check_positions(setup: Setup) fails BadSetup {
 
 // If there's a circle, it names the first service that's in one or waits for one.
 fn order_by_needs(services: [Service]) -> List<Int> fails BadSetup {
+  claim if succeeds {
+    puts_needs_first(result, services) and every at in 0..services.size { result.has(at) }
+  }
+
   var order = List<Int>(), is_placed = List.filled(services.size, false)
   while is_placed.find(false) is some(first_left) {
+    invariant puts_needs_first(order, services)
+    invariant every at in 0..services.size { is_placed[at] == order.has(at) }
+
     size_before = order.size
     for at, service in services {
+      invariant puts_needs_first(order, services)
+      invariant every other in 0..services.size { is_placed[other] == order.has(other) }
+
       if not is_placed[at] and service.needs.all(need => is_placed[need]) {
         is_placed[at] = true
         order.push(at)

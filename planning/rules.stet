@@ -108,10 +108,39 @@ pub spec fn has_been_steady(power: Power, cluster: Cluster, now: Int) -> Bool {
   power.mains_since is some(since) and since + cluster.policy.steady_time <= now
 }
 
-// The charge would last for `seconds` with every machine at full load, and at the present draw.
-pub spec fn covers_full_load(reading: Reading, cluster: Cluster, seconds: Int) -> Bool {
-  full_load = cluster.policy.other_watts + cluster.machines.sum(machine => machine.watts)
-  reading.charge * 36 >= max(full_load, reading.draw) * seconds * 10
+pub spec fn is_fit_to_restart(
+  reading: Reading,
+  power: Power,
+  cluster: Cluster,
+  shutdown_time: Int,
+) -> Bool {
+  has_been_steady(power, cluster, reading.now)
+    and covers_restart(
+      reading.charge,
+      max(full_load(cluster), reading.draw),
+      cluster,
+      shutdown_time,
+    )
+}
+
+pub spec fn full_load(cluster: Cluster) -> Int {
+  cluster.policy.other_watts + cluster.machines.sum(machine => machine.watts)
+}
+
+// The charge would see any boot or start through, and then a shutdown.
+pub spec fn covers_restart(charge: Int, watts: Int, cluster: Cluster, shutdown_time: Int) -> Bool {
+  covers(charge, watts, shutdown_time)
+    and every machine in cluster.machines {
+      covers(charge, watts, machine.boot_time + shutdown_time)
+    }
+    and every service in cluster.services {
+      covers(charge, watts, service.start_time + shutdown_time)
+    }
+}
+
+// A milliwatt-hour is 3.6 watt-seconds.
+pub spec fn covers(charge: Int, watts: Int, seconds: Int) -> Bool {
+  charge * 36 >= watts * seconds * 10
 }
 
 pub spec fn is_no_restart(action: Action, is_kept_up: [Bool]) -> Bool {

@@ -258,6 +258,27 @@ test "nothing is planned for later while the estimate falls" (shape: Shape, fall
   }
 }
 
+// The proofs show that it's long enough. This shows that it doesn't keep a restart waiting for
+// nothing.
+test "the restart charge is for the slowest boot or start and the longest shutdown, and no more" (
+  shape: Shape,
+) {
+  setup = shape.setup()
+  policy = setup.policy
+  var chains = List.filled(6, 0)
+  for at, service in reverse setup.services {
+    chains[at] =
+      policy.poll_time + service.stop_time + (service.needs.map(need => chains[need]).max() else 0)
+  }
+
+  halts = setup.machines.map(machine => policy.poll_time + machine.halt_time)
+  starts = setup.machines.map(machine => machine.boot_time)
+    + setup.services.map(service => service.start_time)
+  seconds = (starts.max() else 0) + (chains.max() else 0) + (halts.max() else 0) + policy.margin
+  world = shape.world()
+  expect world.planner.restart_charge() == (seconds * world.full_load() * 10).ceil_div(36)
+}
+
 // Positions are folded into range, since a setup with a bad one is refused before anything runs.
 test "no amounts or readings make the planner panic" (
   machines: [Machine; 3],
