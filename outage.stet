@@ -10,6 +10,7 @@ import ./planning/restart
 import ./planning/rules { has_been_steady, has_fallen, is_ended_by, nothing_is_presumed_gone }
 import ./planning/rules { is_fit_to_restart, is_no_restart, is_up, lasts_for, place_of, was_safe }
 import ./planning/rules { covers_restart, full_load, is_as_found, is_as_given }
+import ./planning/rules { awaits, records, reflects_report }
 import ./planning/timetable { Plan, Timetable, is_no_later }
 
 pub type BadReading = clock_went_back
@@ -65,6 +66,9 @@ export fn Planner.step(edit self, reading: Reading) -> List<Order> fails BadRead
       was_safe(order.action, @cluster, old @ledger.services, @ledger.services, reading.now)
     }
   }
+
+  // **Reports.** No id is given twice, and the planner only waits for what it has ordered.
+  claim if succeeds { records(@ledger, old @ledger, result) }
 
   // What the planner knows of the power comes from the readings.
   claim if succeeds {
@@ -136,6 +140,10 @@ export fn Planner.confirm(edit self, order_id: Int) -> Bool {
   claim if not result { identical(self, old self) }
   claim identical(self, Planner { ..old self, ledger: @ledger })
 
+  // **Reports.** One counts just when its order is awaited, and then for that order alone.
+  claim result == awaits(old @ledger, order_id)
+  claim reflects_report(@ledger, old @ledger, order_id)
+
   // **Storage.** A report can't make a service time out.
   claim every at, state in @ledger.services {
     if state is :stopping(_) { state == (old @ledger.services)[at] }
@@ -174,6 +182,13 @@ export fn Planner.restart_charge(self) -> Int {
   }
 
   restart.charge_needed(@cluster, @timetable.shutdown_time, 0)
+}
+
+pub spec fn Planner.next_id(self) -> Int { @ledger.next_id }
+
+// The order was given, and has since been confirmed or replaced.
+pub spec fn Planner.is_done_with(self, id: Int) -> Bool {
+  id < @ledger.next_id and not awaits(@ledger, id)
 }
 
 fn Planner.may_restart(self, reading: Reading) -> Bool {

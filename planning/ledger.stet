@@ -3,6 +3,7 @@
 
 import ./cluster { Cluster, Seconds }
 import ./rules { is_ended_by, nothing_is_presumed_gone, place_of, was_safe }
+import ./rules { awaits, has_distinct_ids, records, reflects_report }
 
 pub data Placement { service: Int, machine: Int }
 
@@ -62,8 +63,9 @@ pub type BadCensus =
 pub type Ledger {
   pub readonly services: List<ServiceState>,
   pub readonly machines: List<MachineState>,
-  next_id: Int = 1,
+  pub readonly next_id: Int = 1,
 }
+  claim has_distinct_ids(@services, @machines, @next_id)
 
 pub fn Ledger.new(cluster: Cluster, census: Census) -> Ledger fails BadCensus {
   if census.machines_on.size != cluster.machines.size { fail :wrong_machine_count }
@@ -97,10 +99,12 @@ pub fn Ledger.issue(edit self, cluster: Cluster, proposals: [Action], now: Secon
   }
 
   claim nothing_is_presumed_gone(old @services, @services, now)
+  claim records(self, old self, result)
 
   var orders = List<Order>()
   for action in proposals {
     invariant nothing_is_presumed_gone(old @services, @services, now)
+    invariant records(self, old self, orders)
 
     if @allows(cluster, action, now) { orders.push(@record(cluster, action, now)) }
   }
@@ -180,7 +184,8 @@ fn Ledger.record(edit self, cluster: Cluster, action: Action, now: Seconds) -> O
 
 // Returns false, and changes nothing, if nothing is waiting for that order.
 pub fn Ledger.confirm(edit self, order: Int) -> Bool {
-  claim @services.size == old @services.size
+  claim result == awaits(old self, order)
+  claim reflects_report(self, old self, order)
   claim if not result { identical(self, old self) }
 
   claim every at, state in @services {

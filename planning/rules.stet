@@ -2,7 +2,7 @@
 // call none of it.
 
 import ./cluster { Cluster, Service, Setup }
-import ./ledger { Action, Census, Ledger, Placement, ServiceState }
+import ./ledger { Action, Census, Ledger, MachineState, Order, Placement, ServiceState }
 import ./power { Estimate, Power, Reading }
 
 pub spec fn is_as_given(cluster: Cluster, setup: Setup) -> Bool {
@@ -156,4 +156,108 @@ pub spec fn is_up(state: ServiceState) -> Bool { state is :starting(_) | :runnin
 // The charge lasts for that many whole seconds, and no more.
 pub spec fn lasts_for(charge: Int, watts: Int, seconds: Int) -> Bool {
   seconds * watts * 10 <= charge * 36 < (seconds + 1) * watts * 10
+}
+
+pub spec fn service_order(state: ServiceState) -> Int? {
+  match state {
+    :starting(pending) | :stopping(pending) => pending.order
+    :stopped | :running(_) => none
+  }
+}
+
+pub spec fn machine_order(state: MachineState) -> Int? {
+  match state {
+    :booting(pending) | :halting(pending) => pending.order
+    :off | :on => none
+  }
+}
+
+// Some service or machine is waiting for this order to be confirmed.
+pub spec fn awaits(ledger: Ledger, id: Int) -> Bool {
+  any state in ledger.services { service_order(state) == id }
+    or any state in ledger.machines { machine_order(state) == id }
+}
+
+// No two things wait for the same id, or for one that hasn't been given yet.
+pub spec fn has_distinct_ids(
+  services: [ServiceState],
+  machines: [MachineState],
+  next_id: Int,
+) -> Bool {
+  every at, state in services {
+    if service_order(state) is some(id) {
+      id < next_id
+        and every other in 0..services.size { other == at or service_order(services[other]) != id }
+        and every other in machines { machine_order(other) != id }
+    }
+  }
+    and every at, state in machines {
+      if machine_order(state) is some(id) {
+        id < next_id and every other in 0..machines.size {
+          other == at or machine_order(machines[other]) != id
+        }
+      }
+    }
+}
+
+// The orders have the next ids in turn, and a state only changes in order to wait for one of them,
+// which says to do just that. So nothing can time out without having been told to stop.
+pub spec fn records(after: Ledger, before: Ledger, orders: [Order]) -> Bool {
+  after.next_id == before.next_id + orders.size
+    and after.services.size == before.services.size
+    and after.machines.size == before.machines.size
+    and every at, order in orders { order.id == before.next_id + at }
+    and every at, state in after.services {
+      state == before.services[at]
+        or (service_order(state) is some(id)
+          and orders.get(id - before.next_id) is some(order)
+          and puts_service_in(order.action, at, state))
+    }
+    and every at, state in after.machines {
+      state == before.machines[at]
+        or (machine_order(state) is some(id)
+          and orders.get(id - before.next_id) is some(order)
+          and puts_machine_in(order.action, at, state))
+    }
+}
+
+spec fn puts_service_in(action: Action, at: Int, state: ServiceState) -> Bool {
+  match action {
+    :stop(Placement { service, machine }) =>
+      service == at and state is :stopping(_) and may_be_on(state, machine)
+    :start(Placement { service, machine }) =>
+      service == at and state is :starting(_) and may_be_on(state, machine)
+    :power_off(_) | :power_on(_) => false
+  }
+}
+
+spec fn puts_machine_in(action: Action, at: Int, state: MachineState) -> Bool {
+  match action {
+    :power_off(machine) => machine == at and state is :halting(_)
+    :power_on(machine) => machine == at and state is :booting(_)
+    :stop(_) | :start(_) => false
+  }
+}
+
+// What was waiting for the order is done, and nothing else has changed.
+pub spec fn reflects_report(after: Ledger, before: Ledger, id: Int) -> Bool {
+  after.next_id == before.next_id
+    and after.services.size == before.services.size
+    and after.machines.size == before.machines.size
+    and every at, state in before.services {
+      if is_ended_by(before, at, id) {
+        after.services[at] is :stopped
+      } else if state is :starting(start) and start.order == id {
+        after.services[at] is :running(machine) and machine == start.machine
+      } else {
+        after.services[at] == state
+      }
+    }
+    and every at, state in before.machines {
+      match state {
+        :booting(boot) if boot.order == id => after.machines[at] is :on
+        :halting(halt) if halt.order == id => after.machines[at] is :off
+        else => after.machines[at] == state
+      }
+    }
 }
