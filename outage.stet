@@ -10,7 +10,7 @@ import ./planning/restart
 import ./planning/rules { has_been_steady, has_fallen, is_ended_by, nothing_is_presumed_gone }
 import ./planning/rules { is_fit_to_restart, is_no_restart, is_up, lasts_for, place_of, was_safe }
 import ./planning/rules { covers_restart, full_load, is_as_found, is_as_given }
-import ./planning/rules { awaits, records, reflects_report }
+import ./planning/rules { awaits, nothing_uses_what_is_stopping, records, reflects_report }
 import ./planning/timetable { Plan, Timetable, is_no_later }
 
 pub type BadReading = clock_went_back
@@ -28,6 +28,7 @@ pub type Planner {
   claim @ledger.services.size == @cluster.services.size == @goals.is_kept_up.size
   claim is_as_given(@cluster, @setup)
   claim @timetable.is_long_enough_for(@cluster)
+  claim nothing_uses_what_is_stopping(@cluster, @ledger.services, @now)
 
 // Begins from what's running now, which may be anything from the whole cluster to nothing.
 export fn Planner.new(setup: Setup, census: Census) -> Planner fails BadSetup | BadCensus {

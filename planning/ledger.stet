@@ -3,7 +3,8 @@
 
 import ./cluster { Cluster, Seconds }
 import ./rules { is_ended_by, nothing_is_presumed_gone, place_of, was_safe }
-import ./rules { awaits, has_distinct_ids, records, reflects_report }
+import ./rules { awaits, has_distinct_ids, has_power, records, reflects_report }
+import ./rules { is_gone, nothing_uses_what_is_stopping }
 
 pub data Placement { service: Int, machine: Int }
 
@@ -66,6 +67,7 @@ pub type Ledger {
   pub readonly next_id: Int = 1,
 }
   claim has_distinct_ids(@services, @machines, @next_id)
+  claim every state in @services { has_power(state, @machines) }
 
 pub fn Ledger.new(cluster: Cluster, census: Census) -> Ledger fails BadCensus {
   if census.machines_on.size != cluster.machines.size { fail :wrong_machine_count }
@@ -93,6 +95,8 @@ pub fn Ledger.new(cluster: Cluster, census: Census) -> Ledger fails BadCensus {
 // Turns each proposal that's allowed into an order, in sequence, and drops the others.
 pub fn Ledger.issue(edit self, cluster: Cluster, proposals: [Action], now: Seconds) -> List<Order> {
   proved require @services.size == cluster.services.size
+  proved require nothing_uses_what_is_stopping(cluster, @services, now)
+  claim nothing_uses_what_is_stopping(cluster, @services, now)
   claim every order in result { proposals.has(order.action) }
   claim every order in result {
     was_safe(order.action, cluster, (old self).services, @services, now)
@@ -105,6 +109,18 @@ pub fn Ledger.issue(edit self, cluster: Cluster, proposals: [Action], now: Secon
   for action in proposals {
     invariant nothing_is_presumed_gone(old @services, @services, now)
     invariant records(self, old self, orders)
+    invariant nothing_uses_what_is_stopping(cluster, @services, now)
+    invariant every order in orders {
+      was_safe(order.action, cluster, (old self).services, @services, now)
+    }
+
+    invariant every order in orders {
+      if order.action is :power_off(machine) { @machines.get(machine) is some(:halting(_)) }
+    }
+
+    invariant every order in orders {
+      if order.action is :start(placement) { not is_gone(@services[placement.service], now) }
+    }
 
     if @allows(cluster, action, now) { orders.push(@record(cluster, action, now)) }
   }
@@ -158,6 +174,8 @@ fn Ledger.may_power_off(self, cluster: Cluster, machine: Int, now: Seconds) -> B
 }
 
 fn Ledger.record(edit self, cluster: Cluster, action: Action, now: Seconds) -> Order {
+  proved require @allows(cluster, action, now)
+
   id = @next_id
   @next_id += 1
   match action {

@@ -43,20 +43,60 @@ pub spec fn was_safe(
     :stop(Placement { service, .. }) => 0 <= service < after.size
       and after[service] is :stopping(stop)
       and stop.deadline == now + cluster.services[service].stop_time
-      and every user in 0..after.size {
-        if cluster.services[user].needs.has(service) {
-          is_gone(before[user], now) and is_gone(after[user], now)
-        }
-      }
+      and users_are_gone(service, cluster, before, now)
+      and users_are_gone(service, cluster, after, now)
     // **One place.** It was known to be stopped, and is now on this machine alone.
     :start(Placement { service, machine }) => 0 <= service < after.size
       and before[service] is :stopped
       and may_be_on(after[service], machine)
-    :power_off(machine) => every state in before {
-      if may_be_on(state, machine) { is_gone(state, now) }
-    }
+      and (machine == cluster.services[service].home
+        or cluster.services[service].can_move_to.has(machine))
+      // **Storage.** What it needs was running, and isn't stopped in the same step.
+      and every need in cluster.services[service].needs {
+        before.get(need) is some(:running(_)) and after.get(need) is some(:running(_))
+      }
+    // **Storage.** All that is on the machine had stopped or timed out, and so had their users.
+    :power_off(machine) =>
+      is_free_to_go(machine, cluster, before, now) and is_free_to_go(machine, cluster, after, now)
     :power_on(_) => true
   }
+}
+
+pub spec fn users_are_gone(
+  storage: Int,
+  cluster: Cluster,
+  states: [ServiceState],
+  now: Int,
+) -> Bool {
+  states.size == cluster.services.size and every user, state in states {
+    if cluster.services[user].needs.has(storage) { is_gone(state, now) }
+  }
+}
+
+spec fn is_free_to_go(machine: Int, cluster: Cluster, states: [ServiceState], now: Int) -> Bool {
+  every at, state in states {
+    if may_be_on(state, machine) {
+      is_gone(state, now) and users_are_gone(at, cluster, states, now)
+    }
+  }
+}
+
+// Nothing uses a service that has been told to stop, for as long as that stop lasts.
+pub spec fn nothing_uses_what_is_stopping(
+  cluster: Cluster,
+  states: [ServiceState],
+  now: Int,
+) -> Bool {
+  every at, state in states {
+    if state is :stopping(_) { users_are_gone(at, cluster, states, now) }
+  }
+}
+
+// A service is only up on a machine that's on, and none lingers on one that's off or booting.
+pub spec fn has_power(state: ServiceState, machines: [MachineState]) -> Bool {
+  machine = place_of(state) else return true
+  machines.get(machine) is some(:on)
+    or (state is :stopping(_) and machines.get(machine) is some(:halting(_)))
 }
 
 // A step never forgets where a service may be running, and never cuts its stop time short.
