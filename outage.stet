@@ -11,6 +11,7 @@ import ./planning/rules { has_been_steady, has_fallen, is_ended_by, nothing_is_p
 import ./planning/rules { is_fit_to_restart, is_no_restart, is_up, lasts_for, place_of, was_safe }
 import ./planning/rules { covers_restart, full_load, is_as_found, is_as_given }
 import ./planning/rules { awaits, nothing_uses_what_is_stopping, records, reflects_report }
+import ./planning/rules { has_fair_deadlines, powers_off_on_time, stops_on_time }
 import ./planning/timetable { Plan, Timetable, is_no_later }
 
 pub type BadReading = clock_went_back
@@ -29,6 +30,7 @@ pub type Planner {
   claim is_as_given(@cluster, @setup)
   claim @timetable.is_long_enough_for(@cluster)
   claim nothing_uses_what_is_stopping(@cluster, @ledger.services, @now)
+  claim has_fair_deadlines(@ledger, @cluster, @now)
 
 // Begins from what's running now, which may be anything from the whole cluster to nothing.
 export fn Planner.new(setup: Setup, census: Census) -> Planner fails BadSetup | BadCensus {
@@ -111,6 +113,12 @@ export fn Planner.step(edit self, reading: Reading) -> List<Order> fails BadRead
     every at, stop_at in plan.stop_at {
       if reading.now >= stop_at { @goals.is_given_up(at) }
     }
+  }
+
+  // **On time.** On battery, whatever is due is ordered as soon as that's safe.
+  claim if succeeds and @plan() is some(plan) {
+    stops_on_time(@ledger, old @ledger, @cluster, plan, reading.now)
+      and powers_off_on_time(@ledger, old @ledger, plan, reading.now)
   }
 
   if reading.now < @now { fail :clock_went_back }

@@ -4,7 +4,8 @@
 import ./cluster { Cluster, Seconds }
 import ./rules { is_ended_by, nothing_is_presumed_gone, place_of, was_safe }
 import ./rules { awaits, has_distinct_ids, has_power, records, reflects_report }
-import ./rules { is_gone, nothing_uses_what_is_stopping }
+import ./rules { all_are_gone, has_fair_deadlines, is_down, is_gone, is_up, may_be_on }
+import ./rules { nothing_uses_what_is_stopping, users_are_gone }
 
 pub data Placement { service: Int, machine: Int }
 
@@ -94,7 +95,7 @@ pub fn Ledger.new(cluster: Cluster, census: Census) -> Ledger fails BadCensus {
 
 // Turns each proposal that's allowed into an order, in sequence, and drops the others.
 pub fn Ledger.issue(edit self, cluster: Cluster, proposals: [Action], now: Seconds) -> List<Order> {
-  proved require @services.size == cluster.services.size
+  proved require has_fair_deadlines(self, cluster, now)
   proved require nothing_uses_what_is_stopping(cluster, @services, now)
   claim nothing_uses_what_is_stopping(cluster, @services, now)
   claim every order in result { proposals.has(order.action) }
@@ -104,9 +105,15 @@ pub fn Ledger.issue(edit self, cluster: Cluster, proposals: [Action], now: Secon
 
   claim nothing_is_presumed_gone(old @services, @services, now)
   claim records(self, old self, result)
+  claim has_fair_deadlines(self, cluster, now)
+  claim leaves_down(self, old self, proposals)
+  claim refuses_nothing_safe(self, old self, cluster, proposals, now)
 
   var orders = List<Order>()
-  for action in proposals {
+  for done, action in proposals {
+    invariant has_fair_deadlines(self, cluster, now)
+    invariant leaves_down(self, old self, proposals)
+    invariant refuses_nothing_safe(self, old self, cluster, proposals[..done], now)
     invariant nothing_is_presumed_gone(old @services, @services, now)
     invariant records(self, old self, orders)
     invariant nothing_uses_what_is_stopping(cluster, @services, now)
@@ -126,6 +133,54 @@ pub fn Ledger.issue(edit self, cluster: Cluster, proposals: [Action], now: Secon
   }
 
   orders
+}
+
+// What's down stays as it is, unless there's a proposal to bring it up.
+spec fn leaves_down(after: Ledger, before: Ledger, proposals: [Action]) -> Bool {
+  after.services.size == before.services.size
+    and after.machines.size == before.machines.size
+    and every at, state in before.services {
+      is_up(state)
+        or after.services[at] == state
+        or any action in proposals { action is :start(placement) and placement.service == at }
+    }
+    and every at, state in before.machines {
+      not is_down(state)
+        or after.machines[at] == state
+        or any action in proposals { action is :power_on(_) }
+    }
+}
+
+// A stop is only dropped for the sake of a user. If every service is gone and nothing is to be
+// powered on, a power-off is only dropped to keep the daemon's machine for last.
+spec fn refuses_nothing_safe(
+  after: Ledger,
+  before: Ledger,
+  cluster: Cluster,
+  proposals: [Action],
+  now: Int,
+) -> Bool {
+  every action in proposals {
+    if action is :stop(Placement { service, machine })
+        and before.services.get(service) is some(state)
+        and is_up(state)
+        and may_be_on(state, machine)
+        and users_are_gone(service, cluster, after.services, now) {
+      after.services.get(service) is some(:stopping(_))
+    }
+  }
+    and if all_are_gone(after.services, now)
+        and every action in proposals { action is not :power_on(_) } {
+          every action in proposals {
+            if action is :power_off(machine) and cluster.daemon_machine != machine {
+              after.machines.get(machine) is some(:off | :halting(_))
+            }
+          }
+            and if proposals.last() is some(:power_off(machine)) {
+              after.machines.get(machine) is some(:off | :halting(_))
+                or any other, state in after.machines { other != machine and not is_down(state) }
+            }
+        }
 }
 
 fn Ledger.allows(self, cluster: Cluster, action: Action, now: Seconds) -> Bool {

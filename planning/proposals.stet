@@ -5,7 +5,7 @@ import ./cluster { Cluster, Seconds }
 import ./gather { is_in_use }
 import ./goals { Goals }
 import ./ledger { Action, Ledger, Placement }
-import ./rules { is_no_restart }
+import ./rules { is_no_restart, is_up, may_be_on }
 
 // What the power supply calls for, and allows.
 pub data Conditions {
@@ -24,8 +24,33 @@ pub fn propose(
   goals: Goals,
   conditions: Conditions,
 ) -> List<Action> {
+  proved require ledger.services.size == cluster.services.size
   claim if not conditions.may_restart {
     every action in result { is_no_restart(action, goals.is_kept_up) }
+  }
+
+  claim every action in result {
+    if action is :start(placement) { goals.targets.get(placement.service) is some(some(_)) }
+  }
+
+  claim every at, state in ledger.services {
+    if is_up(state) and goals.targets.get(at) is some(none) {
+      any action in result {
+        action is :stop(placement)
+          and placement.service == at
+          and may_be_on(state, placement.machine)
+      }
+    }
+  }
+
+  claim if conditions.is_last_call {
+    every machine in 0..cluster.machines.size {
+      if cluster.daemon_machine == machine {
+        result.last() is some(:power_off(last)) and last == machine
+      } else {
+        any action in result { action is :power_off(other) and other == machine }
+      }
+    }
   }
 
   is_leaving = find_leavers(cluster, ledger, goals, conditions.now)
@@ -63,6 +88,12 @@ pub fn propose(
 
 // Says which services have to stop, either for good, or because they or their needs are moving.
 fn find_leavers(cluster: Cluster, ledger: Ledger, goals: Goals, now: Seconds) -> List<Bool> {
+  proved require ledger.services.size == cluster.services.size
+  claim result.size == ledger.services.size
+  claim every at, state in ledger.services {
+    if is_up(state) and goals.targets.get(at) is some(none) { result[at] }
+  }
+
   may_move = has_room_for_moves(cluster, ledger, goals, now)
   var is_leaving = List.filled(cluster.services.size, false)
   for service in cluster.start_order {

@@ -4,6 +4,7 @@
 import ./cluster { Cluster, Service, Setup }
 import ./ledger { Action, Census, Ledger, MachineState, Order, Placement, ServiceState }
 import ./power { Estimate, Power, Reading }
+import ./timetable { Plan }
 
 pub spec fn is_as_given(cluster: Cluster, setup: Setup) -> Bool {
   cluster.machines == setup.machines
@@ -300,4 +301,53 @@ pub spec fn reflects_report(after: Ledger, before: Ledger, id: Int) -> Bool {
         else => after.machines[at] == state
       }
     }
+}
+
+pub spec fn is_down(state: MachineState) -> Bool { state is :off | :halting(_) }
+
+// No stop or halt is given longer than its time.
+pub spec fn has_fair_deadlines(ledger: Ledger, cluster: Cluster, now: Int) -> Bool {
+  ledger.services.size == cluster.services.size
+    and ledger.machines.size == cluster.machines.size
+    and every at, state in ledger.services {
+      if state is :stopping(stop) { stop.deadline <= now + cluster.services[at].stop_time }
+    }
+    and every at, state in ledger.machines {
+      if state is :halting(halt) { halt.deadline <= now + cluster.machines[at].halt_time }
+    }
+}
+
+// A service that's due isn't started, and is told to stop as soon as its users are gone.
+pub spec fn stops_on_time(
+  after: Ledger,
+  before: Ledger,
+  cluster: Cluster,
+  plan: Plan,
+  now: Int,
+) -> Bool {
+  after.services.size == before.services.size == plan.stop_at.size
+    and every at, state in after.services {
+      if now >= plan.stop_at[at] {
+        if not is_up(before.services[at]) {
+          state == before.services[at]
+        } else {
+          state is :stopping(_) or not users_are_gone(at, cluster, after.services, now)
+        }
+      }
+    }
+}
+
+// No machine is powered on, and at the last call all are powered off, once the services are gone.
+pub spec fn powers_off_on_time(after: Ledger, before: Ledger, plan: Plan, now: Int) -> Bool {
+  after.machines.size == before.machines.size
+    and every at, state in before.machines {
+      if is_down(state) { after.machines[at] == state }
+    }
+    and if now >= plan.power_off_at and all_are_gone(after.services, now) {
+      every state in after.machines { is_down(state) }
+    }
+}
+
+pub spec fn all_are_gone(states: [ServiceState], now: Int) -> Bool {
+  every state in states { is_gone(state, now) }
 }
