@@ -12,6 +12,7 @@ import ./planning/rules { is_fit_to_restart, is_no_restart, is_up, lasts_for, pl
 import ./planning/rules { covers_restart, full_load, is_as_found, is_as_given }
 import ./planning/rules { awaits, nothing_uses_what_is_stopping, records, reflects_report }
 import ./planning/rules { has_fair_deadlines, powers_off_on_time, stops_on_time }
+import ./planning/rules { is_on_schedule, will_be_off_by }
 import ./planning/timetable { Plan, Timetable, is_no_later }
 
 pub type BadReading = clock_went_back
@@ -59,6 +60,7 @@ export fn Planner.new(setup: Setup, census: Census) -> Planner fails BadSetup | 
 export fn Planner.step(edit self, reading: Reading) -> List<Order> fails BadReading {
   claim fails == (reading.now < old @now)
   claim if fails { identical(self, old self) }
+  claim if succeeds { @now == reading.now }
   claim identical(@setup, old @setup)
   claim identical(@cluster, old @cluster) and identical(@timetable, old @timetable)
 
@@ -119,6 +121,16 @@ export fn Planner.step(edit self, reading: Reading) -> List<Order> fails BadRead
   claim if succeeds and @plan() is some(plan) {
     stops_on_time(@ledger, old @ledger, @cluster, plan, reading.now)
       and powers_off_on_time(@ledger, old @ledger, plan, reading.now)
+  }
+
+  // So the shutdown stays on schedule for the planned empty time, and for any later one.
+  claim if succeeds and @plan() is some(plan) {
+    every empty_at: Int {
+      if plan.empty_at <= empty_at
+          and (old self).is_on_schedule(empty_at, reading.now - @cluster.policy.poll_time) {
+        @is_on_schedule(empty_at, reading.now)
+      }
+    }
   }
 
   if reading.now < @now { fail :clock_went_back }
@@ -193,7 +205,19 @@ export fn Planner.restart_charge(self) -> Int {
   restart.charge_needed(@cluster, @timetable.shutdown_time, 0)
 }
 
+// These are for the laws in proved.stet, which can't read the fields.
 pub spec fn Planner.next_id(self) -> Int { @ledger.next_id }
+pub spec fn Planner.is_for(self, setup: Setup) -> Bool { @setup == setup }
+pub spec fn Planner.shutdown_time(self) -> Int { @timetable.shutdown_time }
+pub spec fn Planner.last_step(self) -> Int { @now }
+
+pub spec fn Planner.is_on_schedule(self, empty_at: Int, now: Int) -> Bool {
+  is_on_schedule(@ledger, @cluster, @timetable, empty_at, now)
+}
+
+pub spec fn Planner.will_be_off_by(self, time: Int) -> Bool {
+  will_be_off_by(@ledger, @setup, time, @now)
+}
 
 // The order was given, and has since been confirmed or replaced.
 pub spec fn Planner.is_done_with(self, id: Int) -> Bool {

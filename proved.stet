@@ -1,6 +1,7 @@
 // Laws about whole runs of the exported calls. Nothing calls these: they're here to be proved.
 
 import ./outage { Planner }
+import ./planning/cluster { Setup }
 import ./planning/ledger { Order }
 import ./planning/power { Reading }
 
@@ -42,6 +43,48 @@ pub fn a_second_report_is_ignored(edit planner: Planner, id: Int, calls: [Call])
   claim not result
 
   planner.confirm(id) and a_late_report_is_ignored(edit planner, id, calls)
+}
+
+// If an outage is noticed with the shutdown time still left, every machine is told to power off
+// early enough to be off before the margin. That's whatever state the planner was in, and whether
+// or not anything is ever confirmed. It returns false if the daemon or the power doesn't keep to
+// the terms: each reading is on battery, comes within `poll_time`, and promises no more than
+// `empty_at`.
+pub fn machines_are_off_in_time(
+  edit planner: Planner,
+  setup: Setup,
+  first: Reading,
+  calls: [Call],
+  empty_at: Int,
+) -> Bool {
+  spec began_in_time =
+    (old planner).is_for(setup) and first.now + (old planner).shutdown_time() <= empty_at
+  claim if result and began_in_time { planner.will_be_off_by(empty_at - setup.policy.margin) }
+
+  if not step_on_battery(edit planner, first, empty_at) { return false }
+  var now = first.now
+  for call in calls {
+    invariant planner.last_step() == now
+    invariant if began_in_time {
+      planner.is_for(setup) and planner.is_on_schedule(empty_at, now)
+    }
+
+    match call {
+      :step(reading) => {
+        if reading.now > Int(now) + setup.policy.poll_time { return false }
+        if not step_on_battery(edit planner, reading, empty_at) { return false }
+        now = reading.now
+      }
+      :confirm(id) => _ = planner.confirm(id)
+    }
+  }
+
+  true
+}
+
+fn step_on_battery(edit planner: Planner, reading: Reading, empty_at: Int) -> Bool {
+  _ = planner.step(reading) catch _ { return false }
+  planner.plan() is some(plan) and plan.empty_at <= empty_at
 }
 
 fn make(edit planner: Planner, call: Call) -> List<Order> {

@@ -4,7 +4,7 @@
 import ./cluster { Cluster, Service, Setup }
 import ./ledger { Action, Census, Ledger, MachineState, Order, Placement, ServiceState }
 import ./power { Estimate, Power, Reading }
-import ./timetable { Plan }
+import ./timetable { Plan, Timetable }
 
 pub spec fn is_as_given(cluster: Cluster, setup: Setup) -> Bool {
   cluster.machines == setup.machines
@@ -350,4 +350,45 @@ pub spec fn powers_off_on_time(after: Ledger, before: Ledger, plan: Plan, now: I
 
 pub spec fn all_are_gone(states: [ServiceState], now: Int) -> Bool {
   every state in states { is_gone(state, now) }
+}
+
+// Nothing is up at its last chance, and what's going down was told to less than a poll after it.
+pub spec fn is_on_schedule(
+  ledger: Ledger,
+  cluster: Cluster,
+  timetable: Timetable,
+  empty_at: Int,
+  now: Int,
+) -> Bool {
+  poll_time = cluster.policy.poll_time
+  last_call = empty_at - timetable.power_off_lead
+  ledger.services.size == cluster.services.size
+    and ledger.machines.size == cluster.machines.size
+    and every at, state in ledger.services {
+      last_chance = empty_at - timetable.lead(at)
+      match state {
+        :stopped => true
+        :starting(_) | :running(_) => now < last_chance
+        :stopping(stop) => stop.deadline < last_chance + poll_time + cluster.services[at].stop_time
+      }
+    }
+    and every at, state in ledger.machines {
+      match state {
+        :off => true
+        :booting(_) | :on => now < last_call
+        :halting(halt) => halt.deadline < last_call + poll_time + cluster.machines[at].halt_time
+      }
+    }
+}
+
+// Each machine is off, or its halt time ends before `time`, or it would if it were told at the next
+// poll.
+pub spec fn will_be_off_by(ledger: Ledger, setup: Setup, time: Int, now: Int) -> Bool {
+  ledger.machines.size == setup.machines.size and every at, state in ledger.machines {
+    match state {
+      :off => true
+      :halting(halt) => halt.deadline < time
+      :booting(_) | :on => now + setup.policy.poll_time + setup.machines[at].halt_time < time
+    }
+  }
 }

@@ -1,0 +1,26 @@
+// A law about a run would be empty if no run kept to its terms.
+
+import ./planning/samples { all_at_home, closet }
+
+// At 180 W, each second takes 50 mWh. The closet's shutdown time is 190 s.
+fn draining(now: Int) -> Reading {
+  Reading { now: u32(now), is_on_mains: false, charge: u32((190 - now) * 50), draw: 180 }
+}
+
+test "with just the shutdown time left and nothing confirmed, every machine halts before the margin" {
+  var planner = Planner(closet(), all_at_home(closet()))
+  calls = List.filled_by(38, poll => Call.step(draining(5 * (poll + 1))))
+  expect machines_are_off_in_time(edit planner, closet(), draining(0), calls, 190)
+  expect planner.machines().all(state => state is :halting(halt) and halt.deadline < 190 - 60)
+}
+
+test "a late reading, a reading on mains, or one that promises too much is outside the terms" {
+  var planner = Planner(closet(), all_at_home(closet()))
+  reading = each(
+    draining(6),
+    Reading { ..draining(5), is_on_mains: true },
+    Reading { ..draining(5), draw: 90 },
+  )
+
+  expect not machines_are_off_in_time(edit planner, closet(), draining(0), [:step(reading)], 190)
+}
