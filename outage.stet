@@ -8,11 +8,11 @@ import ./planning/power { Power, Reading, seconds_left }
 import ./planning/proposals { Conditions, propose }
 import ./planning/restart
 import ./planning/rules { has_been_steady, has_fallen, is_ended_by, nothing_is_presumed_gone }
-import ./planning/rules { is_fit_to_restart, is_no_restart, is_up, lasts_for, place_of, was_safe }
+import ./planning/rules { is_fit_to_restart, is_no_restart, is_up, leaves_time, place_of, was_safe }
 import ./planning/rules { covers_restart, full_load, is_as_found, is_as_given }
 import ./planning/rules { awaits, nothing_uses_what_is_stopping, records, reflects_report }
 import ./planning/rules { has_fair_deadlines, powers_off_on_time, stops_on_time }
-import ./planning/rules { is_on_schedule, will_be_off_by }
+import ./planning/rules { assumed_draw, time_left, watts_not_off, is_on_schedule, will_be_off_by }
 import ./planning/timetable { Plan, Timetable, is_no_later }
 
 pub type BadReading = clock_went_back
@@ -81,9 +81,10 @@ export fn Planner.step(edit self, reading: Reading) -> List<Order> fails BadRead
       == if reading.is_on_mains { (old @power.mains_since) else reading.now } else { none }
   }
 
-  claim if succeeds and not reading.is_on_mains and reading.draw > 0 {
+  claim if succeeds and not reading.is_on_mains {
     @power.outage is some(estimate)
-      and lasts_for(reading.charge, reading.draw, estimate.seconds_left)
+      and estimate.seconds_left == time_left(reading, @cluster, old @ledger.machines)
+      and estimate.empty_at <= reading.now + estimate.seconds_left
   }
 
   // **No postponing.** An outage is only forgotten once mains is steady, and until then, a falling
@@ -99,9 +100,14 @@ export fn Planner.step(edit self, reading: Reading) -> List<Order> fails BadRead
     }
   }
 
-  // **Restart.** Without steady power and a charge for a full shutdown, only a move is finished.
+  // **Restart.** Without steady power and a charge for a full shutdown, only a move is finished,
+  // and only if that leaves time for a shutdown.
   claim if succeeds and not is_fit_to_restart(reading, @power, @cluster, @timetable.shutdown_time) {
-    every order in result { is_no_restart(order.action, old @goals.is_kept_up) }
+    seconds = time_left(reading, @cluster, old @ledger.machines)
+    every order in result {
+      is_no_restart(order.action, old @goals.is_kept_up)
+        and leaves_time(order.action, @cluster, seconds, @timetable.shutdown_time)
+    }
   }
 
   // To count as moving, a service has to have been up since it was last due to stop.
@@ -233,10 +239,14 @@ fn Planner.may_restart(self, reading: Reading) -> Bool {
 
 // Many batteries report 0 for a light load, which mustn't be taken to mean that they last forever.
 fn Planner.draw(self, reading: Reading) -> Int {
+  claim result == assumed_draw(reading, @cluster, @ledger.machines)
+
   if reading.draw > 0 { return reading.draw }
 
   var watts = Int(@cluster.policy.other_watts)
   for at, machine in @cluster.machines {
+    invariant watts == @cluster.policy.other_watts + watts_not_off(@cluster, @ledger.machines, at)
+
     if @ledger.machines[at] is not :off { watts += machine.watts }
   }
 

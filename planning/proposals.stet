@@ -5,7 +5,7 @@ import ./cluster { Cluster, Seconds }
 import ./gather { is_in_use }
 import ./goals { Goals }
 import ./ledger { Action, Ledger, Placement }
-import ./rules { is_no_restart, is_up, may_be_on }
+import ./rules { is_no_restart, is_up, leaves_time, may_be_on }
 
 // What the power supply calls for, and allows.
 pub data Conditions {
@@ -26,7 +26,10 @@ pub fn propose(
 ) -> List<Action> {
   proved require ledger.services.size == cluster.services.size
   claim if not conditions.may_restart {
-    every action in result { is_no_restart(action, goals.is_kept_up) }
+    every action in result {
+      is_no_restart(action, goals.is_kept_up)
+        and leaves_time(action, cluster, conditions.seconds_left, conditions.shutdown_time)
+    }
   }
 
   claim every action in result {

@@ -184,6 +184,37 @@ pub spec fn covers(charge: Int, watts: Int, seconds: Int) -> Bool {
   charge * 36 >= watts * seconds * 10
 }
 
+// A draw of 0 stands for the full load of the machines that aren't off, and never for no load at
+// all.
+pub spec fn assumed_draw(reading: Reading, cluster: Cluster, states: [MachineState]) -> Int {
+  if reading.draw > 0 { return reading.draw }
+  max(cluster.policy.other_watts + watts_not_off(cluster, states, cluster.machines.size), 1)
+}
+
+// It counts the first `count` machines.
+pub spec fn watts_not_off(cluster: Cluster, states: [MachineState], count: Int) -> Int {
+  range_list(0, count).sum(at => if states.get(at) is some(:off) {
+    0
+  } else {
+    cluster.machines.get(at)?.watts else 0
+  })
+}
+
+// If it's a start, there are enough seconds to see it through and then shut down.
+pub spec fn leaves_time(
+  action: Action,
+  cluster: Cluster,
+  seconds: Int,
+  shutdown_time: Int,
+) -> Bool {
+  if action is :start(placement) {
+    cluster.services.get(placement.service) is some(service)
+      and seconds >= service.start_time + shutdown_time
+  } else {
+    true
+  }
+}
+
 pub spec fn is_no_restart(action: Action, is_kept_up: [Bool]) -> Bool {
   match action {
     :start(placement) => is_kept_up.get(placement.service) == true
@@ -194,9 +225,9 @@ pub spec fn is_no_restart(action: Action, is_kept_up: [Bool]) -> Bool {
 
 pub spec fn is_up(state: ServiceState) -> Bool { state is :starting(_) | :running(_) }
 
-// The charge lasts for that many whole seconds, and no more.
-pub spec fn lasts_for(charge: Int, watts: Int, seconds: Int) -> Bool {
-  seconds * watts * 10 <= charge * 36 < (seconds + 1) * watts * 10
+// How many whole seconds the reading's charge lasts.
+pub spec fn time_left(reading: Reading, cluster: Cluster, states: [MachineState]) -> Int {
+  reading.charge * 36 / (assumed_draw(reading, cluster, states) * 10)
 }
 
 pub spec fn service_order(state: ServiceState) -> Int? {
