@@ -7,12 +7,12 @@ import ./planning/ledger { BadCensus, Census, Ledger, MachineState, Order, Servi
 import ./planning/power { Power, Reading, seconds_left }
 import ./planning/proposals { Conditions, propose }
 import ./planning/restart
-import ./planning/rules { has_been_steady, has_fallen, is_ended_by, nothing_is_presumed_gone }
-import ./planning/rules { is_fit_to_restart, is_no_restart, is_up, leaves_time, place_of, was_safe }
-import ./planning/rules { covers_restart, full_load, is_as_found, is_as_given }
-import ./planning/rules { awaits, nothing_uses_what_is_stopping, records, reflects_report }
-import ./planning/rules { has_fair_deadlines, powers_off_on_time, stops_on_time }
-import ./planning/rules { assumed_draw, time_left, watts_not_off, is_on_schedule, will_be_off_by }
+import ./planning/rules { assumed_draw, awaits, covers_restart, full_load, has_been_steady }
+import ./planning/rules { has_fair_deadlines, has_fallen, is_as_found, is_as_given, is_ended_by }
+import ./planning/rules { is_fit_to_restart, is_no_restart, is_on_schedule, is_up, leaves_time }
+import ./planning/rules { nothing_is_presumed_gone, nothing_uses_what_is_stopping, place_of }
+import ./planning/rules { powers_off_on_time, records, reflects_report, sets_deadlines }
+import ./planning/rules { stops_on_time, time_left, was_safe, watts_not_off, will_be_off_by }
 import ./planning/timetable { Plan, Timetable, is_no_later }
 
 pub type BadReading = clock_went_back
@@ -74,6 +74,7 @@ export fn Planner.step(edit self, reading: Reading) -> List<Order> fails BadRead
 
   // **Reports.** No id is given twice, and the planner only waits for what it has ordered.
   claim if succeeds { records(@ledger, old @ledger, result) }
+  claim sets_deadlines(@ledger, old @ledger, @cluster, reading.now)
 
   // What the planner knows of the power comes from the readings.
   claim if succeeds {

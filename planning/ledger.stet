@@ -2,10 +2,9 @@
 // the planner proposes actions, and the ledger lets through the ones that are safe now.
 
 import ./cluster { Cluster, Seconds }
-import ./rules { is_ended_by, nothing_is_presumed_gone, place_of, was_safe }
-import ./rules { awaits, has_distinct_ids, has_power, records, reflects_report }
-import ./rules { all_are_gone, has_fair_deadlines, is_down, is_gone, is_up, may_be_on }
-import ./rules { nothing_uses_what_is_stopping, users_are_gone }
+import ./rules { all_are_gone, awaits, has_distinct_ids, has_power, is_down, is_ended_by, is_gone }
+import ./rules { is_up, may_be_on, nothing_is_presumed_gone, nothing_uses_what_is_stopping }
+import ./rules { place_of, records, reflects_report, sets_deadlines, users_are_gone, was_safe }
 
 pub data Placement { service: Int, machine: Int }
 
@@ -95,7 +94,8 @@ pub fn Ledger.new(cluster: Cluster, census: Census) -> Ledger fails BadCensus {
 
 // Turns each proposal that's allowed into an order, in sequence, and drops the others.
 pub fn Ledger.issue(edit self, cluster: Cluster, proposals: [Action], now: Seconds) -> List<Order> {
-  proved require has_fair_deadlines(self, cluster, now)
+  proved require @services.size == cluster.services.size
+  proved require @machines.size == cluster.machines.size
   proved require nothing_uses_what_is_stopping(cluster, @services, now)
   claim nothing_uses_what_is_stopping(cluster, @services, now)
   claim every order in result { proposals.has(order.action) }
@@ -105,13 +105,13 @@ pub fn Ledger.issue(edit self, cluster: Cluster, proposals: [Action], now: Secon
 
   claim nothing_is_presumed_gone(old @services, @services, now)
   claim records(self, old self, result)
-  claim has_fair_deadlines(self, cluster, now)
+  claim sets_deadlines(self, old self, cluster, now)
   claim leaves_down(self, old self, proposals)
   claim refuses_nothing_safe(self, old self, cluster, proposals, now)
 
   var orders = List<Order>()
   for done, action in proposals {
-    invariant has_fair_deadlines(self, cluster, now)
+    invariant sets_deadlines(self, old self, cluster, now)
     invariant leaves_down(self, old self, proposals)
     invariant refuses_nothing_safe(self, old self, cluster, proposals[..done], now)
     invariant nothing_is_presumed_gone(old @services, @services, now)

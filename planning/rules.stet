@@ -336,7 +336,23 @@ pub spec fn reflects_report(after: Ledger, before: Ledger, id: Int) -> Bool {
 
 pub spec fn is_down(state: MachineState) -> Bool { state is :off | :halting(_) }
 
-// No stop or halt is given longer than its time.
+// Whatever begins to wait in a step is given just the time that the daemon said it takes.
+pub spec fn sets_deadlines(after: Ledger, before: Ledger, cluster: Cluster, now: Int) -> Bool {
+  after.services.size == before.services.size == cluster.services.size
+    and after.machines.size == before.machines.size == cluster.machines.size
+    and every at, state in after.services {
+      state == before.services[at]
+        or (state is :starting(start) and start.deadline == now + cluster.services[at].start_time)
+        or (state is :stopping(stop) and stop.deadline == now + cluster.services[at].stop_time)
+    }
+    and every at, state in after.machines {
+      state == before.machines[at]
+        or (state is :booting(boot) and boot.deadline == now + cluster.machines[at].boot_time)
+        or (state is :halting(halt) and halt.deadline == now + cluster.machines[at].halt_time)
+    }
+}
+
+// No stop or halt has longer to go than its whole time.
 pub spec fn has_fair_deadlines(ledger: Ledger, cluster: Cluster, now: Int) -> Bool {
   ledger.services.size == cluster.services.size
     and ledger.machines.size == cluster.machines.size
