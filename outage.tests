@@ -1,6 +1,7 @@
-import ./planning/cluster { Machine }
+import ./planning/cluster { Machine, Service }
 import ./planning/ledger { Action, Placement }
 import ./planning/samples { all_at_home, closet, database, disks, dns, games, home_control }
+import ./planning/samples
 import ./planning/samples { mini, nas, photos, start, stop, tower }
 
 fn running(setup: Setup) -> Planner { Planner(setup, all_at_home(setup)) }
@@ -332,4 +333,96 @@ test "a machine that hangs as it halts is powered on only once it's known to be 
 
   expect planner.confirm(power_off.id)
   expect planner.settle(mains(170, 3600)) == [:power_on(mini), stop(dns, nas), start(dns, mini)]
+}
+
+// The daemon is outside the cluster, and has taken its first reading on mains at 0.
+fn found(machines: [Machine], services: [Service], machines_on: [Bool], places: [Int?]) -> Planner {
+  setup = Setup { ..closet(), machines, services, daemon_machine: none }
+  var planner = Planner(setup, Census { machines_on, services_running_on: places })
+  expect planner.obey(mains(0, 3600)) == []
+  planner
+}
+
+test "a machine isn't kept on for services that were still waiting to restart" {
+  var planner = cold(tied_closet())
+  for now in [0, 120, 125] { _ = planner.obey(mains(now, 700)) }
+  _ = planner.obey(battery(130, 700))
+  expect planner.settle(battery(160, 670)) == [stop(games, tower), :power_off(tower)]
+}
+
+test "a service that's on its way home when gathering comes due is still started" {
+  var setup = closet()
+  setup.policy.ride_through = 0
+  var census = all_at_home(setup)
+  census.services_running_on[dns] = tower
+  var planner = Planner(setup, census)
+  _ = planner.obey(mains(0, 700))
+  expect planner.obey(mains(120, 700)) == [stop(dns, tower)]
+  _ = planner.settle(battery(121, 700))
+  expect planner.ledger.places() == [nas, nas, nas, nas, none, none]
+}
+
+test "nothing is gathered on a machine that's still booting" {
+  machines = [samples.machine(120, 1000), samples.machine(20, 1000)]
+  var planner = found(machines, [samples.service(:essential, 0, [], [1])], [true, false], [0])
+  expect planner.hang(mains(120, 700)) == [:power_on(1)]
+  _ = planner.obey(battery(130, 600))
+  expect planner.settle(battery(160, 570)) == [:power_off(1)]
+}
+
+test "room that the final shutdown frees doesn't start a second gathering" {
+  machines = [samples.machine(120, 1000), samples.machine(20, 1000)]
+  slow = Service { ..samples.service(:essential, 1), stop_time: 300 }
+  var planner =
+    found(machines, [samples.service(:essential, 0, [], [1]), slow], [true, true], [0, 1])
+  expect planner.drain(3600)
+    == [(3210, stop(1, 1)), (3215, :power_off(1)), (3480, stop(0, 0)), (3485, :power_off(0))]
+}
+
+test "a stuck gauge doesn't let a move finish too late" {
+  var planner = about_to_gather(closet())
+  _ = planner.obey(battery(30, 700))
+  _ = planner.obey(battery(31, 699))
+  now = each(530, 531)
+  expect planner.obey(battery(now, 699)).has(start(dns, nas)) == (now == 530)
+}
+
+test "only essential services leave a dead machine, and only for room that those at home don't need" {
+  services = [
+    samples.service(:normal, tower, can_move_to: [mini]),
+    samples.service(:essential, tower, can_move_to: [nas, mini]),
+    samples.service(:essential, nas, memory: 4000),
+  ]
+
+  var planner = found(closet().machines, services, [true, false, true], [none, none, none])
+  expect planner.hang(mains(120, 3600)) == [:power_on(tower)]
+  expect planner.settle(mains(181, 3600)) == [start(1, mini), start(2, nas)]
+}
+
+// Service 0 belongs on machine 2, but has hung on machine 0, and fills it. That's service 1's home.
+// Service 2 belongs on machine 1.
+fn with_hung_stray(second_on: Int?, third_on: Int?) -> Planner {
+  machines = [samples.machine(60, 1000), samples.machine(60, 1000), samples.machine(60, 2000)]
+  services = [
+    samples.service(:optional, 2),
+    samples.service(:essential, 0),
+    samples.service(:essential, 1),
+  ]
+  var planner = found(machines, services, [true, true, true], [0, second_on, third_on])
+  _ = planner.obey(battery(0, 1000))
+  expect planner.hang(battery(30, 970)) == [stop(0, 0)]
+  expect planner.obey(mains(40, 3600)) == []
+  planner
+}
+
+test "a service doesn't set off for home while a hung one holds its room" {
+  var planner = with_hung_stray(2, 1)
+  expect planner.settle(mains(160, 3600)) == []
+  expect planner.confirm(1)
+  expect planner.settle(mains(170, 3600)) == [stop(1, 2), start(0, 2), start(1, 0)]
+}
+
+test "a hung service doesn't hold up a move that has no use for its room" {
+  var planner = with_hung_stray(none, 2)
+  expect planner.settle(mains(160, 3600)) == [stop(2, 2), start(2, 1)]
 }

@@ -89,6 +89,13 @@ test "the daemon's machine is powered off last" {
   expect ledger.propose(:power_off(nas), 1000) == 2
 }
 
+test "the daemon's machine waits for one that's still booting" {
+  census = Census { machines_on: [true, false, false], services_running_on: List.filled(6, none) }
+  var ledger = Ledger(Cluster(closet()), census)
+  expect ledger.propose(:power_on(mini), 0) == 1
+  expect ledger.propose(:power_off(nas), 1000) is none
+}
+
 test "a census that doesn't fit the cluster is refused" {
   cluster = Cluster(closet())
   var census = all_at_home(closet())
