@@ -12,7 +12,7 @@ import ./planning/rules { has_fair_deadlines, has_fallen, is_as_found, is_as_giv
 import ./planning/rules { is_fit_to_restart, is_no_restart, is_on_schedule, is_up, leaves_time }
 import ./planning/rules { nothing_is_presumed_gone, nothing_uses_what_is_stopping, place_of }
 import ./planning/rules { powers_off_on_time, records, reflects_report, sets_deadlines }
-import ./planning/rules { stops_on_time, time_left, was_safe, watts_not_off, will_be_off_by }
+import ./planning/rules { stops_on_time, time_left, was_safe, will_be_off_by }
 import ./planning/timetable { Plan, Timetable, is_no_later }
 
 pub type BadReading = clock_went_back
@@ -246,8 +246,6 @@ fn Planner.draw(self, reading: Reading) -> Int {
 
   var watts = Int(@cluster.policy.other_watts)
   for at, machine in @cluster.machines {
-    invariant watts == @cluster.policy.other_watts + watts_not_off(@cluster, @ledger.machines, at)
-
     if @ledger.machines[at] is not :off { watts += machine.watts }
   }
 

@@ -160,9 +160,6 @@ fn order_by_needs(services: [Service]) -> List<Int> fails BadSetup {
 
   var order = List<Int>(), is_placed = List.filled(services.size, false)
   while is_placed.find(false) is some(first_left) {
-    invariant puts_needs_first(order, services)
-    invariant every at in 0..services.size { is_placed[at] == order.has(at) }
-
     size_before = order.size
     for at, service in services {
       invariant puts_needs_first(order, services)

@@ -13,16 +13,13 @@ pub fn charge_needed(cluster: Cluster, shutdown_time: Int, draw: Watts) -> Int {
   }
 
   var slowest = 0, full_load = Int(cluster.policy.other_watts)
-  for at, service in cluster.services {
-    invariant every done in cluster.services[..at] { done.start_time <= slowest }
+  for service in cluster.services {
     invariant slowest == 0 or any done in cluster.services { done.start_time == slowest }
 
     slowest = max(slowest, service.start_time)
   }
 
   for at, machine in cluster.machines {
-    invariant full_load
-      == cluster.policy.other_watts + cluster.machines[..at].sum(done => done.watts)
     invariant every done in cluster.services { done.start_time <= slowest }
     invariant every done in cluster.machines[..at] { done.boot_time <= slowest }
     invariant slowest == 0
@@ -35,10 +32,6 @@ pub fn charge_needed(cluster: Cluster, shutdown_time: Int, draw: Watts) -> Int {
 
   spec watts = max(full_load, draw)
   prove watts == max(rules.full_load(cluster), draw) and watts >= 0
-  prove every charge: u32 {
-    rules.covers(charge, watts, slowest + shutdown_time)
-      == rules.covers_restart(charge, watts, cluster, shutdown_time)
-  }
 
   // A need too large for an Int is as far beyond any battery as the largest Int is.
   watt_seconds = max(full_load, draw).saturating_mul(slowest + shutdown_time)

@@ -188,16 +188,10 @@ pub spec fn covers(charge: Int, watts: Int, seconds: Int) -> Bool {
 // all.
 pub spec fn assumed_draw(reading: Reading, cluster: Cluster, states: [MachineState]) -> Int {
   if reading.draw > 0 { return reading.draw }
-  max(cluster.policy.other_watts + watts_not_off(cluster, states, cluster.machines.size), 1)
-}
+  watts = range_list(0, cluster.machines.size)
+    .sum(at => if states.get(at) is some(:off) { 0 } else { cluster.machines[at].watts })
 
-// It counts the first `count` machines.
-pub spec fn watts_not_off(cluster: Cluster, states: [MachineState], count: Int) -> Int {
-  range_list(0, count).sum(at => if states.get(at) is some(:off) {
-    0
-  } else {
-    cluster.machines.get(at)?.watts else 0
-  })
+  max(cluster.policy.other_watts + watts, 1)
 }
 
 // If it's a start, there are enough seconds to see it through and then shut down.
