@@ -6,6 +6,8 @@ import ./ledger { Action, Census, Ledger, MachineState, Order, Placement, Servic
 import ./power { Estimate, Power, Reading }
 import ./timetable { Plan, Timetable }
 
+// ---- What the daemon gave ----
+
 pub spec fn is_as_given(cluster: Cluster, setup: Setup) -> Bool {
   cluster.machines == setup.machines
     and cluster.policy == setup.policy
@@ -30,6 +32,45 @@ pub spec fn is_as_found(ledger: Ledger, census: Census) -> Bool {
       if census.machines_on[at] { state is :on } else { state is :off }
     }
 }
+
+// ---- States ----
+
+pub spec fn is_up(state: ServiceState) -> Bool { state is :starting(_) | :running(_) }
+
+pub spec fn is_gone(state: ServiceState, now: Int) -> Bool {
+  match state {
+    :stopped => true
+    :stopping(pending) => pending.deadline < now
+    :starting(_) | :running(_) => false
+  }
+}
+
+pub spec fn all_are_gone(states: [ServiceState], now: Int) -> Bool {
+  every state in states { is_gone(state, now) }
+}
+
+pub spec fn place_of(state: ServiceState) -> Int? {
+  match state {
+    :stopped => none
+    :running(machine) => machine
+    :starting(pending) | :stopping(pending) => pending.machine
+  }
+}
+
+pub spec fn may_be_on(state: ServiceState, machine: Int) -> Bool {
+  place_of(state) is some(place) and place == machine
+}
+
+pub spec fn is_down(state: MachineState) -> Bool { state is :off | :halting(_) }
+
+// A service is only up on a machine that's on, and none lingers on one that's off or booting.
+pub spec fn has_power(state: ServiceState, machines: [MachineState]) -> Bool {
+  machine = place_of(state) else return true
+  machines.get(machine) is some(:on)
+    or (state is :stopping(_) and machines.get(machine) is some(:halting(_)))
+}
+
+// ---- Storage goes last, and a service is in one place ----
 
 // The rules that an order has to obey, given the services' states before and after its step.
 pub spec fn was_safe(
@@ -93,13 +134,6 @@ pub spec fn nothing_uses_what_is_stopping(
   }
 }
 
-// A service is only up on a machine that's on, and none lingers on one that's off or booting.
-pub spec fn has_power(state: ServiceState, machines: [MachineState]) -> Bool {
-  machine = place_of(state) else return true
-  machines.get(machine) is some(:on)
-    or (state is :stopping(_) and machines.get(machine) is some(:halting(_)))
-}
-
 // A step never forgets where a service may be running, and never cuts its stop time short.
 pub spec fn nothing_is_presumed_gone(
   before: [ServiceState],
@@ -112,117 +146,7 @@ pub spec fn nothing_is_presumed_gone(
   }
 }
 
-pub spec fn is_gone(state: ServiceState, now: Int) -> Bool {
-  match state {
-    :stopped => true
-    :stopping(pending) => pending.deadline < now
-    :starting(_) | :running(_) => false
-  }
-}
-
-pub spec fn place_of(state: ServiceState) -> Int? {
-  match state {
-    :stopped => none
-    :running(machine) => machine
-    :starting(pending) | :stopping(pending) => pending.machine
-  }
-}
-
-pub spec fn may_be_on(state: ServiceState, machine: Int) -> Bool {
-  place_of(state) is some(place) and place == machine
-}
-
-// The order is the service's pending stop, or the pending power-off of the machine that it's on.
-pub spec fn is_ended_by(ledger: Ledger, service: Int, order: Int) -> Bool {
-  state = ledger.services.get(service) else return false
-  machine = place_of(state) else return false
-  (state is :stopping(stop) and stop.order == order)
-    or (ledger.machines.get(machine) is some(:halting(halt)) and halt.order == order)
-}
-
-// Either no more time is left than before, or the battery will be empty no later.
-pub spec fn has_fallen(estimate: Estimate, before: Estimate, now: Int) -> Bool {
-  estimate.seconds_left <= before.seconds_left or now + estimate.seconds_left <= before.empty_at
-}
-
-pub spec fn has_been_steady(power: Power, cluster: Cluster, now: Int) -> Bool {
-  power.mains_since is some(since) and since + cluster.policy.steady_time <= now
-}
-
-pub spec fn is_fit_to_restart(
-  reading: Reading,
-  power: Power,
-  cluster: Cluster,
-  shutdown_time: Int,
-) -> Bool {
-  has_been_steady(power, cluster, reading.now)
-    and covers_restart(
-      reading.charge,
-      max(full_load(cluster), reading.draw),
-      cluster,
-      shutdown_time,
-    )
-}
-
-pub spec fn full_load(cluster: Cluster) -> Int {
-  cluster.policy.other_watts + cluster.machines.sum(machine => machine.watts)
-}
-
-// The charge would see any boot or start through, and then a shutdown.
-pub spec fn covers_restart(charge: Int, watts: Int, cluster: Cluster, shutdown_time: Int) -> Bool {
-  covers(charge, watts, shutdown_time)
-    and every machine in cluster.machines {
-      covers(charge, watts, machine.boot_time + shutdown_time)
-    }
-    and every service in cluster.services {
-      covers(charge, watts, service.start_time + shutdown_time)
-    }
-}
-
-// A milliwatt-hour is 3.6 watt-seconds.
-pub spec fn covers(charge: Int, watts: Int, seconds: Int) -> Bool {
-  charge * 36 >= watts * seconds * 10
-}
-
-// A draw of 0 stands for the full load of the machines that aren't off, and never for no load at
-// all.
-pub spec fn assumed_draw(reading: Reading, cluster: Cluster, states: [MachineState]) -> Int {
-  if reading.draw > 0 { return reading.draw }
-  watts = range_list(0, cluster.machines.size)
-    .sum(at => if states.get(at) is some(:off) { 0 } else { cluster.machines[at].watts })
-
-  max(cluster.policy.other_watts + watts, 1)
-}
-
-// If it's a start, there are enough seconds to see it through and then shut down.
-pub spec fn leaves_time(
-  action: Action,
-  cluster: Cluster,
-  seconds: Int,
-  shutdown_time: Int,
-) -> Bool {
-  if action is :start(placement) {
-    cluster.services.get(placement.service) is some(service)
-      and seconds >= service.start_time + shutdown_time
-  } else {
-    true
-  }
-}
-
-pub spec fn is_no_restart(action: Action, is_kept_up: [Bool]) -> Bool {
-  match action {
-    :start(placement) => is_kept_up.get(placement.service) == true
-    :power_on(_) => false
-    :stop(_) | :power_off(_) => true
-  }
-}
-
-pub spec fn is_up(state: ServiceState) -> Bool { state is :starting(_) | :running(_) }
-
-// How many whole seconds the reading's charge lasts.
-pub spec fn time_left(reading: Reading, cluster: Cluster, states: [MachineState]) -> Int {
-  reading.charge * 36 / (assumed_draw(reading, cluster, states) * 10)
-}
+// ---- Orders and reports ----
 
 pub spec fn service_order(state: ServiceState) -> Int? {
   match state {
@@ -305,31 +229,6 @@ spec fn puts_machine_in(action: Action, at: Int, state: MachineState) -> Bool {
   }
 }
 
-// What was waiting for the order is done, and nothing else has changed.
-pub spec fn reflects_report(after: Ledger, before: Ledger, id: Int) -> Bool {
-  after.next_id == before.next_id
-    and after.services.size == before.services.size
-    and after.machines.size == before.machines.size
-    and every at, state in before.services {
-      if is_ended_by(before, at, id) {
-        after.services[at] is :stopped
-      } else if state is :starting(start) and start.order == id {
-        after.services[at] is :running(machine) and machine == start.machine
-      } else {
-        after.services[at] == state
-      }
-    }
-    and every at, state in before.machines {
-      match state {
-        :booting(boot) if boot.order == id => after.machines[at] is :on
-        :halting(halt) if halt.order == id => after.machines[at] is :off
-        else => after.machines[at] == state
-      }
-    }
-}
-
-pub spec fn is_down(state: MachineState) -> Bool { state is :off | :halting(_) }
-
 // Whatever begins to wait in a step is given just the time that the daemon said it takes.
 pub spec fn sets_deadlines(after: Ledger, before: Ledger, cluster: Cluster, now: Int) -> Bool {
   after.services.size == before.services.size == cluster.services.size
@@ -357,6 +256,125 @@ pub spec fn has_fair_deadlines(ledger: Ledger, cluster: Cluster, now: Int) -> Bo
       if state is :halting(halt) { halt.deadline <= now + cluster.machines[at].halt_time }
     }
 }
+
+// The order is the service's pending stop, or the pending power-off of the machine that it's on.
+pub spec fn is_ended_by(ledger: Ledger, service: Int, order: Int) -> Bool {
+  state = ledger.services.get(service) else return false
+  machine = place_of(state) else return false
+  (state is :stopping(stop) and stop.order == order)
+    or (ledger.machines.get(machine) is some(:halting(halt)) and halt.order == order)
+}
+
+// What was waiting for the order is done, and nothing else has changed.
+pub spec fn reflects_report(after: Ledger, before: Ledger, id: Int) -> Bool {
+  after.next_id == before.next_id
+    and after.services.size == before.services.size
+    and after.machines.size == before.machines.size
+    and every at, state in before.services {
+      if is_ended_by(before, at, id) {
+        after.services[at] is :stopped
+      } else if state is :starting(start) and start.order == id {
+        after.services[at] is :running(machine) and machine == start.machine
+      } else {
+        after.services[at] == state
+      }
+    }
+    and every at, state in before.machines {
+      match state {
+        :booting(boot) if boot.order == id => after.machines[at] is :on
+        :halting(halt) if halt.order == id => after.machines[at] is :off
+        else => after.machines[at] == state
+      }
+    }
+}
+
+// ---- The estimate ----
+
+// A draw of 0 stands for the full load of the machines that aren't off, and never for no load at
+// all.
+pub spec fn assumed_draw(reading: Reading, cluster: Cluster, states: [MachineState]) -> Int {
+  if reading.draw > 0 { return reading.draw }
+  watts = range_list(0, cluster.machines.size)
+    .sum(at => if states.get(at) is some(:off) { 0 } else { cluster.machines[at].watts })
+
+  max(cluster.policy.other_watts + watts, 1)
+}
+
+// How many whole seconds the reading's charge lasts.
+pub spec fn time_left(reading: Reading, cluster: Cluster, states: [MachineState]) -> Int {
+  reading.charge * 36 / (assumed_draw(reading, cluster, states) * 10)
+}
+
+// Either no more time is left than before, or the battery will be empty no later.
+pub spec fn has_fallen(estimate: Estimate, before: Estimate, now: Int) -> Bool {
+  estimate.seconds_left <= before.seconds_left or now + estimate.seconds_left <= before.empty_at
+}
+
+// ---- Restarts ----
+
+pub spec fn has_been_steady(power: Power, cluster: Cluster, now: Int) -> Bool {
+  power.mains_since is some(since) and since + cluster.policy.steady_time <= now
+}
+
+pub spec fn is_fit_to_restart(
+  reading: Reading,
+  power: Power,
+  cluster: Cluster,
+  shutdown_time: Int,
+) -> Bool {
+  has_been_steady(power, cluster, reading.now)
+    and covers_restart(
+      reading.charge,
+      max(full_load(cluster), reading.draw),
+      cluster,
+      shutdown_time,
+    )
+}
+
+pub spec fn full_load(cluster: Cluster) -> Int {
+  cluster.policy.other_watts + cluster.machines.sum(machine => machine.watts)
+}
+
+// The charge would see any boot or start through, and then a shutdown.
+pub spec fn covers_restart(charge: Int, watts: Int, cluster: Cluster, shutdown_time: Int) -> Bool {
+  covers(charge, watts, shutdown_time)
+    and every machine in cluster.machines {
+      covers(charge, watts, machine.boot_time + shutdown_time)
+    }
+    and every service in cluster.services {
+      covers(charge, watts, service.start_time + shutdown_time)
+    }
+}
+
+// A milliwatt-hour is 3.6 watt-seconds.
+pub spec fn covers(charge: Int, watts: Int, seconds: Int) -> Bool {
+  charge * 36 >= watts * seconds * 10
+}
+
+pub spec fn is_no_restart(action: Action, is_kept_up: [Bool]) -> Bool {
+  match action {
+    :start(placement) => is_kept_up.get(placement.service) == true
+    :power_on(_) => false
+    :stop(_) | :power_off(_) => true
+  }
+}
+
+// If it's a start, there are enough seconds to see it through and then shut down.
+pub spec fn leaves_time(
+  action: Action,
+  cluster: Cluster,
+  seconds: Int,
+  shutdown_time: Int,
+) -> Bool {
+  if action is :start(placement) {
+    cluster.services.get(placement.service) is some(service)
+      and seconds >= service.start_time + shutdown_time
+  } else {
+    true
+  }
+}
+
+// ---- Shutting down in time ----
 
 // A service that's due isn't started, and is told to stop as soon as its users are gone.
 pub spec fn stops_on_time(
@@ -387,10 +405,6 @@ pub spec fn powers_off_on_time(after: Ledger, before: Ledger, plan: Plan, now: I
     and if now >= plan.power_off_at and all_are_gone(after.services, now) {
       every state in after.machines { is_down(state) }
     }
-}
-
-pub spec fn all_are_gone(states: [ServiceState], now: Int) -> Bool {
-  every state in states { is_gone(state, now) }
 }
 
 // Nothing is up at its last chance, and what's going down was told to less than a poll after it.
