@@ -10,6 +10,9 @@
 - **What if the battery will be empty before storage's users time out?** Decided: storage still
   waits for them, as the spec says, even though the power may then be cut under it.
 - **Where does the daemon run?** Decided: on a machine that the caller names, or outside the cluster.
+- **What of commands that are under way when the daemon restarts?** Decided: the daemon cancels them or
+  lets them end before its census, which can't say "stopping". A service that hung is then taken to be
+  running, and gets its whole stop time again, so a restart late in a shutdown can make that miss its time.
 
 ## Rules that must always hold
 1. My storage isn't told to stop, and its machine isn't powered off, until every service that uses
@@ -18,14 +21,16 @@
 3. Nothing restarts until the power has been steady, and the battery could shut the whole cluster
    down again.
 4. No service runs in two places, even if it hangs or a report comes late or twice.
-5. If the estimate holds, every machine is off before the battery is empty, even if services hang.
+5. If the estimate holds, every machine is off before the battery is empty, even if services hang. A machine
+   that hangs has been told in time, and doesn't hold up the others.
 6. Once the power is back for good, everything runs at home again.
 
 ## Other rules that a user would notice
 - Any service that another needs is treated as storage. When it moves, its users stop and start too.
 - A service has timed out once more than its `stop_time` has passed since it was told to stop.
-- What has come due isn't called off by a rising estimate or by unsteady mains, so one very low reading
-  can shut everything down until the power is steady.
+- A stop or a gathering that has come due isn't called off by a rising estimate or by unsteady mains, so
+  one very low reading can stop everything until the power is steady. The final power-offs are only
+  ordered while they're still due.
 - The ride-through delays shedding and gathering, but never a service's last chance to stop. Flickers
   share one ride-through until mains has been steady.
 - Optional services never outlast normal ones, even if `shed_ahead` is less than `gather_ahead`.

@@ -52,26 +52,45 @@ The rules depend on the daemon doing its part:
 Make `gather_ahead` comfortably longer than your moves take, and `margin` large enough for your gauge's error.
 
 ## What's proved
-For every setup, and every sequence of readings and confirmations:
+These hold for every setup and census that's accepted, and every sequence of readings and confirmations. They
+use the times, watts and policy that you gave, and no call changes those.
 - **Storage goes last.** A service is told to stop only when each service that needs it has stopped, or
-  has had its whole stop time. A machine is told to power off only when the same is true of all that's on it.
+  has been told to and had its whole stop time. A machine is told to power off only when the same is true of
+  all that's on it, and of their users on any machine. A service is started only on a machine where it's
+  allowed, and while all that it needs is running.
 - **A falling estimate postpones nothing.** If a reading gives no more time left than the last one on
   battery, or no later an empty time, nothing in the plan gets later. That holds across flickers, until
-  mains has been steady.
+  mains has been steady. The plan never counts on more time than the reading gives.
 - **Restarts wait.** No machine is powered on and no service is started until mains has been steady, and
-  the charge would cover the planner's shutdown time at full load. The exception is a move: a service that
-  has been up since it was last due to stop may be started again.
+  the charge would cover the slowest boot or start and then the shutdown time, at full load. The exception is
+  a move: a service that has been up since it was last due to stop may be started again, if the charge covers
+  its start and the shutdown time at the present draw.
+- **The shutdown time is long enough** for any chain of services to time out one after another, and then for
+  any machine to halt, with a poll before each and the margin at the end.
+- **The shutdown is on time.** Suppose that a reading comes with at least the shutdown time really left, and
+  that from then on each is on battery, comes within `poll_time`, and promises no more time than there is.
+  Then every machine is told to power off early enough for its `halt_time` to end before the margin, even if
+  nothing is ever confirmed.
 - **No service is in two places.** It's started only if it's known to be stopped: by the census, or by a
   confirmation of its pending stop or of its machine's power-off. Timing out isn't enough.
+- **Late and repeated reports do no harm.** A planner never gives an id twice. A confirmation of a pending
+  order completes just that order (a power-off also ends what hung on the machine), and any other changes nothing.
+
+The proofs stop at the library's calls. They're about what the planner has been told, so they rely on the
+daemon's duties above, and each covers one planner, and not a daemon's restart. They cover the calls that
+return: freedom from panics isn't proved. The claims are in outage.stet, proved.stet and planning/timetable.stet.
 
 ## What's only tested
-The proofs say what is never ordered. That the right orders do come is tested, by examples and by running
-generated clusters through generated outages, with commands that are slow or hang (tests/):
-- The shutdown time is long enough, so every machine is off in time if the estimate holds.
-- Essential services gather, and run until the final shutdown. A move leaves time for that shutdown.
-- A service starts only where it's allowed and fits, and after the ones that it needs.
-- Order ids are never reused, so a stale confirmation is ignored.
-- Steady power brings everything home.
+Examples test these, and so does a simulated closet that runs generated clusters through generated outages
+(tests/). There, services and machines are slow or hang, the draw falls or reads as 0, the census is partial
+and the daemon restarts.
+- If machines halt in their time, a battery that drains and charges never runs out under one, even when
+  mains flickers in mid-shutdown.
+- Nothing stops too soon: essential services gather, and run until the final shutdown.
+- A service starts only where it fits, and the daemon's machine is powered off last.
+- Steady power brings everything home, and a restart waits for no more charge than it needs.
+- Essential services run elsewhere while their machine is dead.
+- A good setup and census are accepted.
 - The C interface works, up to 30 machines and 600 services (hosts/c/checks.c).
 
 Gathering is a quick search that may miss a tight fit, and then more machines stay on. A bad setup, a bad

@@ -426,3 +426,11 @@ test "a hung service doesn't hold up a move that has no use for its room" {
   var planner = with_hung_stray(none, 2)
   expect planner.settle(mains(160, 3600)) == [stop(2, 2), start(2, 1)]
 }
+
+test "the daemon's machine stays on if the estimate rises before it can be powered off" {
+  var planner = running(tied_closet())
+  for now in 0..3 { _ = planner.obey(battery(now, 0)) }
+  expect planner.machines()[nas] is :on and planner.services().all(state => state is :stopped)
+  left = each(0, 9000)
+  expect planner.obey(battery(3, left)).has(:power_off(nas)) == (left == 0)
+}
