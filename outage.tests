@@ -82,6 +82,14 @@ test "a flicker stops nothing, and leaves no plan" {
   expect planner.plan() is none
 }
 
+test "an evening of flickers stops nothing while the battery stays full" {
+  var planner = running(closet())
+  for now in 0..7200 by 5 {
+    reading = if now % 100 == 0 { battery(now, 3600) } else { mains(now, 3600) }
+    expect planner.obey(reading) == []
+  }
+}
+
 test "when the estimate collapses, storage still waits for its users" {
   var planner = running(closet())
   expect planner.hang(battery(0, 3600)) == []
