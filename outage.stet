@@ -12,7 +12,7 @@ import ./planning/rules { has_fair_deadlines, has_fallen, is_as_found, is_as_giv
 import ./planning/rules { is_fit_to_restart, is_no_restart, is_on_schedule, is_up, leaves_time }
 import ./planning/rules { nothing_is_presumed_gone, nothing_uses_what_is_stopping, place_of }
 import ./planning/rules { powers_off_on_time, records, reflects_report, sets_deadlines }
-import ./planning/rules { stops_on_time, time_left, was_safe, will_be_off_by }
+import ./planning/rules { gives_up_no_time, stops_on_time, time_left, was_safe, will_be_off_by }
 import ./planning/timetable { Plan, Timetable, is_no_later }
 
 pub type BadReading = clock_went_back
@@ -86,6 +86,11 @@ export fn Planner.step(edit self, reading: Reading) -> List<Order> fails BadRead
     @power.outage is some(estimate)
       and estimate.seconds_left == time_left(reading, @cluster, old @ledger.machines)
       and estimate.empty_at <= reading.now + estimate.seconds_left
+  }
+
+  // **No false alarm.** The battery isn't taken to be emptier than the readings have shown.
+  claim if succeeds and not reading.is_on_mains {
+    @power.outage is some(estimate) and gives_up_no_time(estimate, old @power, reading.now)
   }
 
   // **No postponing.** An outage is only forgotten once mains is steady, and until then, a falling

@@ -310,6 +310,19 @@ pub spec fn has_fallen(estimate: Estimate, before: Estimate, now: Int) -> Bool {
   estimate.seconds_left <= before.seconds_left or now + estimate.seconds_left <= before.empty_at
 }
 
+// How long mains had been on, by the readings that came before this one.
+spec fn time_on_mains(power: Power, now: Int) -> Int { now - (power.mains_since else now) }
+
+// The plan counts on all the time that the reading gives, or at least on what it did before. Unless
+// the reading gives less than the last, time on mains hasn't used any of that.
+pub spec fn gives_up_no_time(estimate: Estimate, power: Power, now: Int) -> Bool {
+  estimate.empty_at >= now + estimate.seconds_left
+    or (power.outage is some(before)
+      and estimate.empty_at >= before.empty_at
+      and (estimate.seconds_left < before.seconds_left
+        or estimate.empty_at >= before.empty_at + time_on_mains(power, now)))
+}
+
 // ---- Restarts ----
 
 pub spec fn has_been_steady(power: Power, cluster: Cluster, now: Int) -> Bool {

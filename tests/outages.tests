@@ -258,6 +258,25 @@ test "nothing is planned for later while the estimate falls" (shape: Shape, fall
   }
 }
 
+// Mains fails for a few polls, and then comes back for a while.
+data Flicker { polls_off: Position, polls_on: Short }
+
+test "flickers stop nothing while the battery stays full" (shape: Shape, flickers: [Flicker; 4]) {
+  var world =
+    Shape { ..shape, shed_ahead: 0, gather_ahead: 0, found: none, load: :constant }.world()
+
+  // A shutdown takes at most 117 s, and the flickers take at most 108 s of the battery.
+  for _ in 0..3 {
+    for flicker in flickers {
+      for poll in 0..=flicker.polls_off + flicker.polls_on {
+        world.poll(poll > flicker.polls_off, 226)
+        world.wait(world.setup.policy.poll_time)
+        expect world.processes.size == 6 and world.has_power == [true, true, true]
+      }
+    }
+  }
+}
+
 // The proofs show that it's long enough. This shows that it doesn't keep a restart waiting for
 // nothing.
 test "the restart charge is for the slowest boot or start and the longest shutdown, and no more" (
