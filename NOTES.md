@@ -2,9 +2,9 @@
 
 ## Open questions about the spec
 - **May a rising estimate postpone a shutdown?** Decided: yes, since gathering would otherwise gain
-  nothing. "Falling" is read both ways: an earlier empty time, or no more time left than at the last
-  reading. Neither postpones anything, even across a flicker. The plan pauses on mains, and is only
-  dropped once mains is steady, so a long run of flickers errs toward shutting down early.
+  nothing. "Falling" is read both ways: an earlier empty time, or less time left than at the last
+  reading. Neither postpones anything, even across a flicker. An unchanged estimate is counted down, but
+  only on battery. The plan pauses on mains, and is only dropped once mains is steady.
 - **Is the second half of a move a restart?** Decided: no, or nothing could move on battery. It
   doesn't wait for steady power, but it does need time for a full shutdown afterward.
 - **What if the battery will be empty before storage's users time out?** Decided: storage still

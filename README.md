@@ -58,9 +58,11 @@ use the times, watts and policy that you gave, and no call changes those.
   has been told to and had its whole stop time. A machine is told to power off only when the same is true of
   all that's on it, and of their users on any machine. A service is started only on a machine where it's
   allowed, and while all that it needs is running.
-- **A falling estimate postpones nothing.** If a reading gives no more time left than the last one on
+- **A falling estimate postpones nothing.** If a reading gives less time left than the last one on
   battery, or no later an empty time, nothing in the plan gets later. That holds across flickers, until
-  mains has been steady. The plan never counts on more time than the reading gives.
+  mains has been steady. The same time left postpones nothing either, unless mains was on in between.
+- **The empty time comes from the readings.** It's never later than the reading gives, and only earlier
+  if it already was. Time on mains isn't counted against the battery, unless the estimate then drops.
 - **Restarts wait.** No machine is powered on and no service is started until mains has been steady, and
   the charge would cover the slowest boot or start and then the shutdown time, at full load. The exception is
   a move: a service that has been up since it was last due to stop may be started again, if the charge covers

@@ -32,6 +32,7 @@ pub type Planner {
   claim @timetable.is_long_enough_for(@cluster)
   claim nothing_uses_what_is_stopping(@cluster, @ledger.services, @now)
   claim has_fair_deadlines(@ledger, @cluster, @now)
+  claim (@power.mains_since else @now) <= @now
 
 // Begins from what's running now, which may be anything from the whole cluster to nothing.
 export fn Planner.new(setup: Setup, census: Census) -> Planner fails BadSetup | BadCensus {
@@ -100,7 +101,7 @@ export fn Planner.step(edit self, reading: Reading) -> List<Order> fails BadRead
       @power.outage == before or has_been_steady(@power, @cluster, reading.now)
     } else {
       @power.outage is some(estimate)
-        and if has_fallen(estimate, before, reading.now) {
+        and if has_fallen(estimate, old @power, reading.now) {
           is_no_later(@timetable.plan(estimate), @timetable.plan(before))
         }
     }

@@ -54,8 +54,10 @@ pub fn Power.after(self, reading: Reading, left: Int, steady_time: Seconds) -> P
 
   claim if not reading.is_on_mains and @outage is some(before) and result.outage is some(estimate) {
     estimate.outage_began == before.outage_began
-      and if left <= before.seconds_left or reading.now + left <= before.empty_at {
+      and if left < before.seconds_left {
         estimate.empty_at <= before.empty_at
+      } else if left == before.seconds_left {
+        estimate.empty_at <= before.empty_at + reading.now - (@mains_since else reading.now)
       } else {
         estimate.empty_at == reading.now + left
       }
@@ -76,7 +78,13 @@ pub fn Power.after(self, reading: Reading, left: Int, steady_time: Seconds) -> P
 
     // A gauge that's coarse or stuck falls more slowly than the clock runs. Adding its answer to
     // the time would push the shutdown back at every reading.
-    if left <= before.seconds_left { estimate.empty_at = min(estimate.empty_at, before.empty_at) }
+    if left < before.seconds_left { estimate.empty_at = min(estimate.empty_at, before.empty_at) }
+
+    // A full battery reads the same at every flicker too, so only time on battery is counted down.
+    if left == before.seconds_left {
+      time_on_mains = now - (@mains_since else now)
+      estimate.empty_at = min(estimate.empty_at, before.empty_at + time_on_mains)
+    }
   }
 
   Power { outage: estimate }

@@ -42,3 +42,9 @@ test "a flicker doesn't let a falling estimate move the empty time" {
   expect power.on_battery(101, 610).outage?.empty_at == 711
   expect power.on_mains(220).on_battery(221, 590).outage?.empty_at == 811
 }
+
+test "a gauge that's stuck is counted down on battery, and not on mains" {
+  power = Power {}.on_battery(0, 600).on_mains(100).on_battery(150, 600)
+  expect power.outage?.empty_at == 650
+  expect power.on_battery(300, 600).outage?.empty_at == 650
+}

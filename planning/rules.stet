@@ -305,9 +305,13 @@ pub spec fn time_left(reading: Reading, cluster: Cluster, states: [MachineState]
   reading.charge * 36 / (assumed_draw(reading, cluster, states) * 10)
 }
 
-// Either no more time is left than before, or the battery will be empty no later.
-pub spec fn has_fallen(estimate: Estimate, before: Estimate, now: Int) -> Bool {
-  estimate.seconds_left <= before.seconds_left or now + estimate.seconds_left <= before.empty_at
+// Less time is left than before, or just as much with no mains since, or the battery will be empty
+// no later.
+pub spec fn has_fallen(estimate: Estimate, power: Power, now: Int) -> Bool {
+  before = power.outage else return false
+  estimate.seconds_left < before.seconds_left
+    or (estimate.seconds_left == before.seconds_left and power.mains_since is none)
+    or now + estimate.seconds_left <= before.empty_at
 }
 
 // How long mains had been on, by the readings that came before this one.
