@@ -313,6 +313,24 @@ test "a service that's found where it isn't allowed is never started there" {
   expect planner.is_all_at_home()
 }
 
+test "gathering doesn't stop an essential service that couldn't start again" {
+  var setup = closet()
+  var census = all_at_home(setup)
+  if each(true, false) {
+    // It would have to stop for its database to move, and isn't allowed where it is.
+    setup.services[home_control].can_move_to = []
+    census.services_running_on[home_control] = nas
+  } else {
+    census.services_running_on[database] = none
+  }
+
+  var planner = Planner(setup, census)
+  _ = planner.obey(battery(0, 730))
+  _ = planner.settle(battery(30, 700))
+  expect planner.services()[home_control] is :running(_)
+  expect planner.machines()[mini] is :off
+}
+
 test "with no draw reported, a machine counts until its power-off is confirmed" {
   var setup = closet()
   setup.policy.other_watts = 20
@@ -405,6 +423,17 @@ test "only essential services leave a dead machine, and only for room that those
   var planner = found(closet().machines, services, [true, false, true], [none, none, none])
   expect planner.hang(mains(120, 3600)) == [:power_on(tower)]
   expect planner.settle(mains(181, 3600)) == [start(1, mini), start(2, nas)]
+}
+
+test "storage doesn't go home if a user whose own home is dead couldn't start again" {
+  services = [
+    samples.service(:essential, nas, can_move_to: [mini]),
+    samples.service(:essential, tower, needs: [0]),
+  ]
+
+  var planner = found(closet().machines, services, [true, false, true], [mini, mini])
+  expect planner.hang(mains(120, 3600)) == [:power_on(tower)]
+  expect planner.settle(mains(181, 3600)) == []
 }
 
 // Service 0 belongs on machine 2, but has hung on machine 0, and fills it. That's service 1's home.
