@@ -131,21 +131,41 @@ fn after_spells(shape: Shape, spells: [Spell]) -> World {
   world
 }
 
+// Gives the planner steady power, a full battery and quick commands, for as long as it could need.
+fn World.recover(edit self) {
+  @pace = :quick
+  for _ in 0..100 {
+    @poll(true, 1000)
+    @wait(@setup.policy.poll_time)
+  }
+}
+
 test "whatever has happened, steady power brings everything home" (
   shape: Shape,
   spells: [Spell; 8],
 ) {
   var world = after_spells(shape, spells)
-  world.pace = :quick
   world.free_hung_commands()
-  for _ in 0..100 {
-    world.poll(true, 1000)
-    world.wait(world.setup.policy.poll_time)
-  }
-
+  world.recover()
   expect world.has_power == [true, true, true]
   expect world.processes.sorted() == List.filled_by(6, at => (at, world.setup.services[at].home))
   expect world.planner.services().all(state => state is :running(_))
+}
+
+test "a recovery loses no essential service, even if a machine is dead" (
+  shape: Shape,
+  drawn: Found,
+  dead: Position,
+) {
+  var found = drawn
+  found.is_off[dead] = true
+  var world = Shape { ..shape, found }.world()
+  was_running = List.filled_by(6, at => world.is_running(at))
+  world.dead_machines = [dead]
+  world.recover()
+  for at in 0..6 {
+    if was_running[at] and world.is_essential(at) { expect world.is_running(at) }
+  }
 }
 
 type Timely = Pace where it != :late
@@ -220,7 +240,8 @@ test "however mains comes and goes, the battery never runs out under a machine" 
 test "essential services run until the final shutdown, and the rest have stopped by then" (
   shape: Shape,
 ) {
-  var world = Shape { ..shape, gather_ahead: 300, found: none }.world()
+  var world = Shape { ..shape, gather_ahead: 300 }.world()
+  was_running = List.filled_by(6, at => world.is_running(at))
 
   // The final shutdown begins with at most 117 s left.
   while world.now < 400 {
@@ -228,13 +249,9 @@ test "essential services run until the final shutdown, and the rest have stopped
     world.wait(world.setup.policy.poll_time)
   }
 
-  var is_essential = world.setup.services.map(service => service.importance == :essential)
-  for at, service in world.setup.services {
-    for need in service.needs { is_essential[need] = is_essential[need] or is_essential[at] }
-  }
-
   for at, state in world.planner.services() {
-    expect if is_essential[at] { state is :running(_) } else { state is :stopped }
+    is_kept = was_running[at] and world.is_essential(at)
+    expect if is_kept { state is :running(_) } else { state is :stopped }
   }
 
   for machine, has_power in world.has_power {

@@ -24,6 +24,8 @@ pub type World {
   pub readonly has_power: List<Bool>,
   pub pace: Pace = :quick,
   pub load: Load = :constant,
+  // The machines that never finish booting.
+  pub dead_machines: List<Int> = [],
   is_ready: List<Bool>,
   told_to_stop_at: List<Int?>,
   // Stopped by an order, and not yet started again or past its planned stop.
@@ -67,6 +69,17 @@ pub fn World.restart_daemon(edit self, lets_commands_end: Bool) {
   census = Census { machines_on: @has_power, services_running_on }
   self = World { ..World(@setup, census), now: @now, pace: @pace, load: @load }
 }
+
+// A service is essential if it says so, or if one that's essential needs it.
+pub fn World.is_essential(self, at: Int) -> Bool {
+  for user, service in @setup.services {
+    if service.needs.has(at) and @is_essential(user) { return true }
+  }
+
+  @setup.services[at].importance == :essential
+}
+
+pub fn World.is_running(self, service: Int) -> Bool { @is_ready[service] }
 
 pub fn World.full_load(self) -> Int {
   @setup.policy.other_watts + @setup.machines.sum(machine => Int(machine.watts))
@@ -220,6 +233,7 @@ fn is_about(action: Action, machine: Int) -> Bool {
 
 fn World.queue(edit self, order: Order, allowance: Int) {
   done_at: Int? = match @pace {
+    _ if order.action is :power_on(machine) and @dead_machines.has(machine) => none
     :quick => @now
     :late => @now + 3 * allowance
     :all_hung => none
