@@ -43,7 +43,8 @@
 - The charge for a restart also covers the slowest boot or start, and the present draw if that's more
   than the full load. A new planner waits for steady power too.
 - A restart powers on every machine and starts every service, including those that the census found off.
-- A service that the census finds where it isn't allowed may run on there, but is never started there. If
-  its storage moves in an outage, it stays stopped until it can go home or is gathered elsewhere.
+- A service that the census finds where it isn't allowed may run on there, but is never started there.
+- Neither gathering nor making do without a machine moves anything if that would stop a service which
+  couldn't start again, as when the census found it out of place or without a need. More machines may stay on.
 - Services wait for all the machines to boot. If one is overdue, its essential services run elsewhere if
   they can, and go home when it's confirmed. A machine whose power-off isn't confirmed is never powered on.

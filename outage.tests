@@ -303,10 +303,7 @@ test "a service that's found where it isn't allowed is never started there" {
   census.services_running_on[home_control] = nas
   var planner = Planner(setup, census)
   _ = planner.obey(battery(0, 730))
-
-  // It has to stop, since its database moves.
-  actions = planner.settle(battery(30, 700))
-  expect actions.has(stop(home_control, nas)) and not actions.has(start(home_control, nas))
+  expect not planner.settle(battery(30, 700)).has(start(home_control, nas))
 
   _ = planner.obey(mains(100, 700))
   _ = planner.settle(mains(220, 700))

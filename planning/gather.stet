@@ -23,7 +23,7 @@ pub fn gather(cluster: Cluster, places: [Int?], is_on: [Bool]) -> List<Int?> {
     for machine in [first] + copy hungriest_first {
       if not is_kept[machine] { continue }
       is_kept[machine] = false
-      if pack(cluster, places, is_kept) is some(packed) {
+      if pack(cluster, places, is_kept) is some(packed) and loses_nothing(cluster, places, packed) {
         if watts(cluster, packed) < watts(cluster, best) { best = packed }
       } else {
         is_kept[machine] = true
@@ -36,6 +36,25 @@ pub fn gather(cluster: Cluster, places: [Int?], is_on: [Bool]) -> List<Int?> {
 
 pub spec fn has_same_services(a: [Int?], b: [Int?]) -> Bool {
   a.size == b.size and every at in 0..a.size { (a[at] is none) == (b[at] is none) }
+}
+
+// A service stops in order to move, and so do its users. Says whether all of those could start
+// again. One that the census found where it isn't allowed, doesn't fit or lacks a need couldn't.
+pub fn loses_nothing(cluster: Cluster, before: [Int?], after: [Int?]) -> Bool {
+  free = List.filled_by(cluster.machines.size, machine => cluster.free_memory(after, machine))
+  var has_to_stop = List.filled(after.size, false)
+  for at in cluster.start_order {
+    machine = after[at] else continue
+    service = cluster.services[at]
+    has_to_stop[at] = before[at] != machine or service.needs.any(need => has_to_stop[need])
+    can_start = service.can_run_on(machine)
+      and free[machine] >= 0
+      and service.needs.all(need => after[need] is not none)
+
+    if has_to_stop[at] and not can_start { return false }
+  }
+
+  true
 }
 
 pub fn is_in_use(cluster: Cluster, places: [Int?], machine: Int) -> Bool {

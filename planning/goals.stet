@@ -1,7 +1,7 @@
 // Decides where each service should be.
 
 import ./cluster { Cluster, Seconds }
-import ./gather { gather }
+import ./gather { gather, loses_nothing }
 import ./ledger { Ledger }
 import ./rules { is_up }
 import ./timetable { Plan }
@@ -100,7 +100,16 @@ fn Goals.make_do(edit self, cluster: Cluster, ledger: Ledger) {
 fn Goals.aim_if_room(edit self, cluster: Cluster, ledger: Ledger, service: Int, machine: Int) {
   if @targets[service] != machine
       and ledger.machines[machine] is :on
-      and cluster.services[service].memory <= cluster.free_memory(@targets, machine) {
+      and cluster.services[service].memory <= cluster.free_memory(@targets, machine)
+      and (not ledger.services[service].is_active()
+        or can_move(cluster, ledger, service, machine)) {
     @targets[service] = machine
   }
+}
+
+fn can_move(cluster: Cluster, ledger: Ledger, service: Int, machine: Int) -> Bool {
+  before = ledger.services.map(state => if state.is_active() { state.machine() } else { none })
+  var after = copy before
+  after[service] = machine
+  loses_nothing(cluster, before, after)
 }
