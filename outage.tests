@@ -422,6 +422,33 @@ test "only essential services leave a dead machine, and only for room that those
   expect planner.settle(mains(181, 3600)) == [start(1, mini), start(2, nas)]
 }
 
+test "no room is kept for a service whose storage is on a dead machine" {
+  services = [
+    samples.service(:essential, tower),
+    samples.service(:essential, tower, needs: [0], can_move_to: [nas], memory: 4000),
+    samples.service(:essential, tower, can_move_to: [nas]),
+    samples.service(:normal, nas),
+  ]
+
+  var planner = found(closet().machines, services, [true, false, true], [none, none, none, none])
+  expect planner.hang(mains(120, 3600)) == [:power_on(tower)]
+  expect planner.settle(mains(181, 3600)) == [start(2, nas), start(3, nas)]
+}
+
+test "a service whose machine is dead doesn't wait for room that a hung one holds" {
+  services = [
+    samples.service(:optional, tower, memory: 4000),
+    samples.service(:essential, tower, can_move_to: [nas, mini]),
+  ]
+
+  var planner = found(closet().machines, services, [true, false, true], [nas, none])
+  _ = planner.obey(battery(0, 1000))
+  expect planner.hang(battery(30, 970)) == [stop(0, nas)]
+  _ = planner.obey(mains(40, 3600))
+  expect planner.hang(mains(160, 3600)) == [:power_on(tower)]
+  expect planner.settle(mains(221, 3600)) == [start(1, mini)]
+}
+
 test "storage doesn't go home if a user whose own home is dead couldn't start again" {
   services = [
     samples.service(:essential, nas, can_move_to: [mini]),
