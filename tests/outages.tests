@@ -1,5 +1,6 @@
 // Runs generated clusters through generated outages. World checks each order as it's given.
 
+import arrays
 import ../outage { Planner }
 import ../planning/cluster { BadSetup, Importance, Machine, Policy, Service, Setup }
 import ../planning/ledger { Census }
@@ -113,22 +114,25 @@ data Spell { prelude: Prelude, is_on_mains: Bool, left: Long, polls: Short, pace
 
 fn after_spells(shape: Shape, spells: [Spell]) -> World {
   var world = shape.world()
+  world.live_through(spells)
+  world
+}
+
+fn World.live_through(edit self, spells: [Spell]) {
   for spell in spells {
-    world.pace = spell.pace
+    @pace = spell.pace
     match spell.prelude {
       :nothing => {}
-      :free_hung_commands => world.free_hung_commands()
-      :restart_daemon(lets_commands_end) => world.restart_daemon(lets_commands_end)
+      :free_hung_commands => @free_hung_commands()
+      :restart_daemon(lets_commands_end) => @restart_daemon(lets_commands_end)
     }
 
     for poll in 0..=spell.polls {
-      world.poll(spell.is_on_mains, spell.left)
-      world.report_stale(poll)
-      world.wait(world.setup.policy.poll_time)
+      @poll(spell.is_on_mains, spell.left)
+      @report_stale(poll)
+      @wait(@setup.policy.poll_time)
     }
   }
-
-  world
 }
 
 // Gives the planner steady power, a full battery and quick commands, for as long as it could need.
@@ -165,6 +169,51 @@ test "a recovery loses no essential service, even if a machine is dead" (
   world.recover()
   for at in 0..6 {
     if was_running[at] and world.is_essential(at) { expect world.is_running(at) }
+  }
+}
+
+// The memory that's neither in use nor kept for a service that only waits for a hung command.
+fn World.room_on(self, machine: Int) -> Int {
+  var room = Int(@setup.machines[machine].memory)
+  for at, service in @setup.services {
+    if @processes.has((at, machine)) or (@is_held_up(at) and service.can_run_on(machine)) {
+      room -= service.memory
+    }
+  }
+
+  room
+}
+
+test "whatever is dead or hung, a recovery settles, and leaves nothing stopped that could run" (
+  shape: Shape,
+  drawn: Found,
+  dead: Position,
+  spells: [Spell?; 2],
+) {
+  var found = drawn
+  found.is_off[dead] = true
+
+  // There's little spare memory, so that services compete for it.
+  machines =
+    arrays.map(shape.machines, machine => MachineShape { ..machine, spare: machine.spare % 4 })
+  var world = Shape { ..shape, machines, found }.world()
+  world.dead_machines = [dead]
+  world.live_through(spells.filter_map(spell => spell))
+  world.recover()
+  last_order = world.last_order
+  world.recover()
+  expect world.last_order == last_order
+
+  is_short_handed = [0, 1, 2].any(machine => not world.is_on(machine))
+  for at, service in world.setup.services {
+    if world.processes.any(process => process.0 == at) { continue }
+    if not service.needs.all(need => world.is_running(need)) { continue }
+    for machine in 0..3 {
+      may_roam = is_short_handed and world.is_essential(at) and service.can_move_to.has(machine)
+      if world.is_on(machine) and (machine == service.home or may_roam) {
+        expect world.room_on(machine) < service.memory
+      }
+    }
   }
 }
 

@@ -31,7 +31,7 @@ pub type World {
   // Stopped by an order, and not yet started again or past its planned stop.
   may_be_moving: List<Bool>,
   jobs: List<Job> = [],
-  last_order: Int = 0,
+  pub readonly last_order: Int = 0,
   mains_since: Int? = none,
 }
 
@@ -67,7 +67,13 @@ pub fn World.restart_daemon(edit self, lets_commands_end: Bool) {
   )
 
   census = Census { machines_on: @has_power, services_running_on }
-  self = World { ..World(@setup, census), now: @now, pace: @pace, load: @load }
+  self = World {
+    ..World(@setup, census),
+    now: @now,
+    pace: @pace,
+    load: @load,
+    dead_machines: @dead_machines,
+  }
 }
 
 // A service is essential if it says so, or if one that's essential needs it.
@@ -123,6 +129,17 @@ pub fn World.wait(edit self, seconds: Int) {
 
 pub fn World.free_hung_commands(edit self) {
   for edit job in @jobs { job.done_at = job.done_at else @now }
+}
+
+// Its own command hasn't finished, or that of something which it needs.
+pub fn World.is_held_up(self, at: Int) -> Bool {
+  @jobs.any(
+    job => job.order.action is :stop(placement) | :start(placement) and placement.service == at
+  ) or @setup.services[at].needs.any(need => @is_held_up(need))
+}
+
+pub fn World.is_on(self, machine: Int) -> Bool {
+  @has_power[machine] and not @jobs.any(job => is_about(job.order.action, machine))
 }
 
 // Says, for each machine, whether it has been told to power off and has hung.
@@ -188,7 +205,7 @@ fn World.begin(edit self, order: Order, charge: Int) {
       expect @is_steady() or @may_be_moving[at]
       watts = if @may_be_moving[at] { @draw() } else { @full_load() }
       @expect_time_to_shut_down(charge, watts, service.start_time)
-      expect @has_power[machine] and not @jobs.any(job => is_about(job.order.action, machine))
+      expect @is_on(machine)
       expect service.home == machine or service.can_move_to.has(machine)
       expect service.needs.all(need => @is_ready[need])
 
