@@ -48,3 +48,5 @@
   couldn't start again, as when the census found it out of place or without a need. More machines may stay on.
 - Services wait for all the machines to boot. If one is overdue, its essential services run elsewhere if
   they can, and go home when it's confirmed. A machine whose power-off isn't confirmed is never powered on.
+- With a machine overdue, room is kept for a service that waits for a hung command, since that may yet be
+  confirmed, but not for one whose storage has nowhere to run. Nothing that's running is stopped to make room.

@@ -435,6 +435,19 @@ test "no room is kept for a service whose storage is on a dead machine" {
   expect planner.settle(mains(181, 3600)) == [start(2, nas), start(3, nas)]
 }
 
+test "room that a service can't use goes to an essential one before a normal one" {
+  services = [
+    samples.service(:essential, tower),
+    samples.service(:essential, tower, can_move_to: [nas], memory: 4000),
+    samples.service(:essential, nas, needs: [0]),
+    samples.service(:normal, nas),
+  ]
+
+  var planner = found(closet().machines, services, [true, false, true], [none, none, none, none])
+  expect planner.hang(mains(120, 3600)) == [:power_on(tower)]
+  expect planner.settle(mains(181, 3600)) == [start(1, nas)]
+}
+
 test "a service whose machine is dead doesn't wait for room that a hung one holds" {
   services = [
     samples.service(:optional, tower, memory: 4000),

@@ -33,6 +33,10 @@ pub fn ServiceState.machine(self) -> Int? {
 
 pub fn ServiceState.is_active(self) -> Bool { self is :starting(_) | :running(_) }
 
+pub fn ServiceState.active_on(self) -> Int? {
+  if @is_active() { @machine() } else { none }
+}
+
 // The clock counts whole seconds, so at the deadline itself part of a second may still be owed.
 pub fn ServiceState.has_stopped_or_timed_out(self, now: Seconds) -> Bool {
   self is :stopped or (self is :stopping(pending) and now > pending.deadline)
