@@ -1,8 +1,9 @@
 // Decides where each service should be.
 
 import ./cluster { Cluster, Seconds }
-import ./gather { gather, loses_nothing }
+import ./gather { gather }
 import ./ledger { Ledger }
+import ./making_do { make_do }
 import ./rules { is_up }
 import ./timetable { Plan }
 
@@ -76,94 +77,6 @@ pub fn Goals.recover(edit self, cluster: Cluster, ledger: Ledger, now: Seconds) 
   if ledger.machines.all(state => state is :on) {
     @targets = cluster.services.map(service => some(service.home))
   } else if ledger.machines.all(state => state.is_on_or_overdue(now)) {
-    @make_do(cluster, ledger, now)
+    @targets = make_do(cluster, ledger, @targets, now)
   }
-}
-
-// Some machine hasn't come back, so essential services get first call on the others.
-fn Goals.make_do(edit self, cluster: Cluster, ledger: Ledger, now: Seconds) {
-  // Those that can be at home come first, even before it's known whether their needs have a place.
-  for at, service in cluster.services {
-    if service.importance == :essential { @aim_if_room(cluster, ledger, at, service.home, now) }
-  }
-
-  // The second round hands out the room that the first took back.
-  for _ in 0..2 {
-    for at in cluster.start_order {
-      @take_back_if_blocked(cluster, ledger, at, now)
-      service = cluster.services[at]
-      if service.importance != :essential or not @has_placed(service.needs) { continue }
-      for machine in [service.home] + service.can_move_to {
-        if @targets[at] is none { @aim_if_room(cluster, ledger, at, machine, now) }
-      }
-    }
-  }
-
-  for at in cluster.start_order {
-    service = cluster.services[at]
-    if @has_placed(service.needs) { @aim_if_room(cluster, ledger, at, service.home, now) }
-  }
-}
-
-// A service keeps no room where it couldn't start. If it's still up, it stays where it is.
-fn Goals.take_back_if_blocked(
-  edit self,
-  cluster: Cluster,
-  ledger: Ledger,
-  service: Int,
-  now: Seconds,
-) {
-  machine = @targets[service] else return
-  if not @has_placed(cluster.services[service].needs)
-      or not @has_room(cluster, ledger, service, machine, now) {
-    @targets[service] = ledger.services[service].active_on()
-  }
-}
-
-fn Goals.aim_if_room(
-  edit self,
-  cluster: Cluster,
-  ledger: Ledger,
-  service: Int,
-  machine: Int,
-  now: Seconds,
-) {
-  if @targets[service] != machine
-      and ledger.machines[machine] is :on
-      and @has_room(cluster, ledger, service, machine, now)
-      and (not ledger.services[service].is_active()
-        or can_move(cluster, ledger, service, machine)) {
-    @targets[service] = machine
-  }
-}
-
-fn Goals.has_placed(self, services: [Int]) -> Bool {
-  services.all(service => @targets[service] is not none)
-}
-
-// Says whether a service fits beside those that are meant for the machine, or have hung on it.
-fn Goals.has_room(
-  self,
-  cluster: Cluster,
-  ledger: Ledger,
-  service: Int,
-  machine: Int,
-  now: Seconds,
-) -> Bool {
-  var needed = 0
-  for at, state in ledger.services {
-    has_hung_there = state.machine() == machine and state.has_stopped_or_timed_out(now)
-    if at == service or @targets[at] == machine or has_hung_there {
-      needed += cluster.services[at].memory
-    }
-  }
-
-  needed <= cluster.machines[machine].memory
-}
-
-fn can_move(cluster: Cluster, ledger: Ledger, service: Int, machine: Int) -> Bool {
-  before = ledger.services.map(state => state.active_on())
-  var after = copy before
-  after[service] = machine
-  loses_nothing(cluster, before, after)
 }
