@@ -73,6 +73,8 @@ use the times, watts and policy that you gave, and no call changes those.
   that from then on each is on battery, comes within `poll_time`, and promises no more time than there is.
   Then every machine is told to power off early enough for its `halt_time` to end before the margin, even if
   nothing is ever confirmed.
+- **The daemon's machine goes last.** Its power-off is the last order of its step, and by then every other
+  machine is off or has been told to power off.
 - **No service is in two places.** It's started only if it's known to be stopped: by the census, or by a
   confirmation of its pending stop or of its machine's power-off. Timing out isn't enough.
 - **Late and repeated reports do no harm.** A planner never gives an id twice. A confirmation of a pending
@@ -89,7 +91,7 @@ and the daemon restarts.
 - If machines halt in their time, a battery that drains and charges never runs out under one, even when
   mains flickers in mid-shutdown.
 - Nothing stops too soon: essential services gather, and run until the final shutdown.
-- A service starts only where it fits, and the daemon's machine is powered off last.
+- A service starts only where it fits.
 - Steady power brings everything home, and a restart waits for no more charge than it needs.
 - Essential services run elsewhere while their machine is dead.
 - A good setup and census are accepted.

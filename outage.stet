@@ -13,6 +13,7 @@ import ./planning/rules { is_fit_to_restart, is_no_restart, is_on_schedule, is_u
 import ./planning/rules { nothing_is_presumed_gone, nothing_uses_what_is_stopping, place_of }
 import ./planning/rules { powers_off_on_time, records, reflects_report, sets_deadlines }
 import ./planning/rules { gives_up_no_time, stops_on_time, time_left, was_safe, will_be_off_by }
+import ./planning/rules { leaves_daemon_for_last }
 import ./planning/timetable { Plan, Timetable, is_no_later }
 
 pub type BadReading = clock_went_back
@@ -135,6 +136,9 @@ export fn Planner.step(edit self, reading: Reading) -> List<Order> fails BadRead
     stops_on_time(@ledger, old @ledger, @cluster, plan, reading.now)
       and powers_off_on_time(@ledger, old @ledger, plan, reading.now)
   }
+
+  // None of that would help if the daemon weren't there to carry it out.
+  claim if succeeds { leaves_daemon_for_last(result, @cluster, @ledger) }
 
   // So the shutdown stays on schedule for the planned empty time, and for any later one.
   claim if succeeds and @plan() is some(plan) {

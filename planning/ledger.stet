@@ -5,6 +5,7 @@ import ./cluster { Cluster, Seconds }
 import ./rules { all_are_gone, awaits, has_distinct_ids, has_power, is_down, is_ended_by, is_gone }
 import ./rules { is_up, may_be_on, nothing_is_presumed_gone, nothing_uses_what_is_stopping }
 import ./rules { place_of, records, reflects_report, sets_deadlines, users_are_gone, was_safe }
+import ./rules { leaves_daemon_for_last }
 
 pub data Placement { service: Int, machine: Int }
 
@@ -112,6 +113,7 @@ pub fn Ledger.issue(edit self, cluster: Cluster, proposals: [Action], now: Secon
   claim sets_deadlines(self, old self, cluster, now)
   claim leaves_down(self, old self, proposals)
   claim refuses_nothing_safe(self, old self, cluster, proposals, now)
+  claim if not powers_on(proposals) { leaves_daemon_for_last(result, cluster, self) }
 
   var orders = List<Order>()
   for done, action in proposals {
@@ -120,6 +122,7 @@ pub fn Ledger.issue(edit self, cluster: Cluster, proposals: [Action], now: Secon
     invariant refuses_nothing_safe(self, old self, cluster, proposals[..done], now)
     invariant nothing_is_presumed_gone(old @services, @services, now)
     invariant records(self, old self, orders)
+    invariant if not powers_on(proposals) { leaves_daemon_for_last(orders, cluster, self) }
     invariant nothing_uses_what_is_stopping(cluster, @services, now)
     invariant every order in orders {
       was_safe(order.action, cluster, (old self).services, @services, now)
@@ -139,6 +142,10 @@ pub fn Ledger.issue(edit self, cluster: Cluster, proposals: [Action], now: Secon
   orders
 }
 
+spec fn powers_on(proposals: [Action]) -> Bool {
+  any action in proposals { action is :power_on(_) }
+}
+
 // What's down stays as it is, unless there's a proposal to bring it up.
 spec fn leaves_down(after: Ledger, before: Ledger, proposals: [Action]) -> Bool {
   after.services.size == before.services.size
@@ -149,9 +156,7 @@ spec fn leaves_down(after: Ledger, before: Ledger, proposals: [Action]) -> Bool 
         or any action in proposals { action is :start(placement) and placement.service == at }
     }
     and every at, state in before.machines {
-      not is_down(state)
-        or after.machines[at] == state
-        or any action in proposals { action is :power_on(_) }
+      not is_down(state) or after.machines[at] == state or powers_on(proposals)
     }
 }
 
@@ -173,18 +178,17 @@ spec fn refuses_nothing_safe(
       after.services.get(service) is some(:stopping(_))
     }
   }
-    and if all_are_gone(after.services, now)
-        and every action in proposals { action is not :power_on(_) } {
-          every action in proposals {
-            if action is :power_off(machine) and cluster.daemon_machine != machine {
-              after.machines.get(machine) is some(:off | :halting(_))
-            }
-          }
-            and if proposals.last() is some(:power_off(machine)) {
-              after.machines.get(machine) is some(:off | :halting(_))
-                or any other, state in after.machines { other != machine and not is_down(state) }
-            }
+    and if all_are_gone(after.services, now) and not powers_on(proposals) {
+      every action in proposals {
+        if action is :power_off(machine) and cluster.daemon_machine != machine {
+          after.machines.get(machine) is some(:off | :halting(_))
         }
+      }
+        and if proposals.last() is some(:power_off(machine)) {
+          after.machines.get(machine) is some(:off | :halting(_))
+            or any other, state in after.machines { other != machine and not is_down(state) }
+        }
+    }
 }
 
 fn Ledger.allows(self, cluster: Cluster, action: Action, now: Seconds) -> Bool {

@@ -46,6 +46,12 @@ pub fn propose(
     }
   }
 
+  claim if not conditions.is_last_call {
+    every action in result {
+      if action is :power_off(machine) { cluster.daemon_machine != machine }
+    }
+  }
+
   claim if conditions.is_last_call {
     every machine in 0..cluster.machines.size {
       if cluster.daemon_machine == machine {

@@ -424,6 +424,16 @@ pub spec fn powers_off_on_time(after: Ledger, before: Ledger, plan: Plan, now: I
     }
 }
 
+// Once the daemon's machine has been told to power off, nobody is left to carry out an order. So
+// that's the last of the step's orders, and every machine has been told by then.
+pub spec fn leaves_daemon_for_last(orders: [Order], cluster: Cluster, after: Ledger) -> Bool {
+  every at, order in orders {
+    if order.action is :power_off(machine) and cluster.daemon_machine == machine {
+      at == orders.size - 1 and every state in after.machines { is_down(state) }
+    }
+  }
+}
+
 // Nothing is up at its last chance, and what's going down was told to less than a poll after it.
 pub spec fn is_on_schedule(
   ledger: Ledger,
