@@ -77,6 +77,7 @@ use the times, watts and policy that you gave, and no call changes those.
   machine is off or has been told to power off.
 - **No service is in two places.** It's started only if it's known to be stopped: by the census, or by a
   confirmation of its pending stop or of its machine's power-off. Timing out isn't enough.
+- **A service is started only where it fits,** beside all that may be running there, including what has hung.
 - **Late and repeated reports do no harm.** A planner never gives an id twice. A confirmation of a pending
   order completes just that order (a power-off also ends what hung on the machine), and any other changes nothing.
 
@@ -91,7 +92,6 @@ and the daemon restarts.
 - If machines halt in their time, a battery that drains and charges never runs out under one, even when
   mains flickers in mid-shutdown.
 - Nothing stops too soon: essential services gather, and run until the final shutdown.
-- A service starts only where it fits.
 - Steady power brings everything home, and a restart waits for no more charge than it needs.
 - Essential services run elsewhere while their machine is dead.
 - A good setup and census are accepted.

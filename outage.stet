@@ -13,7 +13,7 @@ import ./planning/rules { is_fit_to_restart, is_no_restart, is_on_schedule, is_u
 import ./planning/rules { nothing_is_presumed_gone, nothing_uses_what_is_stopping, place_of }
 import ./planning/rules { powers_off_on_time, records, reflects_report, sets_deadlines }
 import ./planning/rules { gives_up_no_time, stops_on_time, time_left, was_safe, will_be_off_by }
-import ./planning/rules { leaves_daemon_for_last }
+import ./planning/rules { leaves_daemon_for_last, starts_fit }
 import ./planning/timetable { Plan, Timetable, is_no_later }
 
 pub type BadReading = clock_went_back
@@ -73,6 +73,8 @@ export fn Planner.step(edit self, reading: Reading) -> List<Order> fails BadRead
       was_safe(order.action, @cluster, old @ledger.services, @ledger.services, reading.now)
     }
   }
+
+  claim if succeeds { starts_fit(result, @cluster, @ledger.services) }
 
   // **Reports.** No id is given twice, and the planner only waits for what it has ordered.
   claim if succeeds { records(@ledger, old @ledger, result) }

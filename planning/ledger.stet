@@ -5,7 +5,7 @@ import ./cluster { Cluster, Seconds }
 import ./rules { all_are_gone, awaits, has_distinct_ids, has_power, is_down, is_ended_by, is_gone }
 import ./rules { is_up, may_be_on, nothing_is_presumed_gone, nothing_uses_what_is_stopping }
 import ./rules { place_of, records, reflects_report, sets_deadlines, users_are_gone, was_safe }
-import ./rules { leaves_daemon_for_last }
+import ./rules { leaves_daemon_for_last, memory_in_use, only_its_memory_moves, starts_fit }
 
 pub data Placement { service: Int, machine: Int }
 
@@ -109,6 +109,7 @@ pub fn Ledger.issue(edit self, cluster: Cluster, proposals: [Action], now: Secon
   }
 
   claim nothing_is_presumed_gone(old @services, @services, now)
+  claim starts_fit(result, cluster, @services)
   claim records(self, old self, result)
   claim sets_deadlines(self, old self, cluster, now)
   claim leaves_down(self, old self, proposals)
@@ -122,6 +123,7 @@ pub fn Ledger.issue(edit self, cluster: Cluster, proposals: [Action], now: Secon
     invariant refuses_nothing_safe(self, old self, cluster, proposals[..done], now)
     invariant nothing_is_presumed_gone(old @services, @services, now)
     invariant records(self, old self, orders)
+    invariant starts_fit(orders, cluster, @services)
     invariant if not powers_on(proposals) { leaves_daemon_for_last(orders, cluster, self) }
     invariant nothing_uses_what_is_stopping(cluster, @services, now)
     invariant every order in orders {
@@ -218,7 +220,21 @@ fn Ledger.may_start(self, cluster: Cluster, placement: Placement) -> Bool {
     and @machines[placement.machine] is :on
     and service.can_run_on(placement.machine)
     and service.needs.all(need => @services[need] is :running(_))
-    and service.memory <= cluster.free_memory(@places(), placement.machine)
+    and service.memory + @used_memory(cluster, placement.machine)
+      <= cluster.machines[placement.machine].memory
+}
+
+fn Ledger.used_memory(self, cluster: Cluster, machine: Int) -> Int {
+  claim result == memory_in_use(machine, cluster, @services)
+
+  var used = 0
+  for at, state in @services {
+    invariant used == memory_in_use(machine, cluster, @services[..at])
+
+    if state.machine() == machine { used += cluster.services[at].memory }
+  }
+
+  used
 }
 
 // Returns the machine that each service may be running on.
@@ -238,6 +254,16 @@ fn Ledger.may_power_off(self, cluster: Cluster, machine: Int, now: Seconds) -> B
 
 fn Ledger.record(edit self, cluster: Cluster, action: Action, now: Seconds) -> Order {
   proved require @allows(cluster, action, now)
+  claim every machine, host in cluster.machines {
+    if memory_in_use(machine, cluster, old @services) <= host.memory
+        or (action is :start(placement) and placement.machine == machine) {
+      memory_in_use(machine, cluster, @services) <= host.memory
+    }
+  } by {
+    if action is :start(placement) | :stop(placement) {
+      only_its_memory_moves(placement.service, machine, cluster, old @services, @services)
+    }
+  }
 
   id = @next_id
   @next_id += 1

@@ -146,6 +146,52 @@ pub spec fn nothing_is_presumed_gone(
   }
 }
 
+// ---- Memory ----
+
+// The memory of all that may be running on a machine, including what has hung there.
+pub spec fn memory_in_use(machine: Int, cluster: Cluster, states: [ServiceState]) -> Int {
+  last = states.last() else return 0
+  at = states.size - 1
+  memory_in_use(machine, cluster, states[..at])
+    + if may_be_on(last, machine) { cluster.services.get(at)?.memory else 0 } else { 0 }
+}
+
+// Changing one service's state only changes the memory in use by its own.
+pub proof fn only_its_memory_moves(
+  service: Int,
+  machine: Int,
+  cluster: Cluster,
+  before: [ServiceState],
+  after: [ServiceState],
+) {
+  require before.size == after.size
+  require every at in 0..after.size { at == service or after[at] == before[at] }
+
+  spec memory = cluster.services.get(service)?.memory else 0
+  claim memory_in_use(machine, cluster, after) - memory_in_use(machine, cluster, before)
+    == (if after.get(service) is some(state) and may_be_on(state, machine) { memory } else { 0 })
+      - (if before.get(service) is some(state) and may_be_on(state, machine) { memory } else { 0 })
+
+  if after.size > 0 {
+    only_its_memory_moves(
+      service,
+      machine,
+      cluster,
+      before[..after.size - 1],
+      after[..after.size - 1],
+    )
+  }
+}
+
+pub spec fn starts_fit(orders: [Order], cluster: Cluster, after: [ServiceState]) -> Bool {
+  every order in orders {
+    if order.action is :start(Placement { machine, .. }) {
+      cluster.machines.get(machine) is some(host)
+        and memory_in_use(machine, cluster, after) <= host.memory
+    }
+  }
+}
+
 // ---- Orders and reports ----
 
 pub spec fn service_order(state: ServiceState) -> Int? {
