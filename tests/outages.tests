@@ -369,6 +369,9 @@ test "no amounts or readings make the planner panic" (
   machines: [Machine; 3],
   drawn: [Service; 4],
   policy: Policy,
+  daemon: Position?,
+  is_on: [Bool; 3],
+  places: [Position?; 4],
   readings: List<(Reading, Bool)>,
 ) {
   services = List.filled_by(4, at => Service {
@@ -378,8 +381,17 @@ test "no amounts or readings make the planner panic" (
     needs: drawn[at].needs.map(need => need.floor_mod(4)).filter(need => need < at),
   })
 
-  setup = Setup { machines: copy machines[..], services, policy, daemon_machine: none }
-  var planner = Planner(setup, all_at_home(setup)) catch BadSetup(problem) {
+  daemon_machine = daemon.map(machine => Int(machine))
+  setup = Setup { machines: copy machines[..], services, policy, daemon_machine }
+  census = Census {
+    machines_on: List.filled_by(
+      3,
+      at => is_on[at] or daemon == at or places.any(place => place == at),
+    ),
+    services_running_on: places.map(place => place.map(machine => Int(machine))),
+  }
+
+  var planner = Planner(setup, census) catch BadSetup(problem) {
     expect problem is :no_poll_time | :machine_without_watts(_) | :machine_over_memory(_)
     return
   }
