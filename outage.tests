@@ -462,6 +462,21 @@ test "a service whose machine is dead doesn't wait for room that a hung one hold
   expect planner.settle(mains(221, 3600)) == [start(1, mini)]
 }
 
+test "a service gives up its new place if what it was waiting for there hangs" {
+  services = [
+    Service { ..samples.service(:optional, tower, memory: 4000), stop_time: 300 },
+    samples.service(:essential, tower, can_move_to: [nas, mini]),
+  ]
+
+  var planner = found(closet().machines, services, [true, false, true], [nas, none])
+  _ = planner.obey(battery(0, 1300))
+  expect planner.hang(battery(30, 1270)) == [stop(0, nas)]
+  _ = planner.obey(mains(40, 3600))
+  expect planner.hang(mains(160, 3600)) == [:power_on(tower)]
+  expect planner.obey(mains(330, 3600)) == []
+  expect planner.obey(mains(331, 3600)) == [start(1, mini)]
+}
+
 test "storage doesn't go home if a user whose own home is dead couldn't start again" {
   services = [
     samples.service(:essential, nas, can_move_to: [mini]),
