@@ -7,13 +7,13 @@ import ./planning/ledger { BadCensus, Census, Ledger, MachineState, Order, Servi
 import ./planning/power { Power, Reading, seconds_left }
 import ./planning/proposals { Conditions, propose }
 import ./planning/restart
-import ./planning/rules { assumed_draw, awaits, covers_restart, full_load, has_been_steady }
-import ./planning/rules { has_fair_deadlines, has_fallen, is_as_found, is_as_given, is_ended_by }
-import ./planning/rules { is_fit_to_restart, is_no_restart, is_on_schedule, is_up, leaves_time }
+import ./planning/rules { assumed_draw, awaits, covers_restart, full_load, gives_up_no_time }
+import ./planning/rules { has_been_steady, has_fair_deadlines, has_fallen, is_as_found }
+import ./planning/rules { is_as_given, is_ended_by, is_fit_to_restart, is_no_restart }
+import ./planning/rules { is_on_schedule, is_up, leaves_daemon_for_last, leaves_time }
 import ./planning/rules { nothing_is_presumed_gone, nothing_uses_what_is_stopping, place_of }
-import ./planning/rules { powers_off_on_time, records, reflects_report, sets_deadlines }
-import ./planning/rules { gives_up_no_time, stops_on_time, time_left, was_safe, will_be_off_by }
-import ./planning/rules { leaves_daemon_for_last, starts_fit }
+import ./planning/rules { powers_off_on_time, records, reflects_report, sets_deadlines, starts_fit }
+import ./planning/rules { stops_on_time, time_left, was_safe, will_be_off_by }
 import ./planning/timetable { Plan, Timetable, is_no_later }
 
 pub type BadReading = clock_went_back

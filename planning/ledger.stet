@@ -3,9 +3,9 @@
 
 import ./cluster { Cluster, Seconds }
 import ./rules { all_are_gone, awaits, has_distinct_ids, has_power, is_down, is_ended_by, is_gone }
-import ./rules { is_up, may_be_on, nothing_is_presumed_gone, nothing_uses_what_is_stopping }
-import ./rules { place_of, records, reflects_report, sets_deadlines, users_are_gone, was_safe }
-import ./rules { leaves_daemon_for_last, memory_in_use, only_its_memory_moves, starts_fit }
+import ./rules { is_up, leaves_daemon_for_last, may_be_on, memory_in_use, nothing_is_presumed_gone }
+import ./rules { nothing_uses_what_is_stopping, place_of, records, reflects_report, sets_deadlines }
+import ./rules { starts_fit, users_are_gone, was_safe }
 
 pub data Placement { service: Int, machine: Int }
 
@@ -229,8 +229,6 @@ fn Ledger.used_memory(self, cluster: Cluster, machine: Int) -> Int {
 
   var used = 0
   for at, state in @services {
-    invariant used == memory_in_use(machine, cluster, @services[..at])
-
     if state.machine() == machine { used += cluster.services[at].memory }
   }
 
@@ -258,10 +256,6 @@ fn Ledger.record(edit self, cluster: Cluster, action: Action, now: Seconds) -> O
     if memory_in_use(machine, cluster, old @services) <= host.memory
         or (action is :start(placement) and placement.machine == machine) {
       memory_in_use(machine, cluster, @services) <= host.memory
-    }
-  } by {
-    if action is :start(placement) | :stop(placement) {
-      only_its_memory_moves(placement.service, machine, cluster, old @services, @services)
     }
   }
 

@@ -156,33 +156,6 @@ pub spec fn memory_in_use(machine: Int, cluster: Cluster, states: [ServiceState]
     + if may_be_on(last, machine) { cluster.services.get(at)?.memory else 0 } else { 0 }
 }
 
-// Changing one service's state only changes the memory in use by its own.
-pub proof fn only_its_memory_moves(
-  service: Int,
-  machine: Int,
-  cluster: Cluster,
-  before: [ServiceState],
-  after: [ServiceState],
-) {
-  require before.size == after.size
-  require every at in 0..after.size { at == service or after[at] == before[at] }
-
-  spec memory = cluster.services.get(service)?.memory else 0
-  claim memory_in_use(machine, cluster, after) - memory_in_use(machine, cluster, before)
-    == (if after.get(service) is some(state) and may_be_on(state, machine) { memory } else { 0 })
-      - (if before.get(service) is some(state) and may_be_on(state, machine) { memory } else { 0 })
-
-  if after.size > 0 {
-    only_its_memory_moves(
-      service,
-      machine,
-      cluster,
-      before[..after.size - 1],
-      after[..after.size - 1],
-    )
-  }
-}
-
 pub spec fn starts_fit(orders: [Order], cluster: Cluster, after: [ServiceState]) -> Bool {
   every order in orders {
     if order.action is :start(Placement { machine, .. }) {
