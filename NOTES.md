@@ -5,14 +5,26 @@
   nothing. "Falling" is read both ways: an earlier empty time, or less time left than at the last
   reading. Neither postpones anything, even across a flicker. An unchanged estimate is counted down, but
   only on battery. The plan pauses on mains, and is only dropped once mains is steady.
+- **Should a small rise count?** Today any does. So if the charge is stuck and the draw wavers by 1 W, the
+  shutdown never comes. The planner could subtract what's drawn, but would stop early on an inflated draw.
+- **May time on mains postpone a shutdown if the estimate is a little lower afterward?** Today it doesn't, by
+  the letter of the spec. So flickers that each read lower than the last can shut down a nearly full battery.
+- **Should a shutdown go on while mains is unsteady and the charge is very low?** Today nothing more comes
+  due on mains. Going on would cover failures that the daemon doesn't see, but stop things just as power returns.
+- **Should one low reading be believed?** Today it is. If a cluster rated at 180 W draws 20, with 15 minutes
+  left, one draw of 0 stops everything. Waiting for a second reading would cost a poll in a real collapse.
 - **Is the second half of a move a restart?** Decided: no, or nothing could move on battery. It
-  doesn't wait for steady power, but it does need time for a full shutdown afterward.
+  doesn't wait for steady power, but it does need time for a full shutdown afterward, at the present draw.
+  That's too little if starting it raises the draw a lot, and using rated watts would leave more moves unfinished.
+  It's too much if a slow service has stopped already: with a 10-minute stop and a 12-minute battery,
+  essential services stop to move at once, and stay down unless the draw falls.
 - **What if the battery will be empty before storage's users time out?** Decided: storage still
   waits for them, as the spec says, even though the power may then be cut under it.
 - **Where does the daemon run?** Decided: on a machine that the caller names, or outside the cluster.
 - **What of commands that are under way when the daemon restarts?** Decided: the daemon cancels them or
   lets them end before its census, which can't say "stopping". A service that hung is then taken to be
   running, and gets its whole stop time again, so a restart late in a shutdown can make that miss its time.
+  The alternative is for the census to say when each service was told to stop, which the daemon would have to save.
 
 ## Rules that must always hold
 1. My storage isn't told to stop, and its machine isn't powered off, until every service that uses

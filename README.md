@@ -38,6 +38,9 @@ MB. Machines and services are known by their positions in your lists.
 
 The rules depend on the daemon doing its part:
 - Step at least once in every `poll_time`, with a monotonic clock, from one thread at a time.
+- Say that mains is on only if it has been since the last step. Nothing comes due on mains, so a failure that
+  falls between two readings drains the battery unseen, and doesn't restart the wait for steady power.
+- Give the draw of all that the battery would have to feed, on mains too. A move may be finished by it.
 - Begin orders in the sequence given, without waiting for them to finish. Each is given once, so retry it
   until it works.
 - An order replaces any unfinished one for the same service or machine, and a power-off replaces those for
@@ -90,14 +93,18 @@ Examples test these, and so does a simulated closet that runs generated clusters
 (tests/). There, services and machines are slow or hang, the draw falls or reads as 0, the census is partial
 and the daemon restarts.
 - If machines halt in their time, a battery that drains and charges never runs out under one, even when
-  mains flickers in mid-shutdown.
-- Nothing stops too soon: essential services gather, and run until the final shutdown.
+  mains flickers in mid-shutdown. There, mains only changes at a reading, and the draw only depends on which
+  machines are on.
+- Nothing stops too soon: essential services gather, and run until the final shutdown, whatever the census
+  found. That's with quick commands, and time to spare for the moves.
 - Steady power brings everything home, and a restart waits for no more charge than it needs.
-- Essential services run elsewhere while their machine is dead.
+- Essential services run elsewhere while their machine is dead, and nothing stays stopped that has room and
+  all that it needs, unless the room is kept for one that waits for a hung command.
 - A good setup and census are accepted.
 - The C interface works, up to 30 machines and 600 services (hosts/c/checks.c).
 
-Gathering is a quick search that may miss a tight fit, and then more machines stay on. A bad setup, a bad
+Gathering is a quick search that may miss a tight fit, and then more machines stay on. They also do if a hung
+service holds room that a move needs, since gathering doesn't look for another way. A bad setup, a bad
 census or a clock that goes back is refused with a reason. Indexes and arithmetic inside the library are
 checked at run time. If one of those checks failed, memory ran out, or C passed an invalid enum value, the
 process would abort, unless the call was made inside `outage_TRY`.

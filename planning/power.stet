@@ -5,10 +5,11 @@ import ./cluster { Seconds, Watts }
 pub data Reading {
   // The time on a clock that never goes back, such as CLOCK_MONOTONIC.
   now: Seconds,
+  // Mains is on, and hasn't failed since the last reading.
   is_on_mains: Bool,
   // The energy that's left in the battery, in milliwatt-hours.
   charge: u32,
-  // The load on the battery, or 0 if it isn't known.
+  // The load on the battery, or what that would be if mains failed. It's 0 if it isn't known.
   draw: Watts,
 }
 
