@@ -1,6 +1,5 @@
 // Runs generated clusters through generated outages. World checks each order as it's given.
 
-import arrays
 import ../outage { Planner }
 import ../planning/cluster { BadSetup, Importance, Machine, Policy, Service, Setup }
 import ../planning/ledger { Census }
@@ -194,8 +193,8 @@ test "whatever is dead or hung, a recovery settles, and leaves nothing stopped t
   found.is_off[dead] = true
 
   // There's little spare memory, so that services compete for it.
-  machines =
-    arrays.map(shape.machines, machine => MachineShape { ..machine, spare: machine.spare % 4 })
+  var machines = shape.machines
+  for edit machine in machines { machine.spare = machine.spare % 4 }
   var world = Shape { ..shape, machines, found }.world()
   world.dead_machines = [dead]
   world.live_through(spells.filter_map(spell => spell))
