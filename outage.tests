@@ -1,4 +1,4 @@
-import ./planning/cluster { Machine, Service }
+import ./planning/cluster { Machine, Policy, Service }
 import ./planning/ledger { Action, Placement }
 import ./planning/samples { all_at_home, closet, database, disks, dns, games, home_control }
 import ./planning/samples
@@ -522,4 +522,60 @@ test "the daemon's machine stays on if the estimate rises before it can be power
   expect planner.machines()[nas] is :on and planner.services().all(state => state is :stopped)
   left = each(0, 9000)
   expect planner.obey(battery(3, left)).has(:power_off(nas)) == (left == 0)
+}
+
+// One machine of 100 W with one essential service, and the daemon outside the cluster.
+fn lone_machine() -> Planner {
+  running(Setup {
+    machines: [samples.machine(100, 1000)],
+    services: [Service { ..samples.service(:essential, 0), stop_time: 10 }],
+    policy: Policy { ..closet().policy, gather_ahead: 900 },
+    daemon_machine: none,
+  })
+}
+
+// The charge is six minutes' worth at 100 W.
+fn stuck(now: Int, draw: u32) -> Reading {
+  Reading { now: u32(now), is_on_mains: false, charge: 10_000, draw }
+}
+
+fn Planner.empty_time_after(edit self, reading: Reading) -> Int? {
+  _ = @step(reading)
+  @plan()?.empty_at
+}
+
+test "a stuck gauge is counted down while the draw wavers" {
+  var planner = lone_machine(), empty_times = List<Int?>(), log = List<(Int, Action)>()
+  for now in 0..7200 by 5 {
+    for action in planner.hang(stuck(now, u32(100 + now % 2))) { log.push((now, action)) }
+    empty_times.push(planner.plan()?.empty_at)
+  }
+
+  expect log == [(260, stop(0, 0)), (275, :power_off(0))]
+  expect empty_times[..4] == [360, 356, 359, 356]
+}
+
+test "a lighter load only stretches what hasn't been drawn, and a new charge starts a new count" {
+  var planner = lone_machine()
+  for now in [0, 5] { _ = planner.step(stuck(now, 100)) }
+  expect planner.empty_time_after(stuck(10, 50)) == 710
+  expect planner.empty_time_after(Reading { ..stuck(15, 50), charge: 9990 }) == 710
+  expect planner.empty_time_after(Reading { ..stuck(20, 40), charge: 9990 }) == 912
+}
+
+test "what was drawn is kept through a flicker, and forgotten once mains has been steady" {
+  (mains_until, empty_at) = each((60, 423), (125, 493))
+  var planner = lone_machine()
+  _ = planner.step(stuck(0, 100))
+  for now in 5..=mains_until by 5 {
+    _ = planner.step(Reading { ..stuck(now, 100), is_on_mains: true })
+  }
+
+  expect planner.empty_time_after(stuck(mains_until + 5, 99)) == empty_at
+}
+
+test "a draw of 0 is counted at the full load" {
+  var planner = lone_machine()
+  _ = planner.step(stuck(0, 0))
+  expect planner.empty_time_after(stuck(5, 50)) == 715
 }
