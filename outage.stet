@@ -251,7 +251,7 @@ fn Planner.may_restart(self, reading: Reading) -> Bool {
 }
 
 // Many batteries report 0 for a light load, which mustn't be taken to mean that they last forever.
-fn Planner.draw(self, reading: Reading) -> Int {
+pub fn Planner.draw(self, reading: Reading) -> Int {
   claim result == assumed_draw(reading, @cluster, @ledger.machines)
 
   if reading.draw > 0 { return reading.draw }

@@ -82,6 +82,44 @@ pub fn machines_are_off_in_time(
   true
 }
 
+// Both are in watt-seconds.
+pub data Budget { drawn: Int, counted_on: Int }
+
+// While the gauge is stuck, the plan never counts on energy that has already been drawn, whatever
+// state the planner was in. It returns none unless every reading on battery has the first one's
+// charge, mains is never steady, and the first reading and the last are on battery.
+pub fn drawn_energy_is_not_counted_on(
+  edit planner: Planner,
+  setup: Setup,
+  first: Reading,
+  calls: [Call],
+) -> Budget? {
+  claim if (old planner).is_for(setup) and result is some(budget) {
+    budget.counted_on * 10 <= max(first.charge * 36 - budget.drawn * 10, 0)
+  }
+
+  if first.is_on_mains { return none }
+  var watts = planner.draw(first), now = first.now, mains_since: Int? = none, drawn = 0
+  _ = planner.step(first) catch _ { return none }
+  for call in calls {
+    match call {
+      :step(reading) => {
+        if not reading.is_on_mains and reading.charge != first.charge { return none }
+        if mains_since is none { drawn += watts * (Int(reading.now) - now) }
+        if not reading.is_on_mains { watts = planner.draw(reading) }
+        now = reading.now
+        mains_since = if reading.is_on_mains { mains_since else Int(now) } else { none }
+        if mains_since is some(since) and now - since >= setup.policy.steady_time { return none }
+        _ = planner.step(reading) catch _ { return none }
+      }
+      :confirm(id) => _ = planner.confirm(id)
+    }
+  }
+
+  plan = try planner.plan()
+  Budget { drawn, counted_on: (plan.empty_at - now) * watts }
+}
+
 fn step_on_battery(edit planner: Planner, reading: Reading, empty_at: Int) -> Bool {
   _ = planner.step(reading) catch _ { return false }
   planner.plan() is some(plan) and plan.empty_at <= empty_at

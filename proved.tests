@@ -24,3 +24,16 @@ test "a late reading, a reading on mains, or one that promises too much is outsi
 
   expect not machines_are_off_in_time(edit planner, closet(), draining(0), [:step(reading)], 190)
 }
+
+test "a gauge that's stuck through a flicker is within the terms, and the whole rest is counted on" {
+  var planner = Planner(closet(), all_at_home(closet()))
+  stuck = draining(0)
+  calls: List<Call> = [
+    :step(Reading { ..stuck, now: 5, is_on_mains: true }),
+    :step(Reading { ..stuck, now: 60, draw: 0 }),
+    :step(Reading { ..stuck, now: 65, draw: 90 }),
+  ]
+
+  expect drawn_energy_is_not_counted_on(edit planner, closet(), stuck, calls)
+    == Budget { drawn: 10 * 180, counted_on: 180 * 180 }
+}
