@@ -5,8 +5,6 @@
   nothing. "Falling" is read both ways: an earlier empty time, or less time left than at the last
   reading. Neither postpones anything, even across a flicker. An unchanged estimate is counted down, but
   only on battery. The plan pauses on mains, and is only dropped once mains is steady.
-- **Should a small rise count?** Today any does. So if the charge is stuck and the draw wavers by 1 W, the
-  shutdown never comes. The planner could subtract what's drawn, but would stop early on an inflated draw.
 - **May time on mains postpone a shutdown if the estimate is a little lower afterward?** Today it doesn't, by
   the letter of the spec. So flickers that each read lower than the last can shut down a nearly full battery.
 - **Should a shutdown go on while mains is unsteady and the charge is very low?** Today nothing more comes
@@ -36,9 +34,14 @@
 5. If the estimate holds, every machine is off before the battery is empty, even if services hang. A machine
    that hangs has been told in time, and doesn't hold up the others.
 6. Once the power is back for good, everything runs at home again.
+7. While the gauge is stuck, the plan never counts on energy that has already been drawn.
 
 ## Other rules that a user would notice
 - Any service that another needs is treated as storage. When it moves, its users stop and start too.
+- For a stuck gauge, each stretch from a reading on battery to the next reading counts at the earlier one's draw,
+  and one that begins on mains counts nothing. The count starts afresh when a reading on battery gives another
+  charge than the last one on battery, or once mains has been steady.
+- Whether an estimate has fallen is judged from the reading's own charge and draw, without that count.
 - A service has timed out once more than its `stop_time` has passed since it was told to stop.
 - A stop or a gathering that has come due isn't called off by a rising estimate or by unsteady mains, so
   one very low reading can stop everything until the power is steady. The final power-offs are only

@@ -9,6 +9,10 @@ Working back from the time when the battery will be empty, the planner:
 
 Once mains is steady and the battery could do all that again, it brings everything back home.
 
+If the gauge sticks, so that readings on battery give exactly the same charge, the planner counts what has
+been drawn since the first of them, and plans on the rest. A gauge that's wrong but keeps changing is believed,
+and so is the charge on mains, both for a restart and for finishing a move.
+
 ## Try it
     stet release --lib c outage.stet -o dist/c
     cc -O2 -iquote dist/c hosts/c/closet.c dist/c/outage_rt.c dist/c/liboutage.a -pthread -o dist/closet
@@ -64,8 +68,11 @@ use the times, watts and policy that you gave, and no call changes those.
 - **A falling estimate postpones nothing.** If a reading gives less time left than the last one on
   battery, or no later an empty time, nothing in the plan gets later. That holds across flickers, until
   mains has been steady. The same time left postpones nothing either, unless mains was on in between.
-- **The empty time comes from the readings.** It's never later than the reading gives, and only earlier
-  if it already was. Time on mains isn't counted against the battery, unless the estimate then drops.
+- **A stuck gauge is counted down.** While readings on battery give the same charge, the plan never counts on
+  energy that has been drawn since the first of them. That holds across flickers, until mains has been steady.
+- **The empty time comes from the readings.** It's never later than the reading's charge lasts, less what has
+  been drawn at that charge, and only earlier if it already was. Time on mains isn't counted against the
+  battery, unless the estimate then drops.
 - **Restarts wait.** No machine is powered on and no service is started until mains has been steady, and
   the charge would cover the slowest boot or start and then the shutdown time, at full load. The exception is
   a move: a service that has been up since it was last due to stop may be started again, if the charge covers
@@ -100,6 +107,7 @@ and the daemon restarts.
 - Steady power brings everything home, and a restart waits for no more charge than it needs.
 - Essential services run elsewhere while their machine is dead, and nothing stays stopped that has room and
   all that it needs, unless the room is kept for one that waits for a hung command.
+- The empty time is, to the second, the one that a plain model works out from the readings.
 - A good setup and census are accepted.
 - The C interface works, up to 30 machines and 600 services (hosts/c/checks.c).
 

@@ -7,13 +7,14 @@ import ./planning/ledger { BadCensus, Census, Ledger, MachineState, Order, Servi
 import ./planning/power { Power, Reading, seconds_left }
 import ./planning/proposals { Conditions, propose }
 import ./planning/restart
-import ./planning/rules { assumed_draw, awaits, covers_restart, full_load, gives_up_no_time }
-import ./planning/rules { has_been_steady, has_fair_deadlines, has_fallen, is_as_found }
-import ./planning/rules { is_as_given, is_ended_by, is_fit_to_restart, is_no_restart }
-import ./planning/rules { is_on_schedule, is_up, leaves_daemon_for_last, leaves_time }
-import ./planning/rules { nothing_is_presumed_gone, nothing_uses_what_is_stopping, place_of }
-import ./planning/rules { powers_off_on_time, records, reflects_report, sets_deadlines, starts_fit }
-import ./planning/rules { stops_on_time, time_left, was_safe, will_be_off_by }
+import ./planning/rules { assumed_draw, awaits, counts_draw, covers_restart, full_load }
+import ./planning/rules { gives_up_no_time, has_been_steady, has_fair_deadlines, has_fallen }
+import ./planning/rules { is_as_found, is_as_given, is_ended_by, is_fit_to_restart }
+import ./planning/rules { is_from_past_readings, is_no_restart, is_on_schedule, is_up }
+import ./planning/rules { leaves_daemon_for_last, leaves_time, nothing_is_presumed_gone }
+import ./planning/rules { nothing_uses_what_is_stopping, place_of, powers_off_on_time, records }
+import ./planning/rules { reflects_report, runs_out_at, sets_deadlines, starts_fit, stops_on_time }
+import ./planning/rules { time_left, was_safe, will_be_off_by }
 import ./planning/timetable { Plan, Timetable, is_no_later }
 
 pub type BadReading = clock_went_back
@@ -33,7 +34,7 @@ pub type Planner {
   claim @timetable.is_long_enough_for(@cluster)
   claim nothing_uses_what_is_stopping(@cluster, @ledger.services, @now)
   claim has_fair_deadlines(@ledger, @cluster, @now)
-  claim (@power.mains_since else @now) <= @now
+  claim is_from_past_readings(@power, @now)
 
 // Begins from what's running now, which may be anything from the whole cluster to nothing.
 export fn Planner.new(setup: Setup, census: Census) -> Planner fails BadSetup | BadCensus {
@@ -92,9 +93,26 @@ export fn Planner.step(edit self, reading: Reading) -> List<Order> fails BadRead
       and estimate.empty_at <= reading.now + estimate.seconds_left
   }
 
+  // **Stuck gauge.** What's drawn at one charge is counted until mains has been steady.
+  claim if succeeds {
+    if not reading.is_on_mains {
+      watts = assumed_draw(reading, @cluster, old @ledger.machines)
+      @power.gauge is some(gauge)
+        and counts_draw(gauge, old @power, reading, watts)
+        and @power.outage is some(estimate)
+        and estimate.empty_at <= runs_out_at(gauge)
+    } else if has_been_steady(@power, @cluster, reading.now) {
+      @power.gauge is none
+    } else {
+      @power.gauge == old @power.gauge
+    }
+  }
+
   // **No false alarm.** The battery isn't taken to be emptier than the readings have shown.
   claim if succeeds and not reading.is_on_mains {
-    @power.outage is some(estimate) and gives_up_no_time(estimate, old @power, reading.now)
+    @power.outage is some(estimate)
+      and @power.gauge is some(gauge)
+      and gives_up_no_time(estimate, gauge, old @power, reading.now)
   }
 
   // **No postponing.** An outage is only forgotten once mains is steady, and until then, a falling
@@ -154,8 +172,9 @@ export fn Planner.step(edit self, reading: Reading) -> List<Order> fails BadRead
 
   if reading.now < @now { fail :clock_went_back }
   @now = reading.now
-  left = seconds_left(reading.charge, @draw(reading))
-  @power = @power.after(reading, left, @cluster.policy.steady_time)
+  draw = @draw(reading)
+  left = seconds_left(reading.charge, draw)
+  @power = @power.after(reading, draw, @cluster.policy.steady_time)
 
   plan = @plan()
   may_restart = @may_restart(reading)
@@ -229,6 +248,7 @@ pub spec fn Planner.next_id(self) -> Int { @ledger.next_id }
 pub spec fn Planner.is_for(self, setup: Setup) -> Bool { @setup == setup }
 pub spec fn Planner.shutdown_time(self) -> Int { @timetable.shutdown_time }
 pub spec fn Planner.last_step(self) -> Int { @now }
+pub spec fn Planner.power_state(self) -> Power { @power }
 
 pub spec fn Planner.is_on_schedule(self, empty_at: Int, now: Int) -> Bool {
   is_on_schedule(@ledger, @cluster, @timetable, empty_at, now)

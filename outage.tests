@@ -579,3 +579,10 @@ test "a draw of 0 is counted at the full load" {
   _ = planner.step(stuck(0, 0))
   expect planner.empty_time_after(stuck(5, 50)) == 715
 }
+
+test "the largest draw for the longest time is counted without overflow" {
+  most = u32.max_value()
+  var planner = lone_machine()
+  _ = planner.step(Reading { ..stuck(0, most), charge: most })
+  expect planner.empty_time_after(Reading { ..stuck(most, 1), charge: most }) == most
+}

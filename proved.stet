@@ -4,6 +4,7 @@ import ./outage { Planner }
 import ./planning/cluster { Setup }
 import ./planning/ledger { Order }
 import ./planning/power { Reading }
+import ./planning/rules { runs_out_at }
 
 // What a daemon can do to a planner.
 pub type Call = step(Reading) | confirm(Int)
@@ -102,6 +103,19 @@ pub fn drawn_energy_is_not_counted_on(
   var watts = planner.draw(first), now = first.now, mains_since: Int? = none, drawn = 0
   _ = planner.step(first) catch _ { return none }
   for call in calls {
+    invariant planner.last_step() == now and planner.power_state().mains_since == mains_since
+    invariant if (old planner).is_for(setup) {
+      planner.is_for(setup)
+        and planner.power_state().gauge is some(gauge)
+        and planner.power_state().outage is some(estimate)
+        and gauge.charge == first.charge
+        and gauge.watts == watts
+        and drawn <= gauge.drawn + watts * ((mains_since else now) - gauge.read_at)
+        and if mains_since is none {
+          gauge.read_at == now and estimate.empty_at <= runs_out_at(gauge)
+        }
+    }
+
     match call {
       :step(reading) => {
         if not reading.is_on_mains and reading.charge != first.charge { return none }

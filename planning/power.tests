@@ -1,11 +1,12 @@
 const steady_time = 120
 
-fn Power.on_battery(self, now: u32, left: Int) -> Power {
-  @after(Reading { now, is_on_mains: false, charge: 0, draw: 0 }, left, steady_time)
+// At 36 W, each second takes 10 mWh.
+fn Power.on_battery(self, now: u32, left: u16) -> Power {
+  @after(Reading { now, is_on_mains: false, charge: u32(left) * 10, draw: 36 }, 36, steady_time)
 }
 
 fn Power.on_mains(self, now: u32) -> Power {
-  @after(Reading { now, is_on_mains: true, charge: 0, draw: 0 }, 0, steady_time)
+  @after(Reading { now, is_on_mains: true, charge: 0, draw: 36 }, 36, steady_time)
 }
 
 expect seconds_left(100_000, 100) == 3600

@@ -3,7 +3,7 @@
 
 import ./cluster { Cluster, Service, Setup }
 import ./ledger { Action, Census, Ledger, MachineState, Order, Placement, ServiceState }
-import ./power { Estimate, Power, Reading }
+import ./power { Estimate, Gauge, Power, Reading }
 import ./timetable { Plan, Timetable }
 
 // ---- What the daemon gave ----
@@ -336,10 +336,37 @@ pub spec fn has_fallen(estimate: Estimate, power: Power, now: Int) -> Bool {
 // How long mains had been on, by the readings that came before this one.
 spec fn time_on_mains(power: Power, now: Int) -> Int { now - (power.mains_since else now) }
 
-// The plan counts on all the time that the reading gives, or at least on what it did before. Unless
-// the reading gives less than the last, time on mains hasn't used any of that.
-pub spec fn gives_up_no_time(estimate: Estimate, power: Power, now: Int) -> Bool {
-  estimate.empty_at >= now + estimate.seconds_left
+// The times are in order, and nothing has been counted backward.
+pub spec fn is_from_past_readings(power: Power, now: Int) -> Bool {
+  (power.mains_since else now) <= now
+    and if power.gauge is some(gauge) {
+      gauge.read_at <= (power.mains_since else now) and gauge.watts > 0 and gauge.drawn >= 0
+    }
+}
+
+// The gauge is this reading's. Its count is 0 unless the last reading on battery had the same
+// charge, and then it has grown by that one's draw, for as long as mains was off.
+pub spec fn counts_draw(gauge: Gauge, power: Power, reading: Reading, watts: Int) -> Bool {
+  gauge.read_at == reading.now
+    and gauge.charge == reading.charge
+    and gauge.watts == watts
+    and gauge.drawn
+      == if power.gauge is some(last) and last.charge == reading.charge {
+        last.drawn + last.watts * (reading.now - last.read_at - time_on_mains(power, reading.now))
+      } else {
+        0
+      }
+}
+
+// When the charge, less what has been drawn from it, runs out at the present draw.
+pub spec fn runs_out_at(gauge: Gauge) -> Int {
+  gauge.read_at + max(gauge.charge * 36 - gauge.drawn * 10, 0) / max(gauge.watts * 10, 1)
+}
+
+// The plan counts on all the charge that hasn't been drawn, or at least on the time that it did
+// before. Unless the reading gives less than the last, time on mains hasn't used any of that.
+pub spec fn gives_up_no_time(estimate: Estimate, gauge: Gauge, power: Power, now: Int) -> Bool {
+  estimate.empty_at >= runs_out_at(gauge)
     or (power.outage is some(before)
       and estimate.empty_at >= before.empty_at
       and (estimate.seconds_left < before.seconds_left
