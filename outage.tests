@@ -586,3 +586,54 @@ test "the largest draw for the longest time is counted without overflow" {
   _ = planner.step(Reading { ..stuck(0, most), charge: most })
   expect planner.empty_time_after(Reading { ..stuck(most, 1), charge: most }) == most
 }
+
+// Machine 0 draws 120 W and has every service. Machines 1 and 2 draw 40 W and 20 W, and have
+// `room`.
+fn crowded_tower(room: [u32; 2], sizes: [u32]) -> Planner {
+  running(Setup {
+    machines: [
+      samples.machine(120, 16_000),
+      samples.machine(40, room[0]),
+      samples.machine(20, room[1]),
+    ],
+    services: sizes.map(size => samples.service(:essential, 0, [], [1, 2], size)),
+    policy: Policy { ..closet().policy, gather_ahead: 900 },
+    daemon_machine: none,
+  })
+}
+
+// Returns where the services are running after gathering, and which machines are off.
+fn Planner.after_gathering(edit self) -> (List<Int?>, List<Int>) {
+  expect @obey(battery(0, 700)) == []
+  for now in 5..=100 by 5 { _ = @obey(battery(now, 700 - now)) }
+  (@services().map(state => state.active_on()), [0, 1, 2].filter(at => @machines()[at] is :off))
+}
+
+test "gathering finds a fit that needs the largest service on the smaller machine" {
+  var planner = crowded_tower([5000, 4000], [4000, 3000, 2000])
+  expect planner.after_gathering() == ([2, 1, 1], [0])
+}
+
+test "nothing moves if the services are a megabyte too large" {
+  var planner = crowded_tower([5000, 4000], [4000, 3000, 2001])
+  expect planner.after_gathering() == ([0, 0, 0], [1, 2])
+}
+
+test "gathering finds a fit that needs both large services on one machine" {
+  var planner = crowded_tower([4000, 6000], [3000, 3000, 2000, 2000])
+  expect planner.after_gathering() == ([2, 2, 1, 1], [0])
+}
+
+test "two machines are emptied together, though neither could be emptied alone" {
+  // Each has a service that's out of place, and would have to stop for its storage on the other.
+  services = [
+    samples.service(:essential, 0, can_move_to: [2]),
+    samples.service(:essential, 1, can_move_to: [2]),
+    samples.service(:essential, 2, needs: [0]),
+    samples.service(:essential, 2, needs: [1]),
+  ]
+
+  machines = [samples.machine(120, 4000), samples.machine(40, 4000), samples.machine(20, 4000)]
+  var planner = found(machines, services, [true, true, true], [0, 1, 1, 0])
+  expect planner.after_gathering() == ([2, 2, 2, 2], [0, 1])
+}
