@@ -1,3 +1,4 @@
+import random
 import ./cluster { Machine, Service, Setup }
 import ./samples { closet, machine, mini, nas, service, tower }
 
@@ -94,4 +95,108 @@ test "with three machines and services of one size, no other choice draws less" 
   expect [0, 1, 2].all(at => places.count(place => place == at) <= slots[at])
   expect [0, 1, 2].sum(at => if places.has(some(at)) { shapes[at].watts } else { 0 })
     == least_watts(shapes, tenants)
+}
+
+data Scene { cluster: Cluster, places: List<Int?>, is_on: List<Bool> }
+
+// Has three machines, and up to twelve services to run. Generated values seldom make a tight fit,
+// so this shares the services out at random, and gives each machine about the memory for its share.
+fn Scene.new(seed: u64) -> Scene {
+  var rng = random.new(seed), services = List<Service>(), places = List<Int?>()
+  var at_home = [0, 0, 0], shares = [0, 0, 0]
+  (crowded, count, is_untidy) = (rng.below(3), 1 + rng.below(12), rng.below(2) == 0)
+  while places.count(place => place is not none) < count {
+    (at, memory) = (services.size, rng.below(20))
+    home = if rng.below(4) > 0 { crowded } else { rng.below(3) }
+    barred = rng.below(20)
+    needs: List<Int> = if at > 0 and rng.below(3) == 0 { [rng.below(at)] } else { [] }
+    services.push(
+      service(:essential, home, needs, [0, 1, 2].filter(host => host != barred), u32(memory))
+    )
+
+    // A census may find a service stopped, or where it isn't allowed or doesn't fit.
+    found = if is_untidy { rng.below(8) } else { 7 }
+    places.push(if found < 3 { some(found) } else if found == 3 { none } else { some(home) })
+    at_home[home] += memory
+    if found != 3 { shares[(crowded + 1 + rng.below(2)) % 3] += memory }
+  }
+
+  daemon_machine: Int? = if rng.below(4) == 0 { rng.below(3) } else { none }
+  var machines = List<Machine>(), is_on = List<Bool>()
+  for at in 0..3 {
+    watts = 1 + rng.below(if at == crowded { 20 } else { 6 })
+    machines.push(machine(u32(watts), u32(max(at_home[at], shares[at] + rng.below(4) - 1))))
+    is_on.push(rng.below(8) > 0 or daemon_machine == at or places.has(some(at)))
+  }
+
+  Scene {
+    cluster: Cluster(Setup { ..closet(), machines, services, daemon_machine }),
+    places,
+    is_on,
+  }
+}
+
+fn Scene.keeps_on(self, after: [Int?], host: Int) -> Bool {
+  @cluster.daemon_machine == host or after.has(some(host))
+}
+
+fn Scene.watts_left_on(self, after: [Int?]) -> Int {
+  [0, 1, 2].sum(at => if @keeps_on(after, at) { Int(@cluster.machines[at].watts) } else { 0 })
+}
+
+fn Scene.has_to_stop(self, after: [Int?], at: Int) -> Bool {
+  after[at] is not none
+    and (after[at] != @places[at]
+      or @cluster.services[at].needs.any(need => @has_to_stop(after, need)))
+}
+
+// A service only leaves a machine that goes off, and whatever stops for that can start again.
+fn Scene.will_do(self, after: [Int?]) -> Bool {
+  var used = [0, 0, 0]
+  for at, place in after {
+    if place is some(host) { used[host] += @cluster.services[at].memory }
+  }
+
+  for at, guest in @cluster.services {
+    if not @has_to_stop(after, at) { continue }
+    host = after[at] else return false
+    is_fine = used[host] <= @cluster.machines[host].memory
+      and @is_on[host]
+      and (host == guest.home or guest.can_move_to.has(host))
+      and guest.needs.all(need => after[need] is not none)
+      and @places[at] is some(place)
+      and (place == host or not @keeps_on(after, place))
+
+    if not is_fine { return false }
+  }
+
+  after.map(place => place is none) == @places.map(place => place is none)
+}
+
+// Tries every set of machines to keep, and every way to share the other machines' services out.
+fn Scene.least_watts(self) -> Int {
+  var least = @watts_left_on(@places)
+  for (one, other) in [(0, 0), (1, 1), (2, 2), (0, 1), (0, 2), (1, 2)] {
+    movers = List
+      .filled_by(@places.size, at => at)
+      .filter(at => @places[at] is some(place) and place != one and place != other)
+
+    var after = copy @places
+    for way in 0..if one == other { 1 } else { 2.pow(movers.size) } {
+      for digit, at in movers {
+        after[at] = if (way >> digit) % 2 == 0 { one } else { other }
+      }
+
+      if @watts_left_on(after) < least and @will_do(after) { least = @watts_left_on(after) }
+    }
+  }
+
+  least
+}
+
+test "with three machines and twelve services, no placement that will do draws less" (seed: u64) {
+  scene = Scene(seed)
+  after = gather(scene.cluster, scene.places, scene.is_on)
+  expect scene.will_do(after)
+  expect scene.watts_left_on(after) == scene.least_watts()
 }
