@@ -35,6 +35,8 @@
    that hangs has been told in time, and doesn't hold up the others.
 6. Once the power is back for good, everything runs at home again.
 7. While the gauge is stuck, the plan never counts on energy that has already been drawn.
+8. With up to three machines on and up to twelve services still to run, gathering never leaves more watts on
+   than it has to.
 
 ## Other rules that a user would notice
 - Any service that another needs is treated as storage. When it moves, its users stop and start too.
@@ -51,6 +53,8 @@
 - Optional services never outlast normal ones, even if `shed_ahead` is less than `gather_ahead`.
 - A draw of 0 means unknown, and the full load of the machines that aren't off is used instead.
 - Gathering happens once in an outage, and only moves services if that lowers the machines' rated watts.
+- Gathering doesn't move a service off a machine that stays on. Between placements that draw the same, it
+  prefers the one found by emptying the machines one at a time.
 - A move that turns out to have no time left becomes an early stop. It isn't called off.
 - Moves wait while a hung service holds memory that one of them needs.
 - A service that hangs on a machine which stays on isn't started again until its stop is confirmed.

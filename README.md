@@ -104,6 +104,8 @@ and the daemon restarts.
   machines are on.
 - Nothing stops too soon: essential services gather, and run until the final shutdown, whatever the census
   found. That's with quick commands, and time to spare for the moves.
+- With up to three machines on and up to twelve services still to run, gathering finds the machines with the
+  least rated watts that will do. That's checked against a search of every placement (planning/gather.tests).
 - Steady power brings everything home, and a restart waits for no more charge than it needs.
 - Essential services run elsewhere while their machine is dead, and nothing stays stopped that has room and
   all that it needs, unless the room is kept for one that waits for a hung command.
@@ -111,8 +113,10 @@ and the daemon restarts.
 - A good setup and census are accepted.
 - The C interface works, up to 30 machines and 600 services (hosts/c/checks.c).
 
-Gathering is a quick search that may miss a tight fit, and then more machines stay on. They also do if a hung
-service holds room that a move needs, since gathering doesn't look for another way. A bad setup, a bad
-census or a clock that goes back is refused with a reason. Indexes and arithmetic inside the library are
-checked at run time. If one of those checks failed, memory ran out, or C passed an invalid enum value, the
+With more than three machines on, or more than twelve services still to run, gathering is a quick search that may
+miss a tight fit, and then more machines stay on. At any size, it never moves a service off a machine that stays
+on to make room, and if a hung service holds room that a move needs, it doesn't look for another way.
+
+A bad setup, a bad census or a clock that goes back is refused with a reason. Indexes and arithmetic inside the
+library are checked at run time. If one of those checks failed, memory ran out, or C passed an invalid enum value, the
 process would abort, unless the call was made inside `outage_TRY`.

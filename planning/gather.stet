@@ -1,13 +1,74 @@
 // Chooses the machines that essential services spend an outage on.
 //
 // A placement is a list that gives each service's machine, or none if it isn't to run. Packing is a
-// hard problem, so this is a quick search that may miss a tight fit.
+// hard problem, so only a small cluster is searched fully. A larger one may miss a tight fit.
 
 import ./cluster { Cluster }
+
+// Within these limits, a service that moves has two machines to choose from, so a set of machines
+// can be packed in at most 2^12 ways.
+const most_machines_on = 3
+const most_services_to_run = 12
 
 // Returns a placement of the same services that draws less power, or `places` if it finds none.
 // Services only move to machines that are on.
 pub fn gather(cluster: Cluster, places: [Int?], is_on: [Bool]) -> List<Int?> {
+  claim has_same_services(result, places)
+
+  var best = gather_quickly(cluster, places, is_on)
+  if is_on.count(is_one_on => is_one_on) > most_machines_on
+      or places.count(place => place is not none) > most_services_to_run {
+    return best
+  }
+
+  // Every set is tried, since two machines may be emptied together though neither can be alone.
+  for is_kept in sets_to_keep(cluster, is_on) {
+    // The same services stop however they're packed, so one packing can stand for them all.
+    packed = pack_fully(cluster, places, is_kept) else continue
+    if loses_nothing(cluster, places, packed) and watts(cluster, packed) < watts(cluster, best) {
+      best = packed
+    }
+  }
+
+  best
+}
+
+// Returns every set of the machines that are on, as long as it has the daemon's.
+fn sets_to_keep(cluster: Cluster, is_on: [Bool]) -> List<List<Bool>> {
+  var sets: List<List<Bool>> = [copy is_on]
+  for machine in 0..is_on.size {
+    if not is_on[machine] or cluster.daemon_machine == machine { continue }
+    var without = copy sets
+    for edit is_kept in without { is_kept[machine] = false }
+    sets += without
+  }
+
+  sets
+}
+
+// Does what `pack` does, but tries every way before it gives up. It recurses once for each service
+// that moves.
+fn pack_fully(cluster: Cluster, places: [Int?], is_kept: [Bool]) -> List<Int?>? {
+  claim if result is some(packed) { has_same_services(packed, places) }
+
+  var moved = copy places
+  mover =
+    places.find_where(place => place is some(machine) and not is_kept[machine]) else return moved
+  service = cluster.services[mover]
+  for machine in 0..is_kept.size {
+    if is_kept[machine]
+        and service.can_run_on(machine)
+        and service.memory <= cluster.free_memory(places, machine) {
+      moved[mover] = machine
+      if pack_fully(cluster, moved, is_kept) is some(packed) { return packed }
+    }
+  }
+
+  none
+}
+
+// Empties one machine at a time, and never goes back on where it has put a service.
+fn gather_quickly(cluster: Cluster, places: [Int?], is_on: [Bool]) -> List<Int?> {
   claim has_same_services(result, places)
 
   hungriest_first = List
@@ -16,7 +77,7 @@ pub fn gather(cluster: Cluster, places: [Int?], is_on: [Bool]) -> List<Int?> {
     .sorted_by(machine => -Int(cluster.machines[machine].watts))
 
   // Dropping the hungriest machine may need two others that cost more, so each gets a turn at going
-  // first. With three machines, that tries every set that could be the best.
+  // first.
   var best = copy places
   for first in hungriest_first {
     var is_kept = copy is_on

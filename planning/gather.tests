@@ -200,3 +200,19 @@ test "with three machines and twelve services, no placement that will do draws l
   expect scene.will_do(after)
   expect scene.watts_left_on(after) == scene.least_watts()
 }
+
+test "the quick search's answer is kept unless another draws less" (seed: u64) {
+  scene = Scene(seed)
+  quick = gather_quickly(scene.cluster, scene.places, scene.is_on)
+  after = gather(scene.cluster, scene.places, scene.is_on)
+  expect after == quick or scene.watts_left_on(after) < scene.watts_left_on(quick)
+}
+
+test "a tight fit is found for twelve services, however many others aren't to run" {
+  sizes: List<u32> = [300, 300, 200, 200] + List.filled(8, 0) + List.filled(50, 1)
+  machines = [machine(120, 2000), machine(40, 400), machine(20, 600)]
+  services = sizes.map(size => roamer(0, size))
+  cluster = Cluster(Setup { ..closet(), machines, services, daemon_machine: none })
+  places: List<Int?> = List.filled_by(sizes.size, at => if at < 12 { some(0) } else { none })
+  expect gather(cluster, places, all_on)[..4] == [2, 2, 1, 1]
+}

@@ -123,8 +123,30 @@ static void a_large_cluster_gathers_shuts_down_and_comes_back(void) {
   outage_drop_Planner(&planner);
 }
 
+// Of twelve essential services on the hungriest machine, only the last fits nowhere else, so every way
+// to pack the others is tried. The rest are shed.
+static void the_longest_full_search_ends(void) {
+  describe_chain(3, MOST_SERVICES);
+  machines[0].memory = 10000;
+  machines[0].watts = 100;
+  machines[1].memory = machines[2].memory = 55;
+  for (size_t i = 0; i < MOST_SERVICES; i++) {
+    bool is_essential = i >= MOST_SERVICES - 12;
+    services[i].importance = is_essential ? outage_Importance_essential : outage_Importance_optional;
+    services[i].memory = i == MOST_SERVICES - 1 ? 100 : 1;
+    services[i].needs.size = 0;
+    services[i].home = running_on[i].value = 0;
+  }
+  outage_Planner planner = new_planner();
+  for (uint32_t now = 0; now < 5; now++) obey(&planner, now, false, 1000 - now);
+  EXPECT(count_machines_on(&planner) == 1);
+  EXPECT(outage_Planner_services(&planner).data[MOST_SERVICES - 1].kind == outage_ServiceState_running);
+  outage_drop_Planner(&planner);
+}
+
 int main(void) {
   refusals_say_what_is_wrong();
   the_plan_and_the_states_can_be_read();
   a_large_cluster_gathers_shuts_down_and_comes_back();
+  the_longest_full_search_ends();
 }
