@@ -3,12 +3,24 @@ import ./samples { photos, tower }
 
 fn running_closet() -> Ledger { Ledger(Cluster(closet()), all_at_home(closet())) }
 
+// What `issue` asks of a ledger that's used with the closet.
+spec fn is_for_closet(ledger: Ledger, now: Int) -> Bool {
+  cluster = Cluster(closet()) catch _ { return false }
+  ledger.services.size == cluster.services.size
+    and ledger.machines.size == cluster.machines.size
+    and nothing_uses_what_is_stopping(cluster, ledger.services, now)
+}
+
 // Returns the order's id, if the action was allowed.
 fn Ledger.propose(edit self, action: Action, now: u32) -> Int? {
+  proved require is_for_closet(self, now)
+
   @issue(Cluster(closet()), [action], now).first()?.id
 }
 
 fn Ledger.carry_out(edit self, action: Action) {
+  proved require is_for_closet(self, 0)
+
   expect @confirm(@propose(action, 0) else panic("refused"))
 }
 
