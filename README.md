@@ -45,6 +45,8 @@ The rules depend on the daemon doing its part:
 - Say that mains is on only if it has been since the last step. Nothing comes due on mains, so a failure that
   falls between two readings drains the battery unseen, and doesn't restart the wait for steady power.
 - Give the draw of all that the battery would have to feed, on mains too. A move may be finished by it.
+- If a read of the battery fails, repeat the last charge and draw, which are counted down like a stuck gauge.
+  Don't pass 0 for either. One low reading is believed, and can stop everything until the power is steady.
 - Begin orders in the sequence given, without waiting for them to finish. Each is given once, so retry it
   until it works.
 - An order replaces any unfinished one for the same service or machine, and a power-off replaces those for
@@ -57,6 +59,9 @@ The rules depend on the daemon doing its part:
 - If the daemon runs on one of the machines, arrange for that one to boot when mains returns.
 
 Make `gather_ahead` comfortably longer than your moves take, and `margin` large enough for your gauge's error.
+
+Restarting the daemon late in a shutdown can make that shutdown miss its time. A census can't say "stopping", so
+a service that had hung gets its whole stop time again.
 
 ## What's proved
 These hold for every setup and census that's accepted, and every sequence of readings and confirmations. They

@@ -3,6 +3,8 @@
 import ./cluster { Seconds, Watts }
 import ./rules { is_from_past_readings, runs_out_at }
 
+// If a read of the battery fails, repeat the last charge and draw. Don't pass 0, since one low
+// reading is believed.
 pub data Reading {
   // The time on a clock that never goes back, such as CLOCK_MONOTONIC.
   now: Seconds,
@@ -10,7 +12,8 @@ pub data Reading {
   is_on_mains: Bool,
   // The energy that's left in the battery, in milliwatt-hours.
   charge: u32,
-  // The load on the battery, or what that would be if mains failed. It's 0 if it isn't known.
+  // The load on the battery, or what that would be if mains failed. It's 0 if the battery
+  // doesn't report it.
   draw: Watts,
 }
 
