@@ -37,3 +37,12 @@ test "a gauge that's stuck through a flicker is within the terms, and the whole 
   expect drawn_energy_is_not_counted_on(edit planner, closet(), stuck, calls)
     == Budget { drawn: 10 * 180, counted_on: 180 * 180 }
 }
+
+test "another charge, or steady mains, ends a stuck gauge's run" {
+  var planner = Planner(closet(), all_at_home(closet()))
+  stuck = draining(0)
+  mains = Reading { ..stuck, now: 5, is_on_mains: true }
+  between = each([draining(5), draining(6)], [mains, Reading { ..mains, now: 125 }])
+  calls = (between[..] + [Reading { ..stuck, now: 130 }]).map(reading => Call.step(reading))
+  expect drawn_energy_is_not_counted_on(edit planner, closet(), stuck, calls) is none
+}

@@ -216,3 +216,19 @@ test "a tight fit is found for twelve services, however many others aren't to ru
   places: List<Int?> = List.filled_by(sizes.size, at => if at < 12 { some(0) } else { none })
   expect gather(cluster, places, all_on)[..4] == [2, 2, 1, 1]
 }
+
+test "a machine that's off doesn't count toward the limit of three" {
+  machines = [machine(120, 9000), machine(40, 5000), machine(20, 4000), machine(1, 9000)]
+  services = [roamer(0, 4000), roamer(0, 3000), roamer(0, 2000)]
+  cluster = Cluster(Setup { ..closet(), machines, services, daemon_machine: none })
+  expect gather(cluster, [0, 0, 0], [true, true, true, false]) == [2, 1, 1]
+}
+
+test "too many services for a full search are still gathered" {
+  machines = [machine(120, 100), machine(40, 30), machine(20, 30)]
+  expect gathered(machines, List.filled(60, roamer(0, 1))).count(place => place == 0) == 0
+
+  // With one more they no longer fit, which a full search would take centuries to find out.
+  services = List.filled(61, roamer(0, 1))
+  expect gathered(machines, services).all(place => place == 0)
+}
