@@ -1,5 +1,10 @@
 # Notes
 
+## Open questions
+- After gathering, should a machine stay on for an essential service that's barred from it and has nowhere else to
+  go? For now it does, since nothing could power it on again when the bar ends. That spends battery on a service
+  which may never start. If there's a choice, it's the machine that adds the least rated watts.
+
 ## Rules that must always hold
 1. My storage isn't told to stop, and its machine isn't powered off, until every service that uses
    it has stopped or timed out.
@@ -13,6 +18,9 @@
 7. While the gauge is stuck, the plan never counts on energy that has already been drawn.
 8. With up to three machines on and up to twelve services still to run, gathering never leaves more watts on
    than it has to.
+9. A late or repeated report never touches a later run.
+10. Nothing is started or powered on while it's barred, or where it failed less than `retry_wait` ago.
+11. Failures never delay the final shutdown, and once they end and the power is back, everything runs at home again.
 
 ## Other rules that a user would notice
 - Any service that another needs is treated as storage. When it moves, its users stop and start too.
@@ -34,7 +42,8 @@
   share one ride-through until mains has been steady.
 - Optional services never outlast normal ones, even if `shed_ahead` is less than `gather_ahead`.
 - A draw of 0 means unknown, and the full load of the machines that aren't off is used instead.
-- Gathering happens once in an outage, and only moves services if that lowers the machines' rated watts.
+- Gathering happens once in an outage, even if something then fails. It only moves services if that lowers the
+  machines' rated watts, and moves nothing to where it's barred.
 - Gathering doesn't move a service off a machine that stays on. Between placements that draw the same, it
   prefers the one found by emptying the machines one at a time.
 - The second half of a move isn't a restart, and doesn't wait for steady power. It needs time for the start and
@@ -57,3 +66,30 @@
   they can, and go home when it's confirmed. A machine whose power-off isn't confirmed is never powered on.
 - With a machine overdue, room is kept for a service that waits for a hung command, since that may yet be
   confirmed, but not for one whose storage has nowhere to run. Nothing that's running is stopped to make room.
+
+### Failures
+- A report that a service or a machine is down names the order that started it or powered it on, or 0 if the census
+  found it up. It's refused if it names another run, something unknown, stopped or off, or the daemon's machine.
+- If a stop or a power-off is pending, a report just confirms it. Otherwise it's a failure, dated by the next
+  reading, and ends any unfinished start or boot. A timeout is no failure, and nor is going down with a machine.
+- Failures are counted for each machine, and for each service on each machine. A count is forgotten once
+  `forget_time` has passed since its last failure, and bars while it's above `retries`. The `retry_wait` runs its
+  course even if the count is forgotten sooner.
+- When a service goes down, all that use it, directly or not, are told to stop, users first. It starts again once
+  they've stopped or timed out and `retry_wait` has passed, on the same machine. If it was about to move, it goes to
+  its new one instead. A stop that's due in the plan only waits for direct users.
+- A failed machine is powered on after `retry_wait`, when a restart is allowed, and is overdue until it's on.
+- An essential service that's barred from its machine, or whose machine went down, takes the first of its home and
+  its `can_move_to` that's on, has room and isn't barred. After gathering, it takes the one that adds the least rated
+  watts, with ties in that order. It only waits if it failed on that one less than `retry_wait` ago.
+- So does one that a failure finds or leaves stopped, if it isn't allowed on its machine or its room there has gone.
+  One that's still running when the machine that it was to move to goes down stays where it is.
+- Nothing is stopped to make room. Room is kept for a service that waits to be tried again, but not for one that's
+  barred, or whose storage has no place.
+- Other services wait for their home. A service with no place stays stopped, with its users, until it has one.
+- Services go home when a restart is allowed, nothing bars them and there's room. One that's running doesn't set
+  off for a machine until its `retry_wait` there is over.
+- When a restart isn't allowed, every start after a failure follows the rules for the second half of a move.
+- A machine that gathering empties stays on until all the services that left it are running at once. It's powered off
+  anyway at the first reading when it has been empty for `fallback_time`, or at the final power-offs. It doesn't
+  wait at all if a service is hung there at any reading from the gathering on.
