@@ -217,6 +217,19 @@ export fn Planner.confirm(edit self, order_id: Int) -> Bool {
   @ledger.confirm(order_id)
 }
 
+// Reports that a service has crashed or failed to start, and that no process of it is left. The id
+// is that of the order that started it, or 0 if the census found it running. If its stop is
+// pending, this just confirms that. Returns false, and changes nothing, if the service is unknown
+// or stopped, or the id isn't its latest start's.
+export fn Planner.report_service_down(edit self, service: Int, order_id: Int) -> Bool {
+  if not @ledger.has_service_run(service, order_id) { return false }
+  if @ledger.services[service] is :stopping(stop) { return @confirm(stop.order) }
+
+  @goals.note_failure(@ledger)
+  @ledger.fail_service(@cluster, service)
+  true
+}
+
 // Returns when things are due, going by the last reading, or none unless that was on battery.
 export fn Planner.plan(self) -> Plan? {
   claim result

@@ -11,7 +11,7 @@ pub type Goals {
   // The machine that each service should run on, or none if it should be stopped.
   pub readonly targets: List<Int?>,
   // Whether each service has been up since it was last given up. If one of those is stopped, it's
-  // in the middle of a move, and starting it again isn't a restart.
+  // in the middle of a move or was stopped by a failure, and starting it again isn't a restart.
   pub readonly is_kept_up: List<Bool>,
   pub readonly is_gathered: Bool = false,
 }
@@ -68,6 +68,13 @@ pub fn Goals.note_what_is_up(edit self, ledger: Ledger) {
   for service, state in ledger.services {
     if state.is_active() and @targets[service] is not none { @is_kept_up[service] = true }
   }
+}
+
+// Takes the ledger as it was just before the failure. What fails was up, even if no step saw that.
+pub fn Goals.note_failure(edit self, ledger: Ledger) {
+  proved require @is_kept_up.size == ledger.services.size
+
+  @note_what_is_up(ledger)
 }
 
 // Sends services home. It waits for machines that are on their way up, so that a service isn't

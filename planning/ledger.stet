@@ -70,6 +70,10 @@ pub type Ledger {
   pub readonly services: List<ServiceState>,
   pub readonly machines: List<MachineState>,
   pub readonly next_id: Int = 1,
+  // The id of the order that last started each service, or 0 if none has.
+  pub readonly service_runs: List<Int>,
+  // Whether each service, or one that it uses, has gone down since it was last started.
+  pub readonly is_interrupted: List<Bool>,
 }
   claim has_distinct_ids(@services, @machines, @next_id)
   claim every state in @services { has_power(state, @machines) }
@@ -94,6 +98,8 @@ pub fn Ledger.new(cluster: Cluster, census: Census) -> Ledger fails BadCensus {
       :stopped
     }),
     machines: census.machines_on.map(is_on => if is_on { MachineState.on } else { :off }),
+    service_runs: List.filled(cluster.services.size, 0),
+    is_interrupted: List.filled(cluster.services.size, false),
   }
 }
 
@@ -196,7 +202,7 @@ spec fn refuses_nothing_safe(
 fn Ledger.allows(self, cluster: Cluster, action: Action, now: Seconds) -> Bool {
   match action {
     :stop(placement) => @may_stop(cluster, placement, now)
-    :start(placement) => @may_start(cluster, placement)
+    :start(placement) => @may_start(cluster, placement, now)
     :power_off(machine) => @may_power_off(cluster, machine, now)
     :power_on(machine) => @machines[machine] is :off
   }
@@ -214,14 +220,27 @@ fn Ledger.may_stop(self, cluster: Cluster, placement: Placement, now: Seconds) -
   true
 }
 
-fn Ledger.may_start(self, cluster: Cluster, placement: Placement) -> Bool {
+fn Ledger.may_start(self, cluster: Cluster, placement: Placement, now: Seconds) -> Bool {
   service = cluster.services[placement.service]
   @services[placement.service] is :stopped
     and @machines[placement.machine] is :on
     and service.can_run_on(placement.machine)
-    and service.needs.all(need => @services[need] is :running(_))
+    and service.needs.all(need => @services[need] is :running(_) and not @is_interrupted[need])
     and service.memory + @used_memory(cluster, placement.machine)
       <= cluster.machines[placement.machine].memory
+    and not (@is_interrupted[placement.service] and @still_used(cluster, now)[placement.service])
+}
+
+// Says, for each service, whether one that uses it, directly or not, has yet to stop or time out.
+pub fn Ledger.still_used(self, cluster: Cluster, now: Seconds) -> List<Bool> {
+  var is_used = List.filled(@services.size, false)
+  for _, user in reverse cluster.start_order {
+    if is_used[user] or not @services[user].has_stopped_or_timed_out(now) {
+      for need in cluster.services[user].needs { is_used[need] = true }
+    }
+  }
+
+  is_used
 }
 
 fn Ledger.used_memory(self, cluster: Cluster, machine: Int) -> Int {
@@ -269,6 +288,7 @@ fn Ledger.record(edit self, cluster: Cluster, action: Action, now: Seconds) -> O
     :start(Placement { service, machine }) => {
       deadline = Int(now) + cluster.services[service].start_time
       @services[service] = :starting(Pending { order: id, machine, deadline })
+      (@service_runs[service], @is_interrupted[service]) = (id, false)
     }
     :power_off(machine) => {
       deadline = Int(now) + cluster.machines[machine].halt_time
@@ -331,4 +351,21 @@ pub fn Ledger.confirm(edit self, order: Int) -> Bool {
   }
 
   false
+}
+
+// Says whether a service may be running, and was started by that order.
+pub fn Ledger.has_service_run(self, service: Int, order: Int) -> Bool {
+  @service_runs.get(service) == order and @services[service] is not :stopped
+}
+
+// Records that a service which was up has crashed, or has failed to start.
+pub fn Ledger.fail_service(edit self, cluster: Cluster, service: Int) {
+  (@services[service], @is_interrupted[service]) = (:stopped, true)
+  @interrupt_users(cluster)
+}
+
+fn Ledger.interrupt_users(edit self, cluster: Cluster) {
+  for at in cluster.start_order {
+    if cluster.services[at].needs.any(need => @is_interrupted[need]) { @is_interrupted[at] = true }
+  }
 }

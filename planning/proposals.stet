@@ -63,9 +63,13 @@ pub fn propose(
   }
 
   is_leaving = find_leavers(cluster, ledger, goals, conditions.now)
+  is_used = ledger.still_used(cluster, conditions.now)
   var actions = List<Action>()
   for service, state in ledger.services {
-    if is_leaving[service] and state.machine() is some(machine) {
+    // The ledger only waits for direct users, and a failure may have taken one out of the chain.
+    is_too_soon =
+      ledger.is_interrupted[service] and is_used[service] and goals.targets[service] is not none
+    if is_leaving[service] and not is_too_soon and state.machine() is some(machine) {
       actions.push(:stop(Placement { service, machine }))
     }
   }
@@ -95,7 +99,8 @@ pub fn propose(
   actions
 }
 
-// Says which services have to stop, either for good, or because they or their needs are moving.
+// Says which services have to stop: for good, because a need went down, or because they or their
+// needs are moving.
 fn find_leavers(cluster: Cluster, ledger: Ledger, goals: Goals, now: Seconds) -> List<Bool> {
   proved require ledger.services.size == cluster.services.size
   claim result.size == ledger.services.size
@@ -110,6 +115,7 @@ fn find_leavers(cluster: Cluster, ledger: Ledger, goals: Goals, now: Seconds) ->
     target = goals.targets[service]
     is_leaving[service] = state.is_active()
       and (target is none
+        or ledger.is_interrupted[service]
         or (may_move and target != state.machine())
         or cluster.services[service].needs.any(need => is_leaving[need]))
   }

@@ -1,0 +1,101 @@
+// Examples of services that crash, or fail to start.
+
+import ../planning/cluster { Setup }
+import ../planning/ledger { Census }
+import ../planning/samples { start, stop }
+import ./daemon { Daemon, Supply, app, database, games, nas, pair, service, tower }
+
+fn crashed_at_200(setup: Setup, supply: Supply, at: Int) -> Daemon {
+  var daemon = Daemon(setup, supply)
+  expect daemon.run_to(200) == []
+  expect daemon.planner.report_service_down(at, 0)
+  daemon
+}
+
+test "a crashed service starts again once its user has stopped, and the user follows it" {
+  var daemon = crashed_at_200(pair(), each(Supply.all), database)
+  expect daemon.run_to(700)
+    == [(205, stop(app, tower)), (210, start(database, tower)), (215, start(app, tower))]
+}
+
+test "a report that's repeated is refused, before and after the service starts again" {
+  var daemon = crashed_at_200(pair(), :mains, database)
+  expect daemon.run_to(205) == [(205, stop(app, tower))]
+  expect not daemon.planner.report_service_down(database, 0)
+  expect daemon.run_to(230) == [(210, start(database, tower)), (215, start(app, tower))]
+  expect not daemon.planner.report_service_down(database, 0)
+  expect daemon.run_to(2000) == []
+}
+
+test "a report of a service that was told to stop just confirms that" {
+  var daemon = crashed_at_200(pair(), :mains, database)
+  daemon.hanging = [stop(app, tower)]
+  expect daemon.run_to(205) == [(205, stop(app, tower))]
+  expect not daemon.planner.report_service_down(app, daemon.id_of(stop(app, tower)))
+  expect daemon.planner.report_service_down(app, 0)
+  expect not daemon.planner.confirm(daemon.id_of(stop(app, tower)))
+  expect daemon.run_to(2000) == [(210, start(database, tower)), (215, start(app, tower))]
+}
+
+test "a report of something unknown or stopped, or with another id, changes nothing" {
+  census = Census { machines_on: [true, true], services_running_on: [tower, tower, none] }
+  var daemon = Daemon(pair(), :battery, census)
+  (at, id) = each((-1, 0), (3, 0), (games, 0), (database, 1), (database, -1))
+  expect not daemon.planner.report_service_down(at, id)
+  expect daemon.run_to(1000) == []
+}
+
+test "a crashed service waits for a user that hangs, until it has timed out" {
+  var setup = pair()
+  setup.services[app].stop_time = 60
+  var daemon = crashed_at_200(setup, :mains, database)
+  daemon.hanging = [stop(app, tower)]
+  expect daemon.run_to(2000) == [(205, stop(app, tower)), (270, start(database, tower))]
+}
+
+// Each service needs the one before it.
+fn chain_of_four() -> Setup {
+  services = List.filled_by(4, at => service(:essential, tower, if at > 0 { [at - 1] } else { [] }))
+  Setup { ..pair(), services }
+}
+
+test "users stop first and start last, even if the chain is broken in two places" {
+  var setup = chain_of_four()
+  setup.services[3].stop_time = 60
+  var daemon = crashed_at_200(setup, :mains, 0)
+  daemon.crash(2)
+  daemon.hanging = [stop(3, tower)]
+  expect daemon.run_to(2000) == [
+    (205, stop(3, tower)),
+    (270, stop(1, tower)),
+    (275, start(0, tower)),
+    (280, start(1, tower)),
+    (285, start(2, tower)),
+  ]
+}
+
+test "a crashed service waits for an indirect user, though the one between them is down too" {
+  var setup = chain_of_four()
+  setup.services[3].stop_time = 60
+  var daemon = crashed_at_200(setup, :mains, 1)
+  daemon.crash(2)
+  daemon.hanging = [stop(3, tower)]
+  expect daemon.run_to(2000)
+    == [(205, stop(3, tower)), (270, start(1, tower)), (275, start(2, tower))]
+}
+
+test "a service that crashes before the first reading is started again on battery" {
+  var daemon = Daemon(pair(), :battery)
+  daemon.crash(games)
+  expect daemon.run_to(700) == [(0, start(games, tower))]
+}
+
+test "a service that crashes after it was due to stop isn't started again" {
+  var setup = pair()
+  setup.services.push(service(:optional, tower, needs: [games]))
+  var daemon = Daemon(setup, :battery)
+  daemon.hanging = [stop(3, tower)]
+  expect daemon.run_to(710) == [(710, stop(3, tower))]
+  daemon.crash(games)
+  expect daemon.run_to(1000) == []
+}

@@ -1,0 +1,94 @@
+// A daemon that follows a script, and the small cluster that the examples of failures share.
+
+import ../outage { Planner }
+import ../planning/cluster { Importance, Policy, Service, Setup }
+import ../planning/ledger { Action, Census, Order }
+import ../planning/power { Reading }
+import ../planning/samples
+import ../planning/samples { all_at_home, closet, machine }
+
+pub const tower = 0
+pub const nas = 1
+
+pub const database = 0
+pub const app = 1
+pub const games = 2
+
+pub fn service(
+  importance: Importance,
+  home: Int,
+  needs: [Int] = [],
+  can_move_to: [Int] = [],
+  memory: u32 = 1000,
+) -> Service {
+  Service { ..samples.service(importance, home, needs, can_move_to, memory), stop_time: 10 }
+}
+
+// On battery from time 0, it's empty at 2025, and gathering is due at 1010.
+pub fn pair() -> Setup {
+  Setup {
+    machines: [machine(120, 16_000), machine(40, 4000)],
+    services: [
+      service(:essential, tower, can_move_to: [nas]),
+      service(:essential, tower, needs: [database], can_move_to: [nas]),
+      service(:optional, tower),
+    ],
+    policy: Policy { ..closet().policy, gather_ahead: 900 },
+    daemon_machine: none,
+  }
+}
+
+pub type Supply = mains | battery
+
+// It takes a reading every 5 s, and confirms each order at once, unless it's listed here.
+pub type Daemon {
+  pub planner: Planner,
+  pub supply: Supply,
+  // These are neither confirmed nor reported.
+  pub hanging: List<Action> = [],
+  // These are reported down at once.
+  pub failing: List<Action> = [],
+  orders: List<Order> = [],
+  next_reading: Int = 0,
+}
+
+pub fn Daemon.new(setup: Setup, supply: Supply, census: Census? = none) -> Daemon {
+  Daemon { planner: Planner(setup, census else all_at_home(setup)), supply }
+}
+
+// Takes the readings up to and including that time's, and returns each action with its time.
+pub fn Daemon.run_to(edit self, time: Int) -> List<(Int, Action)> {
+  var log = List<(Int, Action)>()
+  while @next_reading <= time {
+    now = @next_reading
+    @next_reading += 5
+    reading = Reading { now: u32(now), is_on_mains: @supply == :mains, charge: 90_000, draw: 160 }
+    for order in @planner.step(reading) {
+      log.push((now, order.action))
+      @orders.push(order)
+      @carry_out(order)
+    }
+  }
+
+  log
+}
+
+fn Daemon.carry_out(edit self, order: Order) {
+  if @hanging.has(order.action) { return }
+  expect match order.action {
+    :start(placement) if @failing.has(order.action) =>
+      @planner.report_service_down(placement.service, order.id)
+    else => @planner.confirm(order.id)
+  }
+}
+
+// Returns the id of the latest order with that action.
+pub fn Daemon.id_of(self, action: Action) -> Int {
+  @orders.last_where(order => order.action == action)?.id else panic("it was never ordered")
+}
+
+// Reports that a service's latest run has ended.
+pub fn Daemon.crash(edit self, at: Int) {
+  latest = @orders.last_where(order => order.action is :start(started) and started.service == at)
+  expect @planner.report_service_down(at, latest?.id else 0)
+}
