@@ -175,6 +175,7 @@ export fn Planner.step(edit self, reading: Reading) -> List<Order> fails BadRead
   draw = @draw(reading)
   left = seconds_left(reading.charge, draw)
   @power = @power.after(reading, draw, @cluster.policy.steady_time)
+  @ledger.date_failures(@cluster, @now)
 
   plan = @plan()
   may_restart = @may_restart(reading)
@@ -228,6 +229,11 @@ export fn Planner.report_service_down(edit self, service: Int, order_id: Int) ->
   @goals.note_failure(@ledger)
   @ledger.fail_service(@cluster, service)
   true
+}
+
+// Says whether a service was barred from starting on a machine at the last reading.
+export fn Planner.is_service_barred(self, service: Int, machine: Int) -> Bool {
+  @ledger.bars(@cluster, service, machine, @now)
 }
 
 // Returns when things are due, going by the last reading, or none unless that was on battery.

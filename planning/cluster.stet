@@ -54,6 +54,12 @@ pub data Policy {
   steady_time: Seconds,
   // What else the battery feeds, such as a switch.
   other_watts: Watts,
+  // A machine, or a service on one machine, is barred while it has more failures than this.
+  retries: u32,
+  // How long after a failure the same thing may be tried again.
+  retry_wait: Seconds,
+  // How long after its last failure a count is forgotten, which ends any bar.
+  forget_time: Seconds,
 }
 
 pub data Setup {

@@ -2,6 +2,7 @@
 // the planner proposes actions, and the ledger lets through the ones that are safe now.
 
 import ./cluster { Cluster, Seconds }
+import ./failures { Failures }
 import ./rules { all_are_gone, awaits, has_distinct_ids, has_power, is_down, is_ended_by, is_gone }
 import ./rules { is_up, leaves_daemon_for_last, may_be_on, memory_in_use, nothing_is_presumed_gone }
 import ./rules { nothing_uses_what_is_stopping, place_of, records, reflects_report, sets_deadlines }
@@ -74,6 +75,7 @@ pub type Ledger {
   pub readonly service_runs: List<Int>,
   // Whether each service, or one that it uses, has gone down since it was last started.
   pub readonly is_interrupted: List<Bool>,
+  pub readonly failures: Failures = Failures(),
 }
   claim has_distinct_ids(@services, @machines, @next_id)
   claim every state in @services { has_power(state, @machines) }
@@ -225,6 +227,7 @@ fn Ledger.may_start(self, cluster: Cluster, placement: Placement, now: Seconds) 
   @services[placement.service] is :stopped
     and @machines[placement.machine] is :on
     and service.can_run_on(placement.machine)
+    and @failures.may_try(:service(placement), cluster.policy, now)
     and service.needs.all(need => @services[need] is :running(_) and not @is_interrupted[need])
     and service.memory + @used_memory(cluster, placement.machine)
       <= cluster.machines[placement.machine].memory
@@ -360,6 +363,8 @@ pub fn Ledger.has_service_run(self, service: Int, order: Int) -> Bool {
 
 // Records that a service which was up has crashed, or has failed to start.
 pub fn Ledger.fail_service(edit self, cluster: Cluster, service: Int) {
+  machine = @services[service].machine() else panic("it was up")
+  @failures.add(:service(Placement { service, machine }))
   (@services[service], @is_interrupted[service]) = (:stopped, true)
   @interrupt_users(cluster)
 }
@@ -368,4 +373,12 @@ fn Ledger.interrupt_users(edit self, cluster: Cluster) {
   for at in cluster.start_order {
     if cluster.services[at].needs.any(need => @is_interrupted[need]) { @is_interrupted[at] = true }
   }
+}
+
+pub fn Ledger.date_failures(edit self, cluster: Cluster, now: Seconds) {
+  @failures.date(cluster.policy, now)
+}
+
+pub fn Ledger.bars(self, cluster: Cluster, service: Int, machine: Int, now: Seconds) -> Bool {
+  @failures.bars(:service(Placement { service, machine }), cluster.policy, now)
 }

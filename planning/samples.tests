@@ -47,6 +47,9 @@ pub fn closet() -> Setup {
       gather_ahead: 600,
       steady_time: 120,
       other_watts: 0,
+      retries: 1,
+      retry_wait: 20,
+      forget_time: 600,
     },
     daemon_machine: nas,
   }

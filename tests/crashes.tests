@@ -1,7 +1,7 @@
 // Examples of services that crash, or fail to start.
 
 import ../planning/cluster { Setup }
-import ../planning/ledger { Census }
+import ../planning/ledger { Action, Census }
 import ../planning/samples { start, stop }
 import ./daemon { Daemon, Supply, app, database, games, nas, pair, service, tower }
 
@@ -15,14 +15,14 @@ fn crashed_at_200(setup: Setup, supply: Supply, at: Int) -> Daemon {
 test "a crashed service starts again once its user has stopped, and the user follows it" {
   var daemon = crashed_at_200(pair(), each(Supply.all), database)
   expect daemon.run_to(700)
-    == [(205, stop(app, tower)), (210, start(database, tower)), (215, start(app, tower))]
+    == [(205, stop(app, tower)), (225, start(database, tower)), (230, start(app, tower))]
 }
 
 test "a report that's repeated is refused, before and after the service starts again" {
   var daemon = crashed_at_200(pair(), :mains, database)
   expect daemon.run_to(205) == [(205, stop(app, tower))]
   expect not daemon.planner.report_service_down(database, 0)
-  expect daemon.run_to(230) == [(210, start(database, tower)), (215, start(app, tower))]
+  expect daemon.run_to(230) == [(225, start(database, tower)), (230, start(app, tower))]
   expect not daemon.planner.report_service_down(database, 0)
   expect daemon.run_to(2000) == []
 }
@@ -34,7 +34,7 @@ test "a report of a service that was told to stop just confirms that" {
   expect not daemon.planner.report_service_down(app, daemon.id_of(stop(app, tower)))
   expect daemon.planner.report_service_down(app, 0)
   expect not daemon.planner.confirm(daemon.id_of(stop(app, tower)))
-  expect daemon.run_to(2000) == [(210, start(database, tower)), (215, start(app, tower))]
+  expect daemon.run_to(2000) == [(225, start(database, tower)), (230, start(app, tower))]
 }
 
 test "a report of something unknown or stopped, or with another id, changes nothing" {
@@ -87,7 +87,7 @@ test "a crashed service waits for an indirect user, though the one between them 
 test "a service that crashes before the first reading is started again on battery" {
   var daemon = Daemon(pair(), :battery)
   daemon.crash(games)
-  expect daemon.run_to(700) == [(0, start(games, tower))]
+  expect daemon.run_to(700) == [(20, start(games, tower))]
 }
 
 test "a service that crashes after it was due to stop isn't started again" {
@@ -98,4 +98,64 @@ test "a service that crashes after it was due to stop isn't started again" {
   expect daemon.run_to(710) == [(710, stop(3, tower))]
   daemon.crash(games)
   expect daemon.run_to(1000) == []
+}
+
+test "a service that fails too often is barred until its count is forgotten" {
+  var daemon = crashed_at_200(pair(), :mains, games)
+  daemon.failing = [start(games, tower)]
+  expect daemon.run_to(225) == [(225, start(games, tower))]
+  expect not daemon.planner.confirm(daemon.id_of(start(games, tower)))
+  expect not daemon.planner.is_service_barred(games, tower)
+
+  daemon.failing = []
+  expect daemon.run_to(each(230, 825)) == []
+  expect daemon.planner.is_service_barred(games, tower)
+  (at, machine) = each((games, nas), (app, tower), (-1, tower), (games, 2))
+  expect not daemon.planner.is_service_barred(at, machine)
+
+  expect daemon.run_to(2000) == [(830, start(games, tower))]
+  expect not daemon.planner.is_service_barred(games, tower)
+}
+
+test "a failure only adds to a count that hasn't been forgotten by the reading that dates it" {
+  (crash_at, start_at) = each((795, 1400), (800, 825))
+  var daemon = crashed_at_200(pair(), :mains, games)
+  _ = daemon.run_to(crash_at)
+  daemon.crash(games)
+  expect daemon.run_to(2000) == [(start_at, start(games, tower))]
+}
+
+test "the wait runs its course even if the count is forgotten sooner" {
+  var setup = pair()
+  (setup.policy.retries, setup.policy.forget_time) = (0, each(0, 5))
+  var daemon = crashed_at_200(setup, :mains, games)
+  expect daemon.run_to(2000) == [(225, start(games, tower))]
+}
+
+test "a start that only times out is no failure" {
+  var daemon = crashed_at_200(pair(), :mains, games)
+  daemon.hanging = [start(games, tower)]
+  expect daemon.run_to(500) == [(225, start(games, tower))]
+  expect not daemon.planner.is_service_barred(games, tower)
+}
+
+test "a stop that a report confirms isn't counted" {
+  var setup = pair()
+  setup.policy.retries = 0
+  var daemon = crashed_at_200(setup, :mains, database)
+  daemon.hanging = [stop(app, tower)]
+  _ = daemon.run_to(205)
+  daemon.crash(app)
+  _ = daemon.run_to(210)
+  expect not daemon.planner.is_service_barred(app, tower)
+}
+
+test "on battery, a service is only tried again if there's time to start it and shut down" {
+  var daemon = Daemon(pair(), :battery)
+  crash_at = each(1875, 1880)
+  _ = daemon.run_to(crash_at)
+  daemon.crash(app)
+  retry = [(1900, start(app, nas)), (1910, stop(app, nas))]
+  end: List<(Int, Action)> = [(1925, stop(database, nas)), (1930, :power_off(nas))]
+  expect daemon.run_to(2025) == if crash_at == 1875 { retry[..] + end } else { end }
 }

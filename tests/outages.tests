@@ -40,6 +40,9 @@ data Shape {
   gather_ahead: Long,
   steady_time: Short,
   other_watts: Short,
+  retries: Position,
+  retry_wait: Short,
+  forget_time: Long,
   load: Load,
   // What the first census finds, or none if everything is running at home.
   found: Found?,
@@ -78,6 +81,9 @@ fn Shape.setup(self) -> Setup {
     gather_ahead: u32(@gather_ahead),
     steady_time: u32(@steady_time),
     other_watts: u32(10 * @other_watts),
+    retries: u32(@retries),
+    retry_wait: u32(@retry_wait),
+    forget_time: u32(@forget_time),
   }
 
   Setup { machines, services, policy, daemon_machine: @daemon_machine.map(machine => Int(machine)) }
