@@ -231,9 +231,30 @@ export fn Planner.report_service_down(edit self, service: Int, order_id: Int) ->
   true
 }
 
+// Reports that a machine has died or failed to boot, and is really off. The id is that of the order
+// that powered it on, or 0 if the census found it on. If its power-off is pending, this just
+// confirms that. Returns false, and changes nothing, if the machine is unknown, off or the
+// daemon's, or the id isn't its latest power-on's.
+export fn Planner.report_machine_down(edit self, machine: Int, order_id: Int) -> Bool {
+  if @cluster.daemon_machine == machine or not @ledger.has_machine_run(machine, order_id) {
+    return false
+  }
+
+  if @ledger.machines[machine] is :halting(halt) { return @confirm(halt.order) }
+
+  @goals.note_failure(@ledger)
+  @ledger.fail_machine(@cluster, machine)
+  true
+}
+
 // Says whether a service was barred from starting on a machine at the last reading.
 export fn Planner.is_service_barred(self, service: Int, machine: Int) -> Bool {
   @ledger.bars(@cluster, service, machine, @now)
+}
+
+// Says whether a machine was barred from being powered on at the last reading.
+export fn Planner.is_machine_barred(self, machine: Int) -> Bool {
+  @ledger.failures.bars(:machine(machine), @cluster.policy, @now)
 }
 
 // Returns when things are due, going by the last reading, or none unless that was on battery.

@@ -83,7 +83,7 @@ pub fn Goals.recover(edit self, cluster: Cluster, ledger: Ledger, now: Seconds) 
   @is_gathered = false
   if ledger.machines.all(state => state is :on) {
     @targets = cluster.services.map(service => some(service.home))
-  } else if ledger.machines.all(state => state.is_on_or_overdue(now)) {
+  } else if ledger.all_are_on_or_overdue(now) {
     @targets = make_do(cluster, ledger, @targets, now)
   }
 }

@@ -44,14 +44,6 @@ pub fn ServiceState.has_stopped_or_timed_out(self, now: Seconds) -> Bool {
   self is :stopped or (self is :stopping(pending) and now > pending.deadline)
 }
 
-pub fn MachineState.is_on_or_overdue(self, now: Seconds) -> Bool {
-  match self {
-    :on => true
-    :off => false
-    :booting(pending) | :halting(pending) => now > pending.deadline
-  }
-}
-
 // What the daemon finds when it starts.
 pub data Census {
   // Whether each machine is on.
@@ -73,8 +65,12 @@ pub type Ledger {
   pub readonly next_id: Int = 1,
   // The id of the order that last started each service, or 0 if none has.
   pub readonly service_runs: List<Int>,
+  // The id of the order that last powered each machine on, or 0 if none has.
+  pub readonly machine_runs: List<Int>,
   // Whether each service, or one that it uses, has gone down since it was last started.
   pub readonly is_interrupted: List<Bool>,
+  // Whether each machine has gone down since it was last on.
+  pub readonly has_failed: List<Bool>,
   pub readonly failures: Failures = Failures(),
 }
   claim has_distinct_ids(@services, @machines, @next_id)
@@ -101,7 +97,9 @@ pub fn Ledger.new(cluster: Cluster, census: Census) -> Ledger fails BadCensus {
     }),
     machines: census.machines_on.map(is_on => if is_on { MachineState.on } else { :off }),
     service_runs: List.filled(cluster.services.size, 0),
+    machine_runs: List.filled(cluster.machines.size, 0),
     is_interrupted: List.filled(cluster.services.size, false),
+    has_failed: List.filled(cluster.machines.size, false),
   }
 }
 
@@ -206,7 +204,8 @@ fn Ledger.allows(self, cluster: Cluster, action: Action, now: Seconds) -> Bool {
     :stop(placement) => @may_stop(cluster, placement, now)
     :start(placement) => @may_start(cluster, placement, now)
     :power_off(machine) => @may_power_off(cluster, machine, now)
-    :power_on(machine) => @machines[machine] is :off
+    :power_on(machine) =>
+      @machines[machine] is :off and @failures.may_try(:machine(machine), cluster.policy, now)
   }
 }
 
@@ -260,6 +259,20 @@ fn Ledger.used_memory(self, cluster: Cluster, machine: Int) -> Int {
 // Returns the machine that each service may be running on.
 pub fn Ledger.places(self) -> List<Int?> { @services.map(state => state.machine()) }
 
+pub fn Ledger.all_are_on_or_overdue(self, now: Seconds) -> Bool {
+  for machine, state in @machines {
+    is_awaited = match state {
+      :on => false
+      :off => true
+      :booting(pending) | :halting(pending) => now <= pending.deadline
+    }
+
+    if is_awaited and not @has_failed[machine] { return false }
+  }
+
+  true
+}
+
 fn Ledger.may_power_off(self, cluster: Cluster, machine: Int, now: Seconds) -> Bool {
   if @machines[machine] is :off | :halting(_) { return false }
 
@@ -300,6 +313,7 @@ fn Ledger.record(edit self, cluster: Cluster, action: Action, now: Seconds) -> O
     :power_on(machine) => {
       deadline = Int(now) + cluster.machines[machine].boot_time
       @machines[machine] = :booting(Pending { order: id, machine, deadline })
+      @machine_runs[machine] = id
     }
   }
 
@@ -337,7 +351,7 @@ pub fn Ledger.confirm(edit self, order: Int) -> Bool {
 
   for machine in 0..@machines.size {
     if @machines[machine] is :booting(pending) and pending.order == order {
-      @machines[machine] = :on
+      (@machines[machine], @has_failed[machine]) = (:on, false)
       return true
     }
 
@@ -361,11 +375,28 @@ pub fn Ledger.has_service_run(self, service: Int, order: Int) -> Bool {
   @service_runs.get(service) == order and @services[service] is not :stopped
 }
 
+// Says whether a machine may be on, and was powered on by that order.
+pub fn Ledger.has_machine_run(self, machine: Int, order: Int) -> Bool {
+  @machine_runs.get(machine) == order and @machines[machine] is not :off
+}
+
 // Records that a service which was up has crashed, or has failed to start.
 pub fn Ledger.fail_service(edit self, cluster: Cluster, service: Int) {
   machine = @services[service].machine() else panic("it was up")
   @failures.add(:service(Placement { service, machine }))
   (@services[service], @is_interrupted[service]) = (:stopped, true)
+  @interrupt_users(cluster)
+}
+
+// Records that a machine has died or has failed to boot, and has taken its services with it.
+pub fn Ledger.fail_machine(edit self, cluster: Cluster, machine: Int) {
+  @failures.add(:machine(machine))
+  for at in 0..@services.size {
+    if @services[at].active_on() == machine { @is_interrupted[at] = true }
+    if @services[at].machine() == machine { @services[at] = :stopped }
+  }
+
+  (@machines[machine], @has_failed[machine]) = (:off, true)
   @interrupt_users(cluster)
 }
 

@@ -36,8 +36,7 @@ type Draft { cluster: read Cluster, ledger: read Ledger, now: Seconds, targets: 
 
 fn Draft.aim_if_room(edit self, service: Int, machine: Int) {
   if @targets[service] != machine
-      and @ledger.machines[machine] is :on
-      and @has_room(service, machine)
+      and @is_open(service, machine)
       and (not @ledger.services[service].is_active() or @can_move(service, machine)) {
     @targets[service] = machine
   }
@@ -46,13 +45,17 @@ fn Draft.aim_if_room(edit self, service: Int, machine: Int) {
 // A service keeps no room where it couldn't start. If it's still up, it stays where it is.
 fn Draft.take_back_if_blocked(edit self, service: Int) {
   machine = @targets[service] else return
-  if not @has_placed_needs(service) or not @has_room(service, machine) {
+  if not @has_placed_needs(service) or not @is_open(service, machine) {
     @targets[service] = @ledger.services[service].active_on()
   }
 }
 
 fn Draft.has_placed_needs(self, service: Int) -> Bool {
   @cluster.services[service].needs.all(need => @targets[need] is not none)
+}
+
+fn Draft.is_open(self, service: Int, machine: Int) -> Bool {
+  @ledger.machines[machine] is :on and @has_room(service, machine)
 }
 
 // Says whether a service fits beside those that are meant for the machine, or have hung on it.

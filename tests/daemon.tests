@@ -78,6 +78,7 @@ fn Daemon.carry_out(edit self, order: Order) {
   expect match order.action {
     :start(placement) if @failing.has(order.action) =>
       @planner.report_service_down(placement.service, order.id)
+    :power_on(host) if @failing.has(order.action) => @planner.report_machine_down(host, order.id)
     else => @planner.confirm(order.id)
   }
 }
