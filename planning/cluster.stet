@@ -139,6 +139,14 @@ pub fn Cluster.free_memory(self, places: [Int?], machine: Int) -> Int {
   @machines[machine].memory - @used_memory(places, machine)
 }
 
+pub fn Cluster.has_room_for(self, places: [Int?]) -> Bool {
+  for machine in 0..@machines.size {
+    if @free_memory(places, machine) < 0 { return false }
+  }
+
+  true
+}
+
 fn check_positions(setup: Setup) fails BadSetup {
   machine_count = setup.machines.size
   if machine_count == 0 { fail :no_machines }

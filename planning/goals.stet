@@ -82,8 +82,21 @@ pub fn Goals.note_failure(edit self, ledger: Ledger) {
 pub fn Goals.recover(edit self, cluster: Cluster, ledger: Ledger, now: Seconds) {
   @is_gathered = false
   if ledger.machines.all(state => state is :on) {
-    @targets = cluster.services.map(service => some(service.home))
-  } else if ledger.all_are_on_or_overdue(now) {
-    @targets = make_do(cluster, ledger, @targets, now)
+    var homes = cluster.services.map(service => some(service.home)), is_any_barred = false
+    for at, service in cluster.services {
+      if ledger.bars(cluster, at, service.home, now) {
+        (homes[at], is_any_barred) = (@targets[at], true)
+      }
+    }
+
+    if not is_any_barred {
+      @targets = homes
+      return
+    }
+
+    // Making do moves one service at a time, so it couldn't have two change places.
+    if cluster.has_room_for(homes) { @targets = homes }
   }
+
+  if ledger.all_are_on_or_overdue(now) { @targets = make_do(cluster, ledger, @targets, now) }
 }

@@ -226,7 +226,7 @@ fn Ledger.may_start(self, cluster: Cluster, placement: Placement, now: Seconds) 
   @services[placement.service] is :stopped
     and @machines[placement.machine] is :on
     and service.can_run_on(placement.machine)
-    and @failures.may_try(:service(placement), cluster.policy, now)
+    and @may_try(cluster, placement.service, placement.machine, now)
     and service.needs.all(need => @services[need] is :running(_) and not @is_interrupted[need])
     and service.memory + @used_memory(cluster, placement.machine)
       <= cluster.machines[placement.machine].memory
@@ -412,4 +412,8 @@ pub fn Ledger.date_failures(edit self, cluster: Cluster, now: Seconds) {
 
 pub fn Ledger.bars(self, cluster: Cluster, service: Int, machine: Int, now: Seconds) -> Bool {
   @failures.bars(:service(Placement { service, machine }), cluster.policy, now)
+}
+
+pub fn Ledger.may_try(self, cluster: Cluster, service: Int, machine: Int, now: Seconds) -> Bool {
+  @failures.may_try(:service(Placement { service, machine }), cluster.policy, now)
 }

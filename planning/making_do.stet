@@ -1,4 +1,5 @@
-// Finds places for services on steady power, while some machine hasn't come back.
+// Finds places for services on steady power, while some machine hasn't come back or some service
+// is barred from its home.
 
 import ./cluster { Cluster, Seconds }
 import ./gather { loses_nothing }
@@ -55,7 +56,9 @@ fn Draft.has_placed_needs(self, service: Int) -> Bool {
 }
 
 fn Draft.is_open(self, service: Int, machine: Int) -> Bool {
-  @ledger.machines[machine] is :on and @has_room(service, machine)
+  @ledger.machines[machine] is :on
+    and not @ledger.bars(@cluster, service, machine, @now)
+    and @has_room(service, machine)
 }
 
 // Says whether a service fits beside those that are meant for the machine, or have hung on it.

@@ -113,10 +113,15 @@ fn find_leavers(cluster: Cluster, ledger: Ledger, goals: Goals, now: Seconds) ->
   for service in cluster.start_order {
     state = ledger.services[service]
     target = goals.targets[service]
+    is_moving = may_move
+      and target is some(machine)
+      and state.machine() != machine
+      and ledger.may_try(cluster, service, machine, now)
+
     is_leaving[service] = state.is_active()
       and (target is none
         or ledger.is_interrupted[service]
-        or (may_move and target != state.machine())
+        or is_moving
         or cluster.services[service].needs.any(need => is_leaving[need]))
   }
 
