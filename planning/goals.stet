@@ -3,7 +3,7 @@
 import ./cluster { Cluster, Seconds }
 import ./gather { gather }
 import ./ledger { Ledger }
-import ./making_do { make_do }
+import ./making_do { make_do, replace_lost_places }
 import ./rules { is_up }
 import ./timetable { Plan }
 
@@ -14,6 +14,8 @@ pub type Goals {
   // in the middle of a move or was stopped by a failure, and starting it again isn't a restart.
   pub readonly is_kept_up: List<Bool>,
   pub readonly is_gathered: Bool = false,
+  // Something has failed, and what's kept up isn't all up on its target again.
+  is_unsettled: Bool = false,
 }
 
 pub fn Goals.new(ledger: Ledger) -> Goals {
@@ -44,13 +46,17 @@ pub fn Goals.follow(edit self, cluster: Cluster, ledger: Ledger, plan: Plan, now
   // This goes ahead even if there's no time to start the services again. Calling it off would let
   // a falling estimate postpone their stops.
   if now >= plan.gather_at and not @is_gathered {
-    for service, state in ledger.services {
-      // What's still waiting for a restart can't have one on battery, so it needs no machine.
-      if not state.is_active() and not @is_kept_up[service] { @targets[service] = none }
-    }
-
-    @targets = gather(cluster, @targets, ledger.machines.map(state => state is :on))
     @is_gathered = true
+    @drop_restarts(ledger)
+    @work_around_failures(cluster, ledger, now)
+    @targets = gather(cluster, @targets, ledger.machines.map(state => state is :on))
+  }
+}
+
+// What's still waiting for a restart needs no machine and no room. `recover` gives it both again.
+fn Goals.drop_restarts(edit self, ledger: Ledger) {
+  for service, state in ledger.services {
+    if not state.is_active() and not @is_kept_up[service] { @targets[service] = none }
   }
 }
 
@@ -75,6 +81,19 @@ pub fn Goals.note_failure(edit self, ledger: Ledger) {
   proved require @is_kept_up.size == ledger.services.size
 
   @note_what_is_up(ledger)
+  @drop_restarts(ledger)
+  @is_unsettled = true
+}
+
+pub fn Goals.work_around_failures(edit self, cluster: Cluster, ledger: Ledger, now: Seconds) {
+  if not @is_unsettled { return }
+  @targets = replace_lost_places(cluster, ledger, @targets, @is_kept_up, @is_gathered, now)
+  for at, state in ledger.services {
+    is_in_place = state.is_active() and state.machine() == @targets[at]
+    if @is_kept_up[at] and (ledger.is_interrupted[at] or not is_in_place) { return }
+  }
+
+  @is_unsettled = false
 }
 
 // Sends services home. It waits for machines that are on their way up, so that a service isn't

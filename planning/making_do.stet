@@ -1,11 +1,11 @@
-// Finds places for services on steady power, while some machine hasn't come back or some service
-// is barred from its home.
+// Finds places for services while some machine hasn't come back, or something has failed.
 
 import ./cluster { Cluster, Seconds }
-import ./gather { loses_nothing }
+import ./gather { is_in_use, loses_nothing }
 import ./ledger { Ledger }
 
-// Returns new targets, in which essential services have had first call on the machines that are on.
+// Returns new targets for steady power, in which essential services have had first call on the
+// machines that are on.
 pub fn make_do(cluster: Cluster, ledger: Ledger, targets: [Int?], now: Seconds) -> List<Int?> {
   var draft = Draft { cluster, ledger, now, targets }
 
@@ -33,6 +33,50 @@ pub fn make_do(cluster: Cluster, ledger: Ledger, targets: [Int?], now: Seconds) 
   draft.targets
 }
 
+// Returns new targets, whatever the power is like, for the services that are kept up but couldn't
+// start on the ones that they have. Unlike `make_do`, it never moves a service that's up.
+pub fn replace_lost_places(
+  cluster: Cluster,
+  ledger: Ledger,
+  targets: [Int?],
+  is_kept_up: [Bool],
+  is_gathered: Bool,
+  now: Seconds,
+) -> List<Int?> {
+  var draft = Draft { cluster, ledger, now, targets }
+
+  // The second round hands out the room that the first took back. The third is for those that
+  // aren't essential, or after gathering, to keep a machine on for those that wait out a bar.
+  for round in 1..=3 {
+    for at in cluster.start_order {
+      if not is_kept_up[at] { continue }
+      draft.take_back_if_lost(at)
+      has_turn = round == 3 or cluster.services[at].importance == :essential
+      if not has_turn or draft.targets[at] is not none or not draft.has_placed_needs(at) {
+        continue
+      }
+
+      // One that only lost its place for want of its storage has it back.
+      if targets[at] is some(machine) and draft.suits(at, machine) {
+        draft.targets[at] = machine
+        continue
+      }
+
+      choices = draft.choices(at).filter(
+        machine => (is_gathered and round == 3) or not ledger.bars(cluster, at, machine, now)
+      )
+
+      draft.targets[at] = if is_gathered {
+        choices.min_by(machine => draft.added_watts(machine))
+      } else {
+        choices.first()
+      }
+    }
+  }
+
+  draft.targets
+}
+
 type Draft { cluster: read Cluster, ledger: read Ledger, now: Seconds, targets: List<Int?> }
 
 fn Draft.aim_if_room(edit self, service: Int, machine: Int) {
@@ -51,6 +95,48 @@ fn Draft.take_back_if_blocked(edit self, service: Int) {
   }
 }
 
+// A service that's up has no need of room yet, so its move is only called off if the machine died.
+fn Draft.take_back_if_lost(edit self, service: Int) {
+  machine = @targets[service] else return
+  if @ledger.services[service].active_on() is some(place) {
+    if @ledger.machines[machine] is not :on { @targets[service] = place }
+  } else if not @has_placed_needs(service) or not @suits(service, machine) {
+    @targets[service] = none
+  }
+}
+
+// Returns the machines that a stopped service could go to if it isn't barred, in its own order.
+fn Draft.choices(self, at: Int) -> List<Int> {
+  service = @cluster.services[at]
+  var machines: List<Int> = [service.home]
+  if service.importance == :essential { machines += service.can_move_to }
+  machines.filter(
+    machine => @ledger.machines[machine] is :on
+      and @spare_memory(at, machine) >= @memory_of_movers(machine)
+  )
+}
+
+// A move can wait for ever on a hung service, so the room that it would free isn't counted on.
+fn Draft.memory_of_movers(self, machine: Int) -> Int {
+  var held = 0
+  for at, state in @ledger.services {
+    if state.active_on() == machine and @targets[at] is some(target) and target != machine {
+      held += @cluster.services[at].memory
+    }
+  }
+
+  held
+}
+
+fn Draft.added_watts(self, machine: Int) -> Int {
+  if is_in_use(@cluster, @targets, machine) { 0 } else { @cluster.machines[machine].watts }
+}
+
+// The census may have found a service where it isn't allowed, which is then its target.
+fn Draft.suits(self, service: Int, machine: Int) -> Bool {
+  @cluster.services[service].can_run_on(machine) and @is_open(service, machine)
+}
+
 fn Draft.has_placed_needs(self, service: Int) -> Bool {
   @cluster.services[service].needs.all(need => @targets[need] is not none)
 }
@@ -58,11 +144,12 @@ fn Draft.has_placed_needs(self, service: Int) -> Bool {
 fn Draft.is_open(self, service: Int, machine: Int) -> Bool {
   @ledger.machines[machine] is :on
     and not @ledger.bars(@cluster, service, machine, @now)
-    and @has_room(service, machine)
+    and @spare_memory(service, machine) >= 0
 }
 
-// Says whether a service fits beside those that are meant for the machine, or have hung on it.
-fn Draft.has_room(self, service: Int, machine: Int) -> Bool {
+// Returns what's left with a service beside those that are meant for the machine, or have hung on
+// it.
+fn Draft.spare_memory(self, service: Int, machine: Int) -> Int {
   var needed = 0
   for at, state in @ledger.services {
     has_hung_there = state.machine() == machine and state.has_stopped_or_timed_out(@now)
@@ -71,7 +158,7 @@ fn Draft.has_room(self, service: Int, machine: Int) -> Bool {
     }
   }
 
-  needed <= @cluster.machines[machine].memory
+  @cluster.machines[machine].memory - needed
 }
 
 fn Draft.can_move(self, service: Int, machine: Int) -> Bool {

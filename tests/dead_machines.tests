@@ -98,3 +98,8 @@ test "a machine that has failed once is waited for again after it has been on" {
   expect daemon.run_to(2590)
     == [(2525, :power_on(tower)), (2525, :power_on(nas)), (2590, start(database, nas))]
 }
+
+test "on battery, essential services leave a dead machine too, but it isn't powered on" {
+  var daemon = died_at_200(pair(), :battery, tower)
+  expect daemon.run_to(1905) == [(205, start(database, nas)), (210, start(app, nas))]
+}
