@@ -42,3 +42,12 @@ pub fn Failures.may_try(self, subject: Subject, policy: Policy, now: Seconds) ->
   tally = @tallies.get(subject) else return true
   Int(now) - tally.last_at >= policy.retry_wait and not @bars(subject, policy, now)
 }
+
+pub fn Failures.barred_placements(self, policy: Policy, now: Seconds) -> List<Placement> {
+  var placements = List<Placement>()
+  for subject, _ in @tallies {
+    if subject is :service(placement) and @bars(subject, policy, now) { placements.push(placement) }
+  }
+
+  placements
+}

@@ -4,6 +4,7 @@
 // hard problem, so only a small cluster is searched fully. A larger one may miss a tight fit.
 
 import ./cluster { Cluster }
+import ./ledger { Placement }
 
 // Within these limits, a service that moves has two machines to choose from, so a set of machines
 // can be packed in at most 2^12 ways.
@@ -11,11 +12,16 @@ const most_machines_on = 3
 const most_services_to_run = 12
 
 // Returns a placement of the same services that draws less power, or `places` if it finds none.
-// Services only move to machines that are on.
-pub fn gather(cluster: Cluster, places: [Int?], is_on: [Bool]) -> List<Int?> {
+// Services only move to machines that are on, and that they aren't barred from.
+pub fn gather(
+  cluster: Cluster,
+  places: [Int?],
+  is_on: [Bool],
+  bars: [Placement] = [],
+) -> List<Int?> {
   claim has_same_services(result, places)
 
-  var best = gather_quickly(cluster, places, is_on)
+  var best = gather_quickly(cluster, places, is_on, bars)
   if is_on.count(is_one_on => is_one_on) > most_machines_on
       or places.count(place => place is not none) > most_services_to_run {
     return best
@@ -24,7 +30,7 @@ pub fn gather(cluster: Cluster, places: [Int?], is_on: [Bool]) -> List<Int?> {
   // Every set is tried, since two machines may be emptied together though neither can be alone.
   for is_kept in sets_to_keep(cluster, is_on) {
     // The same services stop however they're packed, so one packing can stand for them all.
-    packed = pack_fully(cluster, places, is_kept) else continue
+    packed = pack_fully(cluster, places, is_kept, bars) else continue
     if loses_nothing(cluster, places, packed) and watts(cluster, packed) < watts(cluster, best) {
       best = packed
     }
@@ -48,19 +54,18 @@ fn sets_to_keep(cluster: Cluster, is_on: [Bool]) -> List<List<Bool>> {
 
 // Does what `pack` does, but tries every way before it gives up. It recurses once for each service
 // that moves.
-fn pack_fully(cluster: Cluster, places: [Int?], is_kept: [Bool]) -> List<Int?>? {
+fn pack_fully(cluster: Cluster, places: [Int?], is_kept: [Bool], bars: [Placement]) -> List<Int?>? {
   claim if result is some(packed) { has_same_services(packed, places) }
 
   var moved = copy places
   mover =
     places.find_where(place => place is some(machine) and not is_kept[machine]) else return moved
-  service = cluster.services[mover]
   for machine in 0..is_kept.size {
     if is_kept[machine]
-        and service.can_run_on(machine)
-        and service.memory <= cluster.free_memory(places, machine) {
+        and may_move(cluster, mover, machine, bars)
+        and cluster.services[mover].memory <= cluster.free_memory(places, machine) {
       moved[mover] = machine
-      if pack_fully(cluster, moved, is_kept) is some(packed) { return packed }
+      if pack_fully(cluster, moved, is_kept, bars) is some(packed) { return packed }
     }
   }
 
@@ -68,7 +73,12 @@ fn pack_fully(cluster: Cluster, places: [Int?], is_kept: [Bool]) -> List<Int?>? 
 }
 
 // Empties one machine at a time, and never goes back on where it has put a service.
-fn gather_quickly(cluster: Cluster, places: [Int?], is_on: [Bool]) -> List<Int?> {
+fn gather_quickly(
+  cluster: Cluster,
+  places: [Int?],
+  is_on: [Bool],
+  bars: [Placement],
+) -> List<Int?> {
   claim has_same_services(result, places)
 
   hungriest_first = List
@@ -84,7 +94,8 @@ fn gather_quickly(cluster: Cluster, places: [Int?], is_on: [Bool]) -> List<Int?>
     for machine in [first] + copy hungriest_first {
       if not is_kept[machine] { continue }
       is_kept[machine] = false
-      if pack(cluster, places, is_kept) is some(packed) and loses_nothing(cluster, places, packed) {
+      if pack(cluster, places, is_kept, bars) is some(packed)
+          and loses_nothing(cluster, places, packed) {
         if watts(cluster, packed) < watts(cluster, best) { best = packed }
       } else {
         is_kept[machine] = true
@@ -93,6 +104,10 @@ fn gather_quickly(cluster: Cluster, places: [Int?], is_on: [Bool]) -> List<Int?>
   }
 
   best
+}
+
+fn may_move(cluster: Cluster, service: Int, machine: Int, bars: [Placement]) -> Bool {
+  cluster.services[service].can_run_on(machine) and not bars.has(Placement { service, machine })
 }
 
 pub spec fn has_same_services(a: [Int?], b: [Int?]) -> Bool {
@@ -135,17 +150,17 @@ data Mover { service: Int, choices: List<Int> }
 
 // Moves every service off the machines that aren't kept, and leaves the others where they are.
 // Those with the fewest choices go first, and then the largest.
-fn pack(cluster: Cluster, places: [Int?], is_kept: [Bool]) -> List<Int?>? {
+fn pack(cluster: Cluster, places: [Int?], is_kept: [Bool], bars: [Placement]) -> List<Int?>? {
   claim if result is some(packed) { has_same_services(packed, places) }
 
   var movers = List<Mover>()
-  for at, service in cluster.services {
+  for at in 0..cluster.services.size {
     invariant every mover in movers { places.get(mover.service) is some(some(_)) }
 
     if places[at] is some(place) and not is_kept[place] {
       choices = List
         .filled_by(is_kept.size, machine => machine)
-        .filter(machine => is_kept[machine] and service.can_run_on(machine))
+        .filter(machine => is_kept[machine] and may_move(cluster, at, machine, bars))
 
       movers.push(Mover { service: at, choices })
     }

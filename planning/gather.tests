@@ -97,7 +97,7 @@ test "with three machines and services of one size, no other choice draws less" 
     == least_watts(shapes, tenants)
 }
 
-data Scene { cluster: Cluster, places: List<Int?>, is_on: List<Bool> }
+data Scene { cluster: Cluster, places: List<Int?>, is_on: List<Bool>, bars: List<Placement> }
 
 // Has three machines, and up to twelve services to run. Generated values seldom make a tight fit,
 // so this shares the services out at random, and gives each machine about the memory for its share.
@@ -108,10 +108,10 @@ fn Scene.new(seed: u64) -> Scene {
   while places.count(place => place is not none) < count {
     (at, memory) = (services.size, rng.below(20))
     home = if rng.below(4) > 0 { crowded } else { rng.below(3) }
-    barred = rng.below(20)
+    ruled_out = rng.below(20)
     needs: List<Int> = if at > 0 and rng.below(3) == 0 { [rng.below(at)] } else { [] }
     services.push(
-      service(:essential, home, needs, [0, 1, 2].filter(host => host != barred), u32(memory))
+      service(:essential, home, needs, [0, 1, 2].filter(host => host != ruled_out), u32(memory))
     )
 
     // A census may find a service stopped, or where it isn't allowed or doesn't fit.
@@ -129,10 +129,17 @@ fn Scene.new(seed: u64) -> Scene {
     is_on.push(rng.below(8) > 0 or daemon_machine == at or places.has(some(at)))
   }
 
+  // Half of the scenes have no bars. A service may be waiting one out where it is.
+  bars = List.filled_by(rng.below(2) * rng.below(6), _ => Placement {
+    service: rng.below(services.size),
+    machine: rng.below(3),
+  })
+
   Scene {
     cluster: Cluster(Setup { ..closet(), machines, services, daemon_machine }),
     places,
     is_on,
+    bars,
   }
 }
 
@@ -150,7 +157,8 @@ fn Scene.has_to_stop(self, after: [Int?], at: Int) -> Bool {
       or @cluster.services[at].needs.any(need => @has_to_stop(after, need)))
 }
 
-// A service only leaves a machine that goes off, and whatever stops for that can start again.
+// A service only leaves a machine that goes off, for one that it isn't barred from, and whatever
+// stops for that can start again.
 fn Scene.will_do(self, after: [Int?]) -> Bool {
   var used = [0, 0, 0]
   for at, place in after {
@@ -166,6 +174,7 @@ fn Scene.will_do(self, after: [Int?]) -> Bool {
       and guest.needs.all(need => after[need] is not none)
       and @places[at] is some(place)
       and (place == host or not @keeps_on(after, place))
+      and (place == host or not @bars.has(Placement { service: at, machine: host }))
 
     if not is_fine { return false }
   }
@@ -196,15 +205,15 @@ fn Scene.least_watts(self) -> Int {
 
 test "with three machines and twelve services, no placement that will do draws less" (seed: u64) {
   scene = Scene(seed)
-  after = gather(scene.cluster, scene.places, scene.is_on)
+  after = gather(scene.cluster, scene.places, scene.is_on, scene.bars)
   expect scene.will_do(after)
   expect scene.watts_left_on(after) == scene.least_watts()
 }
 
 test "the quick search's answer is kept unless another draws less" (seed: u64) {
   scene = Scene(seed)
-  quick = gather_quickly(scene.cluster, scene.places, scene.is_on)
-  after = gather(scene.cluster, scene.places, scene.is_on)
+  quick = gather_quickly(scene.cluster, scene.places, scene.is_on, scene.bars)
+  after = gather(scene.cluster, scene.places, scene.is_on, scene.bars)
   expect after == quick or scene.watts_left_on(after) < scene.watts_left_on(quick)
 }
 

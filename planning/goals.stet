@@ -49,7 +49,8 @@ pub fn Goals.follow(edit self, cluster: Cluster, ledger: Ledger, plan: Plan, now
     @is_gathered = true
     @drop_restarts(ledger)
     @work_around_failures(cluster, ledger, now)
-    @targets = gather(cluster, @targets, ledger.machines.map(state => state is :on))
+    bars = ledger.failures.barred_placements(cluster.policy, now)
+    @targets = gather(cluster, @targets, ledger.machines.map(state => state is :on), bars)
   }
 }
 

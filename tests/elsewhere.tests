@@ -233,3 +233,17 @@ test "a service that crashes while its move waits for a hung one is tried where 
   expect daemon.run_to(1900).filter(entry => entry.1 is :start(_))
     == [(1125, start(database, tower)), (1130, start(app, tower))]
 }
+
+test "gathering moves nothing to where it's barred" {
+  // It's barred from mini from 505 until 1105, and is on tower meanwhile.
+  var daemon = Daemon(trio([service(:essential, mini, can_move_to: [tower, nas])]), :battery)
+  _ = daemon.run_to(500)
+  daemon.crash(0)
+  expect daemon.run_to(1900) == [
+    (505, start(0, tower)),
+    (1025, stop(0, tower)),
+    (1025, :power_off(mini)),
+    (1030, :power_off(tower)),
+    (1030, start(0, nas)),
+  ]
+}
