@@ -34,7 +34,7 @@ pub fn make_do(cluster: Cluster, ledger: Ledger, targets: [Int?], now: Seconds) 
 }
 
 // Returns new targets, whatever the power is like, for the services that are kept up but couldn't
-// start on the ones that they have. Unlike `make_do`, it never moves a service that's up.
+// start on the ones that they have. Unlike `make_do`, it never stops a service in order to move it.
 pub fn replace_lost_places(
   cluster: Cluster,
   ledger: Ledger,
@@ -95,17 +95,18 @@ fn Draft.take_back_if_blocked(edit self, service: Int) {
   }
 }
 
-// A service that's up has no need of room yet, so its move is only called off if the machine died.
+// A service that can stay up has no need of room yet, so its move is only called off if the machine
+// has died.
 fn Draft.take_back_if_lost(edit self, service: Int) {
   machine = @targets[service] else return
-  if @ledger.services[service].active_on() is some(place) {
+  if @ledger.services[service].active_on() is some(place) and not @ledger.is_interrupted[service] {
     if @ledger.machines[machine] is not :on { @targets[service] = place }
   } else if not @has_placed_needs(service) or not @suits(service, machine) {
     @targets[service] = none
   }
 }
 
-// Returns the machines that a stopped service could go to if it isn't barred, in its own order.
+// Returns the machines that a service could go to if it isn't barred, in its own order.
 fn Draft.choices(self, at: Int) -> List<Int> {
   service = @cluster.services[at]
   var machines: List<Int> = [service.home]

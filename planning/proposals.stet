@@ -37,7 +37,7 @@ pub fn propose(
   }
 
   claim every at, state in ledger.services {
-    if is_up(state) and goals.targets.get(at) is some(none) {
+    if is_up(state) and goals.is_given_up(at) {
       any action in result {
         action is :stop(placement)
           and placement.service == at
@@ -67,8 +67,7 @@ pub fn propose(
   var actions = List<Action>()
   for service, state in ledger.services {
     // The ledger only waits for direct users, and a failure may have taken one out of the chain.
-    is_too_soon =
-      ledger.is_interrupted[service] and is_used[service] and goals.targets[service] is not none
+    is_too_soon = ledger.is_interrupted[service] and is_used[service] and goals.is_kept_up[service]
     if is_leaving[service] and not is_too_soon and state.machine() is some(machine) {
       actions.push(:stop(Placement { service, machine }))
     }

@@ -247,3 +247,16 @@ test "gathering moves nothing to where it's barred" {
     (1030, start(0, nas)),
   ]
 }
+
+test "gathering doesn't count on a machine whose service is about to stop for a failure" {
+  services = [
+    service(:essential, tower),
+    service(:essential, nas, needs: [0]),
+    service(:essential, mini, can_move_to: [nas]),
+  ]
+
+  var daemon = Daemon(trio(services), :battery)
+  expect daemon.run_to(1005) == []
+  expect daemon.planner.report_machine_down(tower, 0)
+  expect daemon.run_to(1900) == [(1010, stop(1, nas)), (1015, :power_off(nas))]
+}
