@@ -182,6 +182,7 @@ export fn Planner.step(edit self, reading: Reading) -> List<Order> fails BadRead
   if plan is some(due) { @goals.follow(@cluster, @ledger, due, @now) }
   if may_restart { @goals.recover(@cluster, @ledger, @now) }
   @goals.work_around_failures(@cluster, @ledger, @now)
+  @goals.close_ways_back(@cluster, @ledger, @now)
   @goals.note_what_is_up(@ledger)
 
   conditions = Conditions {

@@ -60,6 +60,8 @@ pub data Policy {
   retry_wait: Seconds,
   // How long after its last failure a count is forgotten, which ends any bar.
   forget_time: Seconds,
+  // The longest that a machine which gathering has emptied stays on, in case a move fails.
+  fallback_time: Seconds,
 }
 
 pub data Setup {

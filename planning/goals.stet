@@ -1,11 +1,12 @@
 // Decides where each service should be.
 
 import ./cluster { Cluster, Seconds }
-import ./gather { gather }
+import ./gather { gather, is_in_use }
 import ./ledger { Ledger }
 import ./making_do { make_do, replace_lost_places }
 import ./rules { is_up }
 import ./timetable { Plan }
+import ./way_back { WayBack, open_ways_back }
 
 pub type Goals {
   // The machine that each service should run on, or none if it should be stopped.
@@ -14,6 +15,7 @@ pub type Goals {
   // in the middle of a move or was stopped by a failure, and starting it again isn't a restart.
   pub readonly is_kept_up: List<Bool>,
   pub readonly is_gathered: Bool = false,
+  ways_back: List<WayBack> = [],
   // Something has failed, and what's kept up isn't all up on its target again.
   is_unsettled: Bool = false,
 }
@@ -50,7 +52,9 @@ pub fn Goals.follow(edit self, cluster: Cluster, ledger: Ledger, plan: Plan, now
     @drop_restarts(ledger)
     @work_around_failures(cluster, ledger, now)
     bars = ledger.failures.barred_placements(cluster.policy, now)
-    @targets = gather(cluster, @targets, ledger.machines.map(state => state is :on), bars)
+    gathered = gather(cluster, @targets, ledger.machines.map(state => state is :on), bars)
+    @ways_back = open_ways_back(ledger, @targets, gathered)
+    @targets = gathered
   }
 }
 
@@ -97,10 +101,22 @@ pub fn Goals.work_around_failures(edit self, cluster: Cluster, ledger: Ledger, n
   @is_unsettled = false
 }
 
+pub fn Goals.close_ways_back(edit self, cluster: Cluster, ledger: Ledger, now: Seconds) {
+  for edit way in @ways_back { way.note_if_empty(ledger, now) }
+  @ways_back = @ways_back.filter(way => not way.is_over(cluster, ledger, @targets, now))
+}
+
+// Gathering has left the machine with nothing to run, and nothing to wait for.
+pub fn Goals.is_spare(self, cluster: Cluster, machine: Int) -> Bool {
+  @is_gathered
+    and not is_in_use(cluster, @targets, machine)
+    and not @ways_back.any(way => way.machine == machine)
+}
+
 // Sends services home. It waits for machines that are on their way up, so that a service isn't
 // started only to be stopped again when one that it needs goes home.
 pub fn Goals.recover(edit self, cluster: Cluster, ledger: Ledger, now: Seconds) {
-  @is_gathered = false
+  (@is_gathered, @ways_back) = (false, [])
   if ledger.machines.all(state => state is :on) {
     var homes = cluster.services.map(service => some(service.home)), is_any_barred = false
     for at, service in cluster.services {

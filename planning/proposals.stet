@@ -2,7 +2,6 @@
 // premature: the ledger drops it, and it's made again at the next step.
 
 import ./cluster { Cluster, Seconds }
-import ./gather { is_in_use }
 import ./goals { Goals }
 import ./ledger { Action, Ledger, Placement }
 import ./rules { is_no_restart, is_up, leaves_time, may_be_on }
@@ -74,7 +73,7 @@ pub fn propose(
   }
 
   for machine in 0..cluster.machines.size {
-    is_spare = goals.is_gathered and not is_in_use(cluster, goals.targets, machine)
+    is_spare = goals.is_spare(cluster, machine)
     if cluster.daemon_machine != machine and (conditions.is_last_call or is_spare) {
       actions.push(:power_off(machine))
     }

@@ -50,6 +50,7 @@ pub fn closet() -> Setup {
       retries: 1,
       retry_wait: 20,
       forget_time: 600,
+      fallback_time: 0,
     },
     daemon_machine: nas,
   }

@@ -33,7 +33,7 @@ pub fn pair() -> Setup {
       service(:essential, tower, needs: [database], can_move_to: [nas]),
       service(:optional, tower),
     ],
-    policy: Policy { ..closet().policy, gather_ahead: 900 },
+    policy: Policy { ..closet().policy, gather_ahead: 900, fallback_time: 100 },
     daemon_machine: none,
   }
 }

@@ -243,8 +243,8 @@ test "gathering moves nothing to where it's barred" {
     (505, start(0, tower)),
     (1025, stop(0, tower)),
     (1025, :power_off(mini)),
-    (1030, :power_off(tower)),
     (1030, start(0, nas)),
+    (1035, :power_off(tower)),
   ]
 }
 

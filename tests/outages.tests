@@ -43,6 +43,7 @@ data Shape {
   retries: Position,
   retry_wait: Short,
   forget_time: Long,
+  fallback_time: Long,
   load: Load,
   // What the first census finds, or none if everything is running at home.
   found: Found?,
@@ -84,6 +85,7 @@ fn Shape.setup(self) -> Setup {
     retries: u32(@retries),
     retry_wait: u32(@retry_wait),
     forget_time: u32(@forget_time),
+    fallback_time: u32(@fallback_time),
   }
 
   Setup { machines, services, policy, daemon_machine: @daemon_machine.map(machine => Int(machine)) }

@@ -1,0 +1,103 @@
+// Examples of a machine that stays on after gathering has emptied it, in case a move fails.
+
+import ../planning/cluster { Setup }
+import ../planning/samples { machine, start, stop }
+import ./daemon { Daemon, app, database, games, nas, pair, service, tower }
+
+// The database has stopped on tower, and is about to start on nas.
+fn in_mid_move(setup: Setup) -> Daemon {
+  var daemon = Daemon(setup, :battery)
+  expect daemon.run_to(1015)
+    == [(710, stop(games, tower)), (1010, stop(app, tower)), (1015, stop(database, tower))]
+  daemon
+}
+
+fn with_fallback(seconds: u32) -> Setup {
+  var setup = pair()
+  setup.policy.fallback_time = seconds
+  setup
+}
+
+fn Daemon.powers_tower_off_at(edit self) -> Int? {
+  @run_to(2025).first_where(entry => entry.1 == :power_off(tower)).map(entry => entry.0)
+}
+
+test "an emptied machine stays on until all that left it are running" {
+  var daemon = in_mid_move(pair())
+  expect daemon.run_to(1905)
+    == [(1020, start(database, nas)), (1025, start(app, nas)), (1030, :power_off(tower))]
+}
+
+test "it waits no longer than the fallback time, and never past the final power-offs" {
+  (fallback_time, off_at) = each((0, 1020), (100, 1120), (101, 1125), (u32.max_value(), 1940))
+  var daemon = in_mid_move(with_fallback(fallback_time))
+  daemon.hanging = [start(database, nas)]
+  expect daemon.powers_tower_off_at() == off_at
+}
+
+test "it doesn't wait if a service has hung there" {
+  (hung, off_at) = each((games, 1020), (app, 1030), (database, 1030))
+  var daemon = Daemon(pair(), :battery)
+  daemon.hanging = [stop(hung, tower), start(database, nas)]
+  expect daemon.powers_tower_off_at() == off_at
+}
+
+test "a move that keeps failing goes back, and the rest of the gathering stands" {
+  var daemon = in_mid_move(with_fallback(each(100, 5000)))
+  daemon.failing = [start(database, nas)]
+  expect daemon.run_to(2025) == [
+    (1020, start(database, nas)),
+    (1045, start(database, nas)),
+    (1050, start(database, tower)),
+    (1055, start(app, nas)),
+    (1910, stop(app, nas)),
+    (1915, :power_off(nas)),
+    (1925, stop(database, tower)),
+    (1930, :power_off(tower)),
+  ]
+}
+
+test "if the new machine dies, all that were moving go back" {
+  var daemon = in_mid_move(pair())
+  _ = daemon.run_to(1020)
+  expect daemon.planner.report_machine_down(nas, 0)
+  expect daemon.run_to(1905) == [(1025, start(database, tower)), (1030, start(app, tower))]
+}
+
+test "a machine that's only on as a way back adds its watts, and one that's in use adds none" {
+  mini = 2
+  var setup = pair()
+  setup.machines.push(machine(200, 4000))
+  setup.services[database].can_move_to = [nas, mini]
+  setup.services.push(service(:essential, mini))
+  setup.policy.retries = 0
+  var daemon = in_mid_move(setup)
+  daemon.failing = [start(database, nas)]
+  expect daemon.run_to(1905) == [
+    (1020, start(database, nas)),
+    (1025, start(database, mini)),
+    (1030, start(app, nas)),
+    (1035, :power_off(tower)),
+  ]
+}
+
+test "a service that's barred from both machines waits on the one that draws less" {
+  var daemon = in_mid_move(pair())
+  daemon.failing = [start(database, nas), start(database, tower)]
+  _ = daemon.run_to(1075)
+  daemon.failing = []
+  expect daemon.run_to(1905)
+    == [(1120, :power_off(tower)), (1650, start(database, nas)), (1655, start(app, nas))]
+}
+
+test "if the power comes back while it waits, it's never powered off" {
+  var daemon = in_mid_move(with_fallback(200))
+  (daemon.supply, daemon.hanging) = (:mains, [start(database, nas)])
+  expect daemon.run_to(2025) == [
+    (1020, start(database, nas)),
+    (1140, stop(database, nas)),
+    (1140, start(games, tower)),
+    (1145, start(database, tower)),
+    (1150, start(app, tower)),
+  ]
+}
