@@ -4,7 +4,7 @@ import ../outage { Planner }
 import ../planning/cluster { BadSetup, Importance, Machine, Policy, Service, Setup }
 import ../planning/ledger { Census }
 import ../planning/power { Reading }
-import ../planning/samples { all_at_home }
+import ../planning/samples { all_at_home, start }
 import ./world { Load, Pace, World }
 
 type Position = Int where 0 <= it <= 2
@@ -350,6 +350,176 @@ test "flickers stop nothing while the battery stays full" (shape: Shape, flicker
   }
 }
 
+type ServiceAt = Int where 0 <= it <= 5
+
+// A service or a machine that breaks goes down, and fails whenever it's tried there again.
+type Mishap = crash(ServiceAt) | break_service(ServiceAt) | kill(Position) | break_machine(Position)
+
+fn World.suffer(edit self, mishap: Mishap) {
+  match mishap {
+    :crash(at) => @crash(at)
+    :break_service(at) => {
+      @broken.push(start(at, @place_of(at) else @setup.services[at].home))
+      @crash(at)
+    }
+    :kill(machine) => @kill(machine)
+    :break_machine(machine) => {
+      if @setup.daemon_machine != machine { @broken.push(:power_on(machine)) }
+      @kill(machine)
+    }
+  }
+
+  @report_old_runs()
+}
+
+data BadSpell { mishaps: [Mishap?; 2], spell: Spell }
+
+fn World.live_through_bad(edit self, spells: [BadSpell]) {
+  for bad in spells {
+    for mishap in bad.mishaps.filter_map(mishap => mishap) { @suffer(mishap) }
+    @live_through([bad.spell])
+  }
+
+  @report_old_runs()
+}
+
+test "once failures end and the power is back, everything runs at home again" (
+  shape: Shape,
+  spells: [BadSpell; 8],
+) {
+  var world = shape.world()
+  world.live_through_bad(spells)
+  world.broken = []
+  world.free_hung_commands()
+  forgotten_at = world.now + shape.forget_time
+  while world.now <= forgotten_at { world.recover() }
+  world.recover()
+  expect world.has_power == [true, true, true]
+  expect world.processes.sorted() == List.filled_by(6, at => (at, world.setup.services[at].home))
+  expect world.planner.services().all(state => state is :running(_))
+}
+
+test "whatever fails, before or during the shutdown, every machine is off in time" (
+  shape: Shape,
+  spells: [BadSpell; 3],
+  paces: [Timely; 5],
+  mishaps: [(Long, Mishap); 12],
+  extra: Long,
+) {
+  var world = shape.world()
+  world.live_through_bad(spells)
+  off_by = world.now + 105 + extra
+  while world.now < off_by {
+    world.pace = paces[world.now % 5]
+    world.poll(false, off_by + shape.margin - world.now)
+    for (ahead, mishap) in mishaps {
+      if 0 <= off_by - ahead / 2 - world.now < world.setup.policy.poll_time { world.suffer(mishap) }
+    }
+
+    world.wait(min(world.setup.policy.poll_time, off_by - world.now))
+  }
+
+  expect world.has_power == world.stuck_machines()
+}
+
+// On battery there's always plenty of time, but with `gathering` it's due at once.
+type Supply = mains | battery | gathering
+
+fn World.stay_on(edit self, supply: Supply, polls: Int) {
+  for _ in 0..polls {
+    @poll(supply == :mains, 100_000)
+    @wait(@setup.policy.poll_time)
+  }
+}
+
+fn World.has_place(self, at: Int, machine: Int) -> Bool {
+  @is_on(machine)
+    and not @is_barred(start(at, machine))
+    and @room_on(machine) >= @setup.services[at].memory
+}
+
+test "while bars last, the cluster settles, and nothing that has a place stays stopped" (
+  shape: Shape,
+  supply: Supply,
+  mishaps: [(Position, Mishap); 6],
+) {
+  // There's little spare memory, so that services compete for it.
+  var machines = shape.machines
+  for edit machine in machines { machine.spare = machine.spare % 5 }
+  var setup = Shape { ..shape, machines, ride_through: 3, retry_wait: shape.retry_wait % 4 }.setup()
+  setup.policy.forget_time = 100_000
+  if supply == :gathering { setup.policy.gather_ahead = 100_000 }
+
+  var world = World(setup, all_at_home(setup))
+  for (polls, mishap) in mishaps {
+    world.stay_on(supply, polls)
+    world.suffer(mishap)
+  }
+
+  world.stay_on(supply, 100 + if supply == :gathering { shape.fallback_time } else { 0 })
+  last_order = world.last_order
+  world.stay_on(supply, 20)
+  expect world.last_order == last_order
+
+  for at, service in setup.services {
+    is_essential = world.is_essential(at)
+    can_run = service.needs.all(need => world.is_running(need))
+    if world.place_of(at) is some(machine) {
+      expect can_run and (is_essential or machine == service.home)
+      if supply == :mains and machine != service.home {
+        expect not world.has_place(at, service.home)
+      }
+    } else if can_run and (is_essential or supply != :gathering) {
+      expect not world.has_place(at, service.home)
+      if is_essential {
+        expect not service.can_move_to.any(other => world.has_place(at, other))
+      }
+    }
+  }
+}
+
+test "however many of gathering's moves fail, a service is only lost if another took its home" (
+  shape: Shape,
+  works: [[Bool; 3]; 6],
+) {
+  var setup = Shape { ..shape, retry_wait: shape.retry_wait % 4 }.setup()
+  setup.policy = Policy {
+    ..setup.policy,
+    gather_ahead: 100_000,
+    forget_time: 100_000,
+    fallback_time: 100_000,
+  }
+
+  var world = World(setup, all_at_home(setup))
+  for at, service in setup.services {
+    for machine in service.can_move_to {
+      if machine != service.home and not works[at][machine] {
+        world.broken.push(start(at, machine))
+      }
+    }
+  }
+
+  world.stay_on(:gathering, 200)
+  var is_any_lost = false
+  for at, service in setup.services {
+    is_due_to_run = world.is_essential(at) and service.needs.all(need => world.is_running(need))
+    is_lost = is_due_to_run and not world.is_running(at)
+    expect if is_lost {
+      world.room_on(service.home) < service.memory
+    } else {
+      world.is_running(at) == is_due_to_run
+    }
+
+    is_any_lost = is_any_lost or is_lost
+  }
+
+  // One that's lost may keep a machine on while it waits out its bar.
+  for machine, has_power in world.has_power {
+    is_used = world.processes.any(process => process.1 == machine)
+    expect is_any_lost or has_power == (is_used or setup.daemon_machine == machine)
+  }
+}
+
 // The proofs show that it's long enough. This shows that it doesn't keep a restart waiting for
 // nothing.
 test "the restart charge is for the slowest boot or start and the longest shutdown, and no more" (
@@ -372,7 +542,7 @@ test "the restart charge is for the slowest boot or start and the longest shutdo
 }
 
 // Positions are folded into range, since a setup with a bad one is refused before anything runs.
-test "no amounts or readings make the planner panic" (
+test "no amounts, readings or reports make the planner panic" (
   machines: [Machine; 3],
   drawn: [Service; 4],
   policy: Policy,
@@ -380,6 +550,7 @@ test "no amounts or readings make the planner panic" (
   is_on: [Bool; 3],
   places: [Position?; 4],
   readings: List<(Reading, Bool)>,
+  reports: List<(Int, Int)>,
 ) {
   services = List.filled_by(4, at => Service {
     ..drawn[at],
@@ -403,9 +574,12 @@ test "no amounts or readings make the planner panic" (
     return
   }
 
-  for (reading, is_obeyed) in readings.sorted_by(pair => pair.0.now) {
+  for turn, (reading, is_obeyed) in readings.sorted_by(pair => pair.0.now) {
     for order in planner.step(reading) {
       if is_obeyed { expect planner.confirm(order.id) }
     }
+
+    (at, id) = reports.get(turn) else continue
+    _ = planner.report_service_down(at, id) or planner.report_machine_down(at, id)
   }
 }

@@ -101,3 +101,21 @@ test "if the power comes back while it waits, it's never powered off" {
     (1150, start(app, tower)),
   ]
 }
+
+test "no room is kept on the way back, so a service that fails first may take another's" {
+  // All gather on nas. Service 2 can't start there, and then neither can its user.
+  mini = 2
+  services = [
+    service(:essential, tower, can_move_to: [nas]),
+    service(:essential, tower, needs: [2], can_move_to: [nas]),
+    service(:essential, mini, can_move_to: [tower, nas]),
+  ]
+
+  machines = [machine(120, 2000), machine(10, 4000), machine(20, 1000)]
+  var setup = Setup { ..pair(), machines, services }
+  setup.policy.retries = 0
+  var daemon = Daemon(setup, :battery)
+  daemon.failing = [start(0, nas), start(1, nas), start(2, nas)]
+  _ = daemon.run_to(1100)
+  expect daemon.planner.services().map(state => state.active_on()) == [tower, none, tower]
+}

@@ -3,7 +3,7 @@
 
 import ../outage { Planner }
 import ../planning/cluster { Setup }
-import ../planning/ledger { Action, Census, Order }
+import ../planning/ledger { Action, Census, Order, Placement }
 import ../planning/power { Reading }
 
 // How long commands take. A late one takes three times its allowance.
@@ -14,6 +14,9 @@ pub type Pace = quick | on_the_limit | late | services_hung | all_hung
 pub type Load = constant | falling | unreported
 
 data Job { order: Order, done_at: Int? }
+
+// A start or a power-on that went wrong, then or later. It has no time until the next reading.
+data Failure { of: Action, time: Int? }
 
 pub type World {
   pub readonly setup: Setup,
@@ -26,6 +29,16 @@ pub type World {
   pub load: Load = :constant,
   // The machines that never finish booting.
   pub dead_machines: List<Int> = [],
+  // The starts and power-ons that fail, when they would otherwise have finished.
+  pub broken: List<Action> = [],
+  failures: List<Failure> = [],
+  // Every start and power-on, oldest first.
+  runs: List<Order> = [],
+  // The services that went down, and haven't been started since.
+  fallen: List<Int> = [],
+  // The services that were up when something that they use went down, and haven't been told to
+  // stop.
+  orphans: List<Int> = [],
   is_ready: List<Bool>,
   told_to_stop_at: List<Int?>,
   // Stopped by an order, and not yet started again or past its planned stop.
@@ -61,11 +74,7 @@ pub fn World.restart_daemon(edit self, lets_commands_end: Bool) {
 
   // The daemon's own machine boots by itself.
   if @setup.daemon_machine is some(machine) { @has_power[machine] = true }
-  services_running_on = List.filled_by(
-    @setup.services.size,
-    at => @processes.first_where(process => process.0 == at).map(process => process.1),
-  )
-
+  services_running_on = List.filled_by(@setup.services.size, at => @place_of(at))
   census = Census { machines_on: @has_power, services_running_on }
   self = World {
     ..World(@setup, census),
@@ -73,6 +82,7 @@ pub fn World.restart_daemon(edit self, lets_commands_end: Bool) {
     pace: @pace,
     load: @load,
     dead_machines: @dead_machines,
+    broken: @broken,
   }
 }
 
@@ -111,7 +121,21 @@ pub fn World.read(edit self, is_on_mains: Bool, charge: u32) {
   @mains_since = if is_on_mains { @mains_since else @now } else { none }
   draw = if @load == :unreported { 0 } else { @draw() }
   orders = @planner.step(Reading { now: u32(@now), is_on_mains, charge, draw: u32(draw) })
+  for edit failure in @failures { failure.time = failure.time else @now }
+  for at in copy @orphans {
+    if @have_all_users_gone(at) {
+      expect orders.any(order => order.action is :stop(placement) and placement.service == at)
+    }
+  }
+
   for order in orders { @begin(order, charge) }
+  for failure in @failures {
+    expect @is_barred(failure.of) == match failure.of {
+      :start(placement) => @planner.is_service_barred(placement.service, placement.machine)
+      :power_on(machine) => @planner.is_machine_barred(machine)
+      :stop(_) | :power_off(_) => panic("those can't fail")
+    }
+  }
 
   if @planner.plan() is some(plan) {
     for service, stop_at in plan.stop_at {
@@ -156,6 +180,107 @@ pub fn World.report_stale(edit self, orders_ago: Int) {
   if not @jobs.any(job => job.order.id == id) { expect not @planner.confirm(id) }
 }
 
+// Returns the ids that a service's runs have had, beginning with the census's 0.
+fn World.service_runs(self, service: Int) -> List<Int> {
+  starts = @runs.filter(run => run.action is :start(placement) and placement.service == service)
+  [0] + starts.map(run => run.id)
+}
+
+fn World.machine_runs(self, machine: Int) -> List<Int> {
+  [0] + @runs.filter(run => run.action == :power_on(machine)).map(run => run.id)
+}
+
+// Reports every run that has ended, whether or not it was reported before.
+pub fn World.report_old_runs(edit self) {
+  for service in 0..@setup.services.size {
+    var ids = @service_runs(service)
+    if @place_of(service) is not none { _ = ids.pop() }
+    for id in ids { expect not @planner.report_service_down(service, id) }
+  }
+
+  for machine in 0..@setup.machines.size {
+    var ids = @machine_runs(machine)
+    if @has_power[machine] { _ = ids.pop() }
+    for id in ids { expect not @planner.report_machine_down(machine, id) }
+  }
+}
+
+pub fn World.place_of(self, service: Int) -> Int? {
+  @processes.first_where(process => process.0 == service).map(process => process.1)
+}
+
+pub fn World.crash(edit self, service: Int) {
+  machine = @place_of(service) else return
+  if @told_to_stop_at[service] is none {
+    @failures.push(Failure { of: :start(Placement { service, machine }), time: none })
+  }
+
+  @end_process(service)
+  expect @planner.report_service_down(service, @service_runs(service).last() else 0)
+}
+
+pub fn World.kill(edit self, machine: Int) {
+  if not @has_power[machine] or @setup.daemon_machine == machine { return }
+  if not @jobs.any(job => job.order.action == :power_off(machine)) {
+    @failures.push(Failure { of: :power_on(machine), time: none })
+  }
+
+  for (service, place) in copy @processes {
+    if place == machine { @end_process(service) }
+  }
+
+  @has_power[machine] = false
+  @jobs.retain(job => not is_about(job.order.action, machine))
+  expect @planner.report_machine_down(machine, @machine_runs(machine).last() else 0)
+}
+
+fn World.end_process(edit self, service: Int) {
+  @processes.retain(process => process.0 != service)
+  @orphans.retain(at => at != service)
+  @jobs.retain(
+    job => not (job.order.action is :stop(other) | :start(other) and other.service == service)
+  )
+
+  if @told_to_stop_at[service] is not none { return }
+  (@is_ready[service], @may_be_moving[service]) = (false, true)
+  @fallen.push(service)
+  for (user, _) in @processes {
+    if @depends_on(user, service) and @told_to_stop_at[user] is none { @orphans.push(user) }
+  }
+}
+
+fn World.depends_on(self, user: Int, storage: Int) -> Bool {
+  @setup.services[user].needs.any(need => need == storage or @depends_on(need, storage))
+}
+
+fn World.have_all_users_gone(self, storage: Int) -> Bool {
+  @processes.all(
+    process => not @depends_on(process.0, storage) or @has_stopped_or_timed_out(process.0)
+  )
+}
+
+// Counts back from now, until there's a gap that's long enough to forget in.
+pub fn World.is_barred(self, action: Action) -> Bool {
+  var count = 0, later = @now
+  for _, failure in reverse @failures {
+    if failure.of != action { continue }
+    time = failure.time else continue
+    if later - time >= @setup.policy.forget_time { break }
+    (count, later) = (count + 1, time)
+  }
+
+  count > @setup.policy.retries
+}
+
+fn World.expect_may_try(self, action: Action) {
+  expect not @is_barred(action)
+  for failure in @failures {
+    if failure.of == action {
+      expect failure.time is some(time) and @now - time >= @setup.policy.retry_wait
+    }
+  }
+}
+
 fn World.has_stopped_or_timed_out(self, service: Int) -> Bool {
   not @processes.any(process => process.0 == service)
     or (@told_to_stop_at[service] is some(time)
@@ -189,11 +314,17 @@ fn World.expect_time_to_shut_down(self, charge: Int, watts: Int, seconds: Int) {
 fn World.begin(edit self, order: Order, charge: Int) {
   expect order.id > @last_order
   @last_order = order.id
+  if order.action is :start(_) | :power_on(_) {
+    @expect_may_try(order.action)
+    @runs.push(order)
+  }
+
   match order.action {
     :stop(placement) => {
       at = placement.service
       expect @processes.has((at, placement.machine))
       @expect_users_gone(at)
+      @orphans.retain(orphan => orphan != at)
       (@is_ready[at], @told_to_stop_at[at], @may_be_moving[at]) = (false, @now, true)
       @jobs.retain(job => not (job.order.action is :start(other) and other.service == at))
       @queue(order, @setup.services[at].stop_time)
@@ -207,7 +338,9 @@ fn World.begin(edit self, order: Order, charge: Int) {
       @expect_time_to_shut_down(charge, watts, service.start_time)
       expect @is_on(machine)
       expect service.home == machine or service.can_move_to.has(machine)
-      expect service.needs.all(need => @is_ready[need])
+      expect service.needs.all(need => @is_ready[need] and not @orphans.has(need))
+      if @fallen.has(at) { expect @have_all_users_gone(at) }
+      @fallen.retain(other => other != at)
 
       @processes.push((at, machine))
       here = @processes.filter(process => process.1 == machine)
@@ -262,6 +395,13 @@ fn World.queue(edit self, order: Order, allowance: Int) {
 }
 
 fn World.finish(edit self, order: Order) {
+  if @broken.has(order.action) {
+    if order.action is :start(placement) { @crash(placement.service) }
+    if order.action is :power_on(machine) { @kill(machine) }
+    expect not @planner.confirm(order.id)
+    return
+  }
+
   match order.action {
     :stop(placement) => @processes.retain(process => process.0 != placement.service)
     :start(placement) => @is_ready[placement.service] = true
