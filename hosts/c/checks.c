@@ -123,6 +123,38 @@ static void a_large_cluster_gathers_shuts_down_and_comes_back(void) {
   outage_drop_Planner(&planner);
 }
 
+// The first service's machine dies, so the whole chain stops. That service then crashes on its new one.
+static void a_large_cluster_recovers_from_failures(void) {
+  describe_chain(MOST_MACHINES, MOST_SERVICES);
+  setup.policy.gather_ahead = 0;
+  setup.policy.forget_time = 2000;
+  outage_Planner planner = new_planner();
+  EXPECT(!outage_Planner_report_machine_down(&planner, INT64_MIN, 0));
+  EXPECT(!outage_Planner_report_service_down(&planner, INT64_MAX, 0));
+  EXPECT(outage_Planner_report_machine_down(&planner, 0, 0) && !outage_Planner_report_machine_down(&planner, 0, 0));
+
+  uint32_t now = 0;
+  for (; now < 1200; now++) obey(&planner, now, false, 100000 - now);
+  EXPECT(outage_Planner_is_machine_barred(&planner, 0) && !outage_Planner_is_machine_barred(&planner, 1));
+  outage_ServiceStateSlice states = outage_Planner_services(&planner);
+  for (size_t i = 0; i < MOST_SERVICES; i++) {
+    EXPECT(states.data[i].kind == outage_ServiceState_running);
+    EXPECT(states.data[i].running == (services[i].home == 0 ? 1 : services[i].home));
+  }
+
+  // The 580 services that were left were stopped first, and the next order started the first one.
+  EXPECT(outage_Planner_report_service_down(&planner, 0, 581));
+  obey(&planner, now++, false, 98800);
+  EXPECT(outage_Planner_is_service_barred(&planner, 0, 1) && !outage_Planner_is_service_barred(&planner, 0, 0));
+
+  for (; now < 3300; now++) obey(&planner, now, true, 100000);
+  states = outage_Planner_services(&planner);
+  for (size_t i = 0; i < MOST_SERVICES; i++) {
+    EXPECT(states.data[i].kind == outage_ServiceState_running && states.data[i].running == services[i].home);
+  }
+  outage_drop_Planner(&planner);
+}
+
 // Of twelve essential services on the hungriest machine, only the last fits nowhere else, so every way
 // to pack the others is tried. The rest are shed.
 static void the_longest_full_search_ends(void) {
@@ -148,5 +180,6 @@ int main(void) {
   refusals_say_what_is_wrong();
   the_plan_and_the_states_can_be_read();
   a_large_cluster_gathers_shuts_down_and_comes_back();
+  a_large_cluster_recovers_from_failures();
   the_longest_full_search_ends();
 }

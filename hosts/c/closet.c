@@ -41,7 +41,8 @@ static const outage_Setup setup = {
   .machines = {machines, MACHINES, 0},
   .services = {services, SERVICES, 0},
   .policy = {.poll_time = POLL_TIME, .margin = 60, .ride_through = 30, .shed_ahead = 1200,
-             .gather_ahead = 900, .steady_time = 120, .other_watts = SWITCH_WATTS},
+             .gather_ahead = 900, .steady_time = 120, .other_watts = SWITCH_WATTS,
+             .retries = 1, .retry_wait = 20, .forget_time = 600, .fallback_time = 180},
 };
 
 static bool has_power[MACHINES] = {true, true, true};
@@ -70,27 +71,47 @@ static outage_Reading read_battery(uint32_t now) {
   return (outage_Reading){.now = now, .is_on_mains = is_on_mains, .charge = (uint32_t)charge, .draw = draw};
 }
 
-// Returns whether the command has finished. A real daemon would start it in the background, keep
-// polling, and confirm the order when it ends.
-static bool run(outage_Action action) {
+// A command has only FAILED if no process of the service is left, or the machine is really off.
+typedef enum { DONE, UNFINISHED, FAILED } Outcome;
+
+// A real daemon would start the command in the background, keep polling, and report when it ends.
+static Outcome run(outage_Action action) {
+  static int database_starts = 0;
+
   switch (action.kind) {
-  case outage_Action_stop:
+  case outage_Action_stop: {
+    bool hangs = action.stop.service == DNS && action.stop.machine == MINI;
     printf("stop %s on %s", service_names[action.stop.service], machine_names[action.stop.machine]);
-    puts(action.stop.service == GAMES ? " (it hangs)" : "");
-    return action.stop.service != GAMES;
-  case outage_Action_start:
-    printf("start %s on %s\n", service_names[action.start.service], machine_names[action.start.machine]);
-    return true;
+    puts(hangs ? " (it hangs)" : "");
+    return hangs ? UNFINISHED : DONE;
+  }
+  case outage_Action_start: {
+    bool fails = action.start.service == DATABASE && ++database_starts == 1;
+    printf("start %s on %s", service_names[action.start.service], machine_names[action.start.machine]);
+    puts(fails ? " (it fails)" : "");
+    return fails ? FAILED : DONE;
+  }
   case outage_Action_power_off:
     printf("power off %s\n", machine_names[action.power_off]);
     has_power[action.power_off] = false;
-    return true;
+    return DONE;
   case outage_Action_power_on:
     printf("power on %s\n", machine_names[action.power_on]);
     has_power[action.power_on] = true;
-    return true;
+    return DONE;
   }
-  return false;
+  return UNFINISHED;
+}
+
+// A real daemon would also keep the id of each start and power-on, to report a later crash by.
+static void report(outage_Planner *planner, outage_Order order, Outcome outcome) {
+  if (outcome == DONE) {
+    outage_Planner_confirm(planner, order.id);
+  } else if (outcome == FAILED && order.action.kind == outage_Action_start) {
+    outage_Planner_report_service_down(planner, order.action.start.service, order.id);
+  } else if (outcome == FAILED && order.action.kind == outage_Action_power_on) {
+    outage_Planner_report_machine_down(planner, order.action.power_on, order.id);
+  }
 }
 
 int main(void) {
@@ -119,7 +140,7 @@ int main(void) {
 
     for (size_t i = 0; i < orders.ok.size; i++) {
       print_time(now);
-      if (run(orders.ok.data[i].action)) outage_Planner_confirm(planner, orders.ok.data[i].id);
+      report(planner, orders.ok.data[i], run(orders.ok.data[i].action));
     }
     outage_drop_OrderList(&orders.ok);
   }
