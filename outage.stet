@@ -2,8 +2,9 @@
 // recovers. The caller keeps the clock, reads the battery and runs the commands.
 
 import ./planning/cluster { BadSetup, Cluster, Seconds, Setup }
+import ./planning/failures { Failures }
 import ./planning/goals { Goals }
-import ./planning/ledger { BadCensus, Census, Ledger, MachineState, Order, ServiceState }
+import ./planning/ledger { BadCensus, Census, Ledger, MachineState, Order, Placement, ServiceState }
 import ./planning/power { Power, Reading, seconds_left }
 import ./planning/proposals { Conditions, propose }
 import ./planning/restart
@@ -14,6 +15,10 @@ import ./planning/rules { is_from_past_readings, is_no_restart, is_on_schedule, 
 import ./planning/rules { leaves_daemon_for_last, leaves_time, nothing_is_presumed_gone }
 import ./planning/rules { nothing_uses_what_is_stopping, place_of, powers_off_on_time, records }
 import ./planning/rules { reflects_report, runs_out_at, sets_deadlines, starts_fit, stops_on_time }
+import ./planning/rules { dates_failures, ends_machine_run, ends_service_run, heeds_failures }
+import ./planning/rules {
+  is_barred, is_machine_run, is_service_run, just_confirms, keeps_only_what_was_up, records_runs,
+}
 import ./planning/rules { time_left, was_safe, will_be_off_by }
 import ./planning/timetable { Plan, Timetable, is_no_later }
 
@@ -80,6 +85,13 @@ export fn Planner.step(edit self, reading: Reading) -> List<Order> fails BadRead
   // **Reports.** No id is given twice, and the planner only waits for what it has ordered.
   claim if succeeds { records(@ledger, old @ledger, result) }
   claim sets_deadlines(@ledger, old @ledger, @cluster, reading.now)
+  claim if succeeds { records_runs(@ledger, old @ledger, result) }
+
+  // **Trying again.** Nothing is tried while it's barred, or too soon after it failed.
+  claim if succeeds {
+    dates_failures(@ledger.failures, old @ledger.failures, @cluster.policy, reading.now)
+      and heeds_failures(result, @ledger.failures, @cluster.policy, reading.now)
+  }
 
   // What the planner knows of the power comes from the readings.
   claim if succeeds {
@@ -138,13 +150,7 @@ export fn Planner.step(edit self, reading: Reading) -> List<Order> fails BadRead
     }
   }
 
-  // To count as moving, a service has to have been up since it was last due to stop.
-  claim every at, is_kept in @goals.is_kept_up {
-    if is_kept {
-      (old @goals.is_kept_up)[at] or is_up((old @ledger.services)[at])
-    }
-  }
-
+  claim keeps_only_what_was_up(@goals.is_kept_up, old @goals.is_kept_up, old @ledger.services)
   claim if succeeds and @plan() is some(plan) {
     every at, stop_at in plan.stop_at {
       if reading.now >= stop_at { @goals.is_given_up(at) }
@@ -204,7 +210,7 @@ export fn Planner.confirm(edit self, order_id: Int) -> Bool {
 
   // **Reports.** One counts just when its order is awaited, and then for that order alone.
   claim result == awaits(old @ledger, order_id)
-  claim reflects_report(@ledger, old @ledger, order_id)
+  claim just_confirms(@ledger, old @ledger, order_id)
 
   // **Storage.** A report can't make a service time out.
   claim every at, state in @ledger.services {
@@ -225,6 +231,18 @@ export fn Planner.confirm(edit self, order_id: Int) -> Bool {
 // pending, this just confirms that. Returns false, and changes nothing, if the service is unknown
 // or stopped, or the id isn't its latest start's.
 export fn Planner.report_service_down(edit self, service: Int, order_id: Int) -> Bool {
+  claim result == is_service_run(old @ledger, service, order_id)
+  claim if not result { identical(self, old self) }
+  claim identical(self, Planner { ..old self, ledger: @ledger, goals: @goals })
+  claim keeps_only_what_was_up(@goals.is_kept_up, old @goals.is_kept_up, old @ledger.services)
+  claim if result {
+    if (old @ledger.services)[service] is :stopping(stop) {
+      just_confirms(@ledger, old @ledger, stop.order)
+    } else {
+      ends_service_run(@ledger, old @ledger, service)
+    }
+  }
+
   if not @ledger.has_service_run(service, order_id) { return false }
   if @ledger.services[service] is :stopping(stop) { return @confirm(stop.order) }
 
@@ -238,6 +256,19 @@ export fn Planner.report_service_down(edit self, service: Int, order_id: Int) ->
 // confirms that. Returns false, and changes nothing, if the machine is unknown, off or the
 // daemon's, or the id isn't its latest power-on's.
 export fn Planner.report_machine_down(edit self, machine: Int, order_id: Int) -> Bool {
+  claim result
+    == (is_machine_run(old @ledger, machine, order_id) and @cluster.daemon_machine != machine)
+  claim if not result { identical(self, old self) }
+  claim identical(self, Planner { ..old self, ledger: @ledger, goals: @goals })
+  claim keeps_only_what_was_up(@goals.is_kept_up, old @goals.is_kept_up, old @ledger.services)
+  claim if result {
+    if (old @ledger.machines)[machine] is :halting(halt) {
+      just_confirms(@ledger, old @ledger, halt.order)
+    } else {
+      ends_machine_run(@ledger, old @ledger, machine)
+    }
+  }
+
   if @cluster.daemon_machine == machine or not @ledger.has_machine_run(machine, order_id) {
     return false
   }
@@ -251,11 +282,16 @@ export fn Planner.report_machine_down(edit self, machine: Int, order_id: Int) ->
 
 // Says whether a service was barred from starting on a machine at the last reading.
 export fn Planner.is_service_barred(self, service: Int, machine: Int) -> Bool {
+  claim result
+    == is_barred(@ledger.failures, :service(Placement { service, machine }), @cluster.policy, @now)
+
   @ledger.bars(@cluster, service, machine, @now)
 }
 
 // Says whether a machine was barred from being powered on at the last reading.
 export fn Planner.is_machine_barred(self, machine: Int) -> Bool {
+  claim result == is_barred(@ledger.failures, :machine(machine), @cluster.policy, @now)
+
   @ledger.failures.bars(:machine(machine), @cluster.policy, @now)
 }
 
@@ -291,6 +327,7 @@ pub spec fn Planner.is_for(self, setup: Setup) -> Bool { @setup == setup }
 pub spec fn Planner.shutdown_time(self) -> Int { @timetable.shutdown_time }
 pub spec fn Planner.last_step(self) -> Int { @now }
 pub spec fn Planner.power_state(self) -> Power { @power }
+pub spec fn Planner.failures(self) -> Failures { @ledger.failures }
 
 pub spec fn Planner.is_on_schedule(self, empty_at: Int, now: Int) -> Bool {
   is_on_schedule(@ledger, @cluster, @timetable, empty_at, now)
@@ -303,6 +340,15 @@ pub spec fn Planner.will_be_off_by(self, time: Int) -> Bool {
 // The order was given, and has since been confirmed or replaced.
 pub spec fn Planner.is_done_with(self, id: Int) -> Bool {
   id < @ledger.next_id and not awaits(@ledger, id)
+}
+
+// The id has been given, or is the census's, and isn't that of a run that may be going on.
+pub spec fn Planner.is_past_service_run(self, service: Int, id: Int) -> Bool {
+  id < @ledger.next_id and not is_service_run(@ledger, service, id)
+}
+
+pub spec fn Planner.is_past_machine_run(self, machine: Int, id: Int) -> Bool {
+  id < @ledger.next_id and not is_machine_run(@ledger, machine, id)
 }
 
 fn Planner.may_restart(self, reading: Reading) -> Bool {

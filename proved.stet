@@ -2,12 +2,16 @@
 
 import ./outage { Planner }
 import ./planning/cluster { Setup }
+import ./planning/failures { Subject }
 import ./planning/ledger { Order }
 import ./planning/power { Reading }
 import ./planning/rules { runs_out_at }
 
 // What a daemon can do to a planner.
-pub type Call = step(Reading) | confirm(Int)
+pub type Call = step(Reading) | confirm(Int) | report(Report)
+
+// Each case holds the position of what's down, and the id of its run.
+pub type Report = service_down(Int, Int) | machine_down(Int, Int)
 
 // Returns the ids of all the orders that the calls give.
 pub fn ids_are_never_reused(edit planner: Planner, calls: [Call]) -> List<Int> {
@@ -46,11 +50,73 @@ pub fn a_second_report_is_ignored(edit planner: Planner, id: Int, calls: [Call])
   planner.confirm(id) and a_late_report_is_ignored(edit planner, id, calls)
 }
 
+// Once a run has ended, in any way, a report of it is refused, whatever comes between.
+pub fn a_past_run_is_not_reported(edit planner: Planner, report: Report, calls: [Call]) -> Bool {
+  claim if names_past_run(report, old planner) { not result }
+
+  for call in calls {
+    invariant if names_past_run(report, old planner) { names_past_run(report, planner) }
+
+    _ = make(edit planner, call)
+  }
+
+  send(edit planner, report)
+}
+
+pub fn a_run_is_reported_once(edit planner: Planner, report: Report, calls: [Call]) -> Bool {
+  claim not result
+
+  send(edit planner, report) and a_past_run_is_not_reported(edit planner, report, calls)
+}
+
+spec fn names_past_run(report: Report, planner: Planner) -> Bool {
+  match report {
+    :service_down(service, id) => planner.is_past_service_run(service, id)
+    :machine_down(machine, id) => planner.is_past_machine_run(machine, id)
+  }
+}
+
+// Once a failure has been reported, the same thing isn't tried until `retry_wait` after the next
+// reading, whatever comes between. It returns the time of the first try, if there is one.
+pub fn a_failure_is_waited_out(
+  edit planner: Planner,
+  setup: Setup,
+  subject: Subject,
+  next: Reading,
+  calls: [Call],
+) -> Int? {
+  spec has_failed = (old planner).is_for(setup) and (old planner).failures().undated.has(subject)
+  claim if has_failed and result is some(time) { time >= next.now + setup.policy.retry_wait }
+
+  first_orders = planner.step(next) catch _ { return none }
+  if tries(first_orders, subject) { return Int(next.now) }
+  for call in calls {
+    invariant planner.last_step() >= next.now
+    invariant if has_failed {
+      planner.is_for(setup)
+        and planner.failures().tallies.get(subject) is some(tally)
+        and tally.last_at >= next.now
+    }
+
+    orders = make(edit planner, call)
+    if call is :step(reading) and tries(orders, subject) { return Int(reading.now) }
+  }
+
+  none
+}
+
+fn tries(orders: [Order], subject: Subject) -> Bool {
+  orders.any(order => match subject {
+    :service(placement) => order.action == :start(placement)
+    :machine(machine) => order.action == :power_on(machine)
+  })
+}
+
 // If an outage is noticed with the shutdown time still left, every machine is told to power off
 // early enough to be off before the margin. That's whatever state the planner was in, and whether
-// or not anything is ever confirmed. It returns false if the daemon or the power doesn't keep to
-// the terms: each reading is on battery, comes within `poll_time`, and promises no more than
-// `empty_at`.
+// or not anything is ever confirmed or fails. It returns false if the daemon or the power doesn't
+// keep to the terms: each reading is on battery, comes within `poll_time`, and promises no more
+// than `empty_at`.
 pub fn machines_are_off_in_time(
   edit planner: Planner,
   setup: Setup,
@@ -77,6 +143,7 @@ pub fn machines_are_off_in_time(
         now = reading.now
       }
       :confirm(id) => _ = planner.confirm(id)
+      :report(report) => _ = send(edit planner, report)
     }
   }
 
@@ -127,6 +194,7 @@ pub fn drawn_energy_is_not_counted_on(
         _ = planner.step(reading) catch _ { return none }
       }
       :confirm(id) => _ = planner.confirm(id)
+      :report(report) => _ = send(edit planner, report)
     }
   }
 
@@ -146,5 +214,16 @@ fn make(edit planner: Planner, call: Call) -> List<Order> {
       _ = planner.confirm(id)
       []
     }
+    :report(report) => {
+      _ = send(edit planner, report)
+      []
+    }
+  }
+}
+
+fn send(edit planner: Planner, report: Report) -> Bool {
+  match report {
+    :service_down(service, id) => planner.report_service_down(service, id)
+    :machine_down(machine, id) => planner.report_machine_down(machine, id)
   }
 }

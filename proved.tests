@@ -1,6 +1,7 @@
 // A law about a run would be empty if no run kept to its terms.
 
-import ./planning/samples { all_at_home, closet }
+import ./planning/ledger { Placement }
+import ./planning/samples { all_at_home, closet, dns, mini, tower }
 
 // At 180 W, each second takes 50 mWh. The closet's shutdown time is 190 s.
 fn draining(now: Int) -> Reading {
@@ -45,4 +46,39 @@ test "another charge, or steady mains, ends a stuck gauge's run" {
   between = each([draining(5), draining(6)], [mains, Reading { ..mains, now: 125 }])
   calls = (between[..] + [Reading { ..stuck, now: 130 }]).map(reading => Call.step(reading))
   expect drawn_energy_is_not_counted_on(edit planner, closet(), stuck, calls) is none
+}
+
+test "a run's first report is accepted, though no second one ever is" {
+  var planner = Planner(closet(), all_at_home(closet()))
+  report = each(Report.service_down(dns, 0), Report.machine_down(mini, 0))
+  expect a_past_run_is_not_reported(edit planner, report, [])
+  expect not a_past_run_is_not_reported(edit planner, report, [])
+}
+
+test "what has failed is tried again as soon as the wait is over" {
+  (report, subject) = each(
+    (Report.service_down(dns, 0), Subject.service(Placement { service: dns, machine: mini })),
+    (Report.machine_down(mini, 0), Subject.machine(mini)),
+  )
+
+  var planner = Planner(closet(), all_at_home(closet()))
+  mains = Reading { now: 0, is_on_mains: true, charge: 90_000, draw: 180 }
+  _ = planner.step(mains)
+  expect send(edit planner, report)
+  calls = List.filled_by(30, second => Call.step(Reading { ..mains, now: u32(200 + second) }))
+  expect a_failure_is_waited_out(
+    edit planner,
+    closet(),
+    subject,
+    Reading { ..mains, now: 200 },
+    calls,
+  ) == 220
+}
+
+test "failures in a shutdown with no time to spare are within the terms" {
+  var planner = Planner(closet(), all_at_home(closet()))
+  failures: List<Call> = [:report(:service_down(dns, 0)), :report(:machine_down(tower, 0))]
+  calls = failures + List.filled_by(38, poll => Call.step(draining(5 * (poll + 1))))
+  expect machines_are_off_in_time(edit planner, closet(), draining(0), calls, 190)
+  expect planner.machines()[tower] is :off
 }

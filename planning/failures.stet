@@ -2,6 +2,7 @@
 
 import ./cluster { Policy, Seconds }
 import ./ledger { Placement }
+import ./rules { dates_failures }
 
 // What a failure is counted against: a machine, or a service on one machine.
 pub type Subject = machine(Int) | service(Placement)
@@ -10,22 +11,24 @@ pub data Tally { count: Int, last_at: Seconds }
 
 pub type Failures {
   // Those that were reported since the last reading.
-  pub readonly undated: List<Subject> = [],
+  pub readonly undated: Set<Subject> = Set(),
   // A tally stays after it's forgotten, since the wait to try again may be the longer of the two.
   pub readonly tallies: Map<Subject, Tally> = Map(),
 }
 
 pub fn Failures.new() -> Failures { Failures {} }
 
-pub fn Failures.add(edit self, subject: Subject) { @undated.push(subject) }
+pub fn Failures.add(edit self, subject: Subject) { @undated.add(subject) }
 
 // Counts what was reported before this reading.
 pub fn Failures.date(edit self, policy: Policy, now: Seconds) {
+  claim dates_failures(self, old self, policy, now)
+
   for subject in copy @undated {
     @tallies[subject] = Tally { count: @count(subject, policy, now) + 1, last_at: now }
   }
 
-  @undated = []
+  @undated = Set()
 }
 
 fn Failures.count(self, subject: Subject, policy: Policy, now: Seconds) -> Int {

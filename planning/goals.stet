@@ -91,6 +91,11 @@ pub fn Goals.note_failure(edit self, ledger: Ledger) {
 }
 
 pub fn Goals.work_around_failures(edit self, cluster: Cluster, ledger: Ledger, now: Seconds) {
+  claim @is_kept_up == old @is_kept_up
+  claim every at in 0..@is_kept_up.size {
+    if (old self).is_given_up(at) { @is_given_up(at) }
+  }
+
   if not @is_unsettled { return }
   @targets = replace_lost_places(cluster, ledger, @targets, @is_kept_up, @is_gathered, now)
   for at, state in ledger.services {

@@ -6,6 +6,7 @@ import ./failures { Failures }
 import ./rules { all_are_gone, awaits, has_distinct_ids, has_power, is_down, is_ended_by, is_gone }
 import ./rules { is_up, leaves_daemon_for_last, may_be_on, memory_in_use, nothing_is_presumed_gone }
 import ./rules { nothing_uses_what_is_stopping, place_of, records, reflects_report, sets_deadlines }
+import ./rules { ends_machine_run, ends_service_run, heeds_failures, just_confirms, records_runs }
 import ./rules { starts_fit, users_are_gone, was_safe }
 
 pub data Placement { service: Int, machine: Int }
@@ -75,6 +76,9 @@ pub type Ledger {
 }
   claim has_distinct_ids(@services, @machines, @next_id)
   claim every state in @services { has_power(state, @machines) }
+  claim @service_runs.size == @services.size and @machine_runs.size == @machines.size
+  claim every id in @service_runs { id < @next_id }
+  claim every id in @machine_runs { id < @next_id }
 
 pub fn Ledger.new(cluster: Cluster, census: Census) -> Ledger fails BadCensus {
   if census.machines_on.size != cluster.machines.size { fail :wrong_machine_count }
@@ -117,6 +121,9 @@ pub fn Ledger.issue(edit self, cluster: Cluster, proposals: [Action], now: Secon
   claim nothing_is_presumed_gone(old @services, @services, now)
   claim starts_fit(result, cluster, @services)
   claim records(self, old self, result)
+  claim records_runs(self, old self, result)
+  claim identical(@failures, old @failures)
+  claim heeds_failures(result, @failures, cluster.policy, now)
   claim sets_deadlines(self, old self, cluster, now)
   claim leaves_down(self, old self, proposals)
   claim refuses_nothing_safe(self, old self, cluster, proposals, now)
@@ -129,6 +136,8 @@ pub fn Ledger.issue(edit self, cluster: Cluster, proposals: [Action], now: Secon
     invariant refuses_nothing_safe(self, old self, cluster, proposals[..done], now)
     invariant nothing_is_presumed_gone(old @services, @services, now)
     invariant records(self, old self, orders)
+    invariant records_runs(self, old self, orders)
+    invariant heeds_failures(orders, @failures, cluster.policy, now)
     invariant starts_fit(orders, cluster, @services)
     invariant if not powers_on(proposals) { leaves_daemon_for_last(orders, cluster, self) }
     invariant nothing_uses_what_is_stopping(cluster, @services, now)
@@ -323,7 +332,7 @@ fn Ledger.record(edit self, cluster: Cluster, action: Action, now: Seconds) -> O
 // Returns false, and changes nothing, if nothing is waiting for that order.
 pub fn Ledger.confirm(edit self, order: Int) -> Bool {
   claim result == awaits(old self, order)
-  claim reflects_report(self, old self, order)
+  claim just_confirms(self, old self, order)
   claim if not result { identical(self, old self) }
 
   claim every at, state in @services {
@@ -382,6 +391,8 @@ pub fn Ledger.has_machine_run(self, machine: Int, order: Int) -> Bool {
 
 // Records that a service which was up has crashed, or has failed to start.
 pub fn Ledger.fail_service(edit self, cluster: Cluster, service: Int) {
+  claim ends_service_run(self, old self, service)
+
   machine = @services[service].machine() else panic("it was up")
   @failures.add(:service(Placement { service, machine }))
   (@services[service], @is_interrupted[service]) = (:stopped, true)
@@ -390,6 +401,8 @@ pub fn Ledger.fail_service(edit self, cluster: Cluster, service: Int) {
 
 // Records that a machine has died or has failed to boot, and has taken its services with it.
 pub fn Ledger.fail_machine(edit self, cluster: Cluster, machine: Int) {
+  claim ends_machine_run(self, old self, machine)
+
   @failures.add(:machine(machine))
   for at in 0..@services.size {
     if @services[at].active_on() == machine { @is_interrupted[at] = true }

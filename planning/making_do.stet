@@ -43,6 +43,9 @@ pub fn replace_lost_places(
   is_gathered: Bool,
   now: Seconds,
 ) -> List<Int?> {
+  claim result.size == targets.size
+  claim every at, target in result { target == targets[at] or is_kept_up.get(at) == true }
+
   var draft = Draft { cluster, ledger, now, targets }
 
   // The second round hands out the room that the first took back. The third is for those that

@@ -1,7 +1,7 @@
 // Follows the battery's readings, to tell when it will be empty and whether mains is steady.
 
 import ./cluster { Seconds, Watts }
-import ./rules { is_from_past_readings, runs_out_at }
+import ./rules { gives_up_no_time, is_from_past_readings, runs_out_at }
 
 // If a read of the battery fails, repeat the last charge and draw. Don't pass 0, since one low
 // reading is believed.
@@ -86,6 +86,13 @@ pub fn Power.after(self, reading: Reading, watts: Int, steady_time: Seconds) -> 
       } else {
         result.gauge is some(gauge) and estimate.empty_at == runs_out_at(gauge)
       }
+  }
+
+  claim if not reading.is_on_mains {
+    result.outage is some(estimate)
+      and result.gauge is some(gauge)
+      and estimate.empty_at <= runs_out_at(gauge)
+      and gives_up_no_time(estimate, gauge, self, reading.now)
   }
 
   now = Int(reading.now)

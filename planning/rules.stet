@@ -1,7 +1,8 @@
 // The words in which the claims are stated. They're kept apart from the code that they judge, and
 // call none of it.
 
-import ./cluster { Cluster, Service, Setup }
+import ./cluster { Cluster, Policy, Service, Setup }
+import ./failures { Failures, Subject }
 import ./ledger { Action, Census, Ledger, MachineState, Order, Placement, ServiceState }
 import ./power { Estimate, Gauge, Power, Reading }
 import ./timetable { Plan, Timetable }
@@ -31,6 +32,10 @@ pub spec fn is_as_found(ledger: Ledger, census: Census) -> Bool {
     and every at, state in ledger.machines {
       if census.machines_on[at] { state is :on } else { state is :off }
     }
+    and every id in ledger.service_runs { id == 0 }
+    and every id in ledger.machine_runs { id == 0 }
+    and ledger.failures.undated.is_empty()
+    and ledger.failures.tallies.is_empty()
 }
 
 // ---- States ----
@@ -305,6 +310,144 @@ pub spec fn reflects_report(after: Ledger, before: Ledger, id: Int) -> Bool {
         else => after.machines[at] == state
       }
     }
+}
+
+// ---- Runs, and reports that they've ended ----
+
+// The service may be running, and its latest start had this id.
+pub spec fn is_service_run(ledger: Ledger, service: Int, id: Int) -> Bool {
+  ledger.service_runs.get(service) == id
+    and ledger.services.get(service) is some(:starting(_) | :running(_) | :stopping(_))
+}
+
+pub spec fn is_machine_run(ledger: Ledger, machine: Int, id: Int) -> Bool {
+  ledger.machine_runs.get(machine) == id
+    and ledger.machines.get(machine) is some(:booting(_) | :on | :halting(_))
+}
+
+// Each start and power-on begins a run with its own id. Every other run is as it was, and none that
+// has ended comes back.
+pub spec fn records_runs(after: Ledger, before: Ledger, orders: [Order]) -> Bool {
+  after.services.size == before.services.size
+    and after.machines.size == before.machines.size
+    and every order in orders {
+      match order.action {
+        :start(placement) => is_service_run(after, placement.service, order.id)
+        :power_on(machine) => is_machine_run(after, machine, order.id)
+        :stop(_) | :power_off(_) => true
+      }
+    }
+    and every at, id in after.service_runs {
+      if before.services[at] is :stopped and after.services[at] is not :stopped {
+        id >= before.next_id
+      } else {
+        id == before.service_runs[at]
+      }
+    }
+    and every at, id in after.machine_runs {
+      if before.machines[at] is :off and after.machines[at] is not :off {
+        id >= before.next_id
+      } else {
+        id == before.machine_runs[at]
+      }
+    }
+}
+
+pub spec fn keeps_runs(after: Ledger, before: Ledger) -> Bool {
+  after.next_id == before.next_id
+    and after.service_runs == before.service_runs
+    and after.machine_runs == before.machine_runs
+}
+
+// The order is complete, and nothing has failed.
+pub spec fn just_confirms(after: Ledger, before: Ledger, id: Int) -> Bool {
+  reflects_report(after, before, id)
+    and keeps_runs(after, before)
+    and identical(after.failures, before.failures)
+}
+
+// The service has stopped, and has one more failure where it was. Nothing else has changed.
+pub spec fn ends_service_run(after: Ledger, before: Ledger, service: Int) -> Bool {
+  state = before.services.get(service) else return false
+  machine = place_of(state) else return false
+  keeps_runs(after, before)
+    and adds_failure(after.failures, before.failures, :service(Placement { service, machine }))
+    and after.machines == before.machines
+    and after.services.size == before.services.size
+    and every at, was in before.services {
+      if at == service { after.services[at] is :stopped } else { after.services[at] == was }
+    }
+}
+
+// The machine is off, and what was on it has stopped. The machine alone has one more failure.
+pub spec fn ends_machine_run(after: Ledger, before: Ledger, machine: Int) -> Bool {
+  keeps_runs(after, before)
+    and adds_failure(after.failures, before.failures, :machine(machine))
+    and after.machines.size == before.machines.size
+    and after.services.size == before.services.size
+    and every at, was in before.machines {
+      if at == machine { after.machines[at] is :off } else { after.machines[at] == was }
+    }
+    and every at, was in before.services {
+      if may_be_on(was, machine) {
+        after.services[at] is :stopped
+      } else {
+        after.services[at] == was
+      }
+    }
+}
+
+// To count as moving, a service has to have been up since it was last due to stop.
+pub spec fn keeps_only_what_was_up(after: [Bool], before: [Bool], states: [ServiceState]) -> Bool {
+  after.size == before.size == states.size and every at, is_kept in after {
+    if is_kept { before[at] or is_up(states[at]) }
+  }
+}
+
+// ---- Trying again ----
+
+pub spec fn adds_failure(after: Failures, before: Failures, subject: Subject) -> Bool {
+  identical(after.tallies, before.tallies) and every other: Subject {
+    after.undated.has(other) == (other == subject or before.undated.has(other))
+  }
+}
+
+// The failures that haven't been forgotten.
+pub spec fn failure_count(failures: Failures, subject: Subject, policy: Policy, now: Int) -> Int {
+  tally = failures.tallies.get(subject) else return 0
+  if now >= tally.last_at + policy.forget_time { 0 } else { tally.count }
+}
+
+// Each failure that was reported since the last reading is dated now, and adds one to its count.
+pub spec fn dates_failures(after: Failures, before: Failures, policy: Policy, now: Int) -> Bool {
+  after.undated.is_empty() and every subject: Subject {
+    if before.undated.has(subject) {
+      after.tallies.get(subject) is some(tally)
+        and tally.last_at == now
+        and tally.count == failure_count(before, subject, policy, now) + 1
+    } else {
+      after.tallies.get(subject) == before.tallies.get(subject)
+    }
+  }
+}
+
+pub spec fn is_barred(failures: Failures, subject: Subject, policy: Policy, now: Int) -> Bool {
+  failure_count(failures, subject, policy, now) > policy.retries
+}
+
+pub spec fn is_held_back(failures: Failures, subject: Subject, policy: Policy, now: Int) -> Bool {
+  is_barred(failures, subject, policy, now)
+    or (failures.tallies.get(subject) is some(tally) and now < tally.last_at + policy.retry_wait)
+}
+
+pub spec fn heeds_failures(orders: [Order], failures: Failures, policy: Policy, now: Int) -> Bool {
+  every order in orders {
+    match order.action {
+      :start(placement) => not is_held_back(failures, :service(placement), policy, now)
+      :power_on(machine) => not is_held_back(failures, :machine(machine), policy, now)
+      :stop(_) | :power_off(_) => true
+    }
+  }
 }
 
 // ---- The estimate ----
