@@ -8,17 +8,15 @@ import ./planning/ledger { BadCensus, Census, Ledger, MachineState, Order, Place
 import ./planning/power { Power, Reading, seconds_left }
 import ./planning/proposals { Conditions, propose }
 import ./planning/restart
-import ./planning/rules { assumed_draw, awaits, counts_draw, covers_restart, full_load }
-import ./planning/rules { gives_up_no_time, has_been_steady, has_fair_deadlines, has_fallen }
-import ./planning/rules { is_as_found, is_as_given, is_ended_by, is_fit_to_restart }
-import ./planning/rules { is_from_past_readings, is_no_restart, is_on_schedule, is_up }
+import ./planning/rules { assumed_draw, awaits, counts_draw, covers_restart, dates_failures }
+import ./planning/rules { ends_machine_run, ends_service_run, full_load, gives_up_no_time }
+import ./planning/rules { has_been_steady, has_fair_deadlines, has_fallen, heeds_failures }
+import ./planning/rules { is_as_found, is_as_given, is_barred, is_ended_by, is_fit_to_restart }
+import ./planning/rules { is_from_past_readings, is_machine_run, is_no_restart, is_on_schedule }
+import ./planning/rules { is_service_run, just_confirms, keeps_only_what_was_up }
 import ./planning/rules { leaves_daemon_for_last, leaves_time, nothing_is_presumed_gone }
 import ./planning/rules { nothing_uses_what_is_stopping, place_of, powers_off_on_time, records }
-import ./planning/rules { reflects_report, runs_out_at, sets_deadlines, starts_fit, stops_on_time }
-import ./planning/rules { dates_failures, ends_machine_run, ends_service_run, heeds_failures }
-import ./planning/rules {
-  is_barred, is_machine_run, is_service_run, just_confirms, keeps_only_what_was_up, records_runs,
-}
+import ./planning/rules { records_runs, runs_out_at, sets_deadlines, starts_fit, stops_on_time }
 import ./planning/rules { time_left, was_safe, will_be_off_by }
 import ./planning/timetable { Plan, Timetable, is_no_later }
 

@@ -3,10 +3,10 @@
 
 import ./cluster { Cluster, Seconds }
 import ./failures { Failures }
-import ./rules { all_are_gone, awaits, has_distinct_ids, has_power, is_down, is_ended_by, is_gone }
-import ./rules { is_up, leaves_daemon_for_last, may_be_on, memory_in_use, nothing_is_presumed_gone }
-import ./rules { nothing_uses_what_is_stopping, place_of, records, reflects_report, sets_deadlines }
-import ./rules { ends_machine_run, ends_service_run, heeds_failures, just_confirms, records_runs }
+import ./rules { all_are_gone, awaits, ends_machine_run, ends_service_run, has_distinct_ids }
+import ./rules { has_power, heeds_failures, is_down, is_ended_by, is_gone, is_up, just_confirms }
+import ./rules { leaves_daemon_for_last, may_be_on, memory_in_use, nothing_is_presumed_gone }
+import ./rules { nothing_uses_what_is_stopping, place_of, records, records_runs, sets_deadlines }
 import ./rules { starts_fit, users_are_gone, was_safe }
 
 pub data Placement { service: Int, machine: Int }
