@@ -65,10 +65,7 @@ pub fn replace_lost_places(
         continue
       }
 
-      choices = draft.choices(at).filter(
-        machine => (is_gathered and round == 3) or not ledger.bars(cluster, at, machine, now)
-      )
-
+      choices = draft.choices(at, may_be_barred: is_gathered and round == 3)
       draft.targets[at] = if is_gathered {
         choices.min_by(machine => draft.added_watts(machine))
       } else {
@@ -109,13 +106,14 @@ fn Draft.take_back_if_lost(edit self, service: Int) {
   }
 }
 
-// Returns the machines that a service could go to if it isn't barred, in its own order.
-fn Draft.choices(self, at: Int) -> List<Int> {
+// Returns the machines that a service could go to, in its own order.
+fn Draft.choices(self, at: Int, may_be_barred: Bool) -> List<Int> {
   service = @cluster.services[at]
   var machines: List<Int> = [service.home]
   if service.importance == :essential { machines += service.can_move_to }
   machines.filter(
     machine => @ledger.machines[machine] is :on
+      and (may_be_barred or not @ledger.bars(@cluster, at, machine, @now))
       and @spare_memory(at, machine) >= @memory_of_movers(machine)
   )
 }
