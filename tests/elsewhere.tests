@@ -260,3 +260,43 @@ test "gathering doesn't count on a machine whose service is about to stop for a 
   expect daemon.planner.report_machine_down(tower, 0)
   expect daemon.run_to(1900) == [(1010, stop(1, nas)), (1015, :power_off(nas))]
 }
+
+test "a user keeps its machine while its storage waits out a bar" {
+  services = [
+    service(:essential, nas),
+    service(:essential, mini, needs: [0], can_move_to: [nas]),
+    service(:essential, mini),
+  ]
+
+  census = Census { machines_on: [true, true, true], services_running_on: [nas, nas, mini] }
+  var daemon = Daemon(trio(services), :battery, census)
+  _ = daemon.run_to(1100)
+  daemon.crash(0)
+  expect daemon.run_to(1900) == [(1105, stop(1, nas)), (1705, start(0, nas)), (1710, start(1, nas))]
+}
+
+test "a displaced service doesn't wait for room that a held-up move would free" {
+  services = [
+    service(:essential, tower, can_move_to: [mini, 3]),
+    service(:essential, nas, can_move_to: [mini], memory: 2000),
+    service(:optional, nas, memory: 2000),
+    service(:optional, tower, memory: 2000),
+  ]
+
+  var setup = trio(services)
+  setup.machines.push(machine(20, 2000))
+  setup.policy.shed_ahead = 2000
+  places: List<Int?> = [tower, mini, nas, nas]
+  census = Census { machines_on: List.filled(4, true), services_running_on: places }
+  var daemon = Daemon(setup, :battery, census)
+
+  // Service 3 hangs on nas as it's shed, so 1 can't go home from mini when the power is steady.
+  daemon.hanging = [stop(3, nas)]
+  _ = daemon.run_to(30)
+  daemon.supply = :mains
+  expect daemon.run_to(200) == [(155, start(2, nas))]
+
+  daemon.supply = :battery
+  daemon.crash(0)
+  expect daemon.run_to(205) == [(205, start(0, 3))]
+}
