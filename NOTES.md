@@ -50,7 +50,8 @@
   then a full shutdown, judged at the present draw, even if the start will raise the draw or a slow service has
   stopped already.
 - A move that turns out to have no time left becomes an early stop. It isn't called off.
-- Moves wait while a hung service holds memory that one of them needs. Gathering doesn't work around it.
+- Moves wait while a hung service holds memory that one of them needs. Gathering doesn't work around it, unless
+  something fails.
 - A service that hangs on a machine which stays on isn't started again until its stop is confirmed.
 - The daemon runs on a machine that the caller names, or outside the cluster. Its machine stays on until the
   last moment, and is the last to be powered off.
@@ -82,10 +83,10 @@
 - An essential service that's barred from its machine, or whose machine went down, takes the first of its home and
   its `can_move_to` that's on, has room and isn't barred. After gathering, it takes the one that adds the least rated
   watts, with ties in that order. It only waits if it failed on that one less than `retry_wait` ago.
-- So does one that a failure finds or leaves stopped, if it isn't allowed on its machine or its room there has gone.
+- After a failure, so does any essential one that has to start where it isn't allowed or its room has gone.
   One that's still running when the machine that it was to move to goes down stays where it is.
 - Nothing is stopped to make room. Room is kept for a service that waits to be tried again, but not for one that's
-  barred, or whose storage has no place.
+  barred, or whose storage has no place. None is kept on the machine that a service has left in a move.
 - Other services wait for their home. A service with no place stays stopped, with its users, until it has one.
 - Services go home when a restart is allowed, nothing bars them and there's room. One that's running doesn't set
   off for a machine until its `retry_wait` there is over.

@@ -9,6 +9,10 @@ Working back from the time when the battery will be empty, the planner:
 
 Once mains is steady and the battery could do all that again, it brings everything back home.
 
+If a service crashes or won't start, its users are stopped and it's tried again. If it keeps failing, or its machine
+dies, an essential one goes elsewhere. A machine that gathering empties stays on for a while, so that a failed move can
+go back. [NOTES.md](NOTES.md) has the exact rules.
+
 If the gauge sticks, so that readings on battery give exactly the same charge, the planner counts what has
 been drawn since the first of them, and plans on the rest. A gauge that's wrong but keeps changing is believed,
 and so is the charge on mains, both for a restart and for finishing a move.
@@ -22,10 +26,14 @@ and so is the charge on mains, both for a restart and for finishing a move.
 own from. Here's part of [what it prints](hosts/c/closet.txt):
 
     0:15:45  stop home-control on tower
-    0:15:45  stop dns on mini
+    0:15:45  stop dns on mini (it hangs)
     0:15:50  stop database on tower
-    0:15:50  power off mini
-    0:15:50  start dns on nas
+    0:15:55  power off mini
+    0:15:55  start database on nas (it fails)
+    0:16:00  start dns on nas
+    0:16:20  start database on nas
+    0:16:25  start home-control on nas
+    0:16:30  power off tower
 
 ## Calling it
 dist/c/outage.h documents every field. Times are in seconds, charge in mWh, draw in watts and memory in
@@ -36,8 +44,10 @@ MB. Machines and services are known by their positions in your lists.
 | `outage_Planner_new` | Takes the machines, services and policy, and a census of what's running now |
 | `outage_Planner_step` | Takes a reading, and returns orders. Free them with `outage_drop_OrderList` |
 | `outage_Planner_confirm` | Reports that an order is complete |
+| `outage_Planner_report_service_down`, `_report_machine_down` | Report a crash, a dead machine, or a failed start or boot |
+| `outage_Planner_is_service_barred`, `_is_machine_barred` | Say what had failed too often to be tried, at the last reading |
 | `outage_Planner_plan` | Says when each thing is due, while on battery. Free it with `outage_drop_PlanOrNone` |
-| `outage_Planner_services`, `_machines` | Lend their states, until the next step or confirm |
+| `outage_Planner_services`, `_machines` | Lend their states, until the next step, confirmation or report |
 | `outage_Planner_restart_charge` | Gives the least charge for a restart. Check that your battery holds it |
 
 The rules depend on the daemon doing its part:
@@ -47,25 +57,36 @@ The rules depend on the daemon doing its part:
 - Give the draw of all that the battery would have to feed, on mains too. A move may be finished by it.
 - If a read of the battery fails, repeat the last charge and draw, which are counted down like a stuck gauge.
   Don't pass 0 for either. One low reading is believed, and can stop everything until the power is steady.
-- Begin orders in the sequence given, without waiting for them to finish. Each is given once, so retry it
-  until it works.
+- Begin orders in the sequence given, without waiting for them to finish. Each is given once, so retry a stop
+  or a power-off until it works. Do the same with a start or a power-on, or else report that it failed.
 - An order replaces any unfinished one for the same service or machine, and a power-off replaces those for
   the machine's services too. Cancel the old command, or let it end first.
 - Confirm only what's true. A stop is complete when no process of the service is left or about to start,
   and a power-off when the machine is really off. A confirmation is welcome however late it is.
-- Let nothing else start these services, such as a machine's own boot scripts.
+- Watch what's running, and report what goes down. Name the id of the order that started it or powered it on, or 0
+  if the census found it up. So keep that id after you've confirmed it, and take it from the run that you saw end,
+  since there may be a newer one by the time that you report.
+- Report only what's true. A service is down when no process of it is left or about to start, and a machine when it's
+  really off and will stay off. A timeout or silence is neither, so kill the service or cut the power first.
+- Once you've reported something, stop trying it, and cancel any unfinished command for it or for a machine's
+  services. The planner orders the next try.
+- When a machine dies, report the machine and not its services, or each of those counts as having failed there.
+- Let nothing else start these services, such as a machine's own boot scripts or a supervisor that restarts them.
 - After the daemon restarts, cancel the old commands or let them end, and only then take a new census. The
-  planner would never hear of a stop or a power-off that ended later. Forget the old ids, which begin again at 1.
+  planner would never hear of a stop or a power-off that ended later. Forget the old ids, which begin again at 1,
+  and any report that you hadn't made. A new planner knows of no failures, so bars and waits end with the old one.
 - If the daemon runs on one of the machines, arrange for that one to boot when mains returns.
 
 Make `gather_ahead` comfortably longer than your moves take, and `margin` large enough for your gauge's error.
+For a failed move to go back, `fallback_time` has to cover `retries` + 1 failed starts and the waits between them, after
+the starts of what the service needs. Set `retry_wait` and `forget_time` too: at 0, what fails is tried at every step.
 
 Restarting the daemon late in a shutdown can make that shutdown miss its time. A census can't say "stopping", so
 a service that had hung gets its whole stop time again.
 
 ## What's proved
-These hold for every setup and census that's accepted, and every sequence of readings and confirmations. They
-use the times, watts and policy that you gave, and no call changes those.
+These hold for every setup and census that's accepted, and every sequence of readings, confirmations and reports.
+They use the times, watts and policy that you gave, and no call changes those.
 - **Storage goes last.** A service is told to stop only when each service that needs it has stopped, or
   has been told to and had its whole stop time. A machine is told to power off only when the same is true of
   all that's on it, and of their users on any machine. A service is started only on a machine where it's
@@ -80,21 +101,27 @@ use the times, watts and policy that you gave, and no call changes those.
   battery, unless the estimate then drops.
 - **Restarts wait.** No machine is powered on and no service is started until mains has been steady, and
   the charge would cover the slowest boot or start and then the shutdown time, at full load. The exception is
-  a move: a service that has been up since it was last due to stop may be started again, if the charge covers
-  its start and the shutdown time at the present draw.
+  a move or a try after a failure: a service that has been up or starting since it was last due to stop may be
+  started again, if the charge covers its start and the shutdown time at the present draw.
 - **The shutdown time is long enough** for any chain of services to time out one after another, and then for
   any machine to halt, with a poll before each and the margin at the end.
 - **The shutdown is on time.** Suppose that a reading comes with at least the shutdown time really left, and
   that from then on each is on battery, comes within `poll_time`, and promises no more time than there is.
   Then every machine is told to power off early enough for its `halt_time` to end before the margin, even if
-  nothing is ever confirmed.
+  nothing is ever confirmed, and whatever fails.
 - **The daemon's machine goes last.** Its power-off is the last order of its step, and by then every other
   machine is off or has been told to power off.
-- **No service is in two places.** It's started only if it's known to be stopped: by the census, or by a
-  confirmation of its pending stop or of its machine's power-off. Timing out isn't enough.
+- **No service is in two places.** It's started only if it's known to be stopped: by the census, by a
+  confirmation of its pending stop or of its machine's power-off, or by a report that its run or its machine's has
+  ended. Timing out isn't enough.
 - **A service is started only where it fits,** beside all that may be running there, including what has hung.
 - **Late and repeated reports do no harm.** A planner never gives an id twice. A confirmation of a pending
   order completes just that order (a power-off also ends what hung on the machine), and any other changes nothing.
+  A report that something is down is accepted just when it names the current run, and not the daemon's machine.
+  Once a run has ended, no report of it changes anything.
+- **Failures are counted, and heeded.** An accepted report confirms a pending stop or power-off, or else adds one
+  failure for that machine, or for that service where it was, at the next reading. Nothing is started or powered on
+  while its count is above `retries` and not yet forgotten, or less than `retry_wait` after it failed there.
 
 The proofs stop at the library's calls. They're about what the planner has been told, so they rely on the
 daemon's duties above, and each covers one planner, and not a daemon's restart. They cover the calls that
@@ -103,17 +130,22 @@ return: freedom from panics isn't proved. The claims are in outage.stet, proved.
 ## What's only tested
 Examples test these, and so does a simulated closet that runs generated clusters through generated outages
 (tests/). There, services and machines are slow or hang, the draw falls or reads as 0, the census is partial
-and the daemon restarts.
+and the daemon restarts. In some runs, services and machines also crash or keep failing.
 - If machines halt in their time, a battery that drains and charges never runs out under one, even when
   mains flickers in mid-shutdown. There, mains only changes at a reading, and the draw only depends on which
   machines are on.
 - Nothing stops too soon: essential services gather, and run until the final shutdown, whatever the census
   found. That's with quick commands, and time to spare for the moves.
 - With up to three machines on and up to twelve services still to run, gathering finds the machines with the
-  least rated watts that will do. That's checked against a search of every placement (planning/gather.tests).
+  least rated watts that will do, and moves nothing to where it's barred. That's checked against a search of every placement (planning/gather.tests).
 - Steady power brings everything home, and a restart waits for no more charge than it needs.
 - Essential services run elsewhere while their machine is dead, and nothing stays stopped that has room and
   all that it needs, unless the room is kept for one that waits for a hung command.
+- When a service goes down, all that use it stop, users first, before it starts again.
+- What has failed is tried again, an essential service goes elsewhere, and nothing that has a place stays stopped.
+  Once failures end and the power is back, everything runs at home. Which place it takes is only tested by examples.
+- With enough `fallback_time`, a move that fails finds a place, unless another failed move has taken its old room.
+  How long the emptied machine waits is only tested by examples.
 - The empty time is, to the second, the one that a plain model works out from the readings.
 - A good setup and census are accepted.
 - The C interface works, up to 30 machines and 600 services (hosts/c/checks.c).

@@ -60,9 +60,10 @@ export fn Planner.new(setup: Setup, census: Census) -> Planner fails BadSetup | 
 }
 
 // Takes a reading, and returns the orders to carry out now. Call it at least once in every
-// `poll_time`. Each order is given once, so keep trying until it's done, and then confirm it. An
-// order replaces any unfinished one for the same service or machine, and a power-off replaces those
-// for the machine's services too.
+// `poll_time`. Each order is given once, so keep trying until it's done, and then confirm it. A
+// start or a power-on that has failed can be reported down instead. An order replaces any
+// unfinished one for the same service or machine, and a power-off replaces those for the machine's
+// services too.
 export fn Planner.step(edit self, reading: Reading) -> List<Order> fails BadReading {
   claim fails == (reading.now < old @now)
   claim if fails { identical(self, old self) }
