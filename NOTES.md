@@ -1,9 +1,9 @@
 # Notes
 
 ## Open questions
-- After gathering, should a machine stay on for an essential service that's barred from it and has nowhere else to
-  go? For now it does, since nothing could power it on again when the bar ends. That spends battery on a service
-  which may never start. If there's a choice, it's the machine that adds the least rated watts.
+- What should a hold do to a service that others use? The ticket stops it at the next reading, but rule 1 has its users
+  stop first. For now rule 1 wins: the users are told to stop, the held service follows them, and they all stay stopped
+  until it's released and a restart is allowed. So holding a database on battery costs its users the rest of the outage.
 
 ## Rules that must always hold
 1. My storage isn't told to stop, and its machine isn't powered off, until every service that uses
@@ -14,13 +14,16 @@
 4. No service runs in two places, even if it hangs or a report comes late or twice.
 5. If the estimate holds, every machine is off before the battery is empty, even if services hang. A machine
    that hangs has been told in time, and doesn't hold up the others.
-6. Once the power is back for good, everything runs at home again.
+6. Once the power is back for good, everything runs at home again, except what a hold keeps stopped.
 7. While the gauge is stuck, the plan never counts on energy that has already been drawn.
 8. With up to three machines on and up to twelve services still to run, gathering never leaves more watts on
    than it has to.
 9. A late or repeated report never touches a later run.
 10. Nothing is started or powered on while it's barred, or where it failed less than `retry_wait` ago.
-11. Failures never delay the final shutdown, and once they end and the power is back, everything runs at home again.
+11. Failures never delay the final shutdown, and once they end and the power is back, everything runs at home again,
+    except what a hold keeps stopped.
+12. A service is never started while it's held.
+13. Once every hold is released, failures have ended and the power is back for good, everything runs at home again.
 
 ## Other rules that a user would notice
 - Any service that another needs is treated as storage. When it moves, its users stop and start too.
@@ -87,6 +90,8 @@
   One that's still running when the machine that it was to move to goes down stays where it is.
 - Nothing is stopped to make room. Room is kept for a service that waits to be tried again, but not for one that's
   barred, or whose storage has no place. None is kept on the machine that a service has left in a move.
+- After gathering, a machine stays on for an essential service that's barred from it and has nowhere else to go. If
+  there's a choice, it's the machine that adds the least rated watts.
 - Other services wait for their home. A service with no place stays stopped, with its users, until it has one.
 - Services go home when a restart is allowed, nothing bars them and there's room. One that's running doesn't set
   off for a machine until its `retry_wait` there is over.
@@ -94,3 +99,18 @@
 - A machine that gathering empties stays on until all the services that left it are running at once. It's powered off
   anyway at the first reading when it has been empty for `fallback_time`, or at the final power-offs. It doesn't
   wait at all if a service is hung there at any reading from the gathering on.
+
+### Holds
+- A hold or a release of an unknown service is refused. One that's repeated is accepted, and changes nothing. Asking
+  whether a service is held gives the latest call's answer, but only what's held at a reading has any effect.
+- A hold keeps off the held service and all that use it, directly or not, even one that the census found running
+  without it. The users don't count as held, but the lines below are about them too.
+- What a hold keeps off is told to stop at the next reading, whatever its importance and the power. Like a stop that's
+  due in the plan, that only waits for direct users.
+- Once it has stopped, its room is free for others. Gathering leaves it out, and from then on no machine stays on for
+  it, either to run it or as its way back.
+- Once it's released, it waits for a restart, even if the hold came in the middle of a move or a retry.
+- If it's released before it was told to stop, it runs on. But if a reading found it held when it was due to stop, to
+  move or to be gathered, it still stops, unless a restart is allowed by then.
+- A hold is no failure, and clears none. A held service that's reported down before it was told to stop has failed.
+- A hold changes no service's importance, no time in the plan, and not the charge for a restart.
