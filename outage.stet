@@ -29,6 +29,8 @@ pub type Planner {
   timetable: Timetable,
   ledger: Ledger,
   goals: Goals,
+  // Whether the daemon holds each service. Only a step acts on it.
+  is_held: List<Bool>,
   power: Power = Power {},
   now: Seconds = 0,
 }
@@ -56,6 +58,7 @@ export fn Planner.new(setup: Setup, census: Census) -> Planner fails BadSetup | 
     timetable: Timetable(cluster),
     ledger,
     goals: Goals(ledger),
+    is_held: List.filled(cluster.services.size, false),
   }
 }
 
@@ -181,6 +184,7 @@ export fn Planner.step(edit self, reading: Reading) -> List<Order> fails BadRead
   left = seconds_left(reading.charge, draw)
   @power = @power.after(reading, draw, @cluster.policy.steady_time)
   @ledger.date_failures(@cluster, @now)
+  @goals.heed_holds(@cluster, @ledger, @is_held)
 
   plan = @plan()
   may_restart = @may_restart(reading)
@@ -198,7 +202,11 @@ export fn Planner.step(edit self, reading: Reading) -> List<Order> fails BadRead
     shutdown_time: @timetable.shutdown_time,
   }
 
-  @ledger.issue(@cluster, propose(@cluster, @ledger, @goals, conditions), @now)
+  orders = @ledger.issue(@cluster, propose(@cluster, @ledger, @goals, conditions), @now)
+
+  // What a hold has just stopped waits for a restart, even if it's released before the next step.
+  @goals.give_up_held(@ledger)
+  orders
 }
 
 // Reports that an order's action is complete, however late. Returns false, and changes nothing, if
@@ -293,6 +301,24 @@ export fn Planner.is_machine_barred(self, machine: Int) -> Bool {
 
   @ledger.failures.bars(:machine(machine), @cluster.policy, @now)
 }
+
+// Holds a service off from the next reading, until it's released. All that use it are stopped
+// first, and stay stopped with it. Returns false, and changes nothing, if the service is unknown.
+export fn Planner.hold_service(edit self, service: Int) -> Bool { @set_held(service, true) }
+
+// Ends any hold on a service, which then starts when a restart is allowed. Returns false, and
+// changes nothing, if the service is unknown.
+export fn Planner.release_service(edit self, service: Int) -> Bool { @set_held(service, false) }
+
+fn Planner.set_held(edit self, service: Int, is_held: Bool) -> Bool {
+  if not 0 <= service < @is_held.size { return false }
+  @is_held[service] = is_held
+  true
+}
+
+// Says whether a service has been held and not released since, whether or not it has stopped yet.
+// One that's only stopped because it uses a held one isn't held.
+export fn Planner.is_service_held(self, service: Int) -> Bool { @is_held.get(service) == true }
 
 // Returns when things are due, going by the last reading, or none unless that was on battery.
 export fn Planner.plan(self) -> Plan? {

@@ -149,6 +149,16 @@ pub fn Cluster.has_room_for(self, places: [Int?]) -> Bool {
   true
 }
 
+// Marks all that use a marked service too, directly or not.
+pub fn Cluster.with_users(self, is_marked: [Bool]) -> List<Bool> {
+  var marks = copy is_marked
+  for at in @start_order {
+    if @services[at].needs.any(need => marks[need]) { marks[at] = true }
+  }
+
+  marks
+}
+
 fn check_positions(setup: Setup) fails BadSetup {
   machine_count = setup.machines.size
   if machine_count == 0 { fail :no_machines }

@@ -14,6 +14,8 @@ pub type Goals {
   // Whether each service has been up since it was last given up. If one of those is stopped, it's
   // in the middle of a move or was stopped by a failure, and starting it again isn't a restart.
   pub readonly is_kept_up: List<Bool>,
+  // Whether each service was held at the last reading, or uses one that was.
+  pub readonly is_held_off: List<Bool>,
   pub readonly is_gathered: Bool = false,
   ways_back: List<WayBack> = [],
   // Something has failed, and what's kept up isn't all up on its target again.
@@ -21,13 +23,37 @@ pub type Goals {
 }
 
 pub fn Goals.new(ledger: Ledger) -> Goals {
-  Goals { targets: ledger.places(), is_kept_up: List.filled(ledger.services.size, false) }
+  Goals {
+    targets: ledger.places(),
+    is_kept_up: List.filled(ledger.services.size, false),
+    is_held_off: List.filled(ledger.services.size, false),
+  }
 }
 
 pub spec fn Goals.is_given_up(self, service: Int) -> Bool {
   0 <= service < min(@targets.size, @is_kept_up.size)
     and @targets[service] is none
     and not @is_kept_up[service]
+}
+
+// Makes a service wait for a restart.
+fn Goals.give_up(edit self, service: Int) {
+  (@targets[service], @is_kept_up[service]) = (none, false)
+}
+
+// Storage can't stop under its users, so they're held off with it.
+pub fn Goals.heed_holds(edit self, cluster: Cluster, ledger: Ledger, is_held: [Bool]) {
+  @is_held_off = cluster.with_users(is_held)
+  @give_up_held(ledger)
+}
+
+// A service that's up on its target keeps that until it's told to stop, so that it can run on if
+// it's released while it waits for its users.
+pub fn Goals.give_up_held(edit self, ledger: Ledger) {
+  for service, state in ledger.services {
+    is_in_place = state.is_active() and state.machine() == @targets[service]
+    if @is_held_off[service] and not is_in_place { @give_up(service) }
+  }
 }
 
 // Does whatever is due. None of it is undone if the estimate rises, as it does when the load falls.
@@ -42,7 +68,7 @@ pub fn Goals.follow(edit self, cluster: Cluster, ledger: Ledger, plan: Plan, now
   }
 
   for service, stop_at in plan.stop_at {
-    if now >= stop_at { (@targets[service], @is_kept_up[service]) = (none, false) }
+    if now >= stop_at { @give_up(service) }
   }
 
   // This goes ahead even if there's no time to start the services again. Calling it off would let

@@ -66,7 +66,10 @@ pub fn propose(
   var actions = List<Action>()
   for service, state in ledger.services {
     // The ledger only waits for direct users, and a failure may have taken one out of the chain.
-    is_too_soon = ledger.is_interrupted[service] and is_used[service] and goals.is_kept_up[service]
+    is_too_soon = ledger.is_interrupted[service]
+      and is_used[service]
+      and goals.is_kept_up[service]
+      and not goals.is_held_off[service]
     if is_leaving[service] and not is_too_soon and state.machine() is some(machine) {
       actions.push(:stop(Placement { service, machine }))
     }
@@ -85,6 +88,7 @@ pub fn propose(
     machine = goals.targets[at] else continue
     has_time = conditions.seconds_left >= service.start_time + conditions.shutdown_time
     if (conditions.may_restart or (goals.is_kept_up[at] and has_time))
+        and not goals.is_held_off[at]
         and not service.needs.any(need => is_leaving[need]) {
       actions.push(:start(Placement { service: at, machine }))
     }
@@ -97,8 +101,8 @@ pub fn propose(
   actions
 }
 
-// Says which services have to stop: for good, because a need went down, or because they or their
-// needs are moving.
+// Says which services have to stop: for good, for a hold, because a need went down, or because they
+// or their needs are moving.
 fn find_leavers(cluster: Cluster, ledger: Ledger, goals: Goals, now: Seconds) -> List<Bool> {
   proved require ledger.services.size == cluster.services.size
   claim result.size == ledger.services.size
@@ -118,6 +122,7 @@ fn find_leavers(cluster: Cluster, ledger: Ledger, goals: Goals, now: Seconds) ->
 
     is_leaving[service] = state.is_active()
       and (target is none
+        or goals.is_held_off[service]
         or ledger.is_interrupted[service]
         or is_moving
         or cluster.services[service].needs.any(need => is_leaving[need]))

@@ -88,6 +88,9 @@ pub fn Daemon.id_of(self, action: Action) -> Int {
   @orders.last_where(order => order.action == action)?.id else panic("it was never ordered")
 }
 
+pub fn Daemon.hold(edit self, at: Int) { expect @planner.hold_service(at) }
+pub fn Daemon.release(edit self, at: Int) { expect @planner.release_service(at) }
+
 // Reports that a service's latest run has ended.
 pub fn Daemon.crash(edit self, at: Int) {
   latest = @orders.last_where(order => order.action is :start(started) and started.service == at)

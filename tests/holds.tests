@@ -1,0 +1,175 @@
+// Examples of services that the daemon holds off on purpose.
+
+import ../planning/cluster { Setup }
+import ../planning/ledger { Census }
+import ../planning/samples { start, stop }
+import ./daemon { Daemon, Supply, app, database, games, nas, pair, service, tower }
+
+fn held_at_200(setup: Setup, supply: Supply, at: Int) -> Daemon {
+  var daemon = Daemon(setup, supply)
+  expect daemon.run_to(200) == []
+  daemon.hold(at)
+  daemon
+}
+
+fn Daemon.holds(self) -> List<Int> {
+  [-1, database, app, games, 3].filter(at => @planner.is_service_held(at))
+}
+
+test "a held service stops, and starts again after one release, however often it was held" {
+  var daemon = held_at_200(pair(), :mains, games)
+  expect daemon.run_to(250) == [(205, stop(games, tower))]
+  expect daemon.holds() == [games]
+  expect daemon.run_to(300) == []
+  daemon.hold(games)
+  expect daemon.run_to(400) == []
+  daemon.release(games)
+  expect daemon.run_to(450) == [(405, start(games, tower))]
+  expect daemon.holds() == []
+  expect daemon.run_to(2000) == []
+}
+
+test "a hold before the first reading keeps a restart from starting what the census found stopped" {
+  census = Census { machines_on: [true, true], services_running_on: [tower, tower, none] }
+  var daemon = Daemon(pair(), :mains, census)
+  is_held = each(true, false)
+  if is_held { daemon.hold(games) }
+  expect daemon.run_to(2000) == if is_held { [] } else { [(120, start(games, tower))] }
+}
+
+test "an unknown service, a needless release and a hold between two readings change nothing" {
+  var daemon = Daemon(pair(), :mains)
+  for unknown in [3, -1] {
+    expect not daemon.planner.hold_service(unknown)
+    expect daemon.holds() == []
+    expect not daemon.planner.release_service(unknown)
+  }
+
+  expect daemon.run_to(100) == []
+  daemon.release(app)
+  expect daemon.run_to(200) == []
+  daemon.hold(games)
+  expect daemon.holds() == [games]
+  daemon.release(games)
+  expect daemon.run_to(2000) == []
+}
+
+test "an essential service is stopped at once, even during the ride-through" {
+  var daemon = Daemon(pair(), each(Supply.all))
+  daemon.hold(app)
+  expect daemon.run_to(700) == [(0, stop(app, tower))]
+}
+
+test "on battery, a released service waits for a restart, however short its hold was" {
+  var daemon = held_at_200(pair(), :battery, app)
+  expect daemon.run_to(each(205, 300)) == [(205, stop(app, tower))]
+  daemon.release(app)
+  expect daemon.run_to(500) == []
+  daemon.supply = :mains
+  expect daemon.run_to(2000) == [(625, start(app, tower))]
+}
+
+test "a held service isn't tried again after a crash, and on battery it then waits for a restart" {
+  var daemon = Daemon(pair(), each(Supply.all))
+  expect daemon.run_to(200) == []
+  expect daemon.planner.report_service_down(games, 0)
+  expect daemon.run_to(210) == []
+  daemon.hold(games)
+  expect daemon.run_to(300) == []
+  daemon.release(games)
+  expect daemon.run_to(1000)
+    == if daemon.supply == :mains { [(305, start(games, tower))] } else { [] }
+}
+
+test "a hold ends no wait and no bar" {
+  (retries, start_at) = each((u32(1), 225), (u32(0), 805))
+  var setup = pair()
+  setup.policy.retries = retries
+  var daemon = held_at_200(setup, :mains, games)
+  daemon.crash(games)
+  expect daemon.run_to(210) == []
+  daemon.release(games)
+  expect daemon.run_to(2000) == [(start_at, start(games, tower))]
+}
+
+test "a hold is no failure, even if its stop is confirmed by a report" {
+  var setup = pair()
+  setup.policy.retries = 0
+  var daemon = held_at_200(setup, :mains, games)
+  daemon.hanging = [stop(games, tower)]
+  expect daemon.run_to(205) == [(205, stop(games, tower))]
+  daemon.release(games)
+  expect daemon.run_to(300) == []
+  daemon.crash(games)
+  expect daemon.run_to(2000) == [(305, start(games, tower))]
+}
+
+test "held storage stops after its user, which stays stopped with it but isn't held" {
+  var daemon = held_at_200(pair(), :mains, database)
+  expect daemon.run_to(300) == [(205, stop(app, tower)), (210, stop(database, tower))]
+  expect daemon.holds() == [database]
+  daemon.release(app)
+  expect daemon.run_to(400) == []
+  daemon.release(database)
+  expect daemon.run_to(2000) == [(405, start(database, tower)), (410, start(app, tower))]
+}
+
+test "held storage waits for a user that hangs, until it has timed out" {
+  var daemon = held_at_200(pair(), each(Supply.all), database)
+  daemon.hanging = [stop(app, tower)]
+  expect daemon.run_to(700) == [(205, stop(app, tower)), (220, stop(database, tower))]
+}
+
+test "storage that's released before it was told to stop runs on" {
+  var daemon = held_at_200(pair(), each(Supply.all), database)
+  expect daemon.run_to(205) == [(205, stop(app, tower))]
+  daemon.release(database)
+  expect daemon.run_to(700) == if daemon.supply == :mains { [(210, start(app, tower))] } else { [] }
+}
+
+test "a release doesn't call off a stop that has come due" {
+  var setup = pair()
+  setup.services.push(service(:optional, tower, needs: [games]))
+  var daemon = Daemon(setup, :battery)
+  expect daemon.run_to(705) == []
+  daemon.hold(games)
+  expect daemon.run_to(710) == [(710, stop(3, tower))]
+  daemon.release(games)
+  daemon.supply = :mains
+  expect daemon.run_to(800) == [(715, stop(games, tower))]
+}
+
+test "the user of released storage waits for a restart too, if a flicker cuts that short" {
+  var daemon = held_at_200(pair(), :mains, database)
+  _ = daemon.run_to(300)
+  daemon.release(database)
+  expect daemon.run_to(305) == [(305, start(database, tower))]
+  daemon.supply = :battery
+  expect daemon.run_to(700) == []
+}
+
+test "a user that the census found running without its held storage is stopped" {
+  census = Census { machines_on: [true, true], services_running_on: [none, tower, tower] }
+  var daemon = Daemon(pair(), :mains, census)
+  daemon.hold(database)
+  expect daemon.run_to(2000) == [(0, stop(app, tower))]
+}
+
+test "a hold's stop only waits for direct users, even after a failure" {
+  services = List.filled_by(4, at => service(:essential, tower, if at > 0 { [at - 1] } else { [] }))
+  var daemon = held_at_200(Setup { ..pair(), services }, :mains, 1)
+  for at in [0, 2] { daemon.crash(at) }
+  daemon.hanging = [stop(3, tower)]
+  expect daemon.run_to(2000)
+    == [(205, stop(1, tower)), (205, stop(3, tower)), (225, start(0, tower))]
+}
+
+test "a hold changes neither the plan nor the charge for a restart" {
+  var setup = pair()
+  setup.services[database].importance = :optional
+  var held = held_at_200(setup, :battery, each(database, app, games))
+  var plain = Daemon(setup, :battery)
+  _ = (held.run_to(300), plain.run_to(300))
+  expect held.planner.plan() == plain.planner.plan()
+  expect held.planner.restart_charge() == plain.planner.restart_charge()
+}
