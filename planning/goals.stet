@@ -151,7 +151,9 @@ pub fn Goals.recover(edit self, cluster: Cluster, ledger: Ledger, now: Seconds) 
   if ledger.machines.all(state => state is :on) {
     var homes = cluster.services.map(service => some(service.home)), is_any_barred = false
     for at, service in cluster.services {
-      if ledger.bars(cluster, at, service.home, now) {
+      if @is_held_off[at] {
+        homes[at] = @targets[at]
+      } else if ledger.bars(cluster, at, service.home, now) {
         (homes[at], is_any_barred) = (@targets[at], true)
       }
     }
@@ -165,5 +167,7 @@ pub fn Goals.recover(edit self, cluster: Cluster, ledger: Ledger, now: Seconds) 
     if cluster.has_room_for(homes) { @targets = homes }
   }
 
-  if ledger.all_are_on_or_overdue(now) { @targets = make_do(cluster, ledger, @targets, now) }
+  if ledger.all_are_on_or_overdue(now) {
+    @targets = make_do(cluster, ledger, @targets, @is_held_off, now)
+  }
 }

@@ -5,18 +5,27 @@ import ./gather { is_in_use, loses_nothing }
 import ./ledger { Ledger }
 
 // Returns new targets for steady power, in which essential services have had first call on the
-// machines that are on.
-pub fn make_do(cluster: Cluster, ledger: Ledger, targets: [Int?], now: Seconds) -> List<Int?> {
+// machines that are on. Those that are held off get no new ones.
+pub fn make_do(
+  cluster: Cluster,
+  ledger: Ledger,
+  targets: [Int?],
+  is_held_off: [Bool],
+  now: Seconds,
+) -> List<Int?> {
   var draft = Draft { cluster, ledger, now, targets }
+  wanted = cluster.start_order.filter(at => not is_held_off[at])
 
   // Those that can be at home come first, even before it's known whether their needs have a place.
   for at, service in cluster.services {
-    if service.importance == :essential { draft.aim_if_room(at, service.home) }
+    if service.importance == :essential and not is_held_off[at] {
+      draft.aim_if_room(at, service.home)
+    }
   }
 
   // The second round hands out the room that the first took back.
   for _ in 0..2 {
-    for at in cluster.start_order {
+    for at in wanted {
       draft.take_back_if_blocked(at)
       service = cluster.services[at]
       if service.importance != :essential or not draft.has_placed_needs(at) { continue }
@@ -26,7 +35,7 @@ pub fn make_do(cluster: Cluster, ledger: Ledger, targets: [Int?], now: Seconds) 
     }
   }
 
-  for at in cluster.start_order {
+  for at in wanted {
     if draft.has_placed_needs(at) { draft.aim_if_room(at, cluster.services[at].home) }
   }
 

@@ -1,6 +1,6 @@
 // Examples of services that the daemon holds off on purpose.
 
-import ../planning/cluster { Setup }
+import ../planning/cluster { Importance, Setup }
 import ../planning/ledger { Census }
 import ../planning/samples { start, stop }
 import ./daemon { Daemon, Supply, app, database, games, nas, pair, service, tower }
@@ -172,4 +172,57 @@ test "a hold changes neither the plan nor the charge for a restart" {
   _ = (held.run_to(300), plain.run_to(300))
   expect held.planner.plan() == plain.planner.plan()
   expect held.planner.restart_charge() == plain.planner.restart_charge()
+}
+
+// Tower is dead from 200, and service 2 leaves no room on nas for the database.
+fn crowded_out(importance: Importance, supply: Supply) -> Daemon {
+  var setup = pair()
+  setup.services[games] = service(importance, nas, memory: 3500)
+  setup.policy.retry_wait = 10_000
+  var daemon = Daemon(setup, supply)
+  expect daemon.run_to(200) == []
+  expect daemon.planner.report_machine_down(tower, 0)
+  expect daemon.run_to(300) == []
+  daemon
+}
+
+test "a held service's room goes to those that had no place" {
+  var daemon = crowded_out(each(Importance.all), each(Supply.all))
+  daemon.hold(games)
+  expect daemon.run_to(1900)
+    == [(305, stop(games, nas)), (310, start(database, nas)), (315, start(app, nas))]
+}
+
+test "a held service that hangs keeps its room until its stop is confirmed" {
+  var daemon = crowded_out(:optional, each(Supply.all))
+  daemon.hanging = [stop(games, nas)]
+  daemon.hold(games)
+  expect daemon.run_to(400) == [(305, stop(games, nas))]
+  expect daemon.planner.confirm(daemon.id_of(stop(games, nas)))
+  expect daemon.run_to(1900) == [(405, start(database, nas)), (410, start(app, nas))]
+}
+
+test "a released service whose room was taken waits until the guests have gone home" {
+  var daemon = crowded_out(each(Importance.all), :mains)
+  daemon.hold(games)
+  _ = daemon.run_to(400)
+  daemon.release(games)
+  expect daemon.run_to(10_205) == [(10_205, :power_on(tower))]
+  _ = daemon.run_to(10_300)
+  expect daemon.planner.services().map(state => state.active_on()) == [tower, tower, nas]
+}
+
+test "a service goes home to room that a held one would have needed too" {
+  // Service 2 hangs on nas as it's held, and leaves room for only one of the others.
+  services = [
+    service(:normal, nas, memory: 2000),
+    service(:normal, nas, can_move_to: [tower], memory: 2000),
+    service(:normal, tower, can_move_to: [nas], memory: 2000),
+  ]
+
+  census = Census { machines_on: [true, true], services_running_on: [none, tower, nas] }
+  var daemon = Daemon(Setup { ..pair(), services }, :mains, census)
+  daemon.hanging = [stop(2, nas)]
+  for at in [0, 2] { daemon.hold(at) }
+  expect daemon.run_to(2000) == [(0, stop(2, nas)), (120, stop(1, tower)), (125, start(1, nas))]
 }
