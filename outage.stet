@@ -205,7 +205,7 @@ export fn Planner.step(edit self, reading: Reading) -> List<Order> fails BadRead
   orders = @ledger.issue(@cluster, propose(@cluster, @ledger, @goals, conditions), @now)
 
   // What a hold has just stopped waits for a restart, even if it's released before the next step.
-  @goals.give_up_held(@ledger)
+  @goals.give_up_held(@cluster, @ledger)
   orders
 }
 

@@ -44,15 +44,20 @@ fn Goals.give_up(edit self, service: Int) {
 // Storage can't stop under its users, so they're held off with it.
 pub fn Goals.heed_holds(edit self, cluster: Cluster, ledger: Ledger, is_held: [Bool]) {
   @is_held_off = cluster.with_users(is_held)
-  @give_up_held(ledger)
+  @give_up_held(cluster, ledger)
+  for edit way in @ways_back { way.stop_waiting_for(@is_held_off) }
 }
 
-// A service that's up on its target keeps that until it's told to stop, so that it can run on if
-// it's released while it waits for its users.
-pub fn Goals.give_up_held(edit self, ledger: Ledger) {
-  for service, state in ledger.services {
-    is_in_place = state.is_active() and state.machine() == @targets[service]
-    if @is_held_off[service] and not is_in_place { @give_up(service) }
+// A service that only the hold would stop keeps its target until it's told to, so that it can run
+// on if it's released while it waits for its users.
+pub fn Goals.give_up_held(edit self, cluster: Cluster, ledger: Ledger) {
+  for at in cluster.start_order {
+    if not @is_held_off[at] { continue }
+    could_run_on = ledger.services[at].active_on() is some(machine)
+      and @targets[at] == machine
+      and cluster.services[at].needs.all(need => @targets[need] is not none)
+
+    if not could_run_on { @give_up(at) }
   }
 }
 
@@ -75,6 +80,10 @@ pub fn Goals.follow(edit self, cluster: Cluster, ledger: Ledger, plan: Plan, now
   // a falling estimate postpone their stops.
   if now >= plan.gather_at and not @is_gathered {
     @is_gathered = true
+    for service in 0..@targets.size {
+      if @is_held_off[service] { @give_up(service) }
+    }
+
     @drop_restarts(ledger)
     @work_around_failures(cluster, ledger, now)
     bars = ledger.failures.barred_placements(cluster.policy, now)

@@ -1,0 +1,151 @@
+// Examples of how holds bear on gathering, and on the machines that stay on.
+
+import ../planning/cluster { Setup }
+import ../planning/ledger { Action }
+import ../planning/samples { start, stop }
+import ./daemon { Daemon, app, database, games, nas, pair, service, tower }
+
+fn held_at(time: Int, setup: Setup, at: Int) -> Daemon {
+  var daemon = Daemon(setup, :battery)
+  _ = daemon.run_to(time)
+  daemon.hold(at)
+  daemon
+}
+
+test "gathering leaves a held service out, and its storage is still essential" {
+  var setup = pair()
+  setup.services[database].importance = each(:essential, :optional)
+  var daemon = Daemon(setup, :battery)
+  expect daemon.run_to(10) == []
+  daemon.hold(app)
+  expect daemon.run_to(2025) == [
+    (15, stop(app, tower)),
+    (710, stop(games, tower)),
+    (1010, stop(database, tower)),
+    (1015, start(database, nas)),
+    (1020, :power_off(tower)),
+    (1925, stop(database, nas)),
+    (1930, :power_off(nas)),
+  ]
+}
+
+test "an emptied machine doesn't wait for a service that's held in mid-move" {
+  var daemon = Daemon(pair(), :battery)
+  expect daemon.run_to(1020) == [
+    (710, stop(games, tower)),
+    (1010, stop(app, tower)),
+    (1015, stop(database, tower)),
+    (1020, start(database, nas)),
+  ]
+
+  daemon.hold(app)
+  expect daemon.run_to(1900) == [(1025, :power_off(tower))]
+}
+
+test "a service that's released on battery starts with the restart" {
+  var daemon = held_at(100, pair(), games)
+  expect daemon.run_to(300) == [(105, stop(games, tower))]
+  daemon.release(games)
+  expect daemon.run_to(1195) == [
+    (1010, stop(app, tower)),
+    (1015, stop(database, tower)),
+    (1020, start(database, nas)),
+    (1025, start(app, nas)),
+    (1030, :power_off(tower)),
+  ]
+
+  daemon.supply = :mains
+  expect daemon.run_to(2000) == [
+    (1320, :power_on(tower)),
+    (1325, stop(app, nas)),
+    (1325, start(games, tower)),
+    (1330, stop(database, nas)),
+    (1335, start(database, tower)),
+    (1340, start(app, tower)),
+  ]
+}
+
+test "a held service that can't move keeps no machine on, even if it's still up at the gathering" {
+  var setup = pair()
+  setup.services[games].importance = :essential
+  var daemon = held_at(1005, setup, games)
+  expect daemon.run_to(1900) == [
+    (1010, stop(app, tower)),
+    (1010, stop(games, tower)),
+    (1015, stop(database, tower)),
+    (1020, start(database, nas)),
+    (1025, start(app, nas)),
+    (1030, :power_off(tower)),
+  ]
+}
+
+test "no machine stays on for held storage or its user, whenever in the gathering it's held" {
+  (time, expected) = each<(Int, List<(Int, Action)>)>(
+    (
+      1005,
+      [
+        (1010, stop(app, tower)),
+        (1010, :power_off(nas)),
+        (1015, stop(database, tower)),
+        (1020, :power_off(tower)),
+      ],
+    ),
+    (1010, [(1015, stop(database, tower)), (1015, :power_off(nas)), (1020, :power_off(tower))]),
+    (1015, [(1020, :power_off(tower)), (1020, :power_off(nas))]),
+    (1020, [(1025, stop(database, nas)), (1025, :power_off(tower)), (1030, :power_off(nas))]),
+    (1100, [(1105, stop(app, nas)), (1110, stop(database, nas)), (1115, :power_off(nas))]),
+  )
+
+  var daemon = held_at(time, pair(), database)
+  expect daemon.run_to(2025) == expected
+}
+
+test "an emptied machine still waits for the others, but not again for one that's released" {
+  var daemon = held_at(1015, pair(), app)
+  daemon.hanging = [start(database, nas)]
+  expect daemon.run_to(1030) == [(1020, start(database, nas))]
+  daemon.release(app)
+  expect daemon.run_to(1050) == []
+  expect daemon.planner.confirm(daemon.id_of(start(database, nas)))
+  expect daemon.run_to(1900) == [(1055, :power_off(tower))]
+}
+
+test "a machine that stayed on for a barred service is powered off once that's held" {
+  var setup = pair()
+  setup.policy.retries = 0
+  var daemon = Daemon(setup, :battery)
+  _ = daemon.run_to(1100)
+  daemon.crash(database)
+  expect daemon.run_to(1200) == [(1105, stop(app, nas))]
+  daemon.hold(database)
+  expect daemon.run_to(2025) == [(1205, :power_off(nas))]
+}
+
+test "a hold between two readings doesn't upset a move" {
+  var daemon = held_at(1015, pair(), each(database, app))
+  for at in [database, app] { daemon.release(at) }
+  expect daemon.run_to(1900)
+    == [(1020, start(database, nas)), (1025, start(app, nas)), (1030, :power_off(tower))]
+}
+
+test "a hold makes a move an early stop, and no machine stays on for a user that stops with it" {
+  // Service 0 is moving to nas, and its users are there already.
+  services = [
+    service(:essential, tower, can_move_to: [nas]),
+    service(:essential, nas, needs: [0]),
+    service(:essential, nas, needs: [1]),
+  ]
+
+  var daemon = Daemon(Setup { ..pair(), services }, :battery)
+  daemon.hanging = [stop(2, nas)]
+  expect daemon.run_to(995) == [(995, stop(2, nas))]
+  daemon.hold(0)
+  expect daemon.run_to(1000) == []
+  daemon.release(0)
+  expect daemon.run_to(2025) == [
+    (1010, stop(1, nas)),
+    (1015, stop(0, tower)),
+    (1015, :power_off(nas)),
+    (1020, :power_off(tower)),
+  ]
+}
