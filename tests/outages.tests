@@ -383,17 +383,22 @@ fn World.live_through_bad(edit self, spells: [BadSpell]) {
   @report_old_runs()
 }
 
+// Mends everything, and gives the planner steady power until every bar has ended.
+fn World.end_failures(edit self) {
+  @broken = []
+  @free_hung_commands()
+  forgotten_at = @now + @setup.policy.forget_time
+  while @now <= forgotten_at { @recover() }
+  @recover()
+}
+
 test "once failures end and the power is back, everything runs at home again" (
   shape: Shape,
   spells: [BadSpell; 8],
 ) {
   var world = shape.world()
   world.live_through_bad(spells)
-  world.broken = []
-  world.free_hung_commands()
-  forgotten_at = world.now + shape.forget_time
-  while world.now <= forgotten_at { world.recover() }
-  world.recover()
+  world.end_failures()
   expect world.has_power == [true, true, true]
   expect world.processes.sorted() == List.filled_by(6, at => (at, world.setup.services[at].home))
   expect world.planner.services().all(state => state is :running(_))
@@ -438,41 +443,46 @@ fn World.has_place(self, at: Int, machine: Int) -> Bool {
     and @room_on(machine) >= @setup.services[at].memory
 }
 
+// There's little spare memory, so that services compete for it, and no bar ends.
+fn Shape.crowded_world(self, supply: Supply) -> World {
+  var machines = @machines
+  for edit machine in machines { machine.spare = machine.spare % 5 }
+  var setup = Shape { ..self, machines, ride_through: 3, retry_wait: @retry_wait % 4 }.setup()
+  setup.policy.forget_time = 100_000
+  if supply == :gathering { setup.policy.gather_ahead = 100_000 }
+  World(setup, all_at_home(setup))
+}
+
 test "while bars last, the cluster settles, and nothing that has a place stays stopped" (
   shape: Shape,
   supply: Supply,
   mishaps: [(Position, Mishap); 6],
 ) {
-  // There's little spare memory, so that services compete for it.
-  var machines = shape.machines
-  for edit machine in machines { machine.spare = machine.spare % 5 }
-  var setup = Shape { ..shape, machines, ride_through: 3, retry_wait: shape.retry_wait % 4 }.setup()
-  setup.policy.forget_time = 100_000
-  if supply == :gathering { setup.policy.gather_ahead = 100_000 }
-
-  var world = World(setup, all_at_home(setup))
+  var world = shape.crowded_world(supply)
   for (polls, mishap) in mishaps {
     world.stay_on(supply, polls)
     world.suffer(mishap)
   }
 
-  world.stay_on(supply, 100 + if supply == :gathering { shape.fallback_time } else { 0 })
-  last_order = world.last_order
-  world.stay_on(supply, 20)
-  expect world.last_order == last_order
+  world.expect_to_settle(supply)
+}
 
-  for at, service in setup.services {
-    is_essential = world.is_essential(at)
-    can_run = service.needs.all(need => world.is_running(need))
-    if world.place_of(at) is some(machine) {
+fn World.expect_to_settle(edit self, supply: Supply) {
+  @stay_on(supply, 100 + if supply == :gathering { Int(@setup.policy.fallback_time) } else { 0 })
+  last_order = @last_order
+  @stay_on(supply, 20)
+  expect @last_order == last_order
+
+  for at, service in @setup.services {
+    is_essential = @is_essential(at)
+    can_run = service.needs.all(need => @is_running(need)) and not @is_held_off(at)
+    if @place_of(at) is some(machine) {
       expect can_run and (is_essential or machine == service.home)
-      if supply == :mains and machine != service.home {
-        expect not world.has_place(at, service.home)
-      }
+      if supply == :mains and machine != service.home { expect not @has_place(at, service.home) }
     } else if can_run and (is_essential or supply != :gathering) {
-      expect not world.has_place(at, service.home)
+      expect not @has_place(at, service.home)
       if is_essential {
-        expect not service.can_move_to.any(other => world.has_place(at, other))
+        expect not service.can_move_to.any(other => @has_place(at, other))
       }
     }
   }
@@ -520,6 +530,107 @@ test "however many of gathering's moves fail, a service is only lost if another 
   }
 }
 
+type Whim = hold(ServiceAt) | release(ServiceAt) | release_all
+
+fn World.indulge(edit self, whim: Whim) {
+  match whim {
+    :hold(at) => @hold(at)
+    :release(at) => @release(at)
+    :release_all => {
+      for at in 0..6 { @release(at) }
+    }
+  }
+}
+
+fn World.expect_all_home_but_the_held(self) {
+  wanted = List.filled_by(6, at => at).filter(at => not @is_held_off(at))
+  expect @has_power == [true, true, true]
+  expect @processes.sorted() == wanted.map(at => (at, @setup.services[at].home))
+  expect wanted.all(at => @is_running(at))
+}
+
+test "whatever has happened, all but the held come home, and so do those once they're released" (
+  shape: Shape,
+  spells: [([Whim; 2], BadSpell); 8],
+) {
+  var world = shape.world()
+  for (whims, spell) in spells {
+    for whim in whims { world.indulge(whim) }
+    world.live_through_bad([spell])
+  }
+
+  world.end_failures()
+  world.expect_all_home_but_the_held()
+  world.indulge(:release_all)
+  world.recover()
+  expect world.processes.size == 6
+  world.expect_all_home_but_the_held()
+}
+
+test "a hold stops nothing but the held service and its users" (
+  shape: Shape,
+  is_on_mains: Bool,
+  whims: [(Whim, Position, Pace); 10],
+) {
+  var world = Shape { ..shape, found: none }.world(), was_held_off = [false; 6]
+  for (whim, polls, pace) in whims {
+    world.indulge(whim)
+    world.pace = pace
+    world.stay_on(if is_on_mains { :mains } else { :battery }, polls)
+    for at in 0..6 {
+      if polls > 0 and world.is_held_off(at) { was_held_off[at] = true }
+      expect was_held_off[at] or world.is_running(at)
+    }
+  }
+}
+
+test "while bars and holds last, nothing else that has a place stays stopped" (
+  shape: Shape,
+  supply: Supply,
+  events: [(Position, Whim?, Mishap?); 8],
+) {
+  var world = shape.crowded_world(supply)
+  for (polls, whim, mishap) in events {
+    world.stay_on(supply, polls)
+    if mishap is some(trouble) { world.suffer(trouble) }
+
+    // On battery, what's released stays stopped though it has a place.
+    if whim is some(wish) and (wish is :hold(_) or supply == :mains) { world.indulge(wish) }
+  }
+
+  world.expect_to_settle(supply)
+}
+
+test "whatever is held or released around a gathering, no machine stays on for nothing" (
+  shape: Shape,
+  whims: [(Position, Whim, Bool); 8],
+) {
+  var setup = shape.setup()
+  setup.policy = Policy { ..setup.policy, gather_ahead: 100_000, fallback_time: 100_000 }
+  var world = World(setup, all_at_home(setup)), was_held_off = [false; 6]
+  for (polls, whim, is_slow) in whims {
+    world.indulge(whim)
+    world.pace = if is_slow { :on_the_limit } else { :quick }
+    world.stay_on(:gathering, polls)
+    for at in 0..6 {
+      if polls > 0 and world.is_held_off(at) { was_held_off[at] = true }
+    }
+  }
+
+  world.pace = :quick
+  world.stay_on(:gathering, 100)
+  for at in 0..6 {
+    if not was_held_off[at] and not world.is_held_off(at) {
+      expect world.is_running(at) == world.is_essential(at)
+    }
+  }
+
+  for machine, has_power in world.has_power {
+    is_used = world.processes.any(process => process.1 == machine)
+    expect has_power == (is_used or setup.daemon_machine == machine)
+  }
+}
+
 // The proofs show that it's long enough. This shows that it doesn't keep a restart waiting for
 // nothing.
 test "the restart charge is for the slowest boot or start and the longest shutdown, and no more" (
@@ -542,7 +653,7 @@ test "the restart charge is for the slowest boot or start and the longest shutdo
 }
 
 // Positions are folded into range, since a setup with a bad one is refused before anything runs.
-test "no amounts, readings or reports make the planner panic" (
+test "no amounts, readings, reports or holds make the planner panic" (
   machines: [Machine; 3],
   drawn: [Service; 4],
   policy: Policy,
@@ -551,6 +662,7 @@ test "no amounts, readings or reports make the planner panic" (
   places: [Position?; 4],
   readings: List<(Reading, Bool)>,
   reports: List<(Int, Int)>,
+  holds: List<(Int, Bool)>,
 ) {
   services = List.filled_by(4, at => Service {
     ..drawn[at],
@@ -577,6 +689,11 @@ test "no amounts, readings or reports make the planner panic" (
   for turn, (reading, is_obeyed) in readings.sorted_by(pair => pair.0.now) {
     for order in planner.step(reading) {
       if is_obeyed { expect planner.confirm(order.id) }
+    }
+
+    if holds.get(turn) is some((held, is_held)) {
+      is_known = if is_held { planner.hold_service(held) } else { planner.release_service(held) }
+      expect is_known == (0 <= held < 4) and planner.is_service_held(held) == (is_known and is_held)
     }
 
     (at, id) = reports.get(turn) else continue

@@ -39,9 +39,10 @@ pub type World {
   // The services that were up when something that they use went down, and haven't been told to
   // stop.
   orphans: List<Int> = [],
+  holds: List<Int> = [],
   is_ready: List<Bool>,
   told_to_stop_at: List<Int?>,
-  // Stopped by an order, and not yet started again or past its planned stop.
+  // Stopped by an order, and not yet started again, held off or past its planned stop.
   may_be_moving: List<Bool>,
   jobs: List<Job> = [],
   pub readonly last_order: Int = 0,
@@ -83,7 +84,24 @@ pub fn World.restart_daemon(edit self, lets_commands_end: Bool) {
     load: @load,
     dead_machines: @dead_machines,
     broken: @broken,
+    holds: @holds,
   }
+
+  for service in copy @holds { expect @planner.hold_service(service) }
+}
+
+pub fn World.hold(edit self, service: Int) {
+  @holds.push_unique(service)
+  expect @planner.hold_service(service)
+}
+
+pub fn World.release(edit self, service: Int) {
+  @holds.retain(held => held != service)
+  expect @planner.release_service(service)
+}
+
+pub fn World.is_held_off(self, at: Int) -> Bool {
+  @holds.any(held => held == at or @depends_on(at, held))
 }
 
 // A service is essential if it says so, or if one that's essential needs it.
@@ -129,6 +147,7 @@ pub fn World.read(edit self, is_on_mains: Bool, charge: u32) {
   }
 
   for order in orders { @begin(order, charge) }
+  @expect_holds_heeded()
   for failure in @failures {
     expect @is_barred(failure.of) == match failure.of {
       :start(placement) => @planner.is_service_barred(placement.service, placement.machine)
@@ -140,6 +159,21 @@ pub fn World.read(edit self, is_on_mains: Bool, charge: u32) {
   if @planner.plan() is some(plan) {
     for service, stop_at in plan.stop_at {
       if @now >= stop_at { @may_be_moving[service] = false }
+    }
+  }
+}
+
+// What's held off is only still up for the sake of a user, and once it's down it needs a restart.
+fn World.expect_holds_heeded(edit self) {
+  for at in 0..@setup.services.size {
+    expect @planner.is_service_held(at) == @holds.has(at)
+    if not @is_held_off(at) { continue }
+    if @place_of(at) is none or @told_to_stop_at[at] is not none {
+      @may_be_moving[at] = false
+    } else {
+      expect @processes.any(
+        ((user, _)) => @setup.services[user].needs.has(at) and not @has_stopped_or_timed_out(user)
+      )
     }
   }
 }
@@ -333,6 +367,7 @@ fn World.begin(edit self, order: Order, charge: Int) {
       (at, machine) = (placement.service, placement.machine)
       service = @setup.services[at]
       expect not @processes.any(process => process.0 == at)
+      expect not @is_held_off(at)
       expect @is_steady() or @may_be_moving[at]
       watts = if @may_be_moving[at] { @draw() } else { @full_load() }
       @expect_time_to_shut_down(charge, watts, service.start_time)
