@@ -8,15 +8,16 @@ import ./planning/ledger { BadCensus, Census, Ledger, MachineState, Order, Place
 import ./planning/power { Power, Reading, seconds_left }
 import ./planning/proposals { Conditions, propose }
 import ./planning/restart
-import ./planning/rules { assumed_draw, awaits, counts_draw, covers_restart, dates_failures }
-import ./planning/rules { ends_machine_run, ends_service_run, full_load, gives_up_no_time }
-import ./planning/rules { has_been_steady, has_fair_deadlines, has_fallen, heeds_failures }
-import ./planning/rules { is_as_found, is_as_given, is_barred, is_ended_by, is_fit_to_restart }
-import ./planning/rules { is_from_past_readings, is_machine_run, is_no_restart, is_on_schedule }
-import ./planning/rules { is_service_run, just_confirms, keeps_only_what_was_up }
-import ./planning/rules { leaves_daemon_for_last, leaves_time, nothing_is_presumed_gone }
-import ./planning/rules { nothing_uses_what_is_stopping, place_of, powers_off_on_time, records }
-import ./planning/rules { records_runs, runs_out_at, sets_deadlines, starts_fit, stops_on_time }
+import ./planning/rules { adds_users, assumed_draw, awaits, counts_draw, covers_restart }
+import ./planning/rules { dates_failures, ends_machine_run, ends_service_run, full_load }
+import ./planning/rules { gives_up_no_time, has_been_steady, has_fair_deadlines, has_fallen }
+import ./planning/rules { heeds_failures, is_as_found, is_as_given, is_barred, is_ended_by }
+import ./planning/rules { is_fit_to_restart, is_from_past_readings, is_machine_run }
+import ./planning/rules { is_no_held_start, is_no_restart, is_on_schedule, is_service_run, is_up }
+import ./planning/rules { just_confirms, keeps_only_what_was_up, leaves_daemon_for_last }
+import ./planning/rules { leaves_time, nothing_is_presumed_gone, nothing_uses_what_is_stopping }
+import ./planning/rules { place_of, powers_off_on_time, records, records_runs, runs_out_at }
+import ./planning/rules { sets_deadlines, sets_hold, starts_fit, stops_for_holds, stops_on_time }
 import ./planning/rules { time_left, was_safe, will_be_off_by }
 import ./planning/timetable { Plan, Timetable, is_no_later }
 
@@ -34,7 +35,7 @@ pub type Planner {
   power: Power = Power {},
   now: Seconds = 0,
 }
-  claim @ledger.services.size == @cluster.services.size == @goals.is_kept_up.size
+  claim @ledger.services.size == @cluster.services.size == @goals.is_kept_up.size == @is_held.size
   claim is_as_given(@cluster, @setup)
   claim @timetable.is_long_enough_for(@cluster)
   claim nothing_uses_what_is_stopping(@cluster, @ledger.services, @now)
@@ -46,6 +47,8 @@ export fn Planner.new(setup: Setup, census: Census) -> Planner fails BadSetup | 
   claim if succeeds {
     result.power == Power {} and not result.goals.is_kept_up.has(true)
   }
+
+  claim if succeeds { not result.is_held.has(true) }
 
   // What the other claims know of the cluster is what the daemon said.
   claim if succeeds { result.setup == setup and is_as_found(result.ledger, census) }
@@ -93,6 +96,27 @@ export fn Planner.step(edit self, reading: Reading) -> List<Order> fails BadRead
   claim if succeeds {
     dates_failures(@ledger.failures, old @ledger.failures, @cluster.policy, reading.now)
       and heeds_failures(result, @ledger.failures, @cluster.policy, reading.now)
+  }
+
+  // **Holds.** What's held, or uses what is, isn't started, and is told to stop as soon as that's
+  // safe. From then on it isn't kept up, so it has to wait for a restart.
+  claim identical(@is_held, old @is_held)
+  claim if succeeds { adds_users(@goals.is_held_off, @is_held, @cluster) }
+  claim if succeeds {
+    every order in result {
+      is_no_held_start(order.action, @is_held)
+        and is_no_held_start(order.action, @goals.is_held_off)
+    }
+  }
+
+  claim if succeeds {
+    stops_for_holds(@ledger.services, @goals.is_held_off, @cluster, reading.now)
+  }
+
+  claim if succeeds {
+    every at, state in @ledger.services {
+      if @goals.is_held_off[at] and not is_up(state) { @goals.is_given_up(at) }
+    }
   }
 
   // What the planner knows of the power comes from the readings.
@@ -304,11 +328,23 @@ export fn Planner.is_machine_barred(self, machine: Int) -> Bool {
 
 // Holds a service off from the next reading, until it's released. All that use it are stopped
 // first, and stay stopped with it. Returns false, and changes nothing, if the service is unknown.
-export fn Planner.hold_service(edit self, service: Int) -> Bool { @set_held(service, true) }
+export fn Planner.hold_service(edit self, service: Int) -> Bool {
+  claim result == (0 <= service < @cluster.services.size)
+  claim sets_hold(@is_held, old @is_held, service, true)
+  claim identical(self, Planner { ..old self, is_held: @is_held })
+
+  @set_held(service, true)
+}
 
 // Ends any hold on a service, which then starts when a restart is allowed. Returns false, and
 // changes nothing, if the service is unknown.
-export fn Planner.release_service(edit self, service: Int) -> Bool { @set_held(service, false) }
+export fn Planner.release_service(edit self, service: Int) -> Bool {
+  claim result == (0 <= service < @cluster.services.size)
+  claim sets_hold(@is_held, old @is_held, service, false)
+  claim identical(self, Planner { ..old self, is_held: @is_held })
+
+  @set_held(service, false)
+}
 
 fn Planner.set_held(edit self, service: Int, is_held: Bool) -> Bool {
   if not 0 <= service < @is_held.size { return false }
@@ -318,7 +354,11 @@ fn Planner.set_held(edit self, service: Int, is_held: Bool) -> Bool {
 
 // Says whether a service has been held and not released since, whether or not it has stopped yet.
 // One that's only stopped because it uses a held one isn't held.
-export fn Planner.is_service_held(self, service: Int) -> Bool { @is_held.get(service) == true }
+export fn Planner.is_service_held(self, service: Int) -> Bool {
+  claim result == (0 <= service < @cluster.services.size and @is_held[service])
+
+  @is_held.get(service) == true
+}
 
 // Returns when things are due, going by the last reading, or none unless that was on battery.
 export fn Planner.plan(self) -> Plan? {

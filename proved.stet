@@ -8,7 +8,7 @@ import ./planning/power { Reading }
 import ./planning/rules { runs_out_at }
 
 // What a daemon can do to a planner.
-pub type Call = step(Reading) | confirm(Int) | report(Report)
+pub type Call = step(Reading) | confirm(Int) | report(Report) | hold(Int) | release(Int)
 
 // Each case holds the position of what's down, and the id of its run.
 pub type Report = service_down(Int, Int) | machine_down(Int, Int)
@@ -112,6 +112,24 @@ fn tries(orders: [Order], subject: Subject) -> Bool {
   })
 }
 
+// Once a hold is accepted, the service isn't started until it's released, whatever comes between.
+// It returns whether the service was started.
+pub fn a_held_service_is_not_started(edit planner: Planner, service: Int, calls: [Call]) -> Bool {
+  claim if not calls.has(:release(service)) { not result }
+
+  if not planner.hold_service(service) { return false }
+  for call in calls {
+    invariant if not calls.has(:release(service)) { planner.is_service_held(service) }
+
+    orders = make(edit planner, call)
+    if orders.any(order => order.action is :start(placement) and placement.service == service) {
+      return true
+    }
+  }
+
+  false
+}
+
 // If an outage is noticed with the shutdown time still left, every machine is told to power off
 // early enough to be off before the margin. That's whatever state the planner was in, and whether
 // or not anything is ever confirmed or fails. It returns false if the daemon or the power doesn't
@@ -144,6 +162,7 @@ pub fn machines_are_off_in_time(
       }
       :confirm(id) => _ = planner.confirm(id)
       :report(report) => _ = send(edit planner, report)
+      :hold(_) | :release(_) => _ = make(edit planner, call)
     }
   }
 
@@ -195,6 +214,7 @@ pub fn drawn_energy_is_not_counted_on(
       }
       :confirm(id) => _ = planner.confirm(id)
       :report(report) => _ = send(edit planner, report)
+      :hold(_) | :release(_) => _ = make(edit planner, call)
     }
   }
 
@@ -216,6 +236,14 @@ fn make(edit planner: Planner, call: Call) -> List<Order> {
     }
     :report(report) => {
       _ = send(edit planner, report)
+      []
+    }
+    :hold(service) => {
+      _ = planner.hold_service(service)
+      []
+    }
+    :release(service) => {
+      _ = planner.release_service(service)
       []
     }
   }

@@ -75,6 +75,19 @@ test "what has failed is tried again as soon as the wait is over" {
   ) == 220
 }
 
+test "a held service would be started, but for the hold" {
+  var planner = Planner(closet(), all_at_home(closet()))
+  mains = Reading { now: 0, is_on_mains: true, charge: 90_000, draw: 180 }
+  released = each(dns, dns + 1)
+  calls: List<Call> = [
+    :step(mains),
+    :confirm(1),
+    :release(released),
+    :step(Reading { ..mains, now: 120 }),
+  ]
+  expect a_held_service_is_not_started(edit planner, dns, calls) == (released == dns)
+}
+
 test "failures in a shutdown with no time to spare are within the terms" {
   var planner = Planner(closet(), all_at_home(closet()))
   failures: List<Call> = [:report(:service_down(dns, 0)), :report(:machine_down(tower, 0))]

@@ -3,7 +3,7 @@
 // A machine or a service is known by its position in the list that the daemon gave. Amounts are
 // u32s and positions are checked here, so that no number from C can break a type's range.
 
-import ./rules { is_as_given, only_gained_importance }
+import ./rules { adds_users, is_as_given, only_gained_importance }
 
 pub type Seconds = u32
 pub type Watts = u32
@@ -151,8 +151,18 @@ pub fn Cluster.has_room_for(self, places: [Int?]) -> Bool {
 
 // Marks all that use a marked service too, directly or not.
 pub fn Cluster.with_users(self, is_marked: [Bool]) -> List<Bool> {
+  proved require is_marked.size == @services.size
+  claim adds_users(result, is_marked, self)
+
   var marks = copy is_marked
-  for at in @start_order {
+  for position, at in @start_order {
+    invariant every other, service in @services {
+      marks[other]
+        == (is_marked[other]
+          or (@start_order[..position].has(other)
+            and any need in service.needs { marks.get(need) == true }))
+    }
+
     if @services[at].needs.any(need => marks[need]) { marks[at] = true }
   }
 

@@ -4,7 +4,7 @@ import ./cluster { Cluster, Seconds }
 import ./gather { gather, is_in_use }
 import ./ledger { Ledger }
 import ./making_do { make_do, replace_lost_places }
-import ./rules { is_up }
+import ./rules { adds_users, is_up }
 import ./timetable { Plan }
 import ./way_back { WayBack, open_ways_back }
 
@@ -36,6 +36,12 @@ pub spec fn Goals.is_given_up(self, service: Int) -> Bool {
     and not @is_kept_up[service]
 }
 
+spec fn Goals.only_gave_up(self, before: Goals) -> Bool {
+  @is_kept_up.size == before.is_kept_up.size and every at, is_kept in @is_kept_up {
+    (if is_kept { before.is_kept_up[at] }) and if before.is_given_up(at) { @is_given_up(at) }
+  }
+}
+
 // Makes a service wait for a restart.
 fn Goals.give_up(edit self, service: Int) {
   (@targets[service], @is_kept_up[service]) = (none, false)
@@ -43,6 +49,10 @@ fn Goals.give_up(edit self, service: Int) {
 
 // Storage can't stop under its users, so they're held off with it.
 pub fn Goals.heed_holds(edit self, cluster: Cluster, ledger: Ledger, is_held: [Bool]) {
+  proved require is_held.size == cluster.services.size == ledger.services.size == @is_kept_up.size
+  claim adds_users(@is_held_off, is_held, cluster)
+  claim @only_gave_up(old self)
+
   @is_held_off = cluster.with_users(is_held)
   @give_up_held(cluster, ledger)
   for edit way in @ways_back { way.stop_waiting_for(@is_held_off) }
@@ -51,7 +61,21 @@ pub fn Goals.heed_holds(edit self, cluster: Cluster, ledger: Ledger, is_held: [B
 // A service that only the hold would stop keeps its target until it's told to, so that it can run
 // on if it's released while it waits for its users.
 pub fn Goals.give_up_held(edit self, cluster: Cluster, ledger: Ledger) {
-  for at in cluster.start_order {
+  proved require @is_held_off.size
+    == cluster.services.size
+    == ledger.services.size
+    == @is_kept_up.size
+  claim @only_gave_up(old self)
+  claim every at, state in ledger.services {
+    if @is_held_off[at] and not is_up(state) { @is_given_up(at) }
+  }
+
+  for position, at in cluster.start_order {
+    invariant @only_gave_up(old self)
+    invariant every done in cluster.start_order[..position] {
+      if @is_held_off[done] and not is_up(ledger.services[done]) { @is_given_up(done) }
+    }
+
     if not @is_held_off[at] { continue }
     could_run_on = ledger.services[at].active_on() is some(machine)
       and @targets[at] == machine

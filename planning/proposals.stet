@@ -4,7 +4,7 @@
 import ./cluster { Cluster, Seconds }
 import ./goals { Goals }
 import ./ledger { Action, Ledger, Placement }
-import ./rules { is_no_restart, is_up, leaves_time, may_be_on }
+import ./rules { is_no_held_start, is_no_restart, is_up, leaves_time, may_be_on }
 
 // What the power supply calls for, and allows.
 pub data Conditions {
@@ -35,8 +35,9 @@ pub fn propose(
     if action is :start(placement) { goals.targets.get(placement.service) is some(some(_)) }
   }
 
+  claim every action in result { is_no_held_start(action, goals.is_held_off) }
   claim every at, state in ledger.services {
-    if is_up(state) and goals.is_given_up(at) {
+    if is_up(state) and (goals.is_given_up(at) or goals.is_held_off.get(at) == true) {
       any action in result {
         action is :stop(placement)
           and placement.service == at
@@ -107,7 +108,9 @@ fn find_leavers(cluster: Cluster, ledger: Ledger, goals: Goals, now: Seconds) ->
   proved require ledger.services.size == cluster.services.size
   claim result.size == ledger.services.size
   claim every at, state in ledger.services {
-    if is_up(state) and goals.targets.get(at) is some(none) { result[at] }
+    if is_up(state) and (goals.targets.get(at) is some(none) or goals.is_held_off.get(at) == true) {
+      result[at]
+    }
   }
 
   may_move = has_room_for_moves(cluster, ledger, goals, now)

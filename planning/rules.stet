@@ -450,6 +450,40 @@ pub spec fn heeds_failures(orders: [Order], failures: Failures, policy: Policy, 
   }
 }
 
+// ---- Holds ----
+
+// One service is now held, or isn't, and every other is as it was.
+pub spec fn sets_hold(after: [Bool], before: [Bool], service: Int, is_held: Bool) -> Bool {
+  after.size == before.size and every at in 0..after.size {
+    after[at] == if at == service { is_held } else { before[at] }
+  }
+}
+
+// Needs have no circles, so this marks just what's held and all that use it, directly or not.
+pub spec fn adds_users(is_held_off: [Bool], is_held: [Bool], cluster: Cluster) -> Bool {
+  is_held_off.size == is_held.size == cluster.services.size
+    and every at, service in cluster.services {
+      is_held_off[at]
+        == (is_held[at] or any need in service.needs { is_held_off.get(need) == true })
+    }
+}
+
+pub spec fn is_no_held_start(action: Action, is_held: [Bool]) -> Bool {
+  if action is :start(placement) { is_held.get(placement.service) == false } else { true }
+}
+
+// What's held off is only still up if one of its users has yet to stop or time out.
+pub spec fn stops_for_holds(
+  states: [ServiceState],
+  is_held_off: [Bool],
+  cluster: Cluster,
+  now: Int,
+) -> Bool {
+  states.size == is_held_off.size and every at, state in states {
+    if is_held_off[at] and is_up(state) { not users_are_gone(at, cluster, states, now) }
+  }
+}
+
 // ---- The estimate ----
 
 // A draw of 0 stands for the full load of the machines that aren't off, and never for no load at
