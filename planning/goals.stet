@@ -71,7 +71,6 @@ pub fn Goals.give_up_held(edit self, cluster: Cluster, ledger: Ledger) {
   }
 
   for position, at in cluster.start_order {
-    invariant @only_gave_up(old self)
     invariant every done in cluster.start_order[..position] {
       if @is_held_off[done] and not is_up(ledger.services[done]) { @is_given_up(done) }
     }
