@@ -155,6 +155,33 @@ static void a_large_cluster_recovers_from_failures(void) {
   outage_drop_Planner(&planner);
 }
 
+// The second service is held, so the rest of the chain stops before it, and only the first is gathered.
+static void a_large_cluster_is_held_and_released(void) {
+  describe_chain(MOST_MACHINES, MOST_SERVICES);
+  outage_Planner planner = new_planner();
+  EXPECT(!outage_Planner_hold_service(&planner, INT64_MIN) && !outage_Planner_is_service_held(&planner, INT64_MIN));
+  EXPECT(!outage_Planner_release_service(&planner, MOST_SERVICES));
+  EXPECT(outage_Planner_hold_service(&planner, 1));
+  EXPECT(outage_Planner_is_service_held(&planner, 1) && !outage_Planner_is_service_held(&planner, 2));
+
+  uint32_t now = 0;
+  for (; now < 700; now++) obey(&planner, now, false, 3500 - now);
+  EXPECT(count_machines_on(&planner) == 1);
+  for (; now < 800; now++) obey(&planner, now, true, 100000);
+  outage_ServiceStateSlice states = outage_Planner_services(&planner);
+  for (size_t i = 0; i < MOST_SERVICES; i++) {
+    EXPECT(states.data[i].kind == (i == 0 ? outage_ServiceState_running : outage_ServiceState_stopped));
+  }
+
+  EXPECT(outage_Planner_release_service(&planner, 1) && !outage_Planner_is_service_held(&planner, 1));
+  for (; now < 1400; now++) obey(&planner, now, true, 100000);
+  states = outage_Planner_services(&planner);
+  for (size_t i = 0; i < MOST_SERVICES; i++) {
+    EXPECT(states.data[i].kind == outage_ServiceState_running && states.data[i].running == services[i].home);
+  }
+  outage_drop_Planner(&planner);
+}
+
 // Of twelve essential services on the hungriest machine, only the last fits nowhere else, so every way
 // to pack the others is tried. The rest are shed.
 static void the_longest_full_search_ends(void) {
@@ -181,5 +208,6 @@ int main(void) {
   the_plan_and_the_states_can_be_read();
   a_large_cluster_gathers_shuts_down_and_comes_back();
   a_large_cluster_recovers_from_failures();
+  a_large_cluster_is_held_and_released();
   the_longest_full_search_ends();
 }
