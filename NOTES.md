@@ -110,7 +110,7 @@
 - Once it has stopped, its room is free for others. Gathering leaves it out, and from then on no machine stays on for
   it, either to run it or as its way back.
 - Once it's released, it waits for a restart, even if the hold came in the middle of a move or a retry.
-- If it's released before it was told to stop, it runs on. But if a reading found it held when it was due to stop, to
-  move or to be gathered, it still stops, unless a restart is allowed by then.
+- If it's released before it was told to stop, it runs on. But if a reading found it held when it was to stop anyway,
+  for the plan or a move, or when gathering came due, it stops and waits for a restart, unless one is allowed by then.
 - A hold is no failure, and clears none. A held service that's reported down before it was told to stop has failed.
 - A hold changes no service's importance, no time in the plan, and not the charge for a restart.

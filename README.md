@@ -7,7 +7,8 @@ Working back from the time when the battery will be empty, the planner:
 2. stops normal ones, gathers essential ones on the machines that draw least, and powers off the others,
 3. stops what's left at its last chance, users before storage, and powers off the remaining machines.
 
-Once mains is steady and the battery could do all that again, it brings everything back home.
+Once mains is steady and the battery could do all that again, it brings everything back home, except what a hold
+keeps stopped.
 
 If a service crashes or won't start, its users are stopped and it's tried again. If it keeps failing, or its machine
 dies, an essential one goes elsewhere. A machine that gathering empties stays on for a while, so that a failed move can
@@ -46,6 +47,8 @@ MB. Machines and services are known by their positions in your lists.
 | `outage_Planner_confirm` | Reports that an order is complete |
 | `outage_Planner_report_service_down`, `_report_machine_down` | Report a crash, a dead machine, or a failed start or boot |
 | `outage_Planner_is_service_barred`, `_is_machine_barred` | Say what had failed too often to be tried, at the last reading |
+| `outage_Planner_hold_service`, `_release_service` | Hold a service off on purpose, or end that. They return false if it's unknown |
+| `outage_Planner_is_service_held` | Says whether it's held, which doesn't mean that it has stopped yet |
 | `outage_Planner_plan` | Says when each thing is due, while on battery. Free it with `outage_drop_PlanOrNone` |
 | `outage_Planner_services`, `_machines` | Lend their states, until the next step, confirmation or report |
 | `outage_Planner_restart_charge` | Gives the least charge for a restart. Check that your battery holds it |
@@ -84,9 +87,22 @@ the starts of what the service needs. Set `retry_wait` and `forget_time` too: at
 Restarting the daemon late in a shutdown can make that shutdown miss its time. A census can't say "stopping", so
 a service that had hung gets its whole stop time again.
 
+### Holding a service off
+To switch a service off for an evening or an upgrade, hold it. It's told to stop at the next reading, on mains or on
+battery, and nothing starts it until you release it. Then it starts when a restart is allowed, so on battery it stays
+off until the power is steady. Meanwhile others may use its room, and after gathering no machine stays on for it.
+- Holding storage stops all that use it too, directly or not. They stop first, so its own stop comes some readings
+  later, and they stay stopped until it's running again.
+- Wait for the stop order, and carry it out and confirm it as usual. Don't stop the service yourself: one that's
+  reported down before it was told to stop has failed, held or not.
+- Begin an upgrade only once there has been a step since the hold, and `outage_Planner_services` says that it's stopped.
+- Only what's held at a reading counts. Holds don't add up, so one release ends any number of them.
+- A new planner holds nothing. Save your holds, and after the daemon restarts, make them again before the first step.
+- A hold doesn't keep the service's machine on through an outage, and doesn't clear a bar or a wait.
+
 ## What's proved
-These hold for every setup and census that's accepted, and every sequence of readings, confirmations and reports.
-They use the times, watts and policy that you gave, and no call changes those.
+These hold for every setup and census that's accepted, and every sequence of readings, confirmations, reports, holds
+and releases. They use the times, watts and policy that you gave, and no call changes those.
 - **Storage goes last.** A service is told to stop only when each service that needs it has stopped, or
   has been told to and had its whole stop time. A machine is told to power off only when the same is true of
   all that's on it, and of their users on any machine. A service is started only on a machine where it's
@@ -101,8 +117,9 @@ They use the times, watts and policy that you gave, and no call changes those.
   battery, unless the estimate then drops.
 - **Restarts wait.** No machine is powered on and no service is started until mains has been steady, and
   the charge would cover the slowest boot or start and then the shutdown time, at full load. The exception is
-  a move or a try after a failure: a service that has been up or starting since it was last due to stop may be
-  started again, if the charge covers its start and the shutdown time at the present draw.
+  a move or a try after a failure: a service that has been up or starting since it was last due to stop, or
+  kept down by a hold at a reading, may be started again if the charge covers its start and the shutdown time at the
+  present draw.
 - **The shutdown time is long enough** for any chain of services to time out one after another, and then for
   any machine to halt, with a poll before each and the margin at the end.
 - **The shutdown is on time.** Suppose that a reading comes with at least the shutdown time really left, and
@@ -122,6 +139,10 @@ They use the times, watts and policy that you gave, and no call changes those.
 - **Failures are counted, and heeded.** An accepted report confirms a pending stop or power-off, or else adds one
   failure for that machine, or for that service where it was, at the next reading. Nothing is started or powered on
   while its count is above `retries` and not yet forgotten, or less than `retry_wait` after it failed there.
+- **A held service is never started,** and nor is one that uses it, directly or not. At each reading, any of those
+  that's up is told to stop, unless a service that needs it has yet to stop or time out. A new planner holds nothing.
+  A hold or a release is accepted just when the service is known, and changes only whether that one is held. No other
+  call changes what's held.
 
 The proofs stop at the library's calls. They're about what the planner has been told, so they rely on the
 daemon's duties above, and each covers one planner, and not a daemon's restart. They cover the calls that
@@ -130,7 +151,8 @@ return: freedom from panics isn't proved. The claims are in outage.stet, proved.
 ## What's only tested
 Examples test these, and so does a simulated closet that runs generated clusters through generated outages
 (tests/). There, services and machines are slow or hang, the draw falls or reads as 0, the census is partial
-and the daemon restarts. In some runs, services and machines also crash or keep failing.
+and the daemon restarts. In some runs, services and machines also crash or keep failing, and services are held
+and released.
 - If machines halt in their time, a battery that drains and charges never runs out under one, even when
   mains flickers in mid-shutdown. There, mains only changes at a reading, and the draw only depends on which
   machines are on.
@@ -138,7 +160,7 @@ and the daemon restarts. In some runs, services and machines also crash or keep 
   found. That's with quick commands, and time to spare for the moves.
 - With up to three machines on and up to twelve services still to run, gathering finds the machines with the
   least rated watts that will do, and moves nothing to where it's barred. That's checked against a search of every placement (planning/gather.tests).
-- Steady power brings everything home, and a restart waits for no more charge than it needs.
+- Steady power brings everything home that no hold keeps stopped, and a restart waits for no more charge than it needs.
 - Essential services run elsewhere while their machine is dead, and nothing stays stopped that has room and
   all that it needs, unless the room is kept for one that waits for a hung command.
 - When a service goes down, all that use it stop, users first, before it starts again.
@@ -146,6 +168,9 @@ and the daemon restarts. In some runs, services and machines also crash or keep 
   Once failures end and the power is back, everything runs at home. Which place it takes is only tested by examples.
 - With enough `fallback_time`, a move that fails finds a place, unless another failed move has taken its old room.
   How long the emptied machine waits is only tested by examples.
+- A hold stops nothing but the held service and its users. Their room goes to others, and after gathering no machine
+  stays on for them. Once every hold is released, failures have ended and the power is back, everything runs at home.
+  The other lines here leave out what a hold has stopped.
 - The empty time is, to the second, the one that a plain model works out from the readings.
 - A good setup and census are accepted.
 - The C interface works, up to 30 machines and 600 services (hosts/c/checks.c).
