@@ -106,24 +106,26 @@ and releases. They use the times, watts and policy that you gave, and no call ch
 - **Storage goes last.** A service is told to stop only when each service that needs it has stopped, or
   has been told to and had its whole stop time. A machine is told to power off only when the same is true of
   all that's on it, and of their users on any machine. A service is started only on a machine where it's
-  allowed, and while all that it needs is running.
+  allowed, and while all that it needs is running. Only direct needs count here: if a service in the middle of a chain
+  is already down, the storage below it may stop before the users above it have.
 - **A falling estimate postpones nothing.** If a reading gives less time left than the last one on
   battery, or no later an empty time, nothing in the plan gets later. That holds across flickers, until
   mains has been steady. The same time left postpones nothing either, unless mains was on in between.
-- **A stuck gauge is counted down.** While readings on battery give the same charge, the plan never counts on
+- **A stuck gauge is counted down.** While readings on battery give exactly the same charge, the plan never counts on
   energy that has been drawn since the first of them. That holds across flickers, until mains has been steady.
-- **The empty time comes from the readings.** It's never later than the reading's charge lasts, less what has
-  been drawn at that charge, and only earlier if it already was. Time on mains isn't counted against the
-  battery, unless the estimate then drops.
+- **The empty time comes from the readings.** It's never later than the charge would run out at the present draw,
+  allowing for a stuck gauge. If it's earlier than that, it's no earlier than it was in the last plan. Time on mains
+  isn't counted against the battery, unless the next reading on battery gives less time left than the last one did.
+- **The planner allows long enough for a shutdown.** Its *shutdown time* covers any chain of services timing out one
+  after another, and then any machine's halt, with a poll before each and the margin at the end.
 - **Restarts wait.** No machine is powered on and no service is started until mains has been steady, and
-  the charge would cover the slowest boot or start and then the shutdown time, at full load. The exception is
-  a move or a try after a failure: a service that has been up or starting since it was last due to stop, or
-  kept down by a hold at a reading, may be started again if the charge covers its start and the shutdown time at the
-  present draw.
-- **The shutdown time is long enough** for any chain of services to time out one after another, and then for
-  any machine to halt, with a poll before each and the margin at the end.
-- **The shutdown is on time.** Suppose that a reading comes with at least the shutdown time really left, and
-  that from then on each is on battery, comes within `poll_time`, and promises no more time than there is.
+  the charge would cover the slowest boot or start and then the shutdown time, at full load. There's one exception,
+  so that a move or a try after a failure can go ahead on battery. A service may skip the wait only if:
+  - it has been up or starting since it was last due to stop,
+  - no hold has stopped it, or kept it stopped, since it was last up or starting, and
+  - the charge covers its start and then the shutdown time, at the present draw.
+- **The shutdown is on time.** Suppose that a reading on battery comes with at least the shutdown time really left,
+  and that from then on each is on battery, comes within `poll_time`, and doesn't overstate the time left.
   Then every machine is told to power off early enough for its `halt_time` to end before the margin, even if
   nothing is ever confirmed, and whatever fails.
 - **The daemon's machine goes last.** Its power-off is the last order of its step, and by then every other
@@ -143,6 +145,9 @@ and releases. They use the times, watts and policy that you gave, and no call ch
   that's up is told to stop, unless a service that needs it has yet to stop or time out. A new planner holds nothing.
   A hold or a release is accepted just when the service is known, and changes only whether that one is held. No other
   call changes what's held.
+
+None of this proves that anything is ever started, moved or powered on, or that nothing stops sooner than it has to.
+That's only tested, and so is the shutdown time being no longer than it needs to be.
 
 The proofs stop at the library's calls. They're about what the planner has been told, so they rely on the
 daemon's duties above, and each covers one planner, and not a daemon's restart. They cover the calls that
