@@ -1,9 +1,7 @@
 # Notes
 
 ## Open questions
-- What should a hold do to a service that others use? The ticket stops it at the next reading, but rule 1 has its users
-  stop first. For now rule 1 wins: the users are told to stop, the held service follows them, and they all stay stopped
-  until it's released and a restart is allowed. So holding a database on battery costs its users the rest of the outage.
+None.
 
 ## Rules that must always hold
 1. My storage isn't told to stop, and its machine isn't powered off, until every service that uses
@@ -106,7 +104,8 @@
 - A hold keeps off the held service and all that use it, directly or not, even one that the census found running
   without it. The users don't count as held, but the lines below are about them too.
 - What a hold keeps off is told to stop at the next reading, whatever its importance and the power. Like a stop that's
-  due in the plan, that only waits for direct users.
+  due in the plan, that only waits for direct users. So the users stop first, and they stay stopped until the held
+  service is released and a restart is allowed.
 - Once it has stopped, its room is free for others. Gathering leaves it out, and from then on no machine stays on for
   it, either to run it or as its way back.
 - Once it's released, it waits for a restart, even if the hold came in the middle of a move or a retry.
