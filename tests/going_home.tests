@@ -1,0 +1,83 @@
+// Examples of going home to a machine on which a guest has hung, so that there isn't room for all.
+
+import ../planning/cluster { Setup }
+import ../planning/ledger { Census }
+import ../planning/samples { start, stop }
+import ./daemon { Daemon, database, nas, pair, service, tower }
+
+// The tests take dns and app in either order.
+fn crowded_nas(dns: Int, app: Int) -> Setup {
+  var services = List.filled(3, service(:essential, tower, can_move_to: [nas]))
+  services[dns] = service(:essential, nas, can_move_to: [tower], memory: 2000)
+  services[app] = service(:essential, nas, needs: [database], memory: 2000)
+  Setup { ..pair(), services }
+}
+
+test "a service is tried again at home, ahead of one that waits for a hung stop" {
+  (dns, app) = each((1, 2), (2, 1))
+  var census = Census { machines_on: [true, true], services_running_on: [nas, nas, nas] }
+  census.services_running_on[dns] = tower
+  var daemon = Daemon(crowded_nas(dns, app), :mains, census)
+  daemon.hanging = [stop(database, nas)]
+  stops = [(120, stop(dns, tower)), (120, stop(app, nas))]
+  expect daemon.run_to(200)
+    == [stops[dns - 1], stops[app - 1], (125, stop(database, nas)), (125, start(dns, nas))]
+
+  daemon.crash(dns)
+  expect daemon.run_to(1000) == [(225, start(dns, nas))]
+  is_confirmed = each(false, true)
+  if is_confirmed {
+    expect daemon.planner.confirm(daemon.id_of(stop(database, nas)))
+  }
+
+  expect daemon.run_to(86_400)
+    == if is_confirmed { [(1005, start(database, tower)), (1010, start(app, nas))] } else { [] }
+}
+
+test "a service goes home once when its bar ends, though another there waits for a hung stop" {
+  (dns, app) = each((1, 2), (2, 1))
+  var setup = crowded_nas(dns, app)
+  setup.policy.retries = 0
+  var daemon = Daemon(setup, :mains)
+  daemon.hanging = [stop(database, nas)]
+  for (time, at) in [(100, dns), (200, database)] {
+    _ = daemon.run_to(time)
+    daemon.crash(at)
+  }
+
+  _ = daemon.run_to(805)
+  expect daemon.run_to(1000) == [(810, stop(database, nas)), (810, start(dns, nas))]
+  daemon.crash(dns)
+  expect daemon.run_to(86_400)
+    == [(1005, start(dns, tower)), (1605, stop(dns, tower)), (1610, start(dns, nas))]
+}
+
+// Service 0 has hung on nas. Service 1 is on tower, and waits for room at home on nas.
+// Service 2 has just crashed there.
+fn behind_hung_guest(guest: u32, mover: u32, local: u32) -> Daemon {
+  services = [
+    service(:optional, tower, memory: guest),
+    service(:essential, nas, can_move_to: [tower], memory: mover),
+    service(:essential, nas, memory: local),
+  ]
+
+  census = Census { machines_on: [true, true], services_running_on: [nas, tower, nas] }
+  var daemon = Daemon(Setup { ..pair(), services }, :battery, census)
+  daemon.hanging = [stop(0, nas)]
+  daemon.hold(0)
+  expect daemon.run_to(20) == [(0, stop(0, nas))]
+  daemon.supply = :mains
+  expect daemon.run_to(200) == []
+  daemon.crash(2)
+  daemon
+}
+
+test "a service isn't stopped for room that one which waits to be tried again will take" {
+  var daemon = behind_hung_guest(1000, 2000, 2000)
+  expect daemon.run_to(2000) == [(225, start(2, nas))]
+}
+
+test "a move isn't turned back by a service that couldn't use the room" {
+  var daemon = behind_hung_guest(3000, 1000, 2000)
+  expect daemon.run_to(2000) == [(205, stop(1, tower)), (210, start(1, nas))]
+}
