@@ -1,7 +1,9 @@
 # Notes
 
 ## Open questions
-None.
+- May a service that's going home take the room of one that waits to be tried again there? That takes a hung guest. As
+  it always has, it does if the other comes first in the order of starts, and the other may then stay down until the hang
+  ends. But one that isn't essential never does that to one that is. Otherwise the move waits.
 
 ## Rules that must always hold
 1. My storage isn't told to stop, and its machine isn't powered off, until every service that uses
@@ -22,6 +24,8 @@ None.
     except what a hold keeps stopped.
 12. A service is never started while it's held.
 13. Once every hold is released, failures have ended and the power is back for good, everything runs at home again.
+14. On steady mains, once nothing new fails, hangs, is held or is released, the orders come to an end, even if a stop
+    never finishes.
 
 ## Other rules that a user would notice
 - Any service that another needs is treated as storage. When it moves, its users stop and start too.
@@ -53,6 +57,9 @@ None.
 - A move that turns out to have no time left becomes an early stop. It isn't called off.
 - Moves wait while a hung service holds memory that one of them needs. Gathering doesn't work around it, unless
   something fails.
+- A service that's stopped in order to move starts where it was going, unless something has changed meanwhile.
+- When a restart is allowed and a machine has no room for all that are sent to it, one that waits for a hung command
+  gives way to one that doesn't. But an essential one doesn't give way to one that isn't essential.
 - A service that hangs on a machine which stays on isn't started again until its stop is confirmed.
 - The daemon runs on a machine that the caller names, or outside the cluster. Its machine stays on until the
   last moment, and is the last to be powered off.

@@ -213,8 +213,8 @@ export fn Planner.step(edit self, reading: Reading) -> List<Order> fails BadRead
   plan = @plan()
   may_restart = @may_restart(reading)
   if plan is some(due) { @goals.follow(@cluster, @ledger, due, @now) }
-  if may_restart { @goals.recover(@cluster, @ledger, @now) }
-  @goals.work_around_failures(@cluster, @ledger, @now)
+  precedence = if may_restart { @goals.recover(@cluster, @ledger, @now) } else { none }
+  @goals.work_around_failures(@cluster, @ledger, @now, precedence)
   @goals.close_ways_back(@cluster, @ledger, @now)
   @goals.note_what_is_up(@ledger)
 

@@ -4,6 +4,7 @@ import ./cluster { Cluster, Seconds }
 import ./gather { gather, is_in_use }
 import ./ledger { Ledger }
 import ./making_do { make_do, replace_lost_places }
+import ./precedence { Precedence }
 import ./rules { adds_users, is_up }
 import ./timetable { Plan }
 import ./way_back { WayBack, open_ways_back }
@@ -148,14 +149,21 @@ pub fn Goals.note_failure(edit self, ledger: Ledger) {
   @is_unsettled = true
 }
 
-pub fn Goals.work_around_failures(edit self, cluster: Cluster, ledger: Ledger, now: Seconds) {
+pub fn Goals.work_around_failures(
+  edit self,
+  cluster: Cluster,
+  ledger: Ledger,
+  now: Seconds,
+  precedence: Precedence? = none,
+) {
   claim @is_kept_up == old @is_kept_up
   claim every at in 0..@is_kept_up.size {
     if (old self).is_given_up(at) { @is_given_up(at) }
   }
 
   if not @is_unsettled { return }
-  @targets = replace_lost_places(cluster, ledger, @targets, @is_kept_up, @is_gathered, now)
+  @targets =
+    replace_lost_places(cluster, ledger, @targets, @is_kept_up, @is_gathered, precedence, now)
   for at, state in ledger.services {
     is_in_place = state.is_active() and state.machine() == @targets[at]
     if @is_kept_up[at] and (ledger.is_interrupted[at] or not is_in_place) { return }
@@ -176,10 +184,15 @@ pub fn Goals.is_spare(self, cluster: Cluster, machine: Int) -> Bool {
     and not @ways_back.any(way => way.machine == machine)
 }
 
-// Sends services home. It waits for machines that are on their way up, so that a service isn't
-// started only to be stopped again when one that it needs goes home.
-pub fn Goals.recover(edit self, cluster: Cluster, ledger: Ledger, now: Seconds) {
+// Sends services home, and returns who gives way to whom at this reading. It waits for machines
+// that are on their way up, so that a service isn't started only to be stopped again when one that
+// it needs goes home.
+pub fn Goals.recover(edit self, cluster: Cluster, ledger: Ledger, now: Seconds) -> Precedence? {
   (@is_gathered, @ways_back) = (false, [])
+  if not ledger.all_are_on_or_overdue(now) { return none }
+
+  before = copy @targets
+  var must_make_do = true
   if ledger.machines.all(state => state is :on) {
     var homes = cluster.services.map(service => some(service.home)), is_any_barred = false
     for at, service in cluster.services {
@@ -190,16 +203,15 @@ pub fn Goals.recover(edit self, cluster: Cluster, ledger: Ledger, now: Seconds) 
       }
     }
 
-    if not is_any_barred {
-      @targets = homes
-      return
-    }
-
     // Making do moves one service at a time, so it couldn't have two change places.
-    if cluster.has_room_for(homes) { @targets = homes }
+    if not is_any_barred or cluster.has_room_for(homes) { @targets = homes }
+    must_make_do = is_any_barred
   }
 
-  if ledger.all_are_on_or_overdue(now) {
-    @targets = make_do(cluster, ledger, @targets, @is_held_off, now)
+  precedence = Precedence(cluster, ledger, before, @targets, @is_kept_up, now)
+  if must_make_do {
+    @targets = make_do(cluster, ledger, @targets, @is_held_off, precedence, now)
   }
+
+  precedence
 }

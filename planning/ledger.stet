@@ -45,6 +45,10 @@ pub fn ServiceState.has_stopped_or_timed_out(self, now: Seconds) -> Bool {
   self is :stopped or (self is :stopping(pending) and now > pending.deadline)
 }
 
+pub fn ServiceState.is_overdue(self, now: Seconds) -> Bool {
+  self is :starting(pending) | :stopping(pending) and now > pending.deadline
+}
+
 // What the daemon finds when it starts.
 pub data Census {
   // Whether each machine is on.

@@ -3,6 +3,7 @@
 import ./cluster { Cluster, Seconds }
 import ./gather { is_in_use, loses_nothing }
 import ./ledger { Ledger }
+import ./precedence { Precedence }
 
 // Returns new targets for steady power, in which essential services have had first call on the
 // machines that are on. Those that are held off get no new ones.
@@ -11,9 +12,10 @@ pub fn make_do(
   ledger: Ledger,
   targets: [Int?],
   is_held_off: [Bool],
+  precedence: Precedence,
   now: Seconds,
 ) -> List<Int?> {
-  var draft = Draft { cluster, ledger, now, targets }
+  var draft = Draft { cluster, ledger, now, targets, precedence }
   wanted = cluster.start_order.filter(at => not is_held_off[at])
 
   // Those that can be at home come first, even before it's known whether their needs have a place.
@@ -50,12 +52,13 @@ pub fn replace_lost_places(
   targets: [Int?],
   is_kept_up: [Bool],
   is_gathered: Bool,
+  precedence: Precedence?,
   now: Seconds,
 ) -> List<Int?> {
   claim result.size == targets.size
   claim every at, target in result { target == targets[at] or is_kept_up.get(at) == true }
 
-  var draft = Draft { cluster, ledger, now, targets }
+  var draft = Draft { cluster, ledger, now, targets, precedence }
 
   // The second round hands out the room that the first took back. The third is for those that
   // aren't essential, or after gathering, to keep a machine on for those that wait out a bar.
@@ -86,11 +89,20 @@ pub fn replace_lost_places(
   draft.targets
 }
 
-type Draft { cluster: read Cluster, ledger: read Ledger, now: Seconds, targets: List<Int?> }
+type Draft {
+  cluster: read Cluster,
+  ledger: read Ledger,
+  now: Seconds,
+  targets: List<Int?>,
+  precedence: Precedence?,
+}
+
+// Whether a service asks to keep the room that it has been sent to, or to take some other.
+type Bid = keep | take_free
 
 fn Draft.aim_if_room(edit self, service: Int, machine: Int) {
   if @targets[service] != machine
-      and @is_open(service, machine)
+      and @is_open(service, machine, :take_free)
       and (not @ledger.services[service].is_active() or @can_move(service, machine)) {
     @targets[service] = machine
   }
@@ -99,17 +111,21 @@ fn Draft.aim_if_room(edit self, service: Int, machine: Int) {
 // A service keeps no room where it couldn't start. If it's still up, it stays where it is.
 fn Draft.take_back_if_blocked(edit self, service: Int) {
   machine = @targets[service] else return
-  if not @has_placed_needs(service) or not @is_open(service, machine) {
+  if not @has_placed_needs(service) or not @is_open(service, machine, :keep) {
     @targets[service] = @ledger.services[service].active_on()
   }
 }
 
 // A service that can stay up has no need of room yet, so its move is only called off if the machine
-// has died.
+// has died. But while there's no room for that move, it takes none from those that come after it.
 fn Draft.take_back_if_lost(edit self, service: Int) {
   machine = @targets[service] else return
   if @ledger.services[service].active_on() is some(place) and not @ledger.is_interrupted[service] {
-    if @ledger.machines[machine] is not :on { @targets[service] = place }
+    if @ledger.machines[machine] is not :on {
+      @targets[service] = place
+    } else if machine != place and not @is_open(service, machine, :keep) {
+      if edit @precedence is some(precedence) { precedence.hold_up(service) }
+    }
   } else if not @has_placed_needs(service) or not @suits(service, machine) {
     @targets[service] = none
   }
@@ -123,7 +139,7 @@ fn Draft.choices(self, at: Int, may_be_barred: Bool) -> List<Int> {
   machines.filter(
     machine => @ledger.machines[machine] is :on
       and (may_be_barred or not @ledger.bars(@cluster, at, machine, @now))
-      and @spare_memory(at, machine) >= @memory_of_movers(machine)
+      and @spare_memory(at, machine, :take_free) >= @memory_of_movers(machine)
   )
 }
 
@@ -145,31 +161,37 @@ fn Draft.added_watts(self, machine: Int) -> Int {
 
 // The census may have found a service where it isn't allowed, which is then its target.
 fn Draft.suits(self, service: Int, machine: Int) -> Bool {
-  @cluster.services[service].can_run_on(machine) and @is_open(service, machine)
+  @cluster.services[service].can_run_on(machine) and @is_open(service, machine, :keep)
 }
 
 fn Draft.has_placed_needs(self, service: Int) -> Bool {
   @cluster.services[service].needs.all(need => @targets[need] is not none)
 }
 
-fn Draft.is_open(self, service: Int, machine: Int) -> Bool {
+fn Draft.is_open(self, service: Int, machine: Int, bid: Bid) -> Bool {
   @ledger.machines[machine] is :on
     and not @ledger.bars(@cluster, service, machine, @now)
-    and @spare_memory(service, machine) >= 0
+    and @spare_memory(service, machine, bid) >= 0
 }
 
 // Returns what's left with a service beside those that are meant for the machine, or have hung on
-// it.
-fn Draft.spare_memory(self, service: Int, machine: Int) -> Int {
+// it. Those that it outbids don't count.
+fn Draft.spare_memory(self, service: Int, machine: Int, bid: Bid) -> Int {
   var needed = 0
   for at, state in @ledger.services {
     has_hung_there = state.machine() == machine and state.has_stopped_or_timed_out(@now)
-    if at == service or @targets[at] == machine or has_hung_there {
-      needed += @cluster.services[at].memory
-    }
+    is_meant_for_it =
+      @targets[at] == machine and (state.active_on() == machine or not @outbids(service, at, bid))
+    if at == service or is_meant_for_it or has_hung_there { needed += @cluster.services[at].memory }
   }
 
   @cluster.machines[machine].memory - needed
+}
+
+// Says whether a service may count on room that another has been sent to, but isn't in yet.
+fn Draft.outbids(self, service: Int, other: Int, bid: Bid) -> Bool {
+  precedence = @precedence else return false
+  bid == :keep and precedence.is_firmer(@cluster, service, other)
 }
 
 fn Draft.can_move(self, service: Int, machine: Int) -> Bool {
