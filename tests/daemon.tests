@@ -44,6 +44,7 @@ pub type Supply = mains | battery
 pub type Daemon {
   pub planner: Planner,
   pub supply: Supply,
+  pub charge: u32 = 90_000,
   // These are neither confirmed nor reported.
   pub hanging: List<Action> = [],
   // These are reported down at once.
@@ -62,7 +63,7 @@ pub fn Daemon.run_to(edit self, time: Int) -> List<(Int, Action)> {
   while @next_reading <= time {
     now = @next_reading
     @next_reading += 5
-    reading = Reading { now: u32(now), is_on_mains: @supply == :mains, charge: 90_000, draw: 160 }
+    reading = Reading { now: u32(now), is_on_mains: @supply == :mains, charge: @charge, draw: 160 }
     for order in @planner.step(reading) {
       log.push((now, order.action))
       @orders.push(order)

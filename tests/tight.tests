@@ -74,3 +74,91 @@ test "on steady mains, a move ends where it was going, and the orders end though
     expect daemon.run_to(350) == []
   }
 }
+
+fn is_essential(setup: Setup, at: Int) -> Bool {
+  for user, one in setup.services {
+    if one.importance == :essential and (user == at or depends_on(setup, user, at)) { return true }
+  }
+
+  false
+}
+
+// It's essential and stopped, and has all that it needs.
+fn Daemon.only_lacks_room(self, setup: Setup, at: Int) -> Bool {
+  is_essential(setup, at)
+    and @place_of(at) is none
+    and setup.services[at].needs.all(need => @planner.services()[need] is :running(_))
+}
+
+// Says whether a service could run on a machine, if only those that `counts` were there.
+fn Daemon.has_place(self, setup: Setup, at: Int, host: Int, counts: fn(Int) -> Bool) -> Bool {
+  var room = Int(setup.machines[host].memory)
+  for other, one in setup.services {
+    if @place_of(other) == host and counts(other) { room -= one.memory }
+  }
+
+  setup.services[at].can_run_on(host)
+    and @planner.machines()[host] is :on
+    and not @planner.is_service_barred(at, host)
+    and setup.services[at].memory <= room
+}
+
+test "at a restart or a release, only essential services keep a barred one from running" (
+  seed: Int,
+) {
+  var rng = random.new(seed)
+  for _ in 0..10 {
+    var setup = draw_setup(edit rng, 2 + rng.below(2))
+    (setup.policy.retries, setup.policy.forget_time) = (0, 10_000)
+
+    // Everything stops, for a hold or for an empty battery.
+    var daemon = Daemon(setup, :battery)
+    barred = rng.below(service_count)
+    daemon.crash(barred)
+    is_release = rng.below(2) == 0
+    if is_release {
+      for at in 0..service_count { daemon.hold(at) }
+    } else {
+      daemon.charge = 0
+    }
+
+    _ = daemon.run_to(40)
+    (daemon.supply, daemon.charge) = (:mains, 90_000)
+    _ = daemon.run_to(70)
+    if is_release {
+      for at in 0..service_count { daemon.release(at) }
+    }
+
+    _ = daemon.run_to(120)
+    for at in 0..service_count {
+      if not daemon.only_lacks_room(setup, at) { continue }
+      for host in 0..setup.machines.size {
+        expect not daemon.has_place(setup, at, host, other => is_essential(setup, other))
+      }
+    }
+  }
+}
+
+test "at a restart, only a hung guest and essential services keep an essential one from its home" (
+  seed: Int,
+) {
+  var rng = random.new(seed)
+  for _ in 0..10 {
+    setup = draw_setup(edit rng, 2)
+    guest = rng.below(service_count)
+    var places: List<Int?> = List.filled(service_count, none)
+    places[guest] = 1 - setup.services[guest].home
+    var daemon = Daemon(setup, :mains, found_at(setup, places))
+    daemon.hanging = [stop(guest, 0), stop(guest, 1)]
+    _ = daemon.run_to(80)
+    for at, one in setup.services {
+      expect not daemon.only_lacks_room(setup, at)
+        or not daemon.has_place(
+          setup,
+          at,
+          one.home,
+          other => other == guest or is_essential(setup, other),
+        )
+    }
+  }
+}
