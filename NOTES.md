@@ -26,6 +26,8 @@
 13. Once every hold is released, failures have ended and the power is back for good, everything runs at home again.
 14. On steady mains, once nothing new fails, hangs, is held or is released, the orders come to an end, even if a stop
     never finishes.
+15. At a restart or a release, a service that isn't essential never takes the only room in which an essential one could
+    start.
 
 ## Other rules that a user would notice
 - Any service that another needs is treated as storage. When it moves, its users stop and start too.
@@ -95,6 +97,9 @@
   One that's still running when the machine that it was to move to goes down stays where it is.
 - Nothing is stopped to make room. Room is kept for a service that waits to be tried again, but not for one that's
   barred, or whose storage has no place. None is kept on the machine that a service has left in a move.
+- At a restart or a release, an essential service that's barred from its home has first call on free room, ahead of any
+  that isn't essential and isn't running, even one that waits to be tried again. The same goes for a machine that has
+  come back. One that's running only gives up going home if an essential one has no other room.
 - After gathering, a machine stays on for an essential service that's barred from it and has nowhere else to go. If
   there's a choice, it's the machine that adds the least rated watts.
 - Other services wait for their home. A service with no place stays stopped, with its users, until it has one.

@@ -21,6 +21,8 @@ pub type Goals {
   ways_back: List<WayBack> = [],
   // Something has failed, and what's kept up isn't all up on its target again.
   is_unsettled: Bool = false,
+  // The next sharing out of the room is a restart's or a release's.
+  is_restart_due: Bool = true,
 }
 
 pub fn Goals.new(ledger: Ledger) -> Goals {
@@ -54,7 +56,10 @@ pub fn Goals.heed_holds(edit self, cluster: Cluster, ledger: Ledger, is_held: [B
   claim adds_users(@is_held_off, is_held, cluster)
   claim @only_gave_up(old self)
 
-  @is_held_off = cluster.with_users(is_held)
+  for at, was_held_off in replace(edit @is_held_off, cluster.with_users(is_held)) {
+    if was_held_off and not @is_held_off[at] { @is_restart_due = true }
+  }
+
   @give_up_held(cluster, ledger)
   for edit way in @ways_back { way.stop_waiting_for(@is_held_off) }
 }
@@ -184,6 +189,9 @@ pub fn Goals.is_spare(self, cluster: Cluster, machine: Int) -> Bool {
     and not @ways_back.any(way => way.machine == machine)
 }
 
+// Takes the place of `recover` at a reading when a restart isn't allowed.
+pub fn Goals.put_off_restarts(edit self) { @is_restart_due = true }
+
 // Sends services home, and returns who gives way to whom at this reading. It waits for machines
 // that are on their way up, so that a service isn't started only to be stopped again when one that
 // it needs goes home.
@@ -208,7 +216,8 @@ pub fn Goals.recover(edit self, cluster: Cluster, ledger: Ledger, now: Seconds) 
     must_make_do = is_any_barred
   }
 
-  precedence = Precedence(cluster, ledger, before, @targets, @is_kept_up, now)
+  precedence = Precedence(cluster, ledger, before, @targets, @is_kept_up, @is_restart_due, now)
+  @is_restart_due = false
   if must_make_do {
     @targets = make_do(cluster, ledger, @targets, @is_held_off, precedence, now)
   }

@@ -21,7 +21,7 @@ pub fn make_do(
   // Those that can be at home come first, even before it's known whether their needs have a place.
   for at, service in cluster.services {
     if service.importance == :essential and not is_held_off[at] {
-      draft.aim_if_room(at, service.home)
+      draft.aim_if_room(at, service.home, :take_free)
     }
   }
 
@@ -29,16 +29,15 @@ pub fn make_do(
   for _ in 0..2 {
     for at in wanted {
       draft.take_back_if_blocked(at)
-      service = cluster.services[at]
-      if service.importance != :essential or not draft.has_placed_needs(at) { continue }
-      for machine in [service.home] + service.can_move_to {
-        if draft.targets[at] is none { draft.aim_if_room(at, machine) }
-      }
+      draft.place_if_essential(at, :take_free)
     }
   }
 
+  for at in wanted { draft.place_if_essential(at, :last_resort) }
   for at in wanted {
-    if draft.has_placed_needs(at) { draft.aim_if_room(at, cluster.services[at].home) }
+    is_there = draft.targets[at] == ledger.services[at].active_on()
+    if precedence.gives_way[at] and not is_there { draft.take_back_if_blocked(at) }
+    if draft.has_placed_needs(at) { draft.aim_if_room(at, cluster.services[at].home, :take_free) }
   }
 
   draft.targets
@@ -77,7 +76,11 @@ pub fn replace_lost_places(
         continue
       }
 
-      choices = draft.choices(at, may_be_barred: is_gathered and round == 3)
+      choices = draft.choices(
+        at,
+        if round == 3 { :last_resort } else { :take_free },
+        may_be_barred: is_gathered and round == 3,
+      )
       draft.targets[at] = if is_gathered {
         choices.min_by(machine => draft.added_watts(machine))
       } else {
@@ -97,12 +100,24 @@ type Draft {
   precedence: Precedence?,
 }
 
-// Whether a service asks to keep the room that it has been sent to, or to take some other.
-type Bid = keep | take_free
+// Whether a service asks to keep the room that it has been sent to, or to take some other. As a
+// last resort, it has found none that's free.
+type Bid = keep | take_free | last_resort
 
-fn Draft.aim_if_room(edit self, service: Int, machine: Int) {
+fn Draft.place_if_essential(edit self, at: Int, bid: Bid) {
+  service = @cluster.services[at]
+  if service.importance != :essential or @targets[at] is not none or not @has_placed_needs(at) {
+    return
+  }
+
+  for machine in [service.home] + service.can_move_to {
+    if @targets[at] is none { @aim_if_room(at, machine, bid) }
+  }
+}
+
+fn Draft.aim_if_room(edit self, service: Int, machine: Int, bid: Bid) {
   if @targets[service] != machine
-      and @is_open(service, machine, :take_free)
+      and @is_open(service, machine, bid)
       and (not @ledger.services[service].is_active() or @can_move(service, machine)) {
     @targets[service] = machine
   }
@@ -132,14 +147,14 @@ fn Draft.take_back_if_lost(edit self, service: Int) {
 }
 
 // Returns the machines that a service could go to, in its own order.
-fn Draft.choices(self, at: Int, may_be_barred: Bool) -> List<Int> {
+fn Draft.choices(self, at: Int, bid: Bid, may_be_barred: Bool) -> List<Int> {
   service = @cluster.services[at]
   var machines: List<Int> = [service.home]
   if service.importance == :essential { machines += service.can_move_to }
   machines.filter(
     machine => @ledger.machines[machine] is :on
       and (may_be_barred or not @ledger.bars(@cluster, at, machine, @now))
-      and @spare_memory(at, machine, :take_free) >= @memory_of_movers(machine)
+      and @spare_memory(at, machine, bid) >= @memory_of_movers(machine)
   )
 }
 
@@ -191,7 +206,15 @@ fn Draft.spare_memory(self, service: Int, machine: Int, bid: Bid) -> Int {
 // Says whether a service may count on room that another has been sent to, but isn't in yet.
 fn Draft.outbids(self, service: Int, other: Int, bid: Bid) -> Bool {
   precedence = @precedence else return false
-  bid == :keep and precedence.is_firmer(@cluster, service, other)
+  if bid == :keep and precedence.is_firmer(@cluster, service, other) { return true }
+
+  bidder = @cluster.services[service]
+  if bidder.importance != :essential or not precedence.gives_way[other] { return false }
+
+  // One that's barred from its home has first call, ahead of those that aren't running.
+  bid != :take_free
+    or (not @ledger.services[other].is_active()
+      and @ledger.bars(@cluster, service, bidder.home, @now))
 }
 
 fn Draft.can_move(self, service: Int, machine: Int) -> Bool {

@@ -17,7 +17,12 @@ type Footing =
   | under_way
   | other
 
-pub type Precedence { footings: List<Footing> }
+pub type Precedence {
+  footings: List<Footing>,
+  // Whether each service leaves its target to an essential one, unless it's there already. One that
+  // has had room kept for it, as for another try, only does so at a restart or a release.
+  pub readonly gives_way: List<Bool>,
+}
 
 // Takes the targets as they were at the last reading, and as they are now.
 pub fn Precedence.new(
@@ -26,13 +31,15 @@ pub fn Precedence.new(
   before: [Int?],
   targets: [Int?],
   is_kept_up: [Bool],
+  is_restart: Bool,
   now: Seconds,
 ) -> Precedence {
   is_hung = List.filled_by(cluster.services.size, at => ledger.services[at].is_overdue(now))
-  var footings = List<Footing>()
+  var footings = List<Footing>(), gives_way = List<Bool>()
   for at, is_held_up in cluster.with_users(is_hung) {
     is_newcomer = ledger.services[at].is_active() or targets[at] != before[at]
     has_kept_room = is_kept_up[at] and not is_newcomer
+    gives_way.push(not is_essential(cluster, at) and (is_restart or not has_kept_room))
     footings.push(
       if is_held_up {
         :held_up
@@ -46,7 +53,7 @@ pub fn Precedence.new(
     )
   }
 
-  Precedence { footings }
+  Precedence { footings, gives_way }
 }
 
 pub fn Precedence.hold_up(edit self, service: Int) { @footings[service] = :held_up }
