@@ -73,6 +73,8 @@
 - A service that the census finds where it isn't allowed may run on there, but is never started there.
 - Neither gathering nor making do without a machine moves anything if that would stop a service which
   couldn't start again, as when the census found it out of place or without a need. More machines may stay on.
+- While a guest has yet to leave a machine, a restart starts what isn't essential there only if that leaves room for the
+  essential services. None is kept for one that waits for a hung command, or has to wait for the guest anyway.
 - Services wait for all the machines to boot. If one is overdue, its essential services run elsewhere if
   they can, and go home when it's confirmed. A machine whose power-off isn't confirmed is never powered on.
 - With a machine overdue, room is kept for a service that waits for a hung command, since that may yet be

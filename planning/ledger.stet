@@ -234,7 +234,7 @@ fn Ledger.may_stop(self, cluster: Cluster, placement: Placement, now: Seconds) -
   true
 }
 
-fn Ledger.may_start(self, cluster: Cluster, placement: Placement, now: Seconds) -> Bool {
+pub fn Ledger.may_start(self, cluster: Cluster, placement: Placement, now: Seconds) -> Bool {
   service = cluster.services[placement.service]
   @services[placement.service] is :stopped
     and @machines[placement.machine] is :on

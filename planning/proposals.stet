@@ -2,6 +2,7 @@
 // premature: the ledger drops it, and it's made again at the next step.
 
 import ./cluster { Cluster, Seconds }
+import ./crowding { find_crowders }
 import ./goals { Goals }
 import ./ledger { Action, Ledger, Placement }
 import ./rules { is_no_held_start, is_no_restart, is_up, leaves_time, may_be_on }
@@ -85,11 +86,18 @@ pub fn propose(
     if conditions.may_restart { actions.push(:power_on(machine)) }
   }
 
+  crowders = if conditions.may_restart {
+    find_crowders(cluster, ledger, goals, is_leaving, conditions.now)
+  } else {
+    Set<Int>()
+  }
+
   for at, service in cluster.services {
     machine = goals.targets[at] else continue
     has_time = conditions.seconds_left >= service.start_time + conditions.shutdown_time
     if (conditions.may_restart or (goals.is_kept_up[at] and has_time))
         and not goals.is_held_off[at]
+        and not crowders.has(at)
         and not service.needs.any(need => is_leaving[need]) {
       actions.push(:start(Placement { service: at, machine }))
     }
