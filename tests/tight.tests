@@ -162,3 +162,35 @@ test "at a restart, only a hung guest and essential services keep an essential o
     }
   }
 }
+
+test "after gathering, a displaced service adds no more watts than it has to" (seed: Int) {
+  var rng = random.new(seed)
+  for _ in 0..20 {
+    // Only one service can move, and there's room for it anywhere.
+    var setup = draw_setup(edit rng, 4)
+    mover = rng.below(service_count)
+    for at in 0..service_count {
+      setup.services[at].importance = :essential
+      if at != mover { setup.services[at].can_move_to = [] }
+    }
+
+    for edit host in setup.machines { host.memory = 100 }
+    (setup.policy.ride_through, setup.policy.gather_ahead) = (0, 10_000)
+    setup.daemon_machine = rng.below(4)
+    var daemon = Daemon(setup, :battery)
+    _ = daemon.run_to(60)
+    dead = daemon.place_of(mover) else panic("it's essential")
+    if not daemon.planner.report_machine_down(dead, 0) { continue }
+    if rng.below(2) == 0 { daemon.hold(rng.below(service_count)) }
+    choices = [0, 1, 2, 3].filter(host => daemon.has_place(setup, mover, host, _ => true))
+    _ = daemon.run_to(120)
+
+    taken = daemon.place_of(mover) else continue
+    added_watts = List.filled_by(4, host => {
+      is_shared = [0, 1, 2, 3].any(at => at != mover and daemon.place_of(at) == host)
+      if is_shared or setup.daemon_machine == host { 0 } else { Int(setup.machines[host].watts) }
+    })
+
+    expect choices.all(host => added_watts[taken] <= added_watts[host])
+  }
+}
