@@ -97,6 +97,9 @@
   watts, with ties in that order. It only waits if it failed on that one less than `retry_wait` ago.
 - After a failure, so does any essential one that has to start where it isn't allowed or its room has gone.
   One that's still running when the machine that it was to move to goes down stays where it is.
+- In judging the watts that a machine adds, a service that's held, is stopping for good, or is barred from it and leaves,
+  is no reason for that machine to be on. A displaced service waits for the room of the last two kinds only if
+  that saves watts.
 - Nothing is stopped to make room. Room is kept for a service that waits to be tried again, but not for one that's
   barred, or whose storage has no place. None is kept on the machine that a service has left in a move.
 - At a restart or a release, an essential service that's barred from its home has first call on free room, ahead of any

@@ -167,8 +167,9 @@ pub fn Goals.work_around_failures(
   }
 
   if not @is_unsettled { return }
-  @targets =
-    replace_lost_places(cluster, ledger, @targets, @is_kept_up, @is_gathered, precedence, now)
+  @targets = replace_lost_places(
+    cluster, ledger, @targets, @is_kept_up, @is_held_off, @is_gathered, precedence, now,
+  )
   for at, state in ledger.services {
     is_in_place = state.is_active() and state.machine() == @targets[at]
     if @is_kept_up[at] and (ledger.is_interrupted[at] or not is_in_place) { return }

@@ -2,7 +2,7 @@
 
 import ./cluster { Cluster, Seconds }
 import ./gather { is_in_use, loses_nothing }
-import ./ledger { Ledger }
+import ./ledger { Ledger, Placement }
 import ./precedence { Precedence }
 
 // Returns new targets for steady power, in which essential services have had first call on the
@@ -50,6 +50,7 @@ pub fn replace_lost_places(
   ledger: Ledger,
   targets: [Int?],
   is_kept_up: [Bool],
+  is_held_off: [Bool],
   is_gathered: Bool,
   precedence: Precedence?,
   now: Seconds,
@@ -57,34 +58,55 @@ pub fn replace_lost_places(
   claim result.size == targets.size
   claim every at, target in result { target == targets[at] or is_kept_up.get(at) == true }
 
-  var draft = Draft { cluster, ledger, now, targets, precedence }
+  draft = Draft { cluster, ledger, now, targets, precedence }
+  if not is_gathered { return draft.with_lost_replaced(is_kept_up, none) }
+
+  // Who is leaving a machine for good only shows once all have had their turn.
+  var outlook = Outlook { is_held_off, leavers: [] }
+  trial = draft.with_lost_replaced(is_kept_up, outlook)
+  for at, target in targets {
+    if target is some(machine)
+        and trial[at] != machine
+        and (trial[at] is none or ledger.bars(cluster, at, machine, now)) {
+      outlook.leavers.push(Placement { service: at, machine })
+    }
+  }
+
+  if outlook.leavers.is_empty() { trial } else { draft.with_lost_replaced(is_kept_up, outlook) }
+}
+
+// After gathering, these are no reason for a machine to be on, though they may still have it as
+// their target.
+data Outlook { is_held_off: [Bool], leavers: List<Placement> }
+
+// There's an outlook just if gathering has happened.
+fn Draft.with_lost_replaced(self, is_kept_up: [Bool], outlook: Outlook?) -> List<Int?> {
+  claim result.size == @targets.size
+  claim every at, target in result { target == @targets[at] or is_kept_up.get(at) == true }
+
+  var draft = copy self
 
   // The second round hands out the room that the first took back. The third is for those that
   // aren't essential, or after gathering, to keep a machine on for those that wait out a bar.
   for round in 1..=3 {
-    for at in cluster.start_order {
+    for at in @cluster.start_order {
       if not is_kept_up[at] { continue }
       draft.take_back_if_lost(at)
-      has_turn = round == 3 or cluster.services[at].importance == :essential
+      has_turn = round == 3 or @cluster.services[at].importance == :essential
       if not has_turn or draft.targets[at] is not none or not draft.has_placed_needs(at) {
         continue
       }
 
       // One that only lost its place for want of its storage has it back.
-      if targets[at] is some(machine) and draft.suits(at, machine) {
+      if @targets[at] is some(machine) and draft.suits(at, machine) {
         draft.targets[at] = machine
         continue
       }
 
-      choices = draft.choices(
-        at,
-        if round == 3 { :last_resort } else { :take_free },
-        may_be_barred: is_gathered and round == 3,
-      )
-      draft.targets[at] = if is_gathered {
-        choices.min_by(machine => draft.added_watts(machine))
+      draft.targets[at] = if outlook is some(known) {
+        draft.cheapest_choice(at, known, may_be_barred: round == 3)
       } else {
-        choices.first()
+        draft.choices(at, if round == 3 { :last_resort } else { :take_free }).first()
       }
     }
   }
@@ -147,7 +169,7 @@ fn Draft.take_back_if_lost(edit self, service: Int) {
 }
 
 // Returns the machines that a service could go to, in its own order.
-fn Draft.choices(self, at: Int, bid: Bid, may_be_barred: Bool) -> List<Int> {
+fn Draft.choices(self, at: Int, bid: Bid, may_be_barred: Bool = false) -> List<Int> {
   service = @cluster.services[at]
   var machines: List<Int> = [service.home]
   if service.importance == :essential { machines += service.can_move_to }
@@ -168,6 +190,24 @@ fn Draft.memory_of_movers(self, machine: Int) -> Int {
   }
 
   held
+}
+
+// Returns the machine that adds the least watts. It only waits for a leaver's room to save some.
+fn Draft.cheapest_choice(self, at: Int, outlook: Outlook, may_be_barred: Bool) -> Int? {
+  free_now = @choices(at, :take_free, may_be_barred)
+  if free_now.is_empty() { return none }
+
+  var later = copy self
+  for Placement { service, machine } in outlook.leavers {
+    if later.targets[service] == machine { later.targets[service] = none }
+  }
+
+  choices = later.choices(at, :take_free, may_be_barred)
+  for service, is_held_off in outlook.is_held_off {
+    if is_held_off { later.targets[service] = none }
+  }
+
+  choices.min_by(machine => (later.added_watts(machine), not free_now.has(machine)))
 }
 
 fn Draft.added_watts(self, machine: Int) -> Int {
