@@ -194,3 +194,34 @@ test "after gathering, a displaced service adds no more watts than it has to" (s
     expect choices.all(host => added_watts[taken] <= added_watts[host])
   }
 }
+
+// Each service is found stopped, or on any machine.
+fn draw_census(edit rng: random.Rng, setup: Setup) -> Census {
+  machine_count = setup.machines.size
+  found_at(setup, setup.services.map(_ => if rng.below(2) == 0 {
+    some(rng.below(machine_count))
+  } else {
+    none
+  }))
+}
+
+test "however an outage cuts a restart short, no essential service that was up waits beside room" (
+  seed: Int,
+) {
+  var rng = random.new(seed)
+  for _ in 0..40 {
+    setup = draw_setup(edit rng, 2)
+    census = draw_census(edit rng, setup)
+    var daemon = Daemon(setup, :mains, census)
+    expect daemon.planner.report_machine_down(rng.below(2), 0)
+
+    // The restart begins at 10.
+    _ = daemon.run_to(10 + 5 * rng.below(2))
+    daemon.supply = :battery
+    _ = daemon.run_to(60)
+    for at, place in census.services_running_on {
+      if place is none or not daemon.only_lacks_room(setup, at) { continue }
+      expect not [0, 1].any(host => daemon.has_place(setup, at, host, _ => true))
+    }
+  }
+}
