@@ -28,6 +28,7 @@
     never finishes.
 15. At a restart or a release, a service that isn't essential never takes the only room in which an essential one could
     start.
+16. While a restart isn't allowed, a stopped service that has to wait for one keeps no room from one that could start.
 
 ## Other rules that a user would notice
 - Any service that another needs is treated as storage. When it moves, its users stop and start too.
@@ -110,6 +111,8 @@
 - Other services wait for their home. A service with no place stays stopped, with its users, until it has one.
 - Services go home when a restart is allowed, nothing bars them and there's room. One that's running doesn't set
   off for a machine until its `retry_wait` there is over.
+- A stopped service has to wait for a restart if anything that it needs does, directly or not. If its room was holding
+  up another's move home, and something has failed, that move goes ahead even on battery.
 - When a restart isn't allowed, every start after a failure follows the rules for the second half of a move.
 - A machine that gathering empties stays on until all the services that left it are running at once. It's powered off
   anyway at the first reading when it has been empty for `fallback_time`, or at the final power-offs. It doesn't

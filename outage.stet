@@ -212,7 +212,7 @@ export fn Planner.step(edit self, reading: Reading) -> List<Order> fails BadRead
 
   plan = @plan()
   may_restart = @may_restart(reading)
-  if not may_restart { @goals.put_off_restarts() }
+  if not may_restart { @goals.put_off_restarts(@cluster, @ledger) }
   if plan is some(due) { @goals.follow(@cluster, @ledger, due, @now) }
   precedence = if may_restart { @goals.recover(@cluster, @ledger, @now) } else { none }
   @goals.work_around_failures(@cluster, @ledger, @now, precedence)

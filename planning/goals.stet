@@ -19,7 +19,7 @@ pub type Goals {
   pub readonly is_held_off: List<Bool>,
   pub readonly is_gathered: Bool = false,
   ways_back: List<WayBack> = [],
-  // Something has failed, and what's kept up isn't all up on its target again.
+  // Something has failed or lost its place, and what's kept up isn't all up on its target again.
   is_unsettled: Bool = false,
   // The next sharing out of the room is a restart's or a release's.
   is_restart_due: Bool = true,
@@ -191,7 +191,31 @@ pub fn Goals.is_spare(self, cluster: Cluster, machine: Int) -> Bool {
 }
 
 // Takes the place of `recover` at a reading when a restart isn't allowed.
-pub fn Goals.put_off_restarts(edit self) { @is_restart_due = true }
+pub fn Goals.put_off_restarts(edit self, cluster: Cluster, ledger: Ledger) {
+  claim @only_gave_up(old self)
+
+  @is_restart_due = true
+
+  // Making do may have left a service with no place, for the sake of one that now has to wait.
+  for at, is_kept in @is_kept_up {
+    if is_kept and @targets[at] is none and not @is_gathered { @is_unsettled = true }
+  }
+
+  if @is_unsettled { @drop_waiting(cluster, ledger) }
+}
+
+// A service that has to wait for a restart needs no machine and no room, and nor does one that
+// can't start without it.
+fn Goals.drop_waiting(edit self, cluster: Cluster, ledger: Ledger) {
+  claim @only_gave_up(old self)
+
+  var is_waiting = List.filled(@targets.size, false)
+  for at in cluster.start_order {
+    is_stranded = cluster.services[at].needs.any(need => is_waiting[need])
+    is_waiting[at] = not ledger.services[at].is_active() and (is_stranded or not @is_kept_up[at])
+    if is_waiting[at] { @targets[at] = none }
+  }
+}
 
 // Sends services home, and returns who gives way to whom at this reading. It waits for machines
 // that are on their way up, so that a service isn't started only to be stopped again when one that
