@@ -225,3 +225,22 @@ test "however an outage cuts a restart short, no essential service that was up w
     }
   }
 }
+
+test "however an outage cuts a restart short, gathering leaves no machine on and empty" (
+  seed: Int,
+) {
+  var rng = random.new(seed)
+  for _ in 0..20 {
+    var setup = draw_setup(edit rng, 3)
+    for edit host in setup.machines { host.memory = 100 }
+    (setup.policy.ride_through, setup.policy.gather_ahead) = (u32(5 * rng.below(4)), 10_000)
+    setup.policy.fallback_time = 10_000
+    var daemon = Daemon(setup, :mains, draw_census(edit rng, setup))
+    _ = daemon.run_to(10 + 5 * rng.below(3))
+    daemon.supply = :battery
+    _ = daemon.run_to(100)
+    for host, state in daemon.planner.machines() {
+      expect (state is :on) == daemon.planner.services().has(:running(host))
+    }
+  }
+}
