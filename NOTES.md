@@ -4,6 +4,8 @@
 - May a service that's going home take the room of one that waits to be tried again there? That takes a hung guest. As
   it always has, it does if the other comes first in the order of starts, and the other may then stay down until the hang
   ends. But one that isn't essential never does that to one that is. Otherwise the move waits.
+- Does rule 16 cover the final shutdown? If a move is still unfinished then, the machine that it left stays on until
+  `fallback_time` or the final power-offs, as it always has, though the services may have stopped a little sooner.
 
 ## Rules that must always hold
 1. My storage isn't told to stop, and its machine isn't powered off, until every service that uses
@@ -28,7 +30,8 @@
     never finishes.
 15. At a restart or a release, a service that isn't essential never takes the only room in which an essential one could
     start.
-16. While a restart isn't allowed, a stopped service that has to wait for one keeps no room from one that could start.
+16. While a restart isn't allowed, a stopped service that has to wait for one keeps no room from one that could start,
+    and keeps no machine on after gathering.
 
 ## Other rules that a user would notice
 - Any service that another needs is treated as storage. When it moves, its users stop and start too.
@@ -52,6 +55,8 @@
 - A draw of 0 means unknown, and the full load of the machines that aren't off is used instead.
 - Gathering happens once in an outage, even if something then fails. It only moves services if that lowers the
   machines' rated watts, and moves nothing to where it's barred.
+- Gathering leaves out any service that can't start before the next restart because something that it needs, directly
+  or not, has to wait for that restart. If it's running and doesn't have to stop, it runs on where it is.
 - Gathering doesn't move a service off a machine that stays on. Between placements that draw the same, it
   prefers the one found by emptying the machines one at a time.
 - The second half of a move isn't a restart, and doesn't wait for steady power. It needs time for the start and
@@ -116,7 +121,8 @@
 - When a restart isn't allowed, every start after a failure follows the rules for the second half of a move.
 - A machine that gathering empties stays on until all the services that left it are running at once. It's powered off
   anyway at the first reading when it has been empty for `fallback_time`, or at the final power-offs. It doesn't
-  wait at all if a service is hung there at any reading from the gathering on.
+  wait at all if a service is hung there at any reading from the gathering on. It doesn't wait for one that has to wait
+  for a restart, except during the final shutdown.
 
 ### Holds
 - A hold or a release of an unknown service is refused. One that's repeated is accepted, and changes nothing. Asking

@@ -212,7 +212,11 @@ export fn Planner.step(edit self, reading: Reading) -> List<Order> fails BadRead
 
   plan = @plan()
   may_restart = @may_restart(reading)
-  if not may_restart { @goals.put_off_restarts(@cluster, @ledger) }
+  is_shutting_down = plan is some(due) and due.empty_at - @now <= @timetable.shutdown_time
+  if not may_restart {
+    @goals.put_off_restarts(@cluster, @ledger, is_shutting_down, @now)
+  }
+
   if plan is some(due) { @goals.follow(@cluster, @ledger, due, @now) }
   precedence = if may_restart { @goals.recover(@cluster, @ledger, @now) } else { none }
   @goals.work_around_failures(@cluster, @ledger, @now, precedence)

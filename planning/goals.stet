@@ -5,6 +5,7 @@ import ./gather { gather, is_in_use }
 import ./ledger { Ledger }
 import ./making_do { make_do, replace_lost_places }
 import ./precedence { Precedence }
+import ./proposals { find_leavers }
 import ./rules { adds_users, is_up }
 import ./timetable { Plan }
 import ./way_back { WayBack, open_ways_back }
@@ -92,6 +93,7 @@ pub fn Goals.give_up_held(edit self, cluster: Cluster, ledger: Ledger) {
 
 // Does whatever is due. None of it is undone if the estimate rises, as it does when the load falls.
 pub fn Goals.follow(edit self, cluster: Cluster, ledger: Ledger, plan: Plan, now: Seconds) {
+  proved require ledger.services.size == cluster.services.size
   claim @is_kept_up.size == old @is_kept_up.size
   claim every at, is_kept in @is_kept_up {
     if is_kept { (old @is_kept_up)[at] }
@@ -113,7 +115,7 @@ pub fn Goals.follow(edit self, cluster: Cluster, ledger: Ledger, plan: Plan, now
       if @is_held_off[service] { @give_up(service) }
     }
 
-    @drop_restarts(ledger)
+    _ = @drop_waiting(cluster, ledger, now)
     @work_around_failures(cluster, ledger, now)
     bars = ledger.failures.barred_placements(cluster.policy, now)
     gathered = gather(cluster, @targets, ledger.machines.map(state => state is :on), bars)
@@ -191,7 +193,14 @@ pub fn Goals.is_spare(self, cluster: Cluster, machine: Int) -> Bool {
 }
 
 // Takes the place of `recover` at a reading when a restart isn't allowed.
-pub fn Goals.put_off_restarts(edit self, cluster: Cluster, ledger: Ledger) {
+pub fn Goals.put_off_restarts(
+  edit self,
+  cluster: Cluster,
+  ledger: Ledger,
+  is_shutting_down: Bool,
+  now: Seconds,
+) {
+  proved require ledger.services.size == cluster.services.size
   claim @only_gave_up(old self)
 
   @is_restart_due = true
@@ -201,20 +210,40 @@ pub fn Goals.put_off_restarts(edit self, cluster: Cluster, ledger: Ledger) {
     if is_kept and @targets[at] is none and not @is_gathered { @is_unsettled = true }
   }
 
-  if @is_unsettled { @drop_waiting(cluster, ledger) }
+  if not @is_unsettled and not @is_gathered { return }
+  is_waiting = @drop_waiting(cluster, ledger, now)
+
+  // In the final shutdown, a way back ends with the final power-offs.
+  if is_shutting_down { return }
+  for edit way in @ways_back { way.stop_waiting_for(is_waiting) }
 }
 
 // A service that has to wait for a restart needs no machine and no room, and nor does one that
-// can't start without it.
-fn Goals.drop_waiting(edit self, cluster: Cluster, ledger: Ledger) {
+// can't start without it. If that one is running and doesn't have to stop, it stays where it is.
+// Returns which services wait.
+fn Goals.drop_waiting(edit self, cluster: Cluster, ledger: Ledger, now: Seconds) -> List<Bool> {
+  proved require ledger.services.size == cluster.services.size
   claim @only_gave_up(old self)
 
+  is_leaving = find_leavers(cluster, ledger, self, now)
   var is_waiting = List.filled(@targets.size, false)
   for at in cluster.start_order {
+    state = ledger.services[at]
     is_stranded = cluster.services[at].needs.any(need => is_waiting[need])
-    is_waiting[at] = not ledger.services[at].is_active() and (is_stranded or not @is_kept_up[at])
-    if is_waiting[at] { @targets[at] = none }
+    is_waiting[at] = if state.is_active() {
+      is_stranded and is_leaving[at]
+    } else {
+      is_stranded or not @is_kept_up[at]
+    }
+
+    if is_waiting[at] {
+      @targets[at] = none
+    } else if is_stranded and @targets[at] is not none {
+      @targets[at] = state.active_on()
+    }
   }
+
+  is_waiting
 }
 
 // Sends services home, and returns who gives way to whom at this reading. It waits for machines

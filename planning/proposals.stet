@@ -112,7 +112,7 @@ pub fn propose(
 
 // Says which services have to stop: for good, for a hold, because a need went down, or because they
 // or their needs are moving.
-fn find_leavers(cluster: Cluster, ledger: Ledger, goals: Goals, now: Seconds) -> List<Bool> {
+pub fn find_leavers(cluster: Cluster, ledger: Ledger, goals: Goals, now: Seconds) -> List<Bool> {
   proved require ledger.services.size == cluster.services.size
   claim result.size == ledger.services.size
   claim every at, state in ledger.services {

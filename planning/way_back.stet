@@ -22,8 +22,8 @@ pub fn open_ways_back(ledger: Ledger, before: [Int?], after: [Int?]) -> List<Way
   ways.filter(way => not way.leavers.is_empty())
 }
 
-pub fn WayBack.stop_waiting_for(edit self, is_held_off: [Bool]) {
-  @leavers.retain(service => not is_held_off[service])
+pub fn WayBack.stop_waiting_for(edit self, is_not_coming: [Bool]) {
+  @leavers.retain(service => not is_not_coming[service])
 }
 
 pub fn WayBack.note_if_empty(edit self, ledger: Ledger, now: Seconds) {
