@@ -124,13 +124,6 @@ pub fn Goals.follow(edit self, cluster: Cluster, ledger: Ledger, plan: Plan, now
   }
 }
 
-// What's still waiting for a restart needs no machine and no room. `recover` gives it both again.
-fn Goals.drop_restarts(edit self, ledger: Ledger) {
-  for service, state in ledger.services {
-    if not state.is_active() and not @is_kept_up[service] { @targets[service] = none }
-  }
-}
-
 pub fn Goals.note_what_is_up(edit self, ledger: Ledger) {
   proved require @is_kept_up.size == ledger.services.size
   claim @is_kept_up.size == old @is_kept_up.size
@@ -152,8 +145,12 @@ pub fn Goals.note_failure(edit self, ledger: Ledger) {
   proved require @is_kept_up.size == ledger.services.size
 
   @note_what_is_up(ledger)
-  @drop_restarts(ledger)
   @is_unsettled = true
+
+  // The room is shared out afresh among those that are still waiting for a restart.
+  for service, state in ledger.services {
+    if not state.is_active() and not @is_kept_up[service] { @targets[service] = none }
+  }
 }
 
 pub fn Goals.work_around_failures(
@@ -192,7 +189,8 @@ pub fn Goals.is_spare(self, cluster: Cluster, machine: Int) -> Bool {
     and not @ways_back.any(way => way.machine == machine)
 }
 
-// Takes the place of `recover` at a reading when a restart isn't allowed.
+// Takes the place of `recover` at a reading when a restart isn't allowed. Room is only taken back
+// once there's a use for it, since freeing it could set off a move home on battery.
 pub fn Goals.put_off_restarts(
   edit self,
   cluster: Cluster,

@@ -56,7 +56,7 @@ test "nor is one that's held" {
 test "but one whose storage finds another place is" {
   var setup = trio()
   setup.services[disks].can_move_to = [mini]
-  setup.services.push(service(:essential, nas))
+  setup.services.push(service(:essential, nas))  // So that gathering leaves nas on.
   var daemon = without_nas_from_1100(setup)
   expect daemon.run_to(1900) == [
     (1105, stop(database, tower)),
