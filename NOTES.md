@@ -2,8 +2,8 @@
 
 ## Open questions
 - May a service that's going home take the room of one that waits to be tried again there? That takes a hung guest. As
-  it always has, it does if the other comes first in the order of starts, and the other may then stay down until the hang
-  ends. But one that isn't essential never does that to one that is. Otherwise the move waits.
+  it always has, it does if the other comes first in the order of starts, and the other may then stay down until the
+  hang ends. But one that isn't essential never does that to one that is. Otherwise the move waits.
 - Does rule 16 cover the final shutdown? If a move is still unfinished then, the machine that it left stays on until
   `fallback_time` or the final power-offs, as it always has, though the services may have stopped a little sooner.
 
@@ -80,7 +80,8 @@
 - Neither gathering nor making do without a machine moves anything if that would stop a service which
   couldn't start again, as when the census found it out of place or without a need. More machines may stay on.
 - While a guest has yet to leave a machine, a restart starts what isn't essential there only if that leaves room for the
-  essential services. None is kept for one that waits for a hung command, or has to wait for the guest anyway.
+  essential services. None is kept for one that waits for a hung command, and one that still waits for a stop, its own or
+  its storage's, counts on the guest's room.
 - Services wait for all the machines to boot. If one is overdue, its essential services run elsewhere if
   they can, and go home when it's confirmed. A machine whose power-off isn't confirmed is never powered on.
 - With a machine overdue, room is kept for a service that waits for a hung command, since that may yet be
@@ -103,8 +104,8 @@
   watts, with ties in that order. It only waits if it failed on that one less than `retry_wait` ago.
 - After a failure, so does any essential one that has to start where it isn't allowed or its room has gone.
   One that's still running when the machine that it was to move to goes down stays where it is.
-- In judging the watts that a machine adds, a service that's held, is stopping for good, or is barred from it and leaves,
-  is no reason for that machine to be on. A displaced service waits for the room of the last two kinds only if
+- In judging the watts that a machine adds, a service that's held, is stopping for good, or is barred from it and
+  leaves, is no reason for that machine to be on. A displaced service waits for the room of the last two kinds only if
   that saves watts.
 - Nothing is stopped to make room. Room is kept for a service that waits to be tried again, but not for one that's
   barred, or whose storage has no place. None is kept on the machine that a service has left in a move.

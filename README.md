@@ -11,8 +11,8 @@ Once mains is steady and the battery could do all that again, it brings everythi
 keeps stopped.
 
 If a service crashes or won't start, its users are stopped and it's tried again. If it keeps failing, or its machine
-dies, an essential one goes elsewhere. A machine that gathering empties stays on for a while, so that a failed move can
-go back. [NOTES.md](NOTES.md) has the exact rules.
+dies, an essential one goes elsewhere, and at a restart it has first call on the free room. A machine that gathering
+empties stays on for a while, so that a failed move can go back. [NOTES.md](NOTES.md) has the exact rules.
 
 If the gauge sticks, so that readings on battery give exactly the same charge, the planner counts what has
 been drawn since the first of them, and plans on the rest. A gauge that's wrong but keeps changing is believed,
@@ -170,7 +170,8 @@ and released.
   all that it needs, unless the room is kept for one that waits for a hung command.
 - When a service goes down, all that use it stop, users first, before it starts again.
 - What has failed is tried again, an essential service goes elsewhere, and nothing that has a place stays stopped.
-  Once failures end and the power is back, everything runs at home. Which place it takes is only tested by examples.
+  Once failures end and the power is back, everything runs at home. Which place it takes is only tested by examples,
+  apart from the watts below.
 - With enough `fallback_time`, a move that fails finds a place, unless another failed move has taken its old room.
   How long the emptied machine waits is only tested by examples.
 - A hold stops nothing but the held service and its users. Their room goes to others, and after gathering no machine
@@ -179,6 +180,17 @@ and released.
 - The empty time is, to the second, the one that a plain model works out from the readings.
 - A good setup and census are accepted.
 - The C interface works, up to 30 machines and 600 services (hosts/c/checks.c).
+
+Examples test these too, and so do generated clusters of four services (tests/tight.tests):
+- On steady mains, a move ends where it was going, and the orders come to an end, even if stops hang and a service crashes.
+- At a restart or a release, what isn't essential doesn't take the only room of an essential service that's barred from
+  its home, or that shares its home with a hung guest.
+- After gathering, a displaced service takes the machine that adds the least watts, going by what's left running.
+- If an outage cuts a restart short, what has to wait for the next one keeps no room from an essential service that
+  could start, and no machine on after gathering.
+
+If an essential service or its storage has yet to stop for a move, a restart counts on the guests at its home having
+left by then. If one of those hangs later, a service that isn't essential may already have the rest of the room.
 
 With more than three machines on, or more than twelve services still to run, gathering is a quick search that may
 miss a tight fit, and then more machines stay on. At any size, it never moves a service off a machine that stays
