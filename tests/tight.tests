@@ -63,10 +63,12 @@ test "on steady mains, a move ends where it was going, and the orders end though
 
     // What's told to stop from now on is going home, unless a need has gone down or is moving.
     log = daemon.run_to(300)
-    for index, (_, action) in log {
+    for index, (time, action) in log {
       :stop(left) = action else continue
       if not setup.services[left.service].needs.is_empty() { continue }
-      is_hung_since = log[index..].any(entry => daemon.hanging.has(entry.1))
+
+      // A hang only shows once the stop has had its 10 s.
+      is_hung_since = log.any(entry => entry.0 + 10 >= time and daemon.hanging.has(entry.1))
       expect is_hung_since or daemon.place_of(left.service) == setup.services[left.service].home
       expect is_hung_since or not log[index + 1..].any(entry => entry.1 == :start(left))
     }
