@@ -182,7 +182,8 @@ and released.
 - The C interface works, up to 30 machines and 600 services (hosts/c/checks.c).
 
 Examples test these too, and so do generated clusters of four services (tests/tight.tests):
-- On steady mains, a move ends where it was going, and the orders come to an end, even if stops hang and a service crashes.
+- On steady mains, a move ends where it was going, and the orders come to an end, even if stops hang and a
+  service crashes.
 - At a restart or a release, what isn't essential doesn't take the only room of an essential service that's barred from
   its home, or that shares its home with a hung guest.
 - After gathering, a displaced service takes the machine that adds the least watts, going by what's left running.
