@@ -1,12 +1,5 @@
 # Notes
 
-## Open questions
-- May a service that's going home take the room of one that waits to be tried again there? That takes a hung guest. As
-  it always has, it does if the other comes first in the order of starts, and the other may then stay down until the
-  hang ends. But one that isn't essential never does that to one that is. Otherwise the move waits.
-- Does rule 16 cover the final shutdown? If a move is still unfinished then, the machine that it left stays on until
-  `fallback_time` or the final power-offs, as it always has, though the services may have stopped a little sooner.
-
 ## Rules that must always hold
 1. My storage isn't told to stop, and its machine isn't powered off, until every service that uses
    it has stopped or timed out.
@@ -14,24 +7,21 @@
 3. Nothing restarts until the power has been steady, and the battery could shut the whole cluster
    down again.
 4. No service runs in two places, even if it hangs or a report comes late or twice.
-5. If the estimate holds, every machine is off before the battery is empty, even if services hang. A machine
-   that hangs has been told in time, and doesn't hold up the others.
-6. Once the power is back for good, everything runs at home again, except what a hold keeps stopped.
+5. If the estimate holds, every machine is off before the battery is empty, even if services hang. Failures never
+   delay the final shutdown. A machine that hangs has been told in time, and doesn't hold up the others.
+6. Once failures have ended and the power is back for good, everything runs at home again, except what a hold
+   still keeps stopped.
 7. While the gauge is stuck, the plan never counts on energy that has already been drawn.
 8. With up to three machines on and up to twelve services still to run, gathering never leaves more watts on
    than it has to.
 9. A late or repeated report never touches a later run.
-10. Nothing is started or powered on while it's barred, or where it failed less than `retry_wait` ago.
-11. Failures never delay the final shutdown, and once they end and the power is back, everything runs at home again,
-    except what a hold keeps stopped.
-12. A service is never started while it's held.
-13. Once every hold is released, failures have ended and the power is back for good, everything runs at home again.
-14. On steady mains, once nothing new fails, hangs, is held or is released, the orders come to an end, even if a stop
+10. Nothing is started or powered on while it's held or barred, or where it failed less than `retry_wait` ago.
+11. On steady mains, once nothing new fails, hangs, is held or is released, the orders come to an end, even if a stop
     never finishes.
-15. At a restart or a release, a service that isn't essential never takes the only room in which an essential one could
-    start.
-16. While a restart isn't allowed, a stopped service that has to wait for one keeps no room from one that could start,
-    and keeps no machine on after gathering.
+12. At a restart or a release, a service that isn't essential never takes the only room in which an essential one could
+    start. The exceptions are among README.md's known limits.
+13. While a restart isn't allowed, a stopped service that has to wait for one keeps no room from one that could start,
+    and keeps no machine on after gathering. This doesn't cover the final shutdown.
 
 ## Other rules that a user would notice
 - Any service that another needs is treated as storage. When it moves, its users stop and start too.
@@ -68,6 +58,9 @@
 - A service that's stopped in order to move starts where it was going, unless something has changed meanwhile.
 - When a restart is allowed and a machine has no room for all that are sent to it, one that waits for a hung command
   gives way to one that doesn't. But an essential one doesn't give way to one that isn't essential.
+- Beside a hung guest, a service that's going home takes the room of one that waits to be tried again there, if that
+  one comes first in the order of starts. It may then stay down until the hang ends. Otherwise the move waits. But a
+  service that isn't essential never does that to one that is.
 - A service that hangs on a machine which stays on isn't started again until its stop is confirmed.
 - The daemon runs on a machine that the caller names, or outside the cluster. Its machine stays on until the
   last moment, and is the last to be powered off.
