@@ -103,3 +103,15 @@ test "on battery, essential services leave a dead machine too, but it isn't powe
   var daemon = died_at_200(pair(), :battery, tower)
   expect daemon.run_to(1905) == [(205, start(database, nas)), (210, start(app, nas))]
 }
+
+test "if every machine dies, all are powered on again, and the services start at home" {
+  var daemon = died_at_200(pair(), :mains, tower)
+  expect daemon.planner.report_machine_down(nas, 0)
+  expect daemon.run_to(2000) == [
+    (225, :power_on(tower)),
+    (225, :power_on(nas)),
+    (230, start(database, tower)),
+    (230, start(games, tower)),
+    (235, start(app, tower)),
+  ]
+}

@@ -131,3 +131,20 @@ test "a restart keeps no room for an essential service that has to wait for the 
   expect daemon.run_to(1000)
     == [(120, stop(2, nas)), (120, start(0, nas)), (125, start(2, tower)), (130, start(1, nas))]
 }
+
+test "on a machine that has come back, a barred essential service has first call on free room" {
+  var daemon = Daemon(games_on_nas(), :mains)
+  daemon.bar_database()
+  expect daemon.run_to(300) == []
+  expect daemon.planner.report_machine_down(nas, 0)
+  expect daemon.run_to(2000) == [
+    (325, :power_on(nas)),
+    (330, start(database, nas)),
+    (335, start(app, tower)),
+    (830, stop(app, tower)),
+    (835, stop(database, nas)),
+    (840, start(database, tower)),
+    (840, start(games, nas)),
+    (845, start(app, tower)),
+  ]
+}

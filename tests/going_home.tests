@@ -1,6 +1,6 @@
 // Examples of going home to a machine on which a guest has hung, so that there isn't room for all.
 
-import ../planning/cluster { Setup }
+import ../planning/cluster { Importance, Setup }
 import ../planning/ledger { Census }
 import ../planning/samples { start, stop }
 import ./daemon { Daemon, database, nas, pair, service, tower }
@@ -80,4 +80,32 @@ test "a service isn't stopped for room that one which waits to be tried again wi
 test "a move isn't turned back by a service that couldn't use the room" {
   var daemon = behind_hung_guest(3000, 1000, 2000)
   expect daemon.run_to(2000) == [(205, stop(1, tower)), (210, start(1, nas))]
+}
+
+// Games has hung on nas, web is waiting for room there, and dns has just crashed there.
+test "a service that's going home takes the room of one that waits to be tried again, if it's essential" {
+  (games, dns, web) = (0, 1, 2)
+  importance = each(Importance.essential, Importance.optional)
+  services = [
+    service(:optional, tower),
+    service(:essential, nas, memory: 2000),
+    service(importance, nas, can_move_to: [tower], memory: 2000),
+  ]
+
+  census = Census { machines_on: [true, true], services_running_on: [nas, nas, tower] }
+  var daemon = Daemon(Setup { ..pair(), services }, :mains, census)
+  daemon.hanging = [stop(games, nas)]
+  expect daemon.run_to(0) == []
+  daemon.hold(games)
+  expect daemon.run_to(200) == [(5, stop(games, nas))]
+  daemon.crash(dns)
+  beside_games = daemon.run_to(1000)
+  expect daemon.planner.confirm(daemon.id_of(stop(games, nas)))
+  if importance == :essential {
+    expect beside_games == [(205, stop(web, tower)), (210, start(web, nas))]
+    expect daemon.run_to(2000) == [(1005, start(dns, nas))]
+  } else {
+    expect beside_games == [(225, start(dns, nas))]
+    expect daemon.run_to(2000) == [(1005, stop(web, tower)), (1010, start(web, nas))]
+  }
 }

@@ -119,3 +119,24 @@ test "no room is kept on the way back, so a service that fails first may take an
   _ = daemon.run_to(1100)
   expect daemon.planner.services().map(state => state.active_on()) == [tower, none, tower]
 }
+
+test "a second outage gathers afresh" {
+  var daemon = Daemon(pair(), :battery)
+  _ = daemon.run_to(1195)
+  daemon.supply = :mains
+  _ = daemon.run_to(1340)
+  expect daemon.planner.services() == List.filled(3, :running(tower))
+  expect daemon.run_to(1495) == []
+  daemon.supply = :battery
+  expect daemon.run_to(3525) == [
+    (2210, stop(games, tower)),
+    (2510, stop(app, tower)),
+    (2515, stop(database, tower)),
+    (2520, start(database, nas)),
+    (2525, start(app, nas)),
+    (2530, :power_off(tower)),
+    (3410, stop(app, nas)),
+    (3425, stop(database, nas)),
+    (3430, :power_off(nas)),
+  ]
+}

@@ -1,0 +1,87 @@
+// Examples of the known limits that README.md lists. They record what the library does today, and
+// not what it has to do.
+
+import ../planning/cluster { Setup }
+import ../planning/ledger { Census }
+import ../planning/samples { start, stop }
+import ./daemon { Daemon, app, database, games, nas, pair, service, tower }
+
+// There's no room for the database on nas beside games.
+fn games_on_nas() -> Setup {
+  var setup = pair()
+  setup.services[games] = service(:optional, nas, memory: 3500)
+  setup
+}
+
+// The database has been gathered on nas, and has failed twice on tower since the power came back.
+fn failed_to_go_home() -> Daemon {
+  var setup = games_on_nas()
+  setup.policy.forget_time = 3600
+  var daemon = Daemon(setup, :battery)
+  _ = daemon.run_to(1195)
+  (daemon.supply, daemon.failing) = (:mains, [start(database, tower)])
+  expect daemon.run_to(1500) == [
+    (1320, :power_on(tower)),
+    (1325, stop(app, nas)),
+    (1330, stop(database, nas)),
+    (1335, start(database, tower)),
+    (1335, start(games, nas)),
+    (1360, start(database, tower)),
+  ]
+
+  daemon.failing = []
+  daemon
+}
+
+test "a service that fails to go home has no way back, and stays down until its bar ends" {
+  var daemon = failed_to_go_home()
+  expect daemon.run_to(6000) == [(4965, start(database, tower)), (4970, start(app, tower))]
+}
+
+test "a service that has failed to go home gets its old room back if its new tenant is held" {
+  var daemon = failed_to_go_home()
+  daemon.hold(games)
+  expect daemon.run_to(6000) == [
+    (1505, stop(games, nas)),
+    (1510, start(database, nas)),
+    (1515, start(app, tower)),
+    (4965, stop(app, tower)),
+    (4970, stop(database, nas)),
+    (4975, start(database, tower)),
+    (4980, start(app, tower)),
+  ]
+}
+
+test "a hang on the way home keeps a second service down" {
+  dns = 1
+  var setup = pair()
+  setup.services = [
+    setup.services[database],
+    service(:essential, nas, can_move_to: [tower], memory: 3500),
+  ]
+  census = Census { machines_on: [true, true], services_running_on: [nas, tower] }
+  var daemon = Daemon(setup, :mains, census)
+  daemon.hanging = [stop(database, nas)]
+  expect daemon.run_to(1000) == [(120, stop(database, nas)), (120, stop(dns, tower))]
+  expect daemon.planner.confirm(daemon.id_of(stop(database, nas)))
+  expect daemon.run_to(2000) == [(1005, start(database, tower)), (1005, start(dns, nas))]
+}
+
+test "gathering waits for a held service that hangs in the room that it needs" {
+  var daemon = Daemon(games_on_nas(), :battery)
+  daemon.hanging = [stop(games, nas)]
+  expect daemon.run_to(100) == []
+  daemon.hold(games)
+  expect daemon.run_to(1500) == [(105, stop(games, nas))]
+  expect daemon.planner.confirm(daemon.id_of(stop(games, nas)))
+  expect daemon.run_to(2025) == [
+    (1505, stop(app, tower)),
+    (1510, stop(database, tower)),
+    (1515, start(database, nas)),
+    (1520, start(app, nas)),
+    (1525, :power_off(tower)),
+    (1910, stop(app, nas)),
+    (1925, stop(database, nas)),
+    (1930, :power_off(nas)),
+  ]
+}
