@@ -3,7 +3,7 @@
 
 import ../planning/cluster { Setup }
 import ../planning/ledger { Census }
-import ../planning/samples { start, stop }
+import ../planning/samples { machine, start, stop }
 import ./daemon { Daemon, app, database, games, nas, pair, service, tower }
 
 // There's no room for the database on nas beside games.
@@ -83,5 +83,75 @@ test "gathering waits for a held service that hangs in the room that it needs" {
     (1910, stop(app, nas)),
     (1925, stop(database, nas)),
     (1930, :power_off(nas)),
+  ]
+}
+
+test "a daemon that restarts in mid-move leaves the movers stopped until the power is steady" {
+  var before = Daemon(pair(), :battery)
+  expect before.run_to(1015).last() == (1015, stop(database, tower))
+  places = before.planner.services().map(state => state.machine())
+
+  var daemon =
+    Daemon(pair(), :battery, Census { machines_on: [true, true], services_running_on: places })
+  expect daemon.run_to(500) == []
+  daemon.supply = :mains
+  expect daemon.run_to(2000)
+    == [(625, start(database, tower)), (625, start(games, tower)), (630, start(app, tower))]
+}
+
+test "beside a hung guest, a crashed service stays down while room is kept for its own user" {
+  (storage, user, guest) = (0, 1, 2)
+  services = [
+    service(:essential, nas, memory: 2000),
+    service(:essential, nas, needs: [storage], memory: 2000),
+    service(:optional, tower, memory: 2000),
+  ]
+
+  census = Census { machines_on: [true, true], services_running_on: [nas, none, nas] }
+  var daemon = Daemon(Setup { ..pair(), services }, :mains, census)
+  daemon.hanging = [stop(guest, nas)]
+  expect daemon.run_to(200) == [(120, stop(guest, nas))]
+  daemon.crash(storage)
+  expect daemon.run_to(1000) == []
+  expect daemon.planner.confirm(daemon.id_of(stop(guest, nas)))
+  expect daemon.run_to(2000)
+    == [(1005, start(storage, nas)), (1005, start(guest, tower)), (1010, start(user, nas))]
+}
+
+test "storage that was found without a need is stopped by a hold, even if it's released in time" {
+  disks = 3
+  var setup = pair()
+  setup.services.push(service(:essential, tower))
+  setup.services[database].needs = [disks]
+  census = Census { machines_on: [true, true], services_running_on: [tower, tower, tower, none] }
+  var daemon = Daemon(setup, :battery, census)
+  expect daemon.run_to(10) == []
+  daemon.hold(database)
+  expect daemon.run_to(15) == [(15, stop(app, tower))]
+  daemon.release(database)
+  expect daemon.run_to(700) == [(20, stop(database, tower)), (695, stop(games, tower))]
+}
+
+test "after an untidy census, a dead machine keeps a guest in the only room of essential storage" {
+  // The guest fills nas, and the user fills the guest's home, tower.
+  (storage, user, guest, mini) = (0, 1, 2, 2)
+  services = [
+    service(:essential, nas, memory: 3000),
+    service(:essential, nas, needs: [storage], can_move_to: [tower]),
+    service(:optional, tower, memory: 3000),
+  ]
+
+  machines = [machine(120, 3000), machine(40, 4000), machine(20, 2000)]
+  census = Census { machines_on: [true, true, false], services_running_on: [none, tower, nas] }
+  var daemon = Daemon(Setup { ..pair(), machines, services }, :mains, census)
+  daemon.hanging = [:power_on(mini)]
+  expect daemon.run_to(1000) == [(120, :power_on(mini))]
+  expect daemon.planner.confirm(daemon.id_of(:power_on(mini)))
+  expect daemon.run_to(2000) == [
+    (1005, stop(user, tower)),
+    (1005, stop(guest, nas)),
+    (1010, start(storage, nas)),
+    (1010, start(guest, tower)),
+    (1015, start(user, nas)),
   ]
 }
