@@ -127,6 +127,11 @@ pub fn Cluster.new(setup: Setup) -> Cluster fails BadSetup {
   }
 }
 
+// It says that it's essential, or an essential service needs it, directly or not.
+pub fn Cluster.is_essential(self, service: Int) -> Bool {
+  @services[service].importance == :essential
+}
+
 // Returns what's used of a machine's memory if each service is on the machine that `places` gives.
 pub fn Cluster.used_memory(self, places: [Int?], machine: Int) -> Int {
   var used = 0

@@ -21,7 +21,7 @@ pub fn find_crowders(
   var crowders = Set<Int>()
   for at, service in cluster.services {
     machine = goals.targets[at] else continue
-    if service.importance == :essential
+    if cluster.is_essential(at)
         or service.needs.any(need => is_leaving[need])
         or not ledger.may_start(cluster, Placement { service: at, machine }, now) {
       continue
@@ -50,7 +50,7 @@ fn room_beside_essentials(
   var rooms = cluster.machines.map(machine => Room { now: machine.memory, later: machine.memory })
   for at, state in ledger.services {
     machine = state.machine() else continue
-    is_going = is_leaving[at] or (state is :stopping(_) and not state.is_overdue(now))
+    is_going = is_leaving[at] or (state is :stopping(_) and not state.is_hung(now))
     rooms[machine].now -= cluster.services[at].memory
     if not is_going { rooms[machine].later -= cluster.services[at].memory }
   }
@@ -60,9 +60,7 @@ fn room_beside_essentials(
   for at in cluster.start_order {
     (service, state) = (cluster.services[at], ledger.services[at])
     machine = goals.targets[at] else continue
-    if service.importance != :essential or goals.is_held_off[at] or state.is_overdue(now) {
-      continue
-    }
+    if not cluster.is_essential(at) or goals.is_held_off[at] or state.is_hung(now) { continue }
 
     edit room = rooms[machine]
     if state.is_active() and not is_leaving[at] {

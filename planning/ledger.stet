@@ -45,8 +45,15 @@ pub fn ServiceState.has_stopped_or_timed_out(self, now: Seconds) -> Bool {
   self is :stopped or (self is :stopping(pending) and now > pending.deadline)
 }
 
-pub fn ServiceState.is_overdue(self, now: Seconds) -> Bool {
+// Its start or its stop has timed out, and hasn't been confirmed.
+pub fn ServiceState.is_hung(self, now: Seconds) -> Bool {
   self is :starting(pending) | :stopping(pending) and now > pending.deadline
+}
+
+// Its stop has hung on that machine, so it may keep its memory there for ever. A hung start isn't
+// stuck, since the service can still be told to stop.
+pub fn ServiceState.is_stuck_on(self, machine: Int, now: Seconds) -> Bool {
+  self is :stopping(pending) and pending.machine == machine and @is_hung(now)
 }
 
 // What the daemon finds when it starts.

@@ -20,7 +20,7 @@ pub fn make_do(
 
   // Those that can be at home come first, even before it's known whether their needs have a place.
   for at, service in cluster.services {
-    if service.importance == :essential and not is_held_off[at] {
+    if cluster.is_essential(at) and not is_held_off[at] {
       draft.aim_if_room(at, service.home, :take_free)
     }
   }
@@ -92,7 +92,7 @@ fn Draft.with_lost_replaced(self, is_kept_up: [Bool], outlook: Outlook?) -> List
     for at in @cluster.start_order {
       if not is_kept_up[at] { continue }
       draft.take_back_if_lost(at)
-      has_turn = round == 3 or @cluster.services[at].importance == :essential
+      has_turn = round == 3 or @cluster.is_essential(at)
       if not has_turn or draft.targets[at] is not none or not draft.has_placed_needs(at) {
         continue
       }
@@ -128,7 +128,7 @@ type Bid = keep | take_free | last_resort
 
 fn Draft.place_if_essential(edit self, at: Int, bid: Bid) {
   service = @cluster.services[at]
-  if service.importance != :essential or @targets[at] is not none or not @has_placed_needs(at) {
+  if not @cluster.is_essential(at) or @targets[at] is not none or not @has_placed_needs(at) {
     return
   }
 
@@ -172,7 +172,7 @@ fn Draft.take_back_if_lost(edit self, service: Int) {
 fn Draft.choices(self, at: Int, bid: Bid, may_be_barred: Bool = false) -> List<Int> {
   service = @cluster.services[at]
   var machines: List<Int> = [service.home]
-  if service.importance == :essential { machines += service.can_move_to }
+  if @cluster.is_essential(at) { machines += service.can_move_to }
   machines.filter(
     machine => @ledger.machines[machine] is :on
       and (may_be_barred or not @ledger.bars(@cluster, at, machine, @now))
@@ -234,10 +234,11 @@ fn Draft.is_open(self, service: Int, machine: Int, bid: Bid) -> Bool {
 fn Draft.spare_memory(self, service: Int, machine: Int, bid: Bid) -> Int {
   var needed = 0
   for at, state in @ledger.services {
-    has_hung_there = state.machine() == machine and state.has_stopped_or_timed_out(@now)
     is_meant_for_it =
       @targets[at] == machine and (state.active_on() == machine or not @outbids(service, at, bid))
-    if at == service or is_meant_for_it or has_hung_there { needed += @cluster.services[at].memory }
+    if at == service or is_meant_for_it or state.is_stuck_on(machine, @now) {
+      needed += @cluster.services[at].memory
+    }
   }
 
   @cluster.machines[machine].memory - needed
@@ -248,13 +249,12 @@ fn Draft.outbids(self, service: Int, other: Int, bid: Bid) -> Bool {
   precedence = @precedence else return false
   if bid == :keep and precedence.is_firmer(@cluster, service, other) { return true }
 
-  bidder = @cluster.services[service]
-  if bidder.importance != :essential or not precedence.gives_way[other] { return false }
+  if not @cluster.is_essential(service) or not precedence.gives_way[other] { return false }
 
   // One that's barred from its home has first call, ahead of those that aren't running.
   bid != :take_free
     or (not @ledger.services[other].is_active()
-      and @ledger.bars(@cluster, service, bidder.home, @now))
+      and @ledger.bars(@cluster, service, @cluster.services[service].home, @now))
 }
 
 fn Draft.can_move(self, service: Int, machine: Int) -> Bool {

@@ -34,12 +34,12 @@ pub fn Precedence.new(
   is_restart: Bool,
   now: Seconds,
 ) -> Precedence {
-  is_hung = List.filled_by(cluster.services.size, at => ledger.services[at].is_overdue(now))
+  is_hung = List.filled_by(cluster.services.size, at => ledger.services[at].is_hung(now))
   var footings = List<Footing>(), gives_way = List<Bool>()
   for at, is_held_up in cluster.with_users(is_hung) {
     is_newcomer = ledger.services[at].is_active() or targets[at] != before[at]
     has_kept_room = is_kept_up[at] and not is_newcomer
-    gives_way.push(not is_essential(cluster, at) and (is_restart or not has_kept_room))
+    gives_way.push(not cluster.is_essential(at) and (is_restart or not has_kept_room))
     footings.push(
       if is_held_up {
         :held_up
@@ -60,12 +60,10 @@ pub fn Precedence.hold_up(edit self, service: Int) { @footings[service] = :held_
 
 // Says whether a service keeps its target, though that leaves no room for a rival.
 pub fn Precedence.is_firmer(self, cluster: Cluster, service: Int, rival: Int) -> Bool {
-  if is_essential(cluster, rival) and not is_essential(cluster, service) { return false }
+  if cluster.is_essential(rival) and not cluster.is_essential(service) { return false }
   match @footings[rival] {
     :held_up => @footings[service] != :held_up
     :newcomer => @footings[service] == :under_way
     :under_way | :other => false
   }
 }
-
-fn is_essential(cluster: Cluster, at: Int) -> Bool { cluster.services[at].importance == :essential }

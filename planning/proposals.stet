@@ -150,7 +150,8 @@ fn has_room_for_moves(cluster: Cluster, ledger: Ledger, goals: Goals, now: Secon
   for service, state in ledger.services {
     target = goals.targets[service]
     is_astray = state.machine() != target
-    is_lingering = is_astray and (target is none or state.has_stopped_or_timed_out(now))
+    is_stuck = state.machine() is some(place) and state.is_stuck_on(place, now)
+    is_lingering = is_astray and (target is none or is_stuck)
     left_behind.push(if is_lingering { state.machine() } else { none })
     if is_astray and state.is_active() and target is some(machine) {
       is_destination[machine] = true

@@ -40,12 +40,10 @@ pub fn WayBack.is_over(
   have_arrived =
     @leavers.all(at => ledger.services[at] is :running(machine) and targets[at] == machine)
 
-  // Only the power-off is sure to end a hung service, and it can't start elsewhere until then.
-  has_hung_service = ledger.services.any(
-    state => state.machine() == @machine and state.has_stopped_or_timed_out(now)
-  )
+  // Only the power-off is sure to end a stuck service, and it can't start elsewhere until then.
+  has_stuck_service = ledger.services.any(state => state.is_stuck_on(@machine, now))
 
   have_arrived
-    or has_hung_service
+    or has_stuck_service
     or (@emptied_at is some(time) and Int(now) - time >= cluster.policy.fallback_time)
 }
