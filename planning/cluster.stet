@@ -132,26 +132,15 @@ pub fn Cluster.is_essential(self, service: Int) -> Bool {
   @services[service].importance == :essential
 }
 
-// Returns what's used of a machine's memory if each service is on the machine that `places` gives.
-pub fn Cluster.used_memory(self, places: [Int?], machine: Int) -> Int {
+// Returns what's left of a machine's memory beside the services that count, which may be less than
+// nothing. room.stet says which services count for what.
+pub fn Cluster.room_beside(self, machine: Int, counts: fn(Int) -> Bool) -> Int {
   var used = 0
-  for service, place in places {
-    if place == machine { used += @services[service].memory }
+  for at, service in @services {
+    if counts(at) { used += service.memory }
   }
 
-  used
-}
-
-pub fn Cluster.free_memory(self, places: [Int?], machine: Int) -> Int {
-  @machines[machine].memory - @used_memory(places, machine)
-}
-
-pub fn Cluster.has_room_for(self, places: [Int?]) -> Bool {
-  for machine in 0..@machines.size {
-    if @free_memory(places, machine) < 0 { return false }
-  }
-
-  true
+  @machines[machine].memory - used
 }
 
 // Marks all that use a marked service too, directly or not.

@@ -5,6 +5,7 @@
 
 import ./cluster { Cluster }
 import ./ledger { Placement }
+import ./room { room_as_placed }
 
 // Within these limits, a service that moves has two machines to choose from, so a set of machines
 // can be packed in at most 2^12 ways.
@@ -63,7 +64,7 @@ fn pack_fully(cluster: Cluster, places: [Int?], is_kept: [Bool], bars: [Placemen
   for machine in 0..is_kept.size {
     if is_kept[machine]
         and may_move(cluster, mover, machine, bars)
-        and cluster.services[mover].memory <= cluster.free_memory(places, machine) {
+        and cluster.services[mover].memory <= room_as_placed(cluster, places, machine) {
       moved[mover] = machine
       if pack_fully(cluster, moved, is_kept, bars) is some(packed) { return packed }
     }
@@ -117,7 +118,7 @@ pub spec fn has_same_services(a: [Int?], b: [Int?]) -> Bool {
 // A service stops in order to move, and so do its users. Says whether all of those could start
 // again. One that the census found where it isn't allowed, doesn't fit or lacks a need couldn't.
 pub fn loses_nothing(cluster: Cluster, before: [Int?], after: [Int?]) -> Bool {
-  free = List.filled_by(cluster.machines.size, machine => cluster.free_memory(after, machine))
+  free = List.filled_by(cluster.machines.size, machine => room_as_placed(cluster, after, machine))
   var has_to_stop = List.filled(after.size, false)
   for at in cluster.start_order {
     machine = after[at] else continue
@@ -169,7 +170,7 @@ fn pack(cluster: Cluster, places: [Int?], is_kept: [Bool], bars: [Placement]) ->
   movers.sort_by(mover => (mover.choices.size, -Int(cluster.services[mover.service].memory)))
 
   var packed = copy places
-  var free = List.filled_by(is_kept.size, machine => cluster.free_memory(places, machine))
+  var free = List.filled_by(is_kept.size, machine => room_as_placed(cluster, places, machine))
   for mover in movers {
     memory = cluster.services[mover.service].memory
     machine = try mover.choices.first_where(choice => memory <= free[choice])

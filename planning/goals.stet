@@ -6,6 +6,7 @@ import ./ledger { Ledger }
 import ./making_do { make_do, replace_lost_places }
 import ./precedence { Precedence }
 import ./proposals { find_leavers }
+import ./room { all_fit }
 import ./rules { adds_users, is_up }
 import ./timetable { Plan }
 import ./way_back { WayBack, open_ways_back }
@@ -264,7 +265,7 @@ pub fn Goals.recover(edit self, cluster: Cluster, ledger: Ledger, now: Seconds) 
     }
 
     // Making do moves one service at a time, so it couldn't have two change places.
-    if not is_any_barred or cluster.has_room_for(homes) { @targets = homes }
+    if not is_any_barred or all_fit(cluster, homes) { @targets = homes }
     must_make_do = is_any_barred
   }
 

@@ -248,8 +248,7 @@ pub fn Ledger.may_start(self, cluster: Cluster, placement: Placement, now: Secon
     and service.can_run_on(placement.machine)
     and @may_try(cluster, placement.service, placement.machine, now)
     and service.needs.all(need => @services[need] is :running(_) and not @is_interrupted[need])
-    and service.memory + @used_memory(cluster, placement.machine)
-      <= cluster.machines[placement.machine].memory
+    and service.memory <= @room_on(cluster, placement.machine)
     and not (@is_interrupted[placement.service] and @still_used(cluster, now)[placement.service])
 }
 
@@ -265,15 +264,11 @@ pub fn Ledger.still_used(self, cluster: Cluster, now: Seconds) -> List<Bool> {
   is_used
 }
 
-fn Ledger.used_memory(self, cluster: Cluster, machine: Int) -> Int {
-  claim result == memory_in_use(machine, cluster, @services)
+// Returns what's left of a machine's memory beside all that may be running there.
+pub fn Ledger.room_on(self, cluster: Cluster, machine: Int) -> Int {
+  claim result == cluster.machines[machine].memory - memory_in_use(machine, cluster, @services)
 
-  var used = 0
-  for at, state in @services {
-    if state.machine() == machine { used += cluster.services[at].memory }
-  }
-
-  used
+  cluster.room_beside(machine, at => @services[at].machine() == machine)
 }
 
 // Returns the machine that each service may be running on.

@@ -4,6 +4,7 @@ import ./cluster { Cluster, Seconds }
 import ./gather { is_in_use, loses_nothing }
 import ./ledger { Ledger, Placement }
 import ./precedence { Precedence }
+import ./room { Occupancy, Purpose }
 
 // Returns new targets for steady power, in which essential services have had first call on the
 // machines that are on. Those that are held off get no new ones.
@@ -176,20 +177,8 @@ fn Draft.choices(self, at: Int, bid: Bid, may_be_barred: Bool = false) -> List<I
   machines.filter(
     machine => @ledger.machines[machine] is :on
       and (may_be_barred or not @ledger.bars(@cluster, at, machine, @now))
-      and @spare_memory(at, machine, bid) >= @memory_of_movers(machine)
+      and @has_room(at, machine, :refuge, bid)
   )
-}
-
-// A move can wait for ever on a hung service, so the room that it would free isn't counted on.
-fn Draft.memory_of_movers(self, machine: Int) -> Int {
-  var held = 0
-  for at, state in @ledger.services {
-    if state.active_on() == machine and @targets[at] is some(target) and target != machine {
-      held += @cluster.services[at].memory
-    }
-  }
-
-  held
 }
 
 // Returns the machine that adds the least watts. It only waits for a leaver's room to save some.
@@ -226,22 +215,15 @@ fn Draft.has_placed_needs(self, service: Int) -> Bool {
 fn Draft.is_open(self, service: Int, machine: Int, bid: Bid) -> Bool {
   @ledger.machines[machine] is :on
     and not @ledger.bars(@cluster, service, machine, @now)
-    and @spare_memory(service, machine, bid) >= 0
+    and @has_room(service, machine, :target, bid)
 }
 
-// Returns what's left with a service beside those that are meant for the machine, or have hung on
-// it. Those that it outbids don't count.
-fn Draft.spare_memory(self, service: Int, machine: Int, bid: Bid) -> Int {
-  var needed = 0
-  for at, state in @ledger.services {
-    is_meant_for_it =
-      @targets[at] == machine and (state.active_on() == machine or not @outbids(service, at, bid))
-    if at == service or is_meant_for_it or state.is_stuck_on(machine, @now) {
-      needed += @cluster.services[at].memory
-    }
-  }
-
-  @cluster.machines[machine].memory - needed
+fn Draft.has_room(self, service: Int, machine: Int, purpose: Purpose, bid: Bid) -> Bool {
+  Occupancy { cluster: @cluster, ledger: @ledger, targets: @targets, now: @now }.has_room_for(
+    Placement { service, machine },
+    purpose,
+    rival => @outbids(service, rival, bid),
+  )
 }
 
 // Says whether a service may count on room that another has been sent to, but isn't in yet.

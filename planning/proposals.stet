@@ -5,6 +5,7 @@ import ./cluster { Cluster, Seconds }
 import ./crowding { find_crowders }
 import ./goals { Goals }
 import ./ledger { Action, Ledger, Placement }
+import ./room { Occupancy }
 import ./rules { is_no_held_start, is_no_restart, is_up, leaves_time, may_be_on }
 
 // What the power supply calls for, and allows.
@@ -121,7 +122,7 @@ pub fn find_leavers(cluster: Cluster, ledger: Ledger, goals: Goals, now: Seconds
     }
   }
 
-  may_move = has_room_for_moves(cluster, ledger, goals, now)
+  may_move = Occupancy { cluster, ledger, targets: goals.targets, now }.has_room_for_moves()
   var is_leaving = List.filled(cluster.services.size, false)
   for service in cluster.start_order {
     state = ledger.services[service]
@@ -140,28 +141,4 @@ pub fn find_leavers(cluster: Cluster, ledger: Ledger, goals: Goals, now: Seconds
   }
 
   is_leaving
-}
-
-// A service that's being shed may hang and keep its memory. So moves wait until the room is really
-// free, or an essential service could be stopped with nowhere to start. They wait together, since
-// a service that moves takes its users down with it.
-fn has_room_for_moves(cluster: Cluster, ledger: Ledger, goals: Goals, now: Seconds) -> Bool {
-  var left_behind = List<Int?>(), is_destination = List.filled(cluster.machines.size, false)
-  for service, state in ledger.services {
-    target = goals.targets[service]
-    is_astray = state.machine() != target
-    is_stuck = state.machine() is some(place) and state.is_stuck_on(place, now)
-    is_lingering = is_astray and (target is none or is_stuck)
-    left_behind.push(if is_lingering { state.machine() } else { none })
-    if is_astray and state.is_active() and target is some(machine) {
-      is_destination[machine] = true
-    }
-  }
-
-  for machine in 0..cluster.machines.size {
-    needed = cluster.used_memory(goals.targets, machine) + cluster.used_memory(left_behind, machine)
-    if is_destination[machine] and needed > cluster.machines[machine].memory { return false }
-  }
-
-  true
 }
