@@ -218,7 +218,7 @@ export fn Planner.step(edit self, reading: Reading) -> List<Order> fails BadRead
   }
 
   if plan is some(due) { @goals.follow(@cluster, @ledger, due, @now) }
-  precedence = if may_restart { @goals.recover(@cluster, @ledger, @now) } else { none }
+  precedence = if may_restart { @goals.recover(@cluster, @ledger, @now) } else { :first_come }
   @goals.work_around_failures(@cluster, @ledger, @now, precedence)
   @goals.close_ways_back(@cluster, @ledger, @now)
   @goals.note_what_is_up(@ledger)

@@ -4,9 +4,9 @@ import ./cluster { Cluster, Seconds }
 import ./gather { gather, is_in_use }
 import ./ledger { Ledger }
 import ./making_do { make_do, replace_lost_places }
-import ./precedence { Precedence }
+import ./precedence { Occasion, Precedence, rank_services }
 import ./proposals { find_leavers }
-import ./room { all_fit }
+import ./room { Occupancy, all_fit }
 import ./rules { adds_users, is_up }
 import ./timetable { Plan }
 import ./way_back { WayBack, open_ways_back }
@@ -117,7 +117,7 @@ pub fn Goals.follow(edit self, cluster: Cluster, ledger: Ledger, plan: Plan, now
     }
 
     _ = @drop_waiting(cluster, ledger, now)
-    @work_around_failures(cluster, ledger, now)
+    @work_around_failures(cluster, ledger, now, :first_come)
     bars = ledger.failures.barred_placements(cluster.policy, now)
     gathered = gather(cluster, @targets, ledger.machines.map(state => state is :on), bars)
     @ways_back = open_ways_back(ledger, @targets, gathered)
@@ -159,7 +159,7 @@ pub fn Goals.work_around_failures(
   cluster: Cluster,
   ledger: Ledger,
   now: Seconds,
-  precedence: Precedence? = none,
+  precedence: Precedence,
 ) {
   claim @is_kept_up == old @is_kept_up
   claim every at in 0..@is_kept_up.size {
@@ -248,18 +248,18 @@ fn Goals.drop_waiting(edit self, cluster: Cluster, ledger: Ledger, now: Seconds)
 // Sends services home, and returns who gives way to whom at this reading. It waits for machines
 // that are on their way up, so that a service isn't started only to be stopped again when one that
 // it needs goes home.
-pub fn Goals.recover(edit self, cluster: Cluster, ledger: Ledger, now: Seconds) -> Precedence? {
+pub fn Goals.recover(edit self, cluster: Cluster, ledger: Ledger, now: Seconds) -> Precedence {
   (@is_gathered, @ways_back) = (false, [])
-  if not ledger.all_are_on_or_overdue(now) { return none }
+  if not ledger.all_are_on_or_overdue(now) { return :first_come }
 
   before = copy @targets
   var must_make_do = true
   if ledger.machines.all(state => state is :on) {
     var homes = cluster.services.map(service => some(service.home)), is_any_barred = false
-    for at, service in cluster.services {
+    for at in 0..homes.size {
       if @is_held_off[at] {
         homes[at] = @targets[at]
-      } else if ledger.bars(cluster, at, service.home, now) {
+      } else if ledger.bars_from_home(cluster, at, now) {
         (homes[at], is_any_barred) = (@targets[at], true)
       }
     }
@@ -269,7 +269,9 @@ pub fn Goals.recover(edit self, cluster: Cluster, ledger: Ledger, now: Seconds) 
     must_make_do = is_any_barred
   }
 
-  precedence = Precedence(cluster, ledger, before, @targets, @is_kept_up, @is_restart_due, now)
+  occasion: Occasion = if @is_restart_due { :restart_or_release } else { :routine }
+  occupancy = Occupancy { cluster, ledger, targets: @targets, now }
+  precedence = rank_services(occupancy, before, @is_kept_up, occasion)
   @is_restart_due = false
   if must_make_do {
     @targets = make_do(cluster, ledger, @targets, @is_held_off, precedence, now)

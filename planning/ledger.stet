@@ -433,6 +433,10 @@ pub fn Ledger.bars(self, cluster: Cluster, service: Int, machine: Int, now: Seco
   @failures.bars(:service(Placement { service, machine }), cluster.policy, now)
 }
 
+pub fn Ledger.bars_from_home(self, cluster: Cluster, service: Int, now: Seconds) -> Bool {
+  @bars(cluster, service, cluster.services[service].home, now)
+}
+
 pub fn Ledger.may_try(self, cluster: Cluster, service: Int, machine: Int, now: Seconds) -> Bool {
   @failures.may_try(:service(Placement { service, machine }), cluster.policy, now)
 }

@@ -3,7 +3,7 @@
 import ./cluster { Cluster, Seconds }
 import ./gather { is_in_use, loses_nothing }
 import ./ledger { Ledger, Placement }
-import ./precedence { Precedence }
+import ./precedence { Bid, Precedence }
 import ./room { Occupancy, Purpose }
 
 // Returns new targets for steady power, in which essential services have had first call on the
@@ -37,7 +37,7 @@ pub fn make_do(
   for at in wanted { draft.place_if_essential(at, :last_resort) }
   for at in wanted {
     is_there = draft.targets[at] == ledger.services[at].active_on()
-    if precedence.gives_way[at] and not is_there { draft.take_back_if_blocked(at) }
+    if precedence.gives_way(at) and not is_there { draft.take_back_if_blocked(at) }
     if draft.has_placed_needs(at) { draft.aim_if_room(at, cluster.services[at].home, :take_free) }
   }
 
@@ -53,7 +53,7 @@ pub fn replace_lost_places(
   is_kept_up: [Bool],
   is_held_off: [Bool],
   is_gathered: Bool,
-  precedence: Precedence?,
+  precedence: Precedence,
   now: Seconds,
 ) -> List<Int?> {
   claim result.size == targets.size
@@ -120,12 +120,8 @@ type Draft {
   ledger: read Ledger,
   now: Seconds,
   targets: List<Int?>,
-  precedence: Precedence?,
+  precedence: Precedence,
 }
-
-// Whether a service asks to keep the room that it has been sent to, or to take some other. As a
-// last resort, it has found none that's free.
-type Bid = keep | take_free | last_resort
 
 fn Draft.place_if_essential(edit self, at: Int, bid: Bid) {
   service = @cluster.services[at]
@@ -162,7 +158,7 @@ fn Draft.take_back_if_lost(edit self, service: Int) {
     if @ledger.machines[machine] is not :on {
       @targets[service] = place
     } else if machine != place and not @is_open(service, machine, :keep) {
-      if edit @precedence is some(precedence) { precedence.hold_up(service) }
+      @precedence.hold_up(service)
     }
   } else if not @has_placed_needs(service) or not @suits(service, machine) {
     @targets[service] = none
@@ -222,21 +218,8 @@ fn Draft.has_room(self, service: Int, machine: Int, purpose: Purpose, bid: Bid) 
   Occupancy { cluster: @cluster, ledger: @ledger, targets: @targets, now: @now }.has_room_for(
     Placement { service, machine },
     purpose,
-    rival => @outbids(service, rival, bid),
+    rival => @precedence.outbids(service, rival, bid),
   )
-}
-
-// Says whether a service may count on room that another has been sent to, but isn't in yet.
-fn Draft.outbids(self, service: Int, other: Int, bid: Bid) -> Bool {
-  precedence = @precedence else return false
-  if bid == :keep and precedence.is_firmer(@cluster, service, other) { return true }
-
-  if not @cluster.is_essential(service) or not precedence.gives_way[other] { return false }
-
-  // One that's barred from its home has first call, ahead of those that aren't running.
-  bid != :take_free
-    or (not @ledger.services[other].is_active()
-      and @ledger.bars(@cluster, service, @cluster.services[service].home, @now))
 }
 
 fn Draft.can_move(self, service: Int, machine: Int) -> Bool {

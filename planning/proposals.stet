@@ -2,9 +2,9 @@
 // premature: the ledger drops it, and it's made again at the next step.
 
 import ./cluster { Cluster, Seconds }
-import ./crowding { find_crowders }
 import ./goals { Goals }
 import ./ledger { Action, Ledger, Placement }
+import ./precedence { find_crowders }
 import ./room { Occupancy }
 import ./rules { is_no_held_start, is_no_restart, is_up, leaves_time, may_be_on }
 
@@ -88,7 +88,8 @@ pub fn propose(
   }
 
   crowders = if conditions.may_restart {
-    find_crowders(cluster, ledger, goals, is_leaving, conditions.now)
+    occupancy = Occupancy { cluster, ledger, targets: goals.targets, now: conditions.now }
+    find_crowders(occupancy, is_leaving, goals.is_held_off)
   } else {
     Set<Int>()
   }
