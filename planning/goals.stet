@@ -1,11 +1,13 @@
 // Decides where each service should be.
 
 import ./cluster { Cluster, Seconds }
+import ./draft { Draft }
 import ./gather { gather, is_in_use }
 import ./ledger { Ledger }
-import ./making_do { make_do, replace_lost_places }
+import ./making_do { make_do }
 import ./precedence { Occasion, Precedence, rank_services }
 import ./proposals { find_leavers }
+import ./refuges { find_cheapest_refuges, find_first_refuges }
 import ./room { Occupancy, all_fit }
 import ./rules { adds_users, is_up }
 import ./timetable { Plan }
@@ -167,9 +169,13 @@ pub fn Goals.work_around_failures(
   }
 
   if not @is_unsettled { return }
-  @targets = replace_lost_places(
-    cluster, ledger, @targets, @is_kept_up, @is_held_off, @is_gathered, precedence, now,
-  )
+  draft = Draft { cluster, ledger, targets: @targets, precedence, now }
+  @targets = if @is_gathered {
+    find_cheapest_refuges(draft, @is_kept_up, @is_held_off)
+  } else {
+    find_first_refuges(draft, @is_kept_up)
+  }
+
   for at, state in ledger.services {
     is_in_place = state.is_active() and state.machine() == @targets[at]
     if @is_kept_up[at] and (ledger.is_interrupted[at] or not is_in_place) { return }
@@ -274,7 +280,7 @@ pub fn Goals.recover(edit self, cluster: Cluster, ledger: Ledger, now: Seconds) 
   precedence = rank_services(occupancy, before, @is_kept_up, occasion)
   @is_restart_due = false
   if must_make_do {
-    @targets = make_do(cluster, ledger, @targets, @is_held_off, precedence, now)
+    @targets = make_do(Draft { cluster, ledger, targets: @targets, precedence, now }, @is_held_off)
   }
 
   precedence

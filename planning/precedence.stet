@@ -50,7 +50,7 @@ type Footing =
   // failure, or for its turn in a restart.
   | waiting
 
-type Verdict = wins | wins_if_firmer | loses
+type Verdict = wins | if_firmer | loses
 
 table verdict(bid: Bid, bidder: Rank, rival: Rank) -> Verdict {
   // One that's barred from its home has first call, ahead of those that aren't up.
@@ -59,7 +59,7 @@ table verdict(bid: Bid, bidder: Rank, rival: Rank) -> Verdict {
   _            | :barred_from_home or :essential | :up or :stopped                 => :wins
   :last_resort | _                               | _                               => :loses
   :keep        | :reserved or :up or :stopped    | :barred_from_home or :essential => :loses
-  :keep        | _                               | _                               => :wins_if_firmer
+  :keep        | _                               | _                               => :if_firmer
 }
 
 // Services are sent home afresh at each reading, and lose that place again if it has no room. If
@@ -114,7 +114,7 @@ pub fn Precedence.outbids(self, service: Int, rival: Int, bid: Bid) -> Bool {
   :ranked(standings) = self else return false
   match verdict(bid, standings[service].rank, standings[rival].rank) {
     :wins => true
-    :wins_if_firmer => is_firmer(standings[service].footing, standings[rival].footing)
+    :if_firmer => is_firmer(standings[service].footing, standings[rival].footing)
     :loses => false
   }
 }
