@@ -3,10 +3,10 @@
 import ./cluster { Cluster, Seconds }
 import ./draft { Draft }
 import ./gather { gather, is_in_use }
+import ./leavers { find_waiting, needs_restart }
 import ./ledger { Ledger }
 import ./making_do { make_do }
 import ./precedence { Occasion, Precedence, rank_services }
-import ./proposals { find_leavers }
 import ./refuges { find_cheapest_refuges, find_first_refuges }
 import ./room { Occupancy, all_fit }
 import ./rules { adds_users, is_up }
@@ -47,6 +47,10 @@ spec fn Goals.only_gave_up(self, before: Goals) -> Bool {
   @is_kept_up.size == before.is_kept_up.size and every at, is_kept in @is_kept_up {
     (if is_kept { before.is_kept_up[at] }) and if before.is_given_up(at) { @is_given_up(at) }
   }
+}
+
+pub fn Goals.occupancy(self, cluster: Cluster, ledger: Ledger, now: Seconds) -> Occupancy {
+  Occupancy { cluster, ledger, targets: @targets, now }
 }
 
 // Makes a service wait for a restart.
@@ -118,7 +122,8 @@ pub fn Goals.follow(edit self, cluster: Cluster, ledger: Ledger, plan: Plan, now
       if @is_held_off[service] { @give_up(service) }
     }
 
-    _ = @drop_waiting(cluster, ledger, now)
+    is_waiting = find_waiting(@occupancy(cluster, ledger, now), @is_kept_up, @is_held_off)
+    @drop_waiting(cluster, ledger, is_waiting)
     @work_around_failures(cluster, ledger, now, :first_come)
     bars = ledger.failures.barred_placements(cluster.policy, now)
     gathered = gather(cluster, @targets, ledger.machines.map(state => state is :on), bars)
@@ -150,9 +155,10 @@ pub fn Goals.note_failure(edit self, ledger: Ledger) {
   @note_what_is_up(ledger)
   @is_unsettled = true
 
-  // The room is shared out afresh among those that are still waiting for a restart.
+  // The room is shared out afresh among those that need a restart. Their users keep theirs, since
+  // the next reading may allow one.
   for service, state in ledger.services {
-    if not state.is_active() and not @is_kept_up[service] { @targets[service] = none }
+    if needs_restart(state, @is_kept_up[service]) { @targets[service] = none }
   }
 }
 
@@ -216,39 +222,26 @@ pub fn Goals.put_off_restarts(
   }
 
   if not @is_unsettled and not @is_gathered { return }
-  is_waiting = @drop_waiting(cluster, ledger, now)
+  is_waiting = find_waiting(@occupancy(cluster, ledger, now), @is_kept_up, @is_held_off)
+  @drop_waiting(cluster, ledger, is_waiting)
 
   // In the final shutdown, a way back ends with the final power-offs.
   if is_shutting_down { return }
   for edit way in @ways_back { way.stop_waiting_for(is_waiting) }
 }
 
-// A service that has to wait for a restart needs no machine and no room, and nor does one that
-// can't start without it. If that one is running and doesn't have to stop, it stays where it is.
-// Returns which services wait.
-fn Goals.drop_waiting(edit self, cluster: Cluster, ledger: Ledger, now: Seconds) -> List<Bool> {
-  proved require ledger.services.size == cluster.services.size
+// A service that has to wait for a restart needs no machine and no room. A user of one that's up
+// stays where it is, since it couldn't start again.
+fn Goals.drop_waiting(edit self, cluster: Cluster, ledger: Ledger, is_waiting: [Bool]) {
   claim @only_gave_up(old self)
 
-  is_leaving = find_leavers(cluster, ledger, self, now)
-  var is_waiting = List.filled(@targets.size, false)
-  for at in cluster.start_order {
-    state = ledger.services[at]
-    is_stranded = cluster.services[at].needs.any(need => is_waiting[need])
-    is_waiting[at] = if state.is_active() {
-      is_stranded and is_leaving[at]
-    } else {
-      is_stranded or not @is_kept_up[at]
-    }
-
+  for at, service in cluster.services {
     if is_waiting[at] {
       @targets[at] = none
-    } else if is_stranded and @targets[at] is not none {
-      @targets[at] = state.active_on()
+    } else if @targets[at] is not none and service.needs.any(need => is_waiting[need]) {
+      @targets[at] = ledger.services[at].active_on()
     }
   }
-
-  is_waiting
 }
 
 // Sends services home, and returns who gives way to whom at this reading. It waits for machines
@@ -276,8 +269,7 @@ pub fn Goals.recover(edit self, cluster: Cluster, ledger: Ledger, now: Seconds) 
   }
 
   occasion: Occasion = if @is_restart_due { :restart_or_release } else { :routine }
-  occupancy = Occupancy { cluster, ledger, targets: @targets, now }
-  precedence = rank_services(occupancy, before, @is_kept_up, occasion)
+  precedence = rank_services(@occupancy(cluster, ledger, now), before, @is_kept_up, occasion)
   @is_restart_due = false
   if must_make_do {
     @targets = make_do(Draft { cluster, ledger, targets: @targets, precedence, now }, @is_held_off)

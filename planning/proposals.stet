@@ -3,9 +3,9 @@
 
 import ./cluster { Cluster, Seconds }
 import ./goals { Goals }
+import ./leavers { find_leavers }
 import ./ledger { Action, Ledger, Placement }
 import ./precedence { find_crowders }
-import ./room { Occupancy }
 import ./rules { is_no_held_start, is_no_restart, is_up, leaves_time, may_be_on }
 
 // What the power supply calls for, and allows.
@@ -64,7 +64,8 @@ pub fn propose(
     }
   }
 
-  is_leaving = find_leavers(cluster, ledger, goals, conditions.now)
+  occupancy = goals.occupancy(cluster, ledger, conditions.now)
+  is_leaving = find_leavers(occupancy, goals.is_held_off)
   is_used = ledger.still_used(cluster, conditions.now)
   var actions = List<Action>()
   for service, state in ledger.services {
@@ -88,7 +89,6 @@ pub fn propose(
   }
 
   crowders = if conditions.may_restart {
-    occupancy = Occupancy { cluster, ledger, targets: goals.targets, now: conditions.now }
     find_crowders(occupancy, is_leaving, goals.is_held_off)
   } else {
     Set<Int>()
@@ -110,36 +110,4 @@ pub fn propose(
   }
 
   actions
-}
-
-// Says which services have to stop: for good, for a hold, because a need went down, or because they
-// or their needs are moving.
-pub fn find_leavers(cluster: Cluster, ledger: Ledger, goals: Goals, now: Seconds) -> List<Bool> {
-  proved require ledger.services.size == cluster.services.size
-  claim result.size == ledger.services.size
-  claim every at, state in ledger.services {
-    if is_up(state) and (goals.targets.get(at) is some(none) or goals.is_held_off.get(at) == true) {
-      result[at]
-    }
-  }
-
-  may_move = Occupancy { cluster, ledger, targets: goals.targets, now }.has_room_for_moves()
-  var is_leaving = List.filled(cluster.services.size, false)
-  for service in cluster.start_order {
-    state = ledger.services[service]
-    target = goals.targets[service]
-    is_moving = may_move
-      and target is some(machine)
-      and state.machine() != machine
-      and ledger.may_try(cluster, service, machine, now)
-
-    is_leaving[service] = state.is_active()
-      and (target is none
-        or goals.is_held_off[service]
-        or ledger.is_interrupted[service]
-        or is_moving
-        or cluster.services[service].needs.any(need => is_leaving[need]))
-  }
-
-  is_leaving
 }
