@@ -11,7 +11,7 @@ import ./refuges { find_cheapest_refuges, find_first_refuges }
 import ./room { Occupancy, all_fit }
 import ./rules { adds_users, is_up }
 import ./timetable { Plan }
-import ./way_back { WayBack, open_ways_back }
+import ./way_back { WaysBack, open_ways_back }
 
 pub type Goals {
   // The machine that each service should run on, or none if it should be stopped.
@@ -21,13 +21,18 @@ pub type Goals {
   pub readonly is_kept_up: List<Bool>,
   // Whether each service was held at the last reading, or uses one that was.
   pub readonly is_held_off: List<Bool>,
-  pub readonly is_gathered: Bool = false,
-  ways_back: List<WayBack> = [],
+  phase: Phase = :awaiting_restart,
   // Something has failed or lost its place, and what's kept up isn't all up on its target again.
   is_unsettled: Bool = false,
-  // The next sharing out of the room is a restart's or a release's.
-  is_restart_due: Bool = true,
 }
+
+type Phase =
+  // The room has yet to be shared out for a restart or a release.
+  | awaiting_restart
+  // Gathering has happened in this outage, and a restart hasn't been allowed since.
+  | gathered(WaysBack)
+  // The room has been shared out. A restart has been allowed ever since, and nothing was released.
+  | restarted
 
 pub fn Goals.new(ledger: Ledger) -> Goals {
   Goals {
@@ -53,6 +58,12 @@ pub fn Goals.occupancy(self, cluster: Cluster, ledger: Ledger, now: Seconds) -> 
   Occupancy { cluster, ledger, targets: @targets, now }
 }
 
+fn Goals.is_gathered(self) -> Bool { @phase is :gathered(_) }
+
+fn Goals.await_restart(edit self) {
+  if @phase is :restarted { @phase = :awaiting_restart }
+}
+
 // Makes a service wait for a restart.
 fn Goals.give_up(edit self, service: Int) {
   (@targets[service], @is_kept_up[service]) = (none, false)
@@ -65,11 +76,11 @@ pub fn Goals.heed_holds(edit self, cluster: Cluster, ledger: Ledger, is_held: [B
   claim @only_gave_up(old self)
 
   for at, was_held_off in replace(edit @is_held_off, cluster.with_users(is_held)) {
-    if was_held_off and not @is_held_off[at] { @is_restart_due = true }
+    if was_held_off and not @is_held_off[at] { @await_restart() }
   }
 
   @give_up_held(cluster, ledger)
-  for edit way in @ways_back { way.stop_waiting_for(@is_held_off) }
+  if edit @phase is :gathered(ways_back) { ways_back.stop_waiting_for(@is_held_off) }
 }
 
 // A service that only the hold would stop keeps its target until it's told to, so that it can run
@@ -116,8 +127,8 @@ pub fn Goals.follow(edit self, cluster: Cluster, ledger: Ledger, plan: Plan, now
 
   // This goes ahead even if there's no time to start the services again. Calling it off would let
   // a falling estimate postpone their stops.
-  if now >= plan.gather_at and not @is_gathered {
-    @is_gathered = true
+  if now >= plan.gather_at and not @is_gathered() {
+    @phase = :gathered(WaysBack())
     for service in 0..@targets.size {
       if @is_held_off[service] { @give_up(service) }
     }
@@ -127,7 +138,7 @@ pub fn Goals.follow(edit self, cluster: Cluster, ledger: Ledger, plan: Plan, now
     @work_around_failures(cluster, ledger, now, :first_come)
     bars = ledger.failures.barred_placements(cluster.policy, now)
     gathered = gather(cluster, @targets, ledger.machines.map(state => state is :on), bars)
-    @ways_back = open_ways_back(ledger, @targets, gathered)
+    @phase = :gathered(open_ways_back(ledger, @targets, gathered))
     @targets = gathered
   }
 }
@@ -176,7 +187,7 @@ pub fn Goals.work_around_failures(
 
   if not @is_unsettled { return }
   draft = Draft { cluster, ledger, targets: @targets, precedence, now }
-  @targets = if @is_gathered {
+  @targets = if @is_gathered() {
     find_cheapest_refuges(draft, @is_kept_up, @is_held_off)
   } else {
     find_first_refuges(draft, @is_kept_up)
@@ -191,15 +202,16 @@ pub fn Goals.work_around_failures(
 }
 
 pub fn Goals.close_ways_back(edit self, cluster: Cluster, ledger: Ledger, now: Seconds) {
-  for edit way in @ways_back { way.note_if_empty(ledger, now) }
-  @ways_back = @ways_back.filter(way => not way.is_over(cluster, ledger, @targets, now))
+  if edit @phase is :gathered(ways_back) {
+    ways_back.close_finished(Occupancy { cluster, ledger, targets: @targets, now })
+  }
 }
 
 // Gathering has left the machine with nothing to run, and nothing to wait for.
 pub fn Goals.is_spare(self, cluster: Cluster, machine: Int) -> Bool {
-  @is_gathered
+  @phase is :gathered(ways_back)
     and not is_in_use(cluster, @targets, machine)
-    and not @ways_back.any(way => way.machine == machine)
+    and not ways_back.lead_to(machine)
 }
 
 // Takes the place of `recover` at a reading when a restart isn't allowed. Room is only taken back
@@ -214,20 +226,20 @@ pub fn Goals.put_off_restarts(
   proved require ledger.services.size == cluster.services.size
   claim @only_gave_up(old self)
 
-  @is_restart_due = true
+  @await_restart()
 
   // Making do may have left a service with no place, for the sake of one that now has to wait.
   for at, is_kept in @is_kept_up {
-    if is_kept and @targets[at] is none and not @is_gathered { @is_unsettled = true }
+    if is_kept and @targets[at] is none and not @is_gathered() { @is_unsettled = true }
   }
 
-  if not @is_unsettled and not @is_gathered { return }
+  if not @is_unsettled and not @is_gathered() { return }
   is_waiting = find_waiting(@occupancy(cluster, ledger, now), @is_kept_up, @is_held_off)
   @drop_waiting(cluster, ledger, is_waiting)
 
   // In the final shutdown, a way back ends with the final power-offs.
   if is_shutting_down { return }
-  for edit way in @ways_back { way.stop_waiting_for(is_waiting) }
+  if edit @phase is :gathered(ways_back) { ways_back.stop_waiting_for(is_waiting) }
 }
 
 // A service that has to wait for a restart needs no machine and no room. A user of one that's up
@@ -248,7 +260,7 @@ fn Goals.drop_waiting(edit self, cluster: Cluster, ledger: Ledger, is_waiting: [
 // that are on their way up, so that a service isn't started only to be stopped again when one that
 // it needs goes home.
 pub fn Goals.recover(edit self, cluster: Cluster, ledger: Ledger, now: Seconds) -> Precedence {
-  (@is_gathered, @ways_back) = (false, [])
+  if @is_gathered() { @phase = :awaiting_restart }
   if not ledger.all_are_on_or_overdue(now) { return :first_come }
 
   before = copy @targets
@@ -268,9 +280,9 @@ pub fn Goals.recover(edit self, cluster: Cluster, ledger: Ledger, now: Seconds) 
     must_make_do = is_any_barred
   }
 
-  occasion: Occasion = if @is_restart_due { :restart_or_release } else { :routine }
+  occasion: Occasion = if @phase is :restarted { :routine } else { :restart_or_release }
   precedence = rank_services(@occupancy(cluster, ledger, now), before, @is_kept_up, occasion)
-  @is_restart_due = false
+  @phase = :restarted
   if must_make_do {
     @targets = make_do(Draft { cluster, ledger, targets: @targets, precedence, now }, @is_held_off)
   }
