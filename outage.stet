@@ -2,11 +2,12 @@
 // recovers. The caller keeps the clock, reads the battery and runs the commands.
 
 import ./planning/cluster { BadSetup, Cluster, Seconds, Setup }
+import ./planning/conditions { Conditions }
 import ./planning/failures { Failures }
 import ./planning/goals { Goals }
 import ./planning/ledger { BadCensus, Census, Ledger, MachineState, Order, Placement, ServiceState }
 import ./planning/power { Power, Reading, seconds_left }
-import ./planning/proposals { Conditions, propose }
+import ./planning/proposals { propose }
 import ./planning/restart
 import ./planning/rules { adds_users, assumed_draw, awaits, counts_draw, covers_restart }
 import ./planning/rules { dates_failures, ends_machine_run, ends_service_run, full_load }
@@ -208,29 +209,17 @@ export fn Planner.step(edit self, reading: Reading) -> List<Order> fails BadRead
   left = seconds_left(reading.charge, draw)
   @power = @power.after(reading, draw, @cluster.policy.steady_time)
   @ledger.date_failures(@cluster, @now)
-  @goals.heed_holds(@cluster, @ledger, @is_held)
 
   plan = @plan()
-  may_restart = @may_restart(reading)
-  is_shutting_down = plan is some(due) and due.empty_at - @now <= @timetable.shutdown_time
-  if not may_restart {
-    @goals.put_off_restarts(@cluster, @ledger, is_shutting_down, @now)
-  }
-
-  if plan is some(due) { @goals.follow(@cluster, @ledger, due, @now) }
-  precedence = if may_restart { @goals.recover(@cluster, @ledger, @now) } else { :first_come }
-  @goals.work_around_failures(@cluster, @ledger, @now, precedence)
-  @goals.close_ways_back(@cluster, @ledger, @now)
-  @goals.note_what_is_up(@ledger)
-
   conditions = Conditions {
     now: @now,
-    is_last_call: plan is some(due) and @now >= due.power_off_at,
-    may_restart,
+    may_restart: @may_restart(reading),
     seconds_left: if plan is some(due) { due.empty_at - @now } else { left },
     shutdown_time: @timetable.shutdown_time,
+    plan,
   }
 
+  @goals.update(@cluster, @ledger, @is_held, conditions)
   orders = @ledger.issue(@cluster, propose(@cluster, @ledger, @goals, conditions), @now)
 
   // What a hold has just stopped waits for a restart, even if it's released before the next step.

@@ -1,9 +1,35 @@
-// Shares the room out when a restart is allowed, but a machine hasn't come back, or a service is
-// barred from its home.
+// Places services when a restart is allowed. They go home, and make do with other machines while
+// one hasn't come back, or they're barred from it.
 
 import ./draft { Draft }
 import ./gather { loses_nothing }
 import ./precedence { Bid }
+import ./room { Occupancy, all_fit }
+
+// It's complete if every machine is on and none is barred from its home, so none has to make do.
+pub data Homecoming { targets: List<Int?>, is_complete: Bool }
+
+// Sends the services home all at once, apart from those that are held off or barred. Making do
+// moves one at a time, so it couldn't have two change places.
+pub fn plan_homecoming(occupancy: Occupancy, is_held_off: [Bool]) -> Homecoming {
+  Occupancy { cluster, ledger, targets, now } = occupancy
+  if not ledger.machines.all(state => state is :on) {
+    return Homecoming { targets, is_complete: false }
+  }
+
+  var homes = copy targets, is_complete = true
+  for at, service in cluster.services {
+    if is_held_off[at] { continue }
+    if ledger.bars_from_home(cluster, at, now) {
+      is_complete = false
+    } else {
+      homes[at] = service.home
+    }
+  }
+
+  if is_complete or all_fit(cluster, homes) { return Homecoming { targets: homes, is_complete } }
+  Homecoming { targets, is_complete }
+}
 
 // Returns new targets, in which essential services have had first call on the machines that are on.
 // Those that are held off get no new ones.

@@ -80,7 +80,8 @@ pub fn rank_services(
   occasion: Occasion,
 ) -> Precedence {
   Occupancy { cluster, ledger, targets, now } = occupancy
-  is_held_up = cluster.with_users(ledger.services.map(state => state.is_hung(now)))
+  is_hung = List.filled_by(cluster.services.size, at => ledger.services[at].is_hung(now))
+  is_held_up = cluster.with_users(is_hung)
   :ranked(List.filled_by(cluster.services.size, at => {
     is_up = ledger.services[at].is_active()
     is_newcomer = is_up or targets[at] != targets_before[at]

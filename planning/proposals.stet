@@ -1,23 +1,13 @@
 // Proposes the actions that would bring the cluster nearer to its goals. A proposal may be
 // premature: the ledger drops it, and it's made again at the next step.
 
-import ./cluster { Cluster, Seconds }
+import ./cluster { Cluster }
+import ./conditions { Conditions }
 import ./goals { Goals }
 import ./leavers { find_leavers }
 import ./ledger { Action, Ledger, Placement }
 import ./precedence { find_crowders }
 import ./rules { is_no_held_start, is_no_restart, is_up, leaves_time, may_be_on }
-
-// What the power supply calls for, and allows.
-pub data Conditions {
-  now: Seconds,
-  // Every machine is due to be powered off.
-  is_last_call: Bool,
-  may_restart: Bool,
-  // How long the battery would last from now.
-  seconds_left: Int,
-  shutdown_time: Int,
-}
 
 pub fn propose(
   cluster: Cluster,
@@ -48,13 +38,13 @@ pub fn propose(
     }
   }
 
-  claim if not conditions.is_last_call {
+  claim if not conditions.is_last_call() {
     every action in result {
       if action is :power_off(machine) { cluster.daemon_machine != machine }
     }
   }
 
-  claim if conditions.is_last_call {
+  claim if conditions.is_last_call() {
     every machine in 0..cluster.machines.size {
       if cluster.daemon_machine == machine {
         result.last() is some(:power_off(last)) and last == machine
@@ -81,7 +71,7 @@ pub fn propose(
 
   for machine in 0..cluster.machines.size {
     is_spare = goals.is_spare(cluster, machine)
-    if cluster.daemon_machine != machine and (conditions.is_last_call or is_spare) {
+    if cluster.daemon_machine != machine and (conditions.is_last_call() or is_spare) {
       actions.push(:power_off(machine))
     }
 
@@ -105,7 +95,7 @@ pub fn propose(
     }
   }
 
-  if conditions.is_last_call and cluster.daemon_machine is some(machine) {
+  if conditions.is_last_call() and cluster.daemon_machine is some(machine) {
     actions.push(:power_off(machine))
   }
 
