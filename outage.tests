@@ -1,8 +1,7 @@
 import ./planning/cluster { Machine, Policy, Service }
-import ./planning/ledger { Action, Placement }
-import ./planning/samples { all_at_home, closet, database, disks, dns, games, home_control }
-import ./planning/samples
-import ./planning/samples { mini, nas, photos, start, stop, tower }
+import ./planning/ledger { Action }
+import ./planning/samples { all_at_home, closet, database, disks, dns, games, app }
+import ./planning/samples { machine, mini, nas, photos, service, start, stop, tower }
 
 fn running(setup: Setup) -> Planner { Planner(setup, all_at_home(setup)) }
 
@@ -49,7 +48,7 @@ test "a long outage stops services by importance, storage last, and each machine
   expect planner.drain(3600) == [
     (2210, stop(games, tower)),
     (2810, stop(photos, nas)),
-    (3410, stop(home_control, tower)),
+    (3410, stop(app, tower)),
     (3445, stop(database, tower)),
     (3450, :power_off(tower)),
     (3480, stop(disks, nas)),
@@ -64,7 +63,7 @@ test "the shutdown is on time even if every service hangs" {
   expect planner.drain(3600, does_hang: true) == [
     (2210, stop(games, tower)),
     (2810, stop(photos, nas)),
-    (3410, stop(home_control, tower)),
+    (3410, stop(app, tower)),
     (3445, stop(database, tower)),
     (3480, stop(disks, nas)),
     (3480, stop(dns, mini)),
@@ -94,7 +93,7 @@ test "when the estimate collapses, storage still waits for its users" {
   var planner = running(closet())
   expect planner.hang(battery(0, 3600)) == []
   expect planner.hang(battery(5, 0))
-    == [stop(home_control, tower), stop(dns, mini), stop(photos, nas), stop(games, tower)]
+    == [stop(app, tower), stop(games, tower), stop(dns, mini), stop(photos, nas)]
   expect planner.hang(battery(35, 0)) == []
   expect planner.hang(battery(36, 0)) == [stop(database, tower), :power_off(mini)]
   expect planner.hang(battery(67, 0)) == [stop(disks, nas), :power_off(tower)]
@@ -123,7 +122,7 @@ test "a reading from the past is refused" {
 // The daemon's machine has booted by itself after the battery ran out.
 fn cold(setup: Setup) -> Planner {
   services_running_on: List<Int?> = List.filled(setup.services.size, none)
-  Planner(setup, Census { machines_on: [true, false, false], services_running_on })
+  Planner(setup, Census { machines_on: [false, true, false], services_running_on })
 }
 
 fn Planner.is_all_at_home(self) -> Bool {
@@ -136,9 +135,9 @@ test "a restart powers the machines on, and then starts storage before its users
   expect planner.obey(mains(119, 3600)) == []
   expect planner.obey(mains(120, 3600)) == [:power_on(tower), :power_on(mini)]
   expect planner.obey(mains(125, 3600))
-    == [start(disks, nas), start(dns, mini), start(games, tower)]
+    == [start(games, tower), start(disks, nas), start(dns, mini)]
   expect planner.obey(mains(130, 3600)) == [start(database, tower), start(photos, nas)]
-  expect planner.obey(mains(135, 3600)) == [start(home_control, tower)]
+  expect planner.obey(mains(135, 3600)) == [start(app, tower)]
   expect planner.is_all_at_home()
 }
 
@@ -178,7 +177,7 @@ test "if a machine doesn't boot, its essential services run elsewhere until it d
   expect planner.confirm(mini_on.id)
   expect planner.obey(mains(180, 3600)) == []
   for now in 181..190 { _ = planner.obey(mains(now, 3600)) }
-  expect planner.ledger.places() == [nas, nas, nas, mini, nas, none]
+  expect planner.ledger.places() == [nas, nas, none, nas, mini, nas]
 
   expect planner.confirm(tower_on.id)
   for now in 190..200 { _ = planner.obey(mains(now, 3600)) }
@@ -188,8 +187,8 @@ test "if a machine doesn't boot, its essential services run elsewhere until it d
 test "the largest numbers that C can pass don't overflow" {
   most = u32.max_value()
   var setup = closet()
-  for edit machine in setup.machines {
-    machine = Machine { watts: most, memory: most, boot_time: most, halt_time: most }
+  for edit host in setup.machines {
+    host = Machine { watts: most, memory: most, boot_time: most, halt_time: most }
   }
 
   var planner = cold(setup)
@@ -219,16 +218,16 @@ fn about_to_gather(setup: Setup) -> Planner {
 test "essential services gather on one machine, and go home when the power is back" {
   var planner = about_to_gather(closet())
   expect planner.settle(battery(30, 700)) == [
-    stop(photos, nas),
     stop(games, tower),
-    stop(home_control, tower),
+    stop(photos, nas),
+    stop(app, tower),
     stop(dns, mini),
     stop(database, tower),
     :power_off(mini),
     start(dns, nas),
     :power_off(tower),
     start(database, nas),
-    start(home_control, nas),
+    start(app, nas),
   ]
 
   expect planner.settle(mains(100, 700)) == []
@@ -245,29 +244,29 @@ test "the power that gathering saves puts the final shutdown back" {
 
 test "a user that stays put is stopped while its storage moves" {
   var setup = closet()
-  setup.services[home_control].home = nas
-  setup.services[home_control].can_move_to = []
+  setup.services[app].home = nas
+  setup.services[app].can_move_to = []
   var planner = about_to_gather(setup)
   actions = planner.settle(battery(30, 700))
-  expect actions.filter(action => action is :stop(Placement { service: 1 | 2, .. }))
-    == [stop(home_control, nas), stop(database, tower)]
-  expect planner.ledger.places() == [nas, nas, nas, nas, none, none]
+  expect actions.filter(action => action is :stop(stopped) and [app, database].has(stopped.service))
+    == [stop(app, nas), stop(database, tower)]
+  expect planner.ledger.places() == [nas, nas, none, nas, nas, none]
 }
 
 test "essential services stay where they are while a hung one holds the room they need" {
   var planner = about_to_gather(closet())
-  [photos_stop, games_stop] = planner.step(battery(30, 700)) else panic("two are shed")
+  [games_stop, photos_stop] = planner.step(battery(30, 700)) else panic("two are shed")
   expect planner.confirm(games_stop.id)
   expect planner.settle(battery(100, 630)) == []
   expect planner.confirm(photos_stop.id)
-  expect planner.obey(battery(110, 620)) == [stop(home_control, tower), stop(dns, mini)]
+  expect planner.obey(battery(110, 620)) == [stop(app, tower), stop(dns, mini)]
 }
 
 test "a service that hangs in a move starts only once its old machine is known to be off" {
   var planner = about_to_gather(closet())
   _ = planner.obey(battery(30, 700))
-  [control_stop, _] = planner.step(battery(31, 699)) else panic("two can leave")
-  expect planner.confirm(control_stop.id)
+  [app_stop, _] = planner.step(battery(31, 699)) else panic("two can leave")
+  expect planner.confirm(app_stop.id)
   expect not planner.settle(battery(32, 698)).has(start(dns, nas))
 
   [power_off] = planner.step(battery(62, 668)) else panic("dns has timed out")
@@ -298,12 +297,12 @@ test "gathering doesn't start what a flicker kept from restarting" {
 
 test "a service that's found where it isn't allowed is never started there" {
   var setup = closet()
-  setup.services[home_control].can_move_to = []
+  setup.services[app].can_move_to = []
   var census = all_at_home(setup)
-  census.services_running_on[home_control] = nas
+  census.services_running_on[app] = nas
   var planner = Planner(setup, census)
   _ = planner.obey(battery(0, 730))
-  expect not planner.settle(battery(30, 700)).has(start(home_control, nas))
+  expect not planner.settle(battery(30, 700)).has(start(app, nas))
 
   _ = planner.obey(mains(100, 700))
   _ = planner.settle(mains(220, 700))
@@ -315,8 +314,8 @@ test "gathering doesn't stop an essential service that couldn't start again" {
   var census = all_at_home(setup)
   if each(true, false) {
     // It would have to stop for its database to move, and isn't allowed where it is.
-    setup.services[home_control].can_move_to = []
-    census.services_running_on[home_control] = nas
+    setup.services[app].can_move_to = []
+    census.services_running_on[app] = nas
   } else {
     census.services_running_on[database] = none
   }
@@ -324,14 +323,14 @@ test "gathering doesn't stop an essential service that couldn't start again" {
   var planner = Planner(setup, census)
   _ = planner.obey(battery(0, 730))
   _ = planner.settle(battery(30, 700))
-  expect planner.services()[home_control] is :running(_)
+  expect planner.services()[app] is :running(_)
   expect planner.machines()[mini] is :off
 }
 
 test "with no draw reported, a machine counts until its power-off is confirmed" {
   var setup = closet()
   setup.policy.other_watts = 20
-  services_running_on: List<Int?> = [nas, none, none, none, none, none]
+  services_running_on: List<Int?> = [none, none, none, nas, none, none]
   var planner = Planner(setup, Census { machines_on: [true, true, false], services_running_on })
   expect planner.obey(Reading { ..battery(0, 730), draw: 0 }) == []
 
@@ -346,13 +345,13 @@ test "with no draw reported, a machine counts until its power-off is confirmed" 
 
 test "a machine that hangs as it halts is powered on only once it's known to be off" {
   services_running_on: List<Int?> = List.filled(6, none)
-  var planner = Planner(closet(), Census { machines_on: [true, false, true], services_running_on })
+  var planner = Planner(closet(), Census { machines_on: [false, true, true], services_running_on })
   _ = planner.obey(battery(0, 730))
   [power_off] = planner.step(battery(30, 700)) else panic("mini is spare")
 
   _ = planner.obey(mains(40, 3600))
   expect not planner.settle(mains(160, 3600)).has(:power_on(mini))
-  expect planner.ledger.places() == [nas, tower, tower, nas, nas, tower]
+  expect planner.ledger.places() == [tower, tower, tower, nas, nas, nas]
 
   expect planner.confirm(power_off.id)
   expect planner.settle(mains(170, 3600)) == [:power_on(mini), stop(dns, nas), start(dns, mini)]
@@ -382,22 +381,24 @@ test "a service that's on its way home when gathering comes due is still started
   _ = planner.obey(mains(0, 700))
   expect planner.obey(mains(120, 700)) == [stop(dns, tower)]
   _ = planner.settle(battery(121, 700))
-  expect planner.ledger.places() == [nas, nas, nas, nas, none, none]
+  expect planner.ledger.places() == [nas, nas, none, nas, nas, none]
 }
 
 test "nothing is gathered on a machine that's still booting" {
-  machines = [samples.machine(120, 1000), samples.machine(20, 1000)]
-  var planner = found(machines, [samples.service(:essential, 0, [], [1])], [true, false], [0])
+  machines = [machine(120, 1000), machine(20, 1000)]
+  var planner = found(machines, [service(:essential, 0, [], [1])], [true, false], [0])
   expect planner.hang(mains(120, 700)) == [:power_on(1)]
   _ = planner.obey(battery(130, 600))
   expect planner.settle(battery(160, 570)) == [:power_off(1)]
 }
 
 test "room that the final shutdown frees doesn't start a second gathering" {
-  machines = [samples.machine(120, 1000), samples.machine(20, 1000)]
-  slow = Service { ..samples.service(:essential, 1), stop_time: 300 }
-  var planner =
-    found(machines, [samples.service(:essential, 0, [], [1]), slow], [true, true], [0, 1])
+  machines = [machine(120, 1000), machine(20, 1000)]
+  services = [
+    service(:essential, 0, [], [1], stop_time: 30),
+    service(:essential, 1, stop_time: 300),
+  ]
+  var planner = found(machines, services, [true, true], [0, 1])
   expect planner.drain(3600)
     == [(3210, stop(1, 1)), (3215, :power_off(1)), (3480, stop(0, 0)), (3485, :power_off(0))]
 }
@@ -412,49 +413,49 @@ test "a stuck gauge doesn't let a move finish too late" {
 
 test "only essential services leave a dead machine, and only for room that those at home don't need" {
   services = [
-    samples.service(:normal, tower, can_move_to: [mini]),
-    samples.service(:essential, tower, can_move_to: [nas, mini]),
-    samples.service(:essential, nas, memory: 4000),
+    service(:normal, tower, can_move_to: [mini]),
+    service(:essential, tower, can_move_to: [nas, mini]),
+    service(:essential, nas, memory: 4000),
   ]
 
-  var planner = found(closet().machines, services, [true, false, true], [none, none, none])
+  var planner = found(closet().machines, services, [false, true, true], [none, none, none])
   expect planner.hang(mains(120, 3600)) == [:power_on(tower)]
   expect planner.settle(mains(181, 3600)) == [start(1, mini), start(2, nas)]
 }
 
 test "no room is kept for a service whose storage is on a dead machine" {
   services = [
-    samples.service(:essential, tower),
-    samples.service(:essential, tower, needs: [0], can_move_to: [nas], memory: 4000),
-    samples.service(:essential, tower, can_move_to: [nas]),
-    samples.service(:normal, nas),
+    service(:essential, tower),
+    service(:essential, tower, needs: [0], can_move_to: [nas], memory: 4000),
+    service(:essential, tower, can_move_to: [nas]),
+    service(:normal, nas),
   ]
 
-  var planner = found(closet().machines, services, [true, false, true], [none, none, none, none])
+  var planner = found(closet().machines, services, [false, true, true], [none, none, none, none])
   expect planner.hang(mains(120, 3600)) == [:power_on(tower)]
   expect planner.settle(mains(181, 3600)) == [start(2, nas), start(3, nas)]
 }
 
 test "room that a service can't use goes to an essential one before a normal one" {
   services = [
-    samples.service(:essential, tower),
-    samples.service(:essential, tower, can_move_to: [nas], memory: 4000),
-    samples.service(:essential, nas, needs: [0]),
-    samples.service(:normal, nas),
+    service(:essential, tower),
+    service(:essential, tower, can_move_to: [nas], memory: 4000),
+    service(:essential, nas, needs: [0]),
+    service(:normal, nas),
   ]
 
-  var planner = found(closet().machines, services, [true, false, true], [none, none, none, none])
+  var planner = found(closet().machines, services, [false, true, true], [none, none, none, none])
   expect planner.hang(mains(120, 3600)) == [:power_on(tower)]
   expect planner.settle(mains(181, 3600)) == [start(1, nas)]
 }
 
 test "a service whose machine is dead doesn't wait for room that a hung one holds" {
   services = [
-    samples.service(:optional, tower, memory: 4000),
-    samples.service(:essential, tower, can_move_to: [nas, mini]),
+    service(:optional, tower, memory: 4000),
+    service(:essential, tower, can_move_to: [nas, mini]),
   ]
 
-  var planner = found(closet().machines, services, [true, false, true], [nas, none])
+  var planner = found(closet().machines, services, [false, true, true], [nas, none])
   _ = planner.obey(battery(0, 1000))
   expect planner.hang(battery(30, 970)) == [stop(0, nas)]
   _ = planner.obey(mains(40, 3600))
@@ -464,11 +465,11 @@ test "a service whose machine is dead doesn't wait for room that a hung one hold
 
 test "a service gives up its new place if what it was waiting for there hangs" {
   services = [
-    Service { ..samples.service(:optional, tower, memory: 4000), stop_time: 300 },
-    samples.service(:essential, tower, can_move_to: [nas, mini]),
+    service(:optional, tower, memory: 4000, stop_time: 300),
+    service(:essential, tower, can_move_to: [nas, mini]),
   ]
 
-  var planner = found(closet().machines, services, [true, false, true], [nas, none])
+  var planner = found(closet().machines, services, [false, true, true], [nas, none])
   _ = planner.obey(battery(0, 1300))
   expect planner.hang(battery(30, 1270)) == [stop(0, nas)]
   _ = planner.obey(mains(40, 3600))
@@ -478,12 +479,9 @@ test "a service gives up its new place if what it was waiting for there hangs" {
 }
 
 test "storage doesn't go home if a user whose own home is dead couldn't start again" {
-  services = [
-    samples.service(:essential, nas, can_move_to: [mini]),
-    samples.service(:essential, tower, needs: [0]),
-  ]
+  services = [service(:essential, nas, can_move_to: [mini]), service(:essential, tower, needs: [0])]
 
-  var planner = found(closet().machines, services, [true, false, true], [mini, mini])
+  var planner = found(closet().machines, services, [false, true, true], [mini, mini])
   expect planner.hang(mains(120, 3600)) == [:power_on(tower)]
   expect planner.settle(mains(181, 3600)) == []
 }
@@ -491,12 +489,8 @@ test "storage doesn't go home if a user whose own home is dead couldn't start ag
 // Service 0 belongs on machine 2, but has hung on machine 0, and fills it. That's service 1's home.
 // Service 2 belongs on machine 1.
 fn with_hung_stray(second_on: Int?, third_on: Int?) -> Planner {
-  machines = [samples.machine(60, 1000), samples.machine(60, 1000), samples.machine(60, 2000)]
-  services = [
-    samples.service(:optional, 2),
-    samples.service(:essential, 0),
-    samples.service(:essential, 1),
-  ]
+  machines = [machine(60, 1000), machine(60, 1000), machine(60, 2000)]
+  services = [service(:optional, 2), service(:essential, 0), service(:essential, 1)]
   var planner = found(machines, services, [true, true, true], [0, second_on, third_on])
   _ = planner.obey(battery(0, 1000))
   expect planner.hang(battery(30, 970)) == [stop(0, 0)]
@@ -527,8 +521,8 @@ test "the daemon's machine stays on if the estimate rises before it can be power
 // One machine of 100 W with one essential service, and the daemon outside the cluster.
 fn lone_machine() -> Planner {
   running(Setup {
-    machines: [samples.machine(100, 1000)],
-    services: [Service { ..samples.service(:essential, 0), stop_time: 10 }],
+    machines: [machine(100, 1000)],
+    services: [service(:essential, 0)],
     policy: Policy { ..closet().policy, gather_ahead: 900 },
     daemon_machine: none,
   })
@@ -591,12 +585,8 @@ test "the largest draw for the longest time is counted without overflow" {
 // `room`.
 fn crowded_tower(room: [u32; 2], sizes: [u32]) -> Planner {
   running(Setup {
-    machines: [
-      samples.machine(120, 16_000),
-      samples.machine(40, room[0]),
-      samples.machine(20, room[1]),
-    ],
-    services: sizes.map(size => samples.service(:essential, 0, [], [1, 2], size)),
+    machines: [machine(120, 16_000), machine(40, room[0]), machine(20, room[1])],
+    services: sizes.map(size => service(:essential, 0, [], [1, 2], size)),
     policy: Policy { ..closet().policy, gather_ahead: 900 },
     daemon_machine: none,
   })
@@ -627,13 +617,13 @@ test "gathering finds a fit that needs both large services on one machine" {
 test "two machines are emptied together, though neither could be emptied alone" {
   // Each has a service that's out of place, and would have to stop for its storage on the other.
   services = [
-    samples.service(:essential, 0, can_move_to: [2]),
-    samples.service(:essential, 1, can_move_to: [2]),
-    samples.service(:essential, 2, needs: [0]),
-    samples.service(:essential, 2, needs: [1]),
+    service(:essential, 0, can_move_to: [2]),
+    service(:essential, 1, can_move_to: [2]),
+    service(:essential, 2, needs: [0]),
+    service(:essential, 2, needs: [1]),
   ]
 
-  machines = [samples.machine(120, 4000), samples.machine(40, 4000), samples.machine(20, 4000)]
+  machines = [machine(120, 4000), machine(40, 4000), machine(20, 4000)]
   var planner = found(machines, services, [true, true, true], [0, 1, 1, 0])
   expect planner.after_gathering() == ([2, 2, 2, 2], [0, 1])
 }

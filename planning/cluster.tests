@@ -1,8 +1,8 @@
-import ./samples { closet, database, disks, games, home_control, mini, photos, service }
+import ./samples { closet, database, disks, games, app, mini, photos, service }
 
 test "storage is as important as its most important user, however indirect" {
   expect Cluster(closet()).services.map(each_one => each_one.importance)
-    == [:essential, :essential, :essential, :essential, :normal, :optional]
+    == [:essential, :essential, :optional, :essential, :essential, :normal]
 }
 
 test "services may be listed before the ones that they need" {
@@ -19,14 +19,14 @@ test "services may be listed before the ones that they need" {
 
 test "needs that go in a circle are refused" {
   var setup = closet()
-  setup.services[disks].needs = [each(disks, database, home_control)]
-  expect Cluster(setup) fails :service_with_circular_needs(0)
+  setup.services[disks].needs = [each(disks, database, app)]
+  expect Cluster(setup) fails :service_with_circular_needs(database)
 }
 
 test "a need that isn't listed is refused" {
   var setup = closet()
   setup.services[photos].needs.push(each(-1, 6))
-  expect Cluster(setup) fails :service_with_unknown_need(4)
+  expect Cluster(setup) fails :service_with_unknown_need(photos)
 }
 
 test "a machine that isn't listed is refused" {
@@ -35,9 +35,9 @@ test "a machine that isn't listed is refused" {
 
   var setup = closet()
   setup.services[games].home = unknown
-  expect Cluster(setup) fails :service_with_unknown_machine(5)
-  setup.services[photos].can_move_to = [unknown]
-  expect Cluster(setup) fails :service_with_unknown_machine(4)
+  expect Cluster(setup) fails :service_with_unknown_machine(games)
+  setup.services[app].can_move_to = [unknown]
+  expect Cluster(setup) fails :service_with_unknown_machine(app)
 }
 
 test "a machine has to have room for the services that call it home" {
@@ -45,7 +45,7 @@ test "a machine has to have room for the services that call it home" {
   setup.machines[mini].memory = 1000
   expect Cluster(setup).machines.size == 3
   setup.machines[mini].memory = 999
-  expect Cluster(setup) fails :machine_over_memory(2)
+  expect Cluster(setup) fails :machine_over_memory(mini)
 }
 
 test "fields that were left zero are refused" {
@@ -53,7 +53,7 @@ test "fields that were left zero are refused" {
 
   var setup = closet()
   setup.machines[mini].watts = 0
-  expect Cluster(setup) fails :machine_without_watts(2)
+  expect Cluster(setup) fails :machine_without_watts(mini)
   setup.policy.poll_time = 0
   expect Cluster(setup) fails :no_poll_time
 }

@@ -3,7 +3,7 @@ import ./cluster { Machine, Service, Setup }
 import ./samples { closet, machine, mini, nas, service, tower }
 
 const all_on = [true, true, true]
-const essentials_at_home: List<Int?> = [nas, tower, tower, mini, none, none]
+const essentials_at_home: List<Int?> = [tower, tower, none, nas, mini, none]
 
 // Starts with each service at home, and the daemon outside the cluster.
 fn gathered(machines: [Machine], services: [Service]) -> List<Int?> {
@@ -16,13 +16,13 @@ fn roamer(home: Int, memory: u32 = 1000) -> Service {
 }
 
 test "the closet's essential services fit on the machine that has the disks" {
-  expect gather(Cluster(closet()), essentials_at_home, all_on) == [nas, nas, nas, nas, none, none]
+  expect gather(Cluster(closet()), essentials_at_home, all_on) == [nas, nas, none, nas, nas, none]
 }
 
 test "if they don't all fit, the hungriest machine is the one that's emptied" {
   var setup = closet()
   setup.machines[nas].memory = 3000
-  expect gather(Cluster(setup), essentials_at_home, all_on) == [nas, nas, nas, mini, none, none]
+  expect gather(Cluster(setup), essentials_at_home, all_on) == [nas, nas, none, nas, mini, none]
 }
 
 test "an idle machine that draws less is used, but only if it's on" {

@@ -1,4 +1,4 @@
-import ./samples { all_at_home, closet, database, dns, games, home_control, mini, nas, start, stop }
+import ./samples { all_at_home, closet, database, dns, games, app, mini, nas, start, stop }
 import ./samples { photos, tower }
 
 fn running_closet() -> Ledger { Ledger(Cluster(closet()), all_at_home(closet())) }
@@ -27,7 +27,7 @@ fn Ledger.carry_out(edit self, action: Action) {
 test "a service that's in use waits until its user has stopped" {
   var ledger = running_closet()
   expect ledger.propose(stop(database, tower), 0) is none
-  expect ledger.propose(stop(home_control, tower), 0) == 1
+  expect ledger.propose(stop(app, tower), 0) == 1
   expect ledger.propose(stop(database, tower), 1) is none
   expect ledger.confirm(1)
   expect ledger.propose(stop(database, tower), 1) == 2
@@ -35,7 +35,7 @@ test "a service that's in use waits until its user has stopped" {
 
 test "a user that hangs gets all of its stop time" {
   var ledger = running_closet()
-  expect ledger.propose(stop(home_control, tower), 0) == 1
+  expect ledger.propose(stop(app, tower), 0) == 1
   expect ledger.propose(stop(database, tower), 30) is none
   expect ledger.propose(stop(database, tower), 31) == 2
 }
@@ -71,15 +71,15 @@ test "a service starts once, however often it's proposed" {
 
 test "a start waits for the service's needs, its machine and its memory" {
   var ledger = running_closet()
-  for action in [stop(home_control, tower), stop(database, tower), stop(games, tower)] {
+  for action in [stop(app, tower), stop(database, tower), stop(games, tower)] {
     ledger.carry_out(action)
   }
 
   ledger.carry_out(:power_off(tower))
-  expect ledger.propose(start(home_control, nas), 0) is none
+  expect ledger.propose(start(app, nas), 0) is none
   expect ledger.propose(start(database, tower), 0) is none
   ledger.carry_out(start(database, nas))
-  ledger.carry_out(start(home_control, nas))
+  ledger.carry_out(start(app, nas))
 
   ledger.carry_out(stop(dns, mini))
   expect ledger.propose(start(dns, nas), 0) is none
@@ -93,7 +93,7 @@ test "a service starts only where it's allowed" {
 }
 
 test "the daemon's machine is powered off last" {
-  census = Census { machines_on: [true, false, true], services_running_on: List.filled(6, none) }
+  census = Census { machines_on: [false, true, true], services_running_on: List.filled(6, none) }
   var ledger = Ledger(Cluster(closet()), census)
   expect ledger.propose(:power_off(nas), 0) is none
   expect ledger.propose(:power_off(mini), 0) == 1
@@ -102,7 +102,7 @@ test "the daemon's machine is powered off last" {
 }
 
 test "the daemon's machine waits for one that's still booting" {
-  census = Census { machines_on: [true, false, false], services_running_on: List.filled(6, none) }
+  census = Census { machines_on: [false, true, false], services_running_on: List.filled(6, none) }
   var ledger = Ledger(Cluster(closet()), census)
   expect ledger.propose(:power_on(mini), 0) == 1
   expect ledger.propose(:power_off(nas), 1000) is none
@@ -116,7 +116,7 @@ test "a census that doesn't fit the cluster is refused" {
 
   census.machines_on[mini] = false
   census.services_running_on[dns] = each(-1, mini, 3)
-  expect Ledger(cluster, census) fails :machine_is_not_on(3)
+  expect Ledger(cluster, census) fails :machine_is_not_on(dns)
   census.machines_on[nas] = false
   expect Ledger(cluster, census) fails :daemon_machine_is_off
 }

@@ -13,7 +13,7 @@ test "optional services go first, then normal ones, and essential ones at their 
   expect plan_for(closet(), 3600) == Plan {
     empty_at: 3600,
     gather_at: 2810,
-    stop_at: [3480, 3445, 3410, 3480, 2810, 2210],
+    stop_at: [3445, 3410, 2210, 3480, 3480, 2810],
     power_off_at: 3515,
   }
 }
@@ -24,7 +24,7 @@ test "nothing is shed during the ride-through" {
 }
 
 test "a last chance doesn't wait for the ride-through" {
-  expect plan_for(closet(), 160).stop_at == [40, 5, -30, 40, 5, 30]
+  expect plan_for(closet(), 160).stop_at == [5, -30, 30, 40, 40, 5]
 }
 
 test "optional services never outlast normal ones" {

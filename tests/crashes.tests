@@ -2,8 +2,8 @@
 
 import ../planning/cluster { Setup }
 import ../planning/ledger { Action, Census }
-import ../planning/samples { start, stop }
-import ./daemon { Daemon, Supply, app, database, games, nas, pair, service, tower }
+import ../planning/samples { app, database, games, nas, pair, service, start, stop, tower }
+import ./daemon { Daemon, Supply }
 
 fn crashed_at_200(setup: Setup, supply: Supply, at: Int) -> Daemon {
   var daemon = Daemon(setup, supply)

@@ -2,8 +2,8 @@
 
 import ../planning/cluster { Setup }
 import ../planning/ledger { Census }
-import ../planning/samples { machine, start, stop }
-import ./daemon { Daemon, nas, pair, service, tower }
+import ../planning/samples { machine, nas, pair, service, start, stop, tower }
+import ./daemon { Daemon }
 
 const disks = 0
 

@@ -1,42 +1,10 @@
-// A daemon that follows a script, and the small cluster that the examples of failures share.
+// A daemon that follows a script.
 
 import ../outage { Planner }
-import ../planning/cluster { Importance, Policy, Service, Setup }
+import ../planning/cluster { Setup }
 import ../planning/ledger { Action, Census, Order }
 import ../planning/power { Reading }
-import ../planning/samples
-import ../planning/samples { all_at_home, closet, machine }
-
-pub const tower = 0
-pub const nas = 1
-
-pub const database = 0
-pub const app = 1
-pub const games = 2
-
-pub fn service(
-  importance: Importance,
-  home: Int,
-  needs: [Int] = [],
-  can_move_to: [Int] = [],
-  memory: u32 = 1000,
-) -> Service {
-  Service { ..samples.service(importance, home, needs, can_move_to, memory), stop_time: 10 }
-}
-
-// On battery from time 0, it's empty at 2025, and gathering is due at 1010.
-pub fn pair() -> Setup {
-  Setup {
-    machines: [machine(120, 16_000), machine(40, 4000)],
-    services: [
-      service(:essential, tower, can_move_to: [nas]),
-      service(:essential, tower, needs: [database], can_move_to: [nas]),
-      service(:optional, tower),
-    ],
-    policy: Policy { ..closet().policy, gather_ahead: 900, fallback_time: 100 },
-    daemon_machine: none,
-  }
-}
+import ../planning/samples { all_at_home }
 
 pub type Supply = mains | battery
 

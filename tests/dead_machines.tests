@@ -2,8 +2,8 @@
 
 import ../planning/cluster { Setup }
 import ../planning/ledger { Census }
-import ../planning/samples { start, stop }
-import ./daemon { Daemon, Supply, app, database, games, nas, pair, tower }
+import ../planning/samples { app, database, games, nas, pair, start, stop, tower }
+import ./daemon { Daemon, Supply }
 
 fn died_at_200(setup: Setup, supply: Supply, machine: Int) -> Daemon {
   var daemon = Daemon(setup, supply)

@@ -2,10 +2,10 @@
 
 import ../planning/cluster { Importance, Service, Setup }
 import ../planning/ledger { Census }
-import ../planning/samples { machine, start, stop }
-import ./daemon { Daemon, Supply, app, database, games, nas, pair, service, tower }
-
-const mini = 2
+import ../planning/samples {
+  app, database, games, machine, mini, nas, pair, service, start, stop, tower,
+}
+import ./daemon { Daemon, Supply }
 
 // One failure bars a service, and there's a third machine, which draws least.
 fn trio(services: [Service]) -> Setup {

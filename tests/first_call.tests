@@ -2,8 +2,8 @@
 
 import ../planning/cluster { Setup }
 import ../planning/ledger { Census }
-import ../planning/samples { machine, start, stop }
-import ./daemon { Daemon, app, database, games, nas, pair, service, tower }
+import ../planning/samples { app, database, games, machine, nas, pair, service, start, stop, tower }
+import ./daemon { Daemon }
 
 // There's no room for the database on nas beside games.
 fn games_on_nas() -> Setup {

@@ -2,8 +2,8 @@
 
 import ../planning/cluster { Importance, Setup }
 import ../planning/ledger { Census }
-import ../planning/samples { start, stop }
-import ./daemon { Daemon, database, nas, pair, service, tower }
+import ../planning/samples { database, nas, pair, service, start, stop, tower }
+import ./daemon { Daemon }
 
 // The tests take dns and app in either order.
 fn crowded_nas(dns: Int, app: Int) -> Setup {

@@ -2,8 +2,8 @@
 
 import ../planning/cluster { Setup }
 import ../planning/ledger { Action }
-import ../planning/samples { start, stop }
-import ./daemon { Daemon, app, database, games, nas, pair, service, tower }
+import ../planning/samples { app, database, games, nas, pair, service, start, stop, tower }
+import ./daemon { Daemon }
 
 fn held_at(time: Int, setup: Setup, at: Int) -> Daemon {
   var daemon = Daemon(setup, :battery)

@@ -1,10 +1,8 @@
 // Examples of where a service goes after gathering, when others are stopping at the same reading.
 
 import ../planning/cluster { Setup }
-import ../planning/samples { machine, start, stop }
-import ./daemon { Daemon, nas, pair, service, tower }
-
-const mini = 2
+import ../planning/samples { machine, mini, nas, pair, service, start, stop, tower }
+import ./daemon { Daemon }
 
 const disks = 0
 const dns = 1

@@ -4,8 +4,8 @@
 import random
 import ../planning/cluster { Importance, Service, Setup }
 import ../planning/ledger { Action, Census }
-import ../planning/samples { machine, stop }
-import ./daemon { Daemon, pair, service }
+import ../planning/samples { machine, pair, service, stop }
+import ./daemon { Daemon }
 
 const service_count = 4
 

@@ -1,8 +1,10 @@
 // Examples of a machine that stays on after gathering has emptied it, in case a move fails.
 
 import ../planning/cluster { Setup }
-import ../planning/samples { machine, start, stop }
-import ./daemon { Daemon, app, database, games, nas, pair, service, tower }
+import ../planning/samples {
+  app, database, games, machine, mini, nas, pair, service, start, stop, tower,
+}
+import ./daemon { Daemon }
 
 // The database has stopped on tower, and is about to start on nas.
 fn in_mid_move(setup: Setup) -> Daemon {
@@ -65,7 +67,6 @@ test "if the new machine dies, all that were moving go back" {
 }
 
 test "a machine that's only on as a way back adds its watts, and one that's in use adds none" {
-  mini = 2
   var setup = pair()
   setup.machines.push(machine(200, 4000))
   setup.services[database].can_move_to = [nas, mini]
@@ -104,7 +105,6 @@ test "if the power comes back while it waits, it's never powered off" {
 
 test "no room is kept on the way back, so a service that fails first may take another's" {
   // All gather on nas. Service 2 can't start there, and then neither can its user.
-  mini = 2
   services = [
     service(:essential, tower, can_move_to: [nas]),
     service(:essential, tower, needs: [2], can_move_to: [nas]),
