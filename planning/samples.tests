@@ -44,18 +44,51 @@ const policy = Policy {
   fallback_time: 100,
 }
 
-// If a Daemon is on battery from time 0, it's empty at 2025, and gathering is due at 1010.
-pub fn pair() -> Setup {
+// Tower and nas, with no services yet. The daemon is outside the cluster.
+pub fn two_machines(retries: u32 = 1) -> Setup {
   Setup {
     machines: [machine(120, 16_000), machine(40, 4000)],
-    services: [
-      service(:essential, tower, can_move_to: [nas]),
-      service(:essential, tower, needs: [database], can_move_to: [nas]),
-      service(:optional, tower),
-    ],
-    policy,
+    services: [],
+    policy: Policy { ..policy, retries },
     daemon_machine: none,
   }
+}
+
+// The same with mini, which draws least.
+pub fn three_machines(retries: u32 = 1) -> Setup {
+  var setup = two_machines(retries)
+  setup.machines.push(machine(20, 2000))
+  setup
+}
+
+// Returns the new service's number, so that a test can name it.
+pub fn add(edit setup: Setup, take new_service: Service) -> Int {
+  setup.services.push(new_service)
+  setup.services.size - 1
+}
+
+// If a Daemon is on battery from time 0, it's empty at 2025, and gathering is due at 1010.
+pub fn pair() -> Setup {
+  services = [
+    service(:essential, tower, can_move_to: [nas]),
+    service(:essential, tower, needs: [database], can_move_to: [nas]),
+    service(:optional, tower),
+  ]
+
+  Setup { ..two_machines(), services }
+}
+
+// The pair, but games lives on nas, and leaves no room there for the database.
+pub fn games_on_nas(importance: Importance = :optional) -> Setup {
+  var setup = pair()
+  setup.services[games] = service(importance, nas, memory: 3500)
+  setup
+}
+
+// Four essential services on tower, each of which needs the one before it.
+pub fn chain_of_four() -> Setup {
+  services = List.filled_by(4, at => service(:essential, tower, if at > 0 { [at - 1] } else { [] }))
+  Setup { ..two_machines(), services }
 }
 
 // The database and the disks are only essential because the app needs them.
@@ -70,18 +103,21 @@ pub fn closet() -> Setup {
   ]
 
   Setup {
-    machines: [machine(120, 16_000), machine(40, 4000), machine(20, 2000)],
+    machines: three_machines().machines,
     services: services.map(each_one => Service { ..each_one, stop_time: 30 }),
     policy: Policy { ..policy, gather_ahead: 600, fallback_time: 0 },
     daemon_machine: nas,
   }
 }
 
+// The census finds every machine on, apart from those that are listed.
+pub fn found_at(setup: Setup, places: [Int?], off: [Int] = []) -> Census {
+  machines_on = List.filled_by(setup.machines.size, at => not off.has(at))
+  Census { machines_on, services_running_on: places }
+}
+
 pub fn all_at_home(setup: Setup) -> Census {
-  Census {
-    machines_on: List.filled(setup.machines.size, true),
-    services_running_on: setup.services.map(each_one => some(each_one.home)),
-  }
+  found_at(setup, setup.services.map(each_one => some(each_one.home)))
 }
 
 pub fn stop(what: Int, on: Int) -> Action { :stop(Placement { service: what, machine: on }) }

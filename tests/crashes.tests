@@ -1,25 +1,20 @@
 // Examples of services that crash, or fail to start.
 
-import ../planning/cluster { Setup }
 import ../planning/ledger { Action, Census }
-import ../planning/samples { app, database, games, nas, pair, service, start, stop, tower }
-import ./daemon { Daemon, Supply }
-
-fn crashed_at_200(setup: Setup, supply: Supply, at: Int) -> Daemon {
-  var daemon = Daemon(setup, supply)
-  expect daemon.run_to(200) == []
-  expect daemon.planner.report_service_down(at, 0)
-  daemon
-}
+import ../planning/samples { app, chain_of_four, database, games, nas, pair, service, start, stop }
+import ../planning/samples { tower }
+import ./support/daemon { Daemon, Supply, quiet_until }
 
 test "a crashed service starts again once its user has stopped, and the user follows it" {
-  var daemon = crashed_at_200(pair(), each(Supply.all), database)
+  var daemon = quiet_until(200, pair(), each(Supply.all))
+  daemon.crash(database)
   expect daemon.run_to(700)
     == [(205, stop(app, tower)), (225, start(database, tower)), (230, start(app, tower))]
 }
 
 test "a report that's repeated is refused, before and after the service starts again" {
-  var daemon = crashed_at_200(pair(), :mains, database)
+  var daemon = quiet_until(200, pair(), :mains)
+  daemon.crash(database)
   expect daemon.run_to(205) == [(205, stop(app, tower))]
   expect not daemon.planner.report_service_down(database, 0)
   expect daemon.run_to(230) == [(225, start(database, tower)), (230, start(app, tower))]
@@ -28,7 +23,8 @@ test "a report that's repeated is refused, before and after the service starts a
 }
 
 test "a report of a service that was told to stop just confirms that" {
-  var daemon = crashed_at_200(pair(), :mains, database)
+  var daemon = quiet_until(200, pair(), :mains)
+  daemon.crash(database)
   daemon.hanging = [stop(app, tower)]
   expect daemon.run_to(205) == [(205, stop(app, tower))]
   expect not daemon.planner.report_service_down(app, daemon.id_of(stop(app, tower)))
@@ -48,21 +44,17 @@ test "a report of something unknown or stopped, or with another id, changes noth
 test "a crashed service waits for a user that hangs, until it has timed out" {
   var setup = pair()
   setup.services[app].stop_time = 60
-  var daemon = crashed_at_200(setup, :mains, database)
+  var daemon = quiet_until(200, setup, :mains)
+  daemon.crash(database)
   daemon.hanging = [stop(app, tower)]
   expect daemon.run_to(2000) == [(205, stop(app, tower)), (270, start(database, tower))]
-}
-
-// Each service needs the one before it.
-fn chain_of_four() -> Setup {
-  services = List.filled_by(4, at => service(:essential, tower, if at > 0 { [at - 1] } else { [] }))
-  Setup { ..pair(), services }
 }
 
 test "users stop first and start last, even if the chain is broken in two places" {
   var setup = chain_of_four()
   setup.services[3].stop_time = 60
-  var daemon = crashed_at_200(setup, :mains, 0)
+  var daemon = quiet_until(200, setup, :mains)
+  daemon.crash(0)
   daemon.crash(2)
   daemon.hanging = [stop(3, tower)]
   expect daemon.run_to(2000) == [
@@ -77,7 +69,8 @@ test "users stop first and start last, even if the chain is broken in two places
 test "a crashed service waits for an indirect user, though the one between them is down too" {
   var setup = chain_of_four()
   setup.services[3].stop_time = 60
-  var daemon = crashed_at_200(setup, :mains, 1)
+  var daemon = quiet_until(200, setup, :mains)
+  daemon.crash(1)
   daemon.crash(2)
   daemon.hanging = [stop(3, tower)]
   expect daemon.run_to(2000)
@@ -101,7 +94,8 @@ test "a service that crashes after it was due to stop isn't started again" {
 }
 
 test "a service that fails too often is barred until its count is forgotten" {
-  var daemon = crashed_at_200(pair(), :mains, games)
+  var daemon = quiet_until(200, pair(), :mains)
+  daemon.crash(games)
   daemon.failing = [start(games, tower)]
   expect daemon.run_to(225) == [(225, start(games, tower))]
   expect not daemon.planner.confirm(daemon.id_of(start(games, tower)))
@@ -119,7 +113,8 @@ test "a service that fails too often is barred until its count is forgotten" {
 
 test "a failure only adds to a count that hasn't been forgotten by the reading that dates it" {
   (crash_at, start_at) = each((795, 1400), (800, 825))
-  var daemon = crashed_at_200(pair(), :mains, games)
+  var daemon = quiet_until(200, pair(), :mains)
+  daemon.crash(games)
   _ = daemon.run_to(crash_at)
   daemon.crash(games)
   expect daemon.run_to(2000) == [(start_at, start(games, tower))]
@@ -128,12 +123,14 @@ test "a failure only adds to a count that hasn't been forgotten by the reading t
 test "the wait runs its course even if the count is forgotten sooner" {
   var setup = pair()
   (setup.policy.retries, setup.policy.forget_time) = (0, each(0, 5))
-  var daemon = crashed_at_200(setup, :mains, games)
+  var daemon = quiet_until(200, setup, :mains)
+  daemon.crash(games)
   expect daemon.run_to(2000) == [(225, start(games, tower))]
 }
 
 test "a start that only times out is no failure" {
-  var daemon = crashed_at_200(pair(), :mains, games)
+  var daemon = quiet_until(200, pair(), :mains)
+  daemon.crash(games)
   daemon.hanging = [start(games, tower)]
   expect daemon.run_to(500) == [(225, start(games, tower))]
   expect not daemon.planner.is_service_barred(games, tower)
@@ -142,7 +139,8 @@ test "a start that only times out is no failure" {
 test "a stop that a report confirms isn't counted" {
   var setup = pair()
   setup.policy.retries = 0
-  var daemon = crashed_at_200(setup, :mains, database)
+  var daemon = quiet_until(200, setup, :mains)
+  daemon.crash(database)
   daemon.hanging = [stop(app, tower)]
   _ = daemon.run_to(205)
   daemon.crash(app)

@@ -3,7 +3,7 @@
 import ../planning/cluster { Setup }
 import ../planning/ledger { Census }
 import ../planning/samples { machine, nas, pair, service, start, stop, tower }
-import ./daemon { Daemon }
+import ./support/daemon { Daemon }
 
 const disks = 0
 
@@ -18,7 +18,7 @@ test "no room is kept for a service that has to wait for a restart" {
   census = Census { machines_on: [true, true], services_running_on: [none, none, tower] }
   var daemon = Daemon(Setup { ..pair(), services }, :mains, census)
   expect daemon.run_to(115) == []
-  expect daemon.planner.report_machine_down(tower, 0)
+  daemon.kill(tower)
   expect daemon.run_to(120) == [(120, start(disks, nas))]
   daemon.supply = :battery
   expect daemon.run_to(2200) == [

@@ -3,22 +3,16 @@
 import ../planning/cluster { Setup }
 import ../planning/ledger { Census }
 import ../planning/samples { app, database, games, nas, pair, start, stop, tower }
-import ./daemon { Daemon, Supply }
-
-fn died_at_200(setup: Setup, supply: Supply, machine: Int) -> Daemon {
-  var daemon = Daemon(setup, supply)
-  expect daemon.run_to(200) == []
-  expect daemon.planner.report_machine_down(machine, 0)
-  daemon
-}
+import ./support/daemon { Daemon, quiet_until }
 
 test "essential services leave a dead machine at once, and go home when it's on again" {
-  var daemon = died_at_200(pair(), :mains, tower)
+  var daemon = quiet_until(200, pair(), :mains)
+  daemon.kill(tower)
   daemon.hanging = [:power_on(tower)]
   expect daemon.run_to(280)
     == [(205, start(database, nas)), (210, start(app, nas)), (225, :power_on(tower))]
 
-  expect daemon.planner.confirm(daemon.id_of(:power_on(tower)))
+  daemon.finish(:power_on(tower))
   expect daemon.run_to(2000) == [
     (285, stop(app, nas)),
     (285, start(games, tower)),
@@ -31,7 +25,8 @@ test "essential services leave a dead machine at once, and go home when it's on 
 test "going down with a machine is no failure of its services" {
   var setup = pair()
   setup.policy.retries = 0
-  var daemon = died_at_200(setup, :mains, tower)
+  var daemon = quiet_until(200, setup, :mains)
+  daemon.kill(tower)
   expect not daemon.planner.report_service_down(database, 0)
   _ = daemon.run_to(205)
   expect daemon.planner.is_machine_barred(tower)
@@ -39,7 +34,8 @@ test "going down with a machine is no failure of its services" {
 }
 
 test "a machine that keeps failing to boot is barred until its count is forgotten" {
-  var daemon = died_at_200(pair(), :mains, nas)
+  var daemon = quiet_until(200, pair(), :mains)
+  daemon.kill(nas)
   daemon.failing = [:power_on(nas)]
   expect daemon.run_to(825) == [(225, :power_on(nas))]
   expect not daemon.planner.confirm(daemon.id_of(:power_on(nas)))
@@ -51,7 +47,8 @@ test "a machine that keeps failing to boot is barred until its count is forgotte
 test "a user on another machine stops when its storage's machine dies, and follows the storage" {
   var setup = pair()
   (setup.services[database].can_move_to, setup.services[app].home) = ([], nas)
-  var daemon = died_at_200(setup, :mains, tower)
+  var daemon = quiet_until(200, setup, :mains)
+  daemon.kill(tower)
   expect daemon.run_to(2000) == [
     (205, stop(app, nas)),
     (225, :power_on(tower)),
@@ -62,7 +59,8 @@ test "a user on another machine stops when its storage's machine dies, and follo
 }
 
 test "a report of a machine's earlier run is refused" {
-  var daemon = died_at_200(pair(), :mains, nas)
+  var daemon = quiet_until(200, pair(), :mains)
+  daemon.kill(nas)
   expect not daemon.planner.report_machine_down(nas, 0)
   expect daemon.run_to(300) == [(225, :power_on(nas))]
   expect not daemon.planner.report_machine_down(nas, 0)
@@ -82,7 +80,7 @@ test "a report of a machine that was told to power off just confirms that" {
   var daemon = Daemon(setup, :battery)
   daemon.hanging = [stop(games, tower), :power_off(tower)]
   _ = daemon.run_to(1100)
-  expect daemon.planner.report_machine_down(tower, 0)
+  daemon.kill(tower)
   expect not daemon.planner.confirm(daemon.id_of(:power_off(tower)))
   expect daemon.planner.services()[games] is :stopped
   expect daemon.run_to(1105) == []
@@ -90,7 +88,8 @@ test "a report of a machine that was told to power off just confirms that" {
 }
 
 test "a machine that has failed once is waited for again after it has been on" {
-  var daemon = died_at_200(pair(), :mains, tower)
+  var daemon = quiet_until(200, pair(), :mains)
+  daemon.kill(tower)
   _ = daemon.run_to(300)
   daemon.supply = :battery
   _ = daemon.run_to(2400)
@@ -100,13 +99,15 @@ test "a machine that has failed once is waited for again after it has been on" {
 }
 
 test "on battery, essential services leave a dead machine too, but it isn't powered on" {
-  var daemon = died_at_200(pair(), :battery, tower)
+  var daemon = quiet_until(200, pair(), :battery)
+  daemon.kill(tower)
   expect daemon.run_to(1905) == [(205, start(database, nas)), (210, start(app, nas))]
 }
 
 test "if every machine dies, all are powered on again, and the services start at home" {
-  var daemon = died_at_200(pair(), :mains, tower)
-  expect daemon.planner.report_machine_down(nas, 0)
+  var daemon = quiet_until(200, pair(), :mains)
+  daemon.kill(tower)
+  daemon.kill(nas)
   expect daemon.run_to(2000) == [
     (225, :power_on(tower)),
     (225, :power_on(nas)),

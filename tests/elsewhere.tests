@@ -2,10 +2,9 @@
 
 import ../planning/cluster { Importance, Service, Setup }
 import ../planning/ledger { Census }
-import ../planning/samples {
-  app, database, games, machine, mini, nas, pair, service, start, stop, tower,
-}
-import ./daemon { Daemon, Supply }
+import ../planning/samples { app, database, games, machine, mini, nas, pair, service, start, stop }
+import ../planning/samples { tower }
+import ./support/daemon { Daemon, Supply, quiet_until }
 
 // One failure bars a service, and there's a third machine, which draws least.
 fn trio(services: [Service]) -> Setup {
@@ -15,14 +14,8 @@ fn trio(services: [Service]) -> Setup {
   setup
 }
 
-fn at_200(setup: Setup, supply: Supply) -> Daemon {
-  var daemon = Daemon(setup, supply)
-  expect daemon.run_to(200) == []
-  daemon
-}
-
 test "a service that's barred from its home goes elsewhere at once, and returns when the bar ends" {
-  var daemon = at_200(pair(), :mains)
+  var daemon = quiet_until(200, pair(), :mains)
   daemon.crash(database)
   daemon.failing = [start(database, tower)]
   expect daemon.run_to(225) == [(205, stop(app, tower)), (225, start(database, tower))]
@@ -42,7 +35,7 @@ test "a service that's barred from its home goes elsewhere at once, and returns 
 
 test "a barred service takes the first of its other machines that has room and isn't barred" {
   setup = trio([service(:essential, tower, can_move_to: [mini, nas], memory: each(2000, 2001))])
-  var daemon = at_200(setup, each(Supply.all))
+  var daemon = quiet_until(200, setup, each(Supply.all))
   daemon.crash(0)
   daemon.failing = [start(0, mini)]
   expect daemon.run_to(700)
@@ -62,14 +55,14 @@ test "nothing is stopped to make room, and a service that isn't essential waits 
 
   var setup = trio(services)
   setup.policy.shed_ahead = 0
-  var daemon = at_200(setup, each(Supply.all))
+  var daemon = quiet_until(200, setup, each(Supply.all))
   for at in [0, 2] { daemon.crash(at) }
   expect daemon.run_to(1000) == [(805, start(0, tower)), (805, start(2, tower))]
 }
 
 test "a service whose room was taken while it was barred waits until the guest has gone home" {
   services = [service(:essential, tower, can_move_to: [nas]), service(:optional, nas, memory: 4000)]
-  var daemon = at_200(trio(services), :mains)
+  var daemon = quiet_until(200, trio(services), :mains)
   daemon.crash(1)
   expect daemon.run_to(300) == []
   daemon.crash(0)
@@ -80,7 +73,7 @@ test "a service whose room was taken while it was barred waits until the guest h
 test "a service doesn't set off for home until it may be tried there" {
   var setup = trio([service(:essential, tower, can_move_to: [nas])])
   (setup.policy.retry_wait, setup.policy.forget_time) = (300, 100)
-  var daemon = at_200(setup, :mains)
+  var daemon = quiet_until(200, setup, :mains)
   daemon.crash(0)
   expect daemon.run_to(2000) == [(205, start(0, nas)), (505, stop(0, nas)), (510, start(0, tower))]
 }
@@ -102,7 +95,7 @@ test "two services change places to go home, though a third is barred" {
 }
 
 test "on battery, a service that went elsewhere stays there when its bar ends" {
-  var daemon = at_200(trio([service(:essential, tower, can_move_to: [nas])]), :battery)
+  var daemon = quiet_until(200, trio([service(:essential, tower, can_move_to: [nas])]), :battery)
   daemon.crash(0)
   expect daemon.run_to(1000) == [(205, start(0, nas))]
 }
@@ -110,8 +103,8 @@ test "on battery, a service that went elsewhere stays there when its bar ends" {
 test "a service with no place starts, with its user, once shedding has made room" {
   var setup = pair()
   setup.services.push(service(:optional, nas, memory: 4000))
-  var daemon = at_200(setup, :battery)
-  expect daemon.planner.report_machine_down(tower, 0)
+  var daemon = quiet_until(200, setup, :battery)
+  daemon.kill(tower)
   expect daemon.run_to(1900)
     == [(710, stop(3, nas)), (715, start(database, nas)), (720, start(app, nas))]
 }
@@ -123,8 +116,8 @@ test "no room is kept for a user whose storage has no place" {
     service(:essential, nas, needs: [0]),
   ]
 
-  var daemon = at_200(trio(services), :battery)
-  expect daemon.planner.report_machine_down(tower, 0)
+  var daemon = quiet_until(200, trio(services), :battery)
+  daemon.kill(tower)
   expect daemon.run_to(1000) == [(205, stop(2, nas)), (210, start(1, nas))]
 }
 
@@ -135,9 +128,9 @@ test "room is kept for a service that waits to be tried again" {
   ]
   var setup = trio(services)
   setup.policy.retries = 1
-  var daemon = at_200(setup, :battery)
+  var daemon = quiet_until(200, setup, :battery)
   daemon.crash(1)
-  expect daemon.planner.report_machine_down(tower, 0)
+  daemon.kill(tower)
   expect daemon.run_to(1000) == [(205, start(0, nas)), (225, start(1, mini))]
 }
 
@@ -152,7 +145,7 @@ test "no room is kept for a service whose restart a flicker has put off" {
   var daemon = Daemon(trio(services), :mains, census)
   expect daemon.run_to(120) == [(120, start(1, mini))]
   daemon.supply = :battery
-  expect daemon.planner.report_machine_down(tower, 0)
+  daemon.kill(tower)
   expect daemon.run_to(1000) == [(125, start(0, nas))]
 }
 
@@ -211,15 +204,15 @@ test "gathering keeps no machine on for a service whose storage can only run on 
     service(:essential, nas, needs: [0]),
     service(:essential, mini),
   ]
-  var daemon = at_200(trio(services), :battery)
-  expect daemon.planner.report_machine_down(tower, 0)
+  var daemon = quiet_until(200, trio(services), :battery)
+  daemon.kill(tower)
   expect daemon.run_to(1900) == [(205, stop(1, nas)), (1010, :power_off(nas))]
 }
 
 test "if the machine that they were moving to dies, a service that's still up stays where it is" {
   var daemon = Daemon(pair(), :battery)
   expect daemon.run_to(1010) == [(710, stop(games, tower)), (1010, stop(app, tower))]
-  expect daemon.planner.report_machine_down(nas, 0)
+  daemon.kill(nas)
   expect daemon.run_to(1900) == [(1015, start(app, tower))]
 }
 
@@ -255,9 +248,8 @@ test "gathering doesn't count on a machine whose service is about to stop for a 
     service(:essential, mini, can_move_to: [nas]),
   ]
 
-  var daemon = Daemon(trio(services), :battery)
-  expect daemon.run_to(1005) == []
-  expect daemon.planner.report_machine_down(tower, 0)
+  var daemon = quiet_until(1005, trio(services), :battery)
+  daemon.kill(tower)
   expect daemon.run_to(1900) == [(1010, stop(1, nas)), (1015, :power_off(nas))]
 }
 

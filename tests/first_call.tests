@@ -2,15 +2,9 @@
 
 import ../planning/cluster { Setup }
 import ../planning/ledger { Census }
-import ../planning/samples { app, database, games, machine, nas, pair, service, start, stop, tower }
-import ./daemon { Daemon }
-
-// There's no room for the database on nas beside games.
-fn games_on_nas() -> Setup {
-  var setup = pair()
-  setup.services[games] = service(:optional, nas, memory: 3500)
-  setup
-}
+import ../planning/samples { app, database, games, games_on_nas, machine, nas, pair, service }
+import ../planning/samples { start, stop, tower }
+import ./support/daemon { Daemon, quiet_until }
 
 // The database is barred from tower from 230.
 fn Daemon.bar_database(edit self) {
@@ -44,8 +38,7 @@ test "at a restart, a barred essential service has first call on free room" {
 }
 
 test "at a release, a barred essential service has first call on free room" {
-  var daemon = Daemon(games_on_nas(), :mains)
-  expect daemon.run_to(100) == []
+  var daemon = quiet_until(100, games_on_nas(), :mains)
   daemon.hold(games)
   daemon.bar_database()
   expect daemon.run_to(300) == [(230, start(database, nas)), (235, start(app, tower))]
@@ -115,7 +108,7 @@ test "while a guest has yet to leave, a restart keeps what room there is for an 
   daemon.hanging = [stop(3, nas)]
   expect daemon.run_to(1000) == [(120, stop(3, nas)), (120, start(2, tower)), (125, start(1, nas))]
 
-  expect daemon.planner.confirm(daemon.id_of(stop(3, nas)))
+  daemon.finish(stop(3, nas))
   expect daemon.run_to(2000) == [(1005, start(0, nas)), (1005, start(3, tower))]
 }
 
@@ -136,7 +129,7 @@ test "on a machine that has come back, a barred essential service has first call
   var daemon = Daemon(games_on_nas(), :mains)
   daemon.bar_database()
   expect daemon.run_to(300) == []
-  expect daemon.planner.report_machine_down(nas, 0)
+  daemon.kill(nas)
   expect daemon.run_to(2000) == [
     (325, :power_on(nas)),
     (330, start(database, nas)),

@@ -3,53 +3,51 @@
 import ../planning/cluster { Importance, Setup }
 import ../planning/ledger { Census }
 import ../planning/samples { database, nas, pair, service, start, stop, tower }
-import ./daemon { Daemon }
+import ./support/daemon { Daemon }
 
-// The tests take dns and app in either order.
-fn crowded_nas(dns: Int, app: Int) -> Setup {
+// The tests take the roamer and the user in either order.
+fn crowded_nas(roamer: Int, user: Int) -> Setup {
   var services = List.filled(3, service(:essential, tower, can_move_to: [nas]))
-  services[dns] = service(:essential, nas, can_move_to: [tower], memory: 2000)
-  services[app] = service(:essential, nas, needs: [database], memory: 2000)
+  services[roamer] = service(:essential, nas, can_move_to: [tower], memory: 2000)
+  services[user] = service(:essential, nas, needs: [database], memory: 2000)
   Setup { ..pair(), services }
 }
 
 test "a service is tried again at home, ahead of one that waits for a hung stop" {
-  (dns, app) = each((1, 2), (2, 1))
+  (roamer, user) = each((1, 2), (2, 1))
   var census = Census { machines_on: [true, true], services_running_on: [nas, nas, nas] }
-  census.services_running_on[dns] = tower
-  var daemon = Daemon(crowded_nas(dns, app), :mains, census)
+  census.services_running_on[roamer] = tower
+  var daemon = Daemon(crowded_nas(roamer, user), :mains, census)
   daemon.hanging = [stop(database, nas)]
-  stops = [(120, stop(dns, tower)), (120, stop(app, nas))]
+  stops = [(120, stop(roamer, tower)), (120, stop(user, nas))]
   expect daemon.run_to(200)
-    == [stops[dns - 1], stops[app - 1], (125, stop(database, nas)), (125, start(dns, nas))]
+    == [stops[roamer - 1], stops[user - 1], (125, stop(database, nas)), (125, start(roamer, nas))]
 
-  daemon.crash(dns)
-  expect daemon.run_to(1000) == [(225, start(dns, nas))]
+  daemon.crash(roamer)
+  expect daemon.run_to(1000) == [(225, start(roamer, nas))]
   is_confirmed = each(false, true)
-  if is_confirmed {
-    expect daemon.planner.confirm(daemon.id_of(stop(database, nas)))
-  }
+  if is_confirmed { daemon.finish(stop(database, nas)) }
 
   expect daemon.run_to(86_400)
-    == if is_confirmed { [(1005, start(database, tower)), (1010, start(app, nas))] } else { [] }
+    == if is_confirmed { [(1005, start(database, tower)), (1010, start(user, nas))] } else { [] }
 }
 
 test "a service goes home once when its bar ends, though another there waits for a hung stop" {
-  (dns, app) = each((1, 2), (2, 1))
-  var setup = crowded_nas(dns, app)
+  (roamer, user) = each((1, 2), (2, 1))
+  var setup = crowded_nas(roamer, user)
   setup.policy.retries = 0
   var daemon = Daemon(setup, :mains)
   daemon.hanging = [stop(database, nas)]
-  for (time, at) in [(100, dns), (200, database)] {
+  for (time, at) in [(100, roamer), (200, database)] {
     _ = daemon.run_to(time)
     daemon.crash(at)
   }
 
   _ = daemon.run_to(805)
-  expect daemon.run_to(1000) == [(810, stop(database, nas)), (810, start(dns, nas))]
-  daemon.crash(dns)
+  expect daemon.run_to(1000) == [(810, stop(database, nas)), (810, start(roamer, nas))]
+  daemon.crash(roamer)
   expect daemon.run_to(86_400)
-    == [(1005, start(dns, tower)), (1605, stop(dns, tower)), (1610, start(dns, nas))]
+    == [(1005, start(roamer, tower)), (1605, stop(roamer, tower)), (1610, start(roamer, nas))]
 }
 
 // Service 0 has hung on nas. Service 1 is on tower, and waits for room at home on nas.
@@ -100,7 +98,7 @@ test "a service that's going home takes the room of one that waits to be tried a
   expect daemon.run_to(200) == [(5, stop(games, nas))]
   daemon.crash(dns)
   beside_games = daemon.run_to(1000)
-  expect daemon.planner.confirm(daemon.id_of(stop(games, nas)))
+  daemon.finish(stop(games, nas))
   if importance == :essential {
     expect beside_games == [(205, stop(web, tower)), (210, start(web, nas))]
     expect daemon.run_to(2000) == [(1005, start(dns, nas))]

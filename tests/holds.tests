@@ -2,22 +2,17 @@
 
 import ../planning/cluster { Importance, Setup }
 import ../planning/ledger { Census }
-import ../planning/samples { app, database, games, nas, pair, service, start, stop, tower }
-import ./daemon { Daemon, Supply }
-
-fn held_at_200(setup: Setup, supply: Supply, at: Int) -> Daemon {
-  var daemon = Daemon(setup, supply)
-  expect daemon.run_to(200) == []
-  daemon.hold(at)
-  daemon
-}
+import ../planning/samples { app, chain_of_four, database, games, games_on_nas, nas, pair, service }
+import ../planning/samples { start, stop, tower }
+import ./support/daemon { Daemon, Supply, quiet_until }
 
 fn Daemon.holds(self) -> List<Int> {
   [-1, database, app, games, 3].filter(at => @planner.is_service_held(at))
 }
 
 test "a held service stops, and starts again after one release, however often it was held" {
-  var daemon = held_at_200(pair(), :mains, games)
+  var daemon = quiet_until(200, pair(), :mains)
+  daemon.hold(games)
   expect daemon.run_to(250) == [(205, stop(games, tower))]
   expect daemon.holds() == [games]
   expect daemon.run_to(300) == []
@@ -61,7 +56,8 @@ test "an essential service is stopped at once, even during the ride-through" {
 }
 
 test "on battery, a released service waits for a restart, however short its hold was" {
-  var daemon = held_at_200(pair(), :battery, app)
+  var daemon = quiet_until(200, pair(), :battery)
+  daemon.hold(app)
   expect daemon.run_to(each(205, 300)) == [(205, stop(app, tower))]
   daemon.release(app)
   expect daemon.run_to(500) == []
@@ -70,8 +66,7 @@ test "on battery, a released service waits for a restart, however short its hold
 }
 
 test "a held service isn't tried again after a crash, and on battery it then waits for a restart" {
-  var daemon = Daemon(pair(), each(Supply.all))
-  expect daemon.run_to(200) == []
+  var daemon = quiet_until(200, pair(), each(Supply.all))
   expect daemon.planner.report_service_down(games, 0)
   expect daemon.run_to(210) == []
   daemon.hold(games)
@@ -85,7 +80,8 @@ test "a hold ends no wait and no bar" {
   (retries, start_at) = each((u32(1), 225), (u32(0), 805))
   var setup = pair()
   setup.policy.retries = retries
-  var daemon = held_at_200(setup, :mains, games)
+  var daemon = quiet_until(200, setup, :mains)
+  daemon.hold(games)
   daemon.crash(games)
   expect daemon.run_to(210) == []
   daemon.release(games)
@@ -95,7 +91,8 @@ test "a hold ends no wait and no bar" {
 test "a hold is no failure, even if its stop is confirmed by a report" {
   var setup = pair()
   setup.policy.retries = 0
-  var daemon = held_at_200(setup, :mains, games)
+  var daemon = quiet_until(200, setup, :mains)
+  daemon.hold(games)
   daemon.hanging = [stop(games, tower)]
   expect daemon.run_to(205) == [(205, stop(games, tower))]
   daemon.release(games)
@@ -105,7 +102,8 @@ test "a hold is no failure, even if its stop is confirmed by a report" {
 }
 
 test "held storage stops after its user, which stays stopped with it but isn't held" {
-  var daemon = held_at_200(pair(), :mains, database)
+  var daemon = quiet_until(200, pair(), :mains)
+  daemon.hold(database)
   expect daemon.run_to(300) == [(205, stop(app, tower)), (210, stop(database, tower))]
   expect daemon.holds() == [database]
   daemon.release(app)
@@ -115,13 +113,15 @@ test "held storage stops after its user, which stays stopped with it but isn't h
 }
 
 test "held storage waits for a user that hangs, until it has timed out" {
-  var daemon = held_at_200(pair(), each(Supply.all), database)
+  var daemon = quiet_until(200, pair(), each(Supply.all))
+  daemon.hold(database)
   daemon.hanging = [stop(app, tower)]
   expect daemon.run_to(700) == [(205, stop(app, tower)), (220, stop(database, tower))]
 }
 
 test "storage that's released before it was told to stop runs on" {
-  var daemon = held_at_200(pair(), each(Supply.all), database)
+  var daemon = quiet_until(200, pair(), each(Supply.all))
+  daemon.hold(database)
   expect daemon.run_to(205) == [(205, stop(app, tower))]
   daemon.release(database)
   expect daemon.run_to(700) == if daemon.supply == :mains { [(210, start(app, tower))] } else { [] }
@@ -130,8 +130,7 @@ test "storage that's released before it was told to stop runs on" {
 test "a release doesn't call off a stop that has come due" {
   var setup = pair()
   setup.services.push(service(:optional, tower, needs: [games]))
-  var daemon = Daemon(setup, :battery)
-  expect daemon.run_to(705) == []
+  var daemon = quiet_until(705, setup, :battery)
   daemon.hold(games)
   expect daemon.run_to(710) == [(710, stop(3, tower))]
   daemon.release(games)
@@ -140,7 +139,8 @@ test "a release doesn't call off a stop that has come due" {
 }
 
 test "the user of released storage waits for a restart too, if a flicker cuts that short" {
-  var daemon = held_at_200(pair(), :mains, database)
+  var daemon = quiet_until(200, pair(), :mains)
+  daemon.hold(database)
   _ = daemon.run_to(300)
   daemon.release(database)
   expect daemon.run_to(305) == [(305, start(database, tower))]
@@ -156,8 +156,8 @@ test "a user that the census found running without its held storage is stopped" 
 }
 
 test "a hold's stop only waits for direct users, even after a failure" {
-  services = List.filled_by(4, at => service(:essential, tower, if at > 0 { [at - 1] } else { [] }))
-  var daemon = held_at_200(Setup { ..pair(), services }, :mains, 1)
+  var daemon = quiet_until(200, chain_of_four(), :mains)
+  daemon.hold(1)
   for at in [0, 2] { daemon.crash(at) }
   daemon.hanging = [stop(3, tower)]
   expect daemon.run_to(2000)
@@ -167,21 +167,20 @@ test "a hold's stop only waits for direct users, even after a failure" {
 test "a hold changes neither the plan nor the charge for a restart" {
   var setup = pair()
   setup.services[database].importance = :optional
-  var held = held_at_200(setup, :battery, each(database, app, games))
+  var held = quiet_until(200, setup, :battery)
+  held.hold(each(database, app, games))
   var plain = Daemon(setup, :battery)
   _ = (held.run_to(300), plain.run_to(300))
   expect held.planner.plan() == plain.planner.plan()
   expect held.planner.restart_charge() == plain.planner.restart_charge()
 }
 
-// Tower is dead from 200, and service 2 leaves no room on nas for the database.
+// Tower is dead from 200, and games leaves no room on nas for the database.
 fn crowded_out(importance: Importance, supply: Supply) -> Daemon {
-  var setup = pair()
-  setup.services[games] = service(importance, nas, memory: 3500)
+  var setup = games_on_nas(importance)
   setup.policy.retry_wait = 10_000
-  var daemon = Daemon(setup, supply)
-  expect daemon.run_to(200) == []
-  expect daemon.planner.report_machine_down(tower, 0)
+  var daemon = quiet_until(200, setup, supply)
+  daemon.kill(tower)
   expect daemon.run_to(300) == []
   daemon
 }
@@ -198,7 +197,7 @@ test "a held service that hangs keeps its room until its stop is confirmed" {
   daemon.hanging = [stop(games, nas)]
   daemon.hold(games)
   expect daemon.run_to(400) == [(305, stop(games, nas))]
-  expect daemon.planner.confirm(daemon.id_of(stop(games, nas)))
+  daemon.finish(stop(games, nas))
   expect daemon.run_to(1900) == [(405, start(database, nas)), (410, start(app, nas))]
 }
 

@@ -3,20 +3,12 @@
 import ../planning/cluster { Setup }
 import ../planning/ledger { Action }
 import ../planning/samples { app, database, games, nas, pair, service, start, stop, tower }
-import ./daemon { Daemon }
-
-fn held_at(time: Int, setup: Setup, at: Int) -> Daemon {
-  var daemon = Daemon(setup, :battery)
-  _ = daemon.run_to(time)
-  daemon.hold(at)
-  daemon
-}
+import ./support/daemon { Daemon, quiet_until }
 
 test "gathering leaves a held service out, and its storage is still essential" {
   var setup = pair()
   setup.services[database].importance = each(:essential, :optional)
-  var daemon = Daemon(setup, :battery)
-  expect daemon.run_to(10) == []
+  var daemon = quiet_until(10, setup, :battery)
   daemon.hold(app)
   expect daemon.run_to(2025) == [
     (15, stop(app, tower)),
@@ -43,7 +35,9 @@ test "an emptied machine doesn't wait for a service that's held in mid-move" {
 }
 
 test "a service that's released on battery starts with the restart" {
-  var daemon = held_at(100, pair(), games)
+  var daemon = Daemon(pair(), :battery)
+  _ = daemon.run_to(100)
+  daemon.hold(games)
   expect daemon.run_to(300) == [(105, stop(games, tower))]
   daemon.release(games)
   expect daemon.run_to(1195) == [
@@ -68,7 +62,9 @@ test "a service that's released on battery starts with the restart" {
 test "a held service that can't move keeps no machine on, even if it's still up at the gathering" {
   var setup = pair()
   setup.services[games].importance = :essential
-  var daemon = held_at(1005, setup, games)
+  var daemon = Daemon(setup, :battery)
+  _ = daemon.run_to(1005)
+  daemon.hold(games)
   expect daemon.run_to(1900) == [
     (1010, stop(app, tower)),
     (1010, stop(games, tower)),
@@ -96,17 +92,21 @@ test "no machine stays on for held storage or its user, whenever in the gatherin
     (1100, [(1105, stop(app, nas)), (1110, stop(database, nas)), (1115, :power_off(nas))]),
   )
 
-  var daemon = held_at(time, pair(), database)
+  var daemon = Daemon(pair(), :battery)
+  _ = daemon.run_to(time)
+  daemon.hold(database)
   expect daemon.run_to(2025) == expected
 }
 
 test "an emptied machine still waits for the others, but not again for one that's released" {
-  var daemon = held_at(1015, pair(), app)
+  var daemon = Daemon(pair(), :battery)
+  _ = daemon.run_to(1015)
+  daemon.hold(app)
   daemon.hanging = [start(database, nas)]
   expect daemon.run_to(1030) == [(1020, start(database, nas))]
   daemon.release(app)
   expect daemon.run_to(1050) == []
-  expect daemon.planner.confirm(daemon.id_of(start(database, nas)))
+  daemon.finish(start(database, nas))
   expect daemon.run_to(1900) == [(1055, :power_off(tower))]
 }
 
@@ -122,7 +122,9 @@ test "a machine that stayed on for a barred service is powered off once that's h
 }
 
 test "a hold between two readings doesn't upset a move" {
-  var daemon = held_at(1015, pair(), each(database, app))
+  var daemon = Daemon(pair(), :battery)
+  _ = daemon.run_to(1015)
+  daemon.hold(each(database, app))
   for at in [database, app] { daemon.release(at) }
   expect daemon.run_to(1900)
     == [(1020, start(database, nas)), (1025, start(app, nas)), (1030, :power_off(tower))]

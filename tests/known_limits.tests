@@ -3,15 +3,9 @@
 
 import ../planning/cluster { Setup }
 import ../planning/ledger { Census }
-import ../planning/samples { app, database, games, machine, nas, pair, service, start, stop, tower }
-import ./daemon { Daemon }
-
-// There's no room for the database on nas beside games.
-fn games_on_nas() -> Setup {
-  var setup = pair()
-  setup.services[games] = service(:optional, nas, memory: 3500)
-  setup
-}
+import ../planning/samples { app, database, games, games_on_nas, machine, nas, pair, service }
+import ../planning/samples { start, stop, tower }
+import ./support/daemon { Daemon }
 
 // The database has been gathered on nas, and has failed twice on tower since the power came back.
 fn failed_to_go_home() -> Daemon {
@@ -63,7 +57,7 @@ test "a hang on the way home keeps a second service down" {
   var daemon = Daemon(setup, :mains, census)
   daemon.hanging = [stop(database, nas)]
   expect daemon.run_to(1000) == [(120, stop(database, nas)), (120, stop(dns, tower))]
-  expect daemon.planner.confirm(daemon.id_of(stop(database, nas)))
+  daemon.finish(stop(database, nas))
   expect daemon.run_to(2000) == [(1005, start(database, tower)), (1005, start(dns, nas))]
 }
 
@@ -73,7 +67,7 @@ test "gathering waits for a held service that hangs in the room that it needs" {
   expect daemon.run_to(100) == []
   daemon.hold(games)
   expect daemon.run_to(1500) == [(105, stop(games, nas))]
-  expect daemon.planner.confirm(daemon.id_of(stop(games, nas)))
+  daemon.finish(stop(games, nas))
   expect daemon.run_to(2025) == [
     (1505, stop(app, tower)),
     (1510, stop(database, tower)),
@@ -113,7 +107,7 @@ test "beside a hung guest, a crashed service stays down while room is kept for i
   expect daemon.run_to(200) == [(120, stop(guest, nas))]
   daemon.crash(storage)
   expect daemon.run_to(1000) == []
-  expect daemon.planner.confirm(daemon.id_of(stop(guest, nas)))
+  daemon.finish(stop(guest, nas))
   expect daemon.run_to(2000)
     == [(1005, start(storage, nas)), (1005, start(guest, tower)), (1010, start(user, nas))]
 }
@@ -146,7 +140,7 @@ test "after an untidy census, a dead machine keeps a guest in the only room of e
   var daemon = Daemon(Setup { ..pair(), machines, services }, :mains, census)
   daemon.hanging = [:power_on(mini)]
   expect daemon.run_to(1000) == [(120, :power_on(mini))]
-  expect daemon.planner.confirm(daemon.id_of(:power_on(mini)))
+  daemon.finish(:power_on(mini))
   expect daemon.run_to(2000) == [
     (1005, stop(user, tower)),
     (1005, stop(guest, nas)),

@@ -2,7 +2,7 @@
 
 import ../planning/cluster { Setup }
 import ../planning/samples { machine, mini, nas, pair, service, start, stop, tower }
-import ./daemon { Daemon }
+import ./support/daemon { quiet_until }
 
 const disks = 0
 const dns = 1
@@ -24,15 +24,9 @@ fn trio() -> Setup {
   }
 }
 
-fn without_nas_from_1100(setup: Setup) -> Daemon {
-  var daemon = Daemon(setup, :battery)
-  expect daemon.run_to(1100) == []
-  expect daemon.planner.report_machine_down(nas, 0)
-  daemon
-}
-
 test "a service that has lost its storage for good is no reason for its machine to be on" {
-  var daemon = without_nas_from_1100(trio())
+  var daemon = quiet_until(1100, trio(), :battery)
+  daemon.kill(nas)
   expect daemon.run_to(2025) == [
     (1105, stop(database, tower)),
     (1105, start(dns, mini)),
@@ -45,7 +39,8 @@ test "a service that has lost its storage for good is no reason for its machine 
 test "nor is one that's held" {
   var setup = trio()
   setup.services[database].needs = []
-  var daemon = without_nas_from_1100(setup)
+  var daemon = quiet_until(1100, setup, :battery)
+  daemon.kill(nas)
   daemon.hold(database)
   expect daemon.run_to(1900)
     == [(1105, stop(database, tower)), (1105, start(dns, mini)), (1110, :power_off(tower))]
@@ -55,7 +50,8 @@ test "but one whose storage finds another place is" {
   var setup = trio()
   setup.services[disks].can_move_to = [mini]
   setup.services.push(service(:essential, nas))  // So that gathering leaves nas on.
-  var daemon = without_nas_from_1100(setup)
+  var daemon = quiet_until(1100, setup, :battery)
+  daemon.kill(nas)
   expect daemon.run_to(1900) == [
     (1105, stop(database, tower)),
     (1105, start(dns, tower)),
@@ -67,7 +63,8 @@ test "but one whose storage finds another place is" {
 test "a displaced service waits for the room of one that's stopping for good, if that saves watts" {
   var setup = trio()
   setup.services.push(service(:essential, mini, needs: [disks], memory: 2000))
-  var daemon = without_nas_from_1100(setup)
+  var daemon = quiet_until(1100, setup, :battery)
+  daemon.kill(nas)
   expect daemon.run_to(1900) == [
     (1105, stop(database, tower)),
     (1105, stop(3, mini)),

@@ -5,7 +5,7 @@ import ../planning/cluster { BadSetup, Importance, Machine, Policy, Service, Set
 import ../planning/ledger { Census }
 import ../planning/power { Reading }
 import ../planning/samples { all_at_home, start }
-import ./world { Load, Pace, World }
+import ./support/world { Load, Pace, World }
 
 type Position = Int where 0 <= it <= 2
 type Short = Int where 0 <= it <= 12

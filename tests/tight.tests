@@ -2,10 +2,10 @@
 // seed for many of them, since few have the contest that a test is looking for.
 
 import random
-import ../planning/cluster { Importance, Service, Setup }
-import ../planning/ledger { Action, Census }
-import ../planning/samples { machine, pair, service, stop }
-import ./daemon { Daemon }
+import ../planning/cluster { Importance, Setup }
+import ../planning/ledger { Census }
+import ../planning/samples { found_at, machine, pair, service, stop }
+import ./support/daemon { Daemon }
 
 const service_count = 4
 
@@ -32,10 +32,6 @@ fn draw_setup(edit rng: random.Rng, machine_count: Int) -> Setup {
   var setup = Setup { ..pair(), machines, services }
   (setup.policy.steady_time, setup.policy.forget_time) = (10, 60)
   setup
-}
-
-fn found_at(setup: Setup, places: [Int?]) -> Census {
-  Census { machines_on: setup.machines.map(_ => true), services_running_on: places }
 }
 
 fn Daemon.place_of(self, at: Int) -> Int? { @planner.services()[at].machine() }
@@ -215,7 +211,7 @@ test "however an outage cuts a restart short, no essential service that was up w
     setup = draw_setup(edit rng, 2)
     census = draw_census(edit rng, setup)
     var daemon = Daemon(setup, :mains, census)
-    expect daemon.planner.report_machine_down(rng.below(2), 0)
+    daemon.kill(rng.below(2))
 
     // The restart begins at 10.
     _ = daemon.run_to(10 + 5 * rng.below(2))

@@ -1,10 +1,9 @@
 // Examples of a machine that stays on after gathering has emptied it, in case a move fails.
 
 import ../planning/cluster { Setup }
-import ../planning/samples {
-  app, database, games, machine, mini, nas, pair, service, start, stop, tower,
-}
-import ./daemon { Daemon }
+import ../planning/samples { app, database, games, machine, mini, nas, pair, service, start, stop }
+import ../planning/samples { tower }
+import ./support/daemon { Daemon }
 
 // The database has stopped on tower, and is about to start on nas.
 fn in_mid_move(setup: Setup) -> Daemon {
@@ -62,7 +61,7 @@ test "a move that keeps failing goes back, and the rest of the gathering stands"
 test "if the new machine dies, all that were moving go back" {
   var daemon = in_mid_move(pair())
   _ = daemon.run_to(1020)
-  expect daemon.planner.report_machine_down(nas, 0)
+  daemon.kill(nas)
   expect daemon.run_to(1905) == [(1025, start(database, tower)), (1030, start(app, tower))]
 }
 

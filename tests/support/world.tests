@@ -1,10 +1,10 @@
 // A simulated closet that carries out a planner's orders, and fails the test if one would do harm.
 // It knows what's really running, and takes its rules from the spec and not from the planner.
 
-import ../outage { Planner }
-import ../planning/cluster { Setup }
-import ../planning/ledger { Action, Census, Order, Placement }
-import ../planning/power { Reading }
+import ../../outage { Planner }
+import ../../planning/cluster { Setup }
+import ../../planning/ledger { Action, Census, Order, Placement }
+import ../../planning/power { Reading }
 
 // How long commands take. A late one takes three times its allowance.
 pub type Pace = quick | on_the_limit | late | services_hung | all_hung

@@ -1,10 +1,10 @@
 // A daemon that follows a script.
 
-import ../outage { Planner }
-import ../planning/cluster { Setup }
-import ../planning/ledger { Action, Census, Order }
-import ../planning/power { Reading }
-import ../planning/samples { all_at_home }
+import ../../outage { Planner }
+import ../../planning/cluster { Setup }
+import ../../planning/ledger { Action, Census, Order }
+import ../../planning/power { Reading }
+import ../../planning/samples { all_at_home }
 
 pub type Supply = mains | battery
 
@@ -23,6 +23,13 @@ pub type Daemon {
 
 pub fn Daemon.new(setup: Setup, supply: Supply, census: Census? = none) -> Daemon {
   Daemon { planner: Planner(setup, census else all_at_home(setup)), supply }
+}
+
+// Returns a daemon that found everything at home, and has been given no orders up to that time.
+pub fn quiet_until(time: Int, setup: Setup, supply: Supply) -> Daemon {
+  var daemon = Daemon(setup, supply)
+  expect daemon.run_to(time) == []
+  daemon
 }
 
 // Takes the readings up to and including that time's, and returns each action with its time.
@@ -57,6 +64,9 @@ pub fn Daemon.id_of(self, action: Action) -> Int {
   @orders.last_where(order => order.action == action)?.id else panic("it was never ordered")
 }
 
+// Confirms the latest order with that action, which was hanging.
+pub fn Daemon.finish(edit self, action: Action) { expect @planner.confirm(@id_of(action)) }
+
 pub fn Daemon.hold(edit self, at: Int) { expect @planner.hold_service(at) }
 pub fn Daemon.release(edit self, at: Int) { expect @planner.release_service(at) }
 
@@ -64,4 +74,10 @@ pub fn Daemon.release(edit self, at: Int) { expect @planner.release_service(at) 
 pub fn Daemon.crash(edit self, at: Int) {
   latest = @orders.last_where(order => order.action is :start(started) and started.service == at)
   expect @planner.report_service_down(at, latest?.id else 0)
+}
+
+// Reports that a machine's latest run has ended.
+pub fn Daemon.kill(edit self, machine: Int) {
+  latest = @orders.last_where(order => order.action == :power_on(machine))
+  expect @planner.report_machine_down(machine, latest?.id else 0)
 }
