@@ -5,6 +5,7 @@ import ../planning/cluster { BadSetup, Importance, Machine, Policy, Service, Set
 import ../planning/ledger { Census }
 import ../planning/power { Reading }
 import ../planning/samples { all_at_home, start }
+import ./support/facts { fits, has_place, is_essential }
 import ./support/world { Load, Pace, World }
 
 type Position = Int where 0 <= it <= 2
@@ -175,20 +176,8 @@ test "a recovery loses no essential service, even if a machine is dead" (
   world.dead_machines = [dead]
   world.recover()
   for at in 0..6 {
-    if was_running[at] and world.is_essential(at) { expect world.is_running(at) }
+    if was_running[at] and is_essential(world.setup, at) { expect world.is_running(at) }
   }
-}
-
-// The memory that's neither in use nor kept for a service that only waits for a hung command.
-fn World.room_on(self, machine: Int) -> Int {
-  var room = Int(@setup.machines[machine].memory)
-  for at, service in @setup.services {
-    if @processes.has((at, machine)) or (@is_held_up(at) and service.can_run_on(machine)) {
-      room -= service.memory
-    }
-  }
-
-  room
 }
 
 test "whatever is dead or hung, a recovery settles, and leaves nothing stopped that could run" (
@@ -216,9 +205,10 @@ test "whatever is dead or hung, a recovery settles, and leaves nothing stopped t
     if world.processes.any(process => process.0 == at) { continue }
     if not service.needs.all(need => world.is_running(need)) { continue }
     for machine in 0..3 {
-      may_roam = is_short_handed and world.is_essential(at) and service.can_move_to.has(machine)
+      may_roam =
+        is_short_handed and is_essential(world.setup, at) and service.can_move_to.has(machine)
       if world.is_on(machine) and (machine == service.home or may_roam) {
-        expect world.room_on(machine) < service.memory
+        expect not fits(world.setup, at, machine, other => world.takes_room(other, machine))
       }
     }
   }
@@ -306,7 +296,7 @@ test "essential services run until the final shutdown, and the rest have stopped
   }
 
   for at, state in world.planner.services() {
-    is_kept = was_running[at] and world.is_essential(at)
+    is_kept = was_running[at] and is_essential(world.setup, at)
     expect if is_kept { state is :running(_) } else { state is :stopped }
   }
 
@@ -428,62 +418,61 @@ test "whatever fails, before or during the shutdown, every machine is off in tim
 }
 
 // On battery there's always plenty of time, but with `gathering` it's due at once.
-type Supply = mains | battery | gathering
+type Situation = mains | battery | gathering
 
-fn World.stay_on(edit self, supply: Supply, polls: Int) {
+fn World.stay_on(edit self, situation: Situation, polls: Int) {
   for _ in 0..polls {
-    @poll(supply == :mains, 100_000)
+    @poll(situation == :mains, 100_000)
     @wait(@setup.policy.poll_time)
   }
 }
 
-fn World.has_place(self, at: Int, machine: Int) -> Bool {
-  @is_on(machine)
-    and not @is_barred(start(at, machine))
-    and @room_on(machine) >= @setup.services[at].memory
-}
-
 // There's little spare memory, so that services compete for it, and no bar ends.
-fn Shape.crowded_world(self, supply: Supply) -> World {
+fn Shape.crowded_world(self, situation: Situation) -> World {
   var machines = @machines
   for edit machine in machines { machine.spare = machine.spare % 5 }
   var setup = Shape { ..self, machines, ride_through: 3, retry_wait: @retry_wait % 4 }.setup()
   setup.policy.forget_time = 100_000
-  if supply == :gathering { setup.policy.gather_ahead = 100_000 }
+  if situation == :gathering { setup.policy.gather_ahead = 100_000 }
   World(setup, all_at_home(setup))
 }
 
 test "while bars last, the cluster settles, and nothing that has a place stays stopped" (
   shape: Shape,
-  supply: Supply,
+  situation: Situation,
   mishaps: [(Position, Mishap); 6],
 ) {
-  var world = shape.crowded_world(supply)
+  var world = shape.crowded_world(situation)
   for (polls, mishap) in mishaps {
-    world.stay_on(supply, polls)
+    world.stay_on(situation, polls)
     world.suffer(mishap)
   }
 
-  world.expect_to_settle(supply)
+  world.expect_to_settle(situation)
 }
 
-fn World.expect_to_settle(edit self, supply: Supply) {
-  @stay_on(supply, 100 + if supply == :gathering { Int(@setup.policy.fallback_time) } else { 0 })
+fn World.expect_to_settle(edit self, situation: Situation) {
+  @stay_on(
+    situation,
+    100 + if situation == :gathering { Int(@setup.policy.fallback_time) } else { 0 },
+  )
   last_order = @last_order
-  @stay_on(supply, 20)
+  @stay_on(situation, 20)
   expect @last_order == last_order
 
   for at, service in @setup.services {
-    is_essential = @is_essential(at)
+    may_roam = is_essential(@setup, at)
+    is_open = List.filled_by(
+      3,
+      host => has_place(self, @setup, at, host, other => @takes_room(other, host)),
+    )
     can_run = service.needs.all(need => @is_running(need)) and not @is_held_off(at)
     if @place_of(at) is some(machine) {
-      expect can_run and (is_essential or machine == service.home)
-      if supply == :mains and machine != service.home { expect not @has_place(at, service.home) }
-    } else if can_run and (is_essential or supply != :gathering) {
-      expect not @has_place(at, service.home)
-      if is_essential {
-        expect not service.can_move_to.any(other => @has_place(at, other))
-      }
+      expect can_run and (may_roam or machine == service.home)
+      if situation == :mains and machine != service.home { expect not is_open[service.home] }
+    } else if can_run and (may_roam or situation != :gathering) {
+      expect not is_open[service.home]
+      if may_roam { expect not service.can_move_to.any(other => is_open[other]) }
     }
   }
 }
@@ -512,10 +501,11 @@ test "however many of gathering's moves fail, a service is only lost if another 
   world.stay_on(:gathering, 200)
   var is_any_lost = false
   for at, service in setup.services {
-    is_due_to_run = world.is_essential(at) and service.needs.all(need => world.is_running(need))
+    is_due_to_run =
+      is_essential(world.setup, at) and service.needs.all(need => world.is_running(need))
     is_lost = is_due_to_run and not world.is_running(at)
     expect if is_lost {
-      world.room_on(service.home) < service.memory
+      not fits(setup, at, service.home, other => world.takes_room(other, service.home))
     } else {
       world.is_running(at) == is_due_to_run
     }
@@ -586,19 +576,19 @@ test "a hold stops nothing but the held service and its users" (
 
 test "while bars and holds last, nothing else that has a place stays stopped" (
   shape: Shape,
-  supply: Supply,
+  situation: Situation,
   events: [(Position, Whim?, Mishap?); 8],
 ) {
-  var world = shape.crowded_world(supply)
+  var world = shape.crowded_world(situation)
   for (polls, whim, mishap) in events {
-    world.stay_on(supply, polls)
+    world.stay_on(situation, polls)
     if mishap is some(trouble) { world.suffer(trouble) }
 
     // On battery, what's released stays stopped though it has a place.
-    if whim is some(wish) and (wish is :hold(_) or supply == :mains) { world.indulge(wish) }
+    if whim is some(wish) and (wish is :hold(_) or situation == :mains) { world.indulge(wish) }
   }
 
-  world.expect_to_settle(supply)
+  world.expect_to_settle(situation)
 }
 
 test "whatever is held or released around a gathering, no machine stays on for nothing" (
@@ -621,7 +611,7 @@ test "whatever is held or released around a gathering, no machine stays on for n
   world.stay_on(:gathering, 100)
   for at in 0..6 {
     if not was_held_off[at] and not world.is_held_off(at) {
-      expect world.is_running(at) == world.is_essential(at)
+      expect world.is_running(at) == is_essential(world.setup, at)
     }
   }
 

@@ -6,6 +6,7 @@ import ../planning/cluster { Importance, Setup }
 import ../planning/ledger { Census }
 import ../planning/samples { found_at, machine, pair, service, stop }
 import ./support/daemon { Daemon }
+import ./support/facts { has_place, is_essential }
 
 const service_count = 4
 
@@ -32,12 +33,6 @@ fn draw_setup(edit rng: random.Rng, machine_count: Int) -> Setup {
   var setup = Setup { ..pair(), machines, services }
   (setup.policy.steady_time, setup.policy.forget_time) = (10, 60)
   setup
-}
-
-fn Daemon.place_of(self, at: Int) -> Int? { @planner.services()[at].machine() }
-
-fn depends_on(setup: Setup, user: Int, storage: Int) -> Bool {
-  setup.services[user].needs.any(need => need == storage or depends_on(setup, need, storage))
 }
 
 test "on steady mains, a move ends where it was going, and the orders end though stops hang" (
@@ -73,32 +68,11 @@ test "on steady mains, a move ends where it was going, and the orders end though
   }
 }
 
-fn is_essential(setup: Setup, at: Int) -> Bool {
-  for user, one in setup.services {
-    if one.importance == :essential and (user == at or depends_on(setup, user, at)) { return true }
-  }
-
-  false
-}
-
 // It's essential and stopped, and has all that it needs.
 fn Daemon.only_lacks_room(self, setup: Setup, at: Int) -> Bool {
   is_essential(setup, at)
     and @place_of(at) is none
     and setup.services[at].needs.all(need => @planner.services()[need] is :running(_))
-}
-
-// Says whether a service could run on a machine, if only those that `counts` were there.
-fn Daemon.has_place(self, setup: Setup, at: Int, host: Int, counts: fn(Int) -> Bool) -> Bool {
-  var room = Int(setup.machines[host].memory)
-  for other, one in setup.services {
-    if @place_of(other) == host and counts(other) { room -= one.memory }
-  }
-
-  setup.services[at].can_run_on(host)
-    and @planner.machines()[host] is :on
-    and not @planner.is_service_barred(at, host)
-    and setup.services[at].memory <= room
 }
 
 test "at a restart or a release, only essential services keep a barred one from running" (
@@ -131,7 +105,13 @@ test "at a restart or a release, only essential services keep a barred one from 
     for at in 0..service_count {
       if not daemon.only_lacks_room(setup, at) { continue }
       for host in 0..setup.machines.size {
-        expect not daemon.has_place(setup, at, host, other => is_essential(setup, other))
+        expect not has_place(
+          daemon,
+          setup,
+          at,
+          host,
+          other => daemon.place_of(other) == host and is_essential(setup, other),
+        )
       }
     }
   }
@@ -151,11 +131,13 @@ test "at a restart, only a hung guest and essential services keep an essential o
     _ = daemon.run_to(80)
     for at, one in setup.services {
       expect not daemon.only_lacks_room(setup, at)
-        or not daemon.has_place(
+        or not has_place(
+          daemon,
           setup,
           at,
           one.home,
-          other => other == guest or is_essential(setup, other),
+          other => daemon.place_of(other) == one.home
+            and (other == guest or is_essential(setup, other)),
         )
     }
   }
@@ -180,7 +162,9 @@ test "after gathering, a displaced service adds no more watts than it has to" (s
     dead = daemon.place_of(mover) else panic("it's essential")
     if not daemon.planner.report_machine_down(dead, 0) { continue }
     if rng.below(2) == 0 { daemon.hold(rng.below(service_count)) }
-    choices = [0, 1, 2, 3].filter(host => daemon.has_place(setup, mover, host, _ => true))
+    choices = [0, 1, 2, 3].filter(
+      host => has_place(daemon, setup, mover, host, other => daemon.place_of(other) == host)
+    )
     _ = daemon.run_to(120)
 
     taken = daemon.place_of(mover) else continue
@@ -219,7 +203,9 @@ test "however an outage cuts a restart short, no essential service that was up w
     _ = daemon.run_to(60)
     for at, place in census.services_running_on {
       if place is none or not daemon.only_lacks_room(setup, at) { continue }
-      expect not [0, 1].any(host => daemon.has_place(setup, at, host, _ => true))
+      expect not [0, 1].any(
+        host => has_place(daemon, setup, at, host, other => daemon.place_of(other) == host)
+      )
     }
   }
 }

@@ -5,6 +5,7 @@ import ../../planning/cluster { Setup }
 import ../../planning/ledger { Action, Census, Order }
 import ../../planning/power { Reading }
 import ../../planning/samples { all_at_home }
+import ./facts { Witness }
 
 pub type Supply = mains | battery
 
@@ -58,6 +59,15 @@ fn Daemon.carry_out(edit self, order: Order) {
     else => @planner.confirm(order.id)
   }
 }
+
+pub Daemon is Witness {
+  fn is_on(self, machine: Int) -> Bool { @planner.machines()[machine] is :on }
+
+  fn is_barred_from(self, at: Int, machine: Int) -> Bool { @planner.is_service_barred(at, machine) }
+}
+
+// Returns the machine that a service may be running on.
+pub fn Daemon.place_of(self, at: Int) -> Int? { @planner.services()[at].machine() }
 
 // Returns the id of the latest order with that action.
 pub fn Daemon.id_of(self, action: Action) -> Int {

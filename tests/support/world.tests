@@ -5,6 +5,8 @@ import ../../outage { Planner }
 import ../../planning/cluster { Setup }
 import ../../planning/ledger { Action, Census, Order, Placement }
 import ../../planning/power { Reading }
+import ../../planning/samples { start }
+import ./facts { Witness, depends_on, is_allowed }
 
 // How long commands take. A late one takes three times its allowance.
 pub type Pace = quick | on_the_limit | late | services_hung | all_hung
@@ -101,16 +103,7 @@ pub fn World.release(edit self, service: Int) {
 }
 
 pub fn World.is_held_off(self, at: Int) -> Bool {
-  @holds.any(held => held == at or @depends_on(at, held))
-}
-
-// A service is essential if it says so, or if one that's essential needs it.
-pub fn World.is_essential(self, at: Int) -> Bool {
-  for user, service in @setup.services {
-    if service.needs.has(at) and @is_essential(user) { return true }
-  }
-
-  @setup.services[at].importance == :essential
+  @holds.any(held => held == at or depends_on(@setup, at, held))
 }
 
 pub fn World.is_running(self, service: Int) -> Bool { @is_ready[service] }
@@ -190,14 +183,23 @@ pub fn World.free_hung_commands(edit self) {
 }
 
 // Its own command hasn't finished, or that of something which it needs.
-pub fn World.is_held_up(self, at: Int) -> Bool {
+fn World.is_held_up(self, at: Int) -> Bool {
   @jobs.any(
     job => job.order.action is :stop(placement) | :start(placement) and placement.service == at
   ) or @setup.services[at].needs.any(need => @is_held_up(need))
 }
 
-pub fn World.is_on(self, machine: Int) -> Bool {
-  @has_power[machine] and not @jobs.any(job => is_about(job.order.action, machine))
+pub World is Witness {
+  fn is_on(self, machine: Int) -> Bool {
+    @has_power[machine] and not @jobs.any(job => is_about(job.order.action, machine))
+  }
+
+  fn is_barred_from(self, at: Int, machine: Int) -> Bool { @is_barred(start(at, machine)) }
+}
+
+// It's on the machine, or only waits for a hung command and may have room kept for it there.
+pub fn World.takes_room(self, at: Int, machine: Int) -> Bool {
+  @processes.has((at, machine)) or (@is_held_up(at) and is_allowed(@setup, at, machine))
 }
 
 // Says, for each machine, whether it has been told to power off and has hung.
@@ -279,22 +281,18 @@ fn World.end_process(edit self, service: Int) {
   (@is_ready[service], @may_be_moving[service]) = (false, true)
   @fallen.push(service)
   for (user, _) in @processes {
-    if @depends_on(user, service) and @told_to_stop_at[user] is none { @orphans.push(user) }
+    if depends_on(@setup, user, service) and @told_to_stop_at[user] is none { @orphans.push(user) }
   }
-}
-
-fn World.depends_on(self, user: Int, storage: Int) -> Bool {
-  @setup.services[user].needs.any(need => need == storage or @depends_on(need, storage))
 }
 
 fn World.have_all_users_gone(self, storage: Int) -> Bool {
   @processes.all(
-    process => not @depends_on(process.0, storage) or @has_stopped_or_timed_out(process.0)
+    process => not depends_on(@setup, process.0, storage) or @has_stopped_or_timed_out(process.0)
   )
 }
 
 // Counts back from now, until there's a gap that's long enough to forget in.
-pub fn World.is_barred(self, action: Action) -> Bool {
+fn World.is_barred(self, action: Action) -> Bool {
   var count = 0, later = @now
   for _, failure in reverse @failures {
     if failure.of != action { continue }
@@ -372,7 +370,7 @@ fn World.begin(edit self, order: Order, charge: Int) {
       watts = if @may_be_moving[at] { @draw() } else { @full_load() }
       @expect_time_to_shut_down(charge, watts, service.start_time)
       expect @is_on(machine)
-      expect service.home == machine or service.can_move_to.has(machine)
+      expect is_allowed(@setup, at, machine)
       expect service.needs.all(need => @is_ready[need] and not @orphans.has(need))
       if @fallen.has(at) { expect @have_all_users_gone(at) }
       @fallen.retain(other => other != at)
