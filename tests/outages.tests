@@ -1,156 +1,15 @@
 // Runs generated clusters through generated outages. World checks each order as it's given.
 
 import ../outage { Planner }
-import ../planning/cluster { BadSetup, Importance, Machine, Policy, Service, Setup }
+import ../planning/cluster { BadSetup, Machine, Policy, Service, Setup }
 import ../planning/ledger { Census }
 import ../planning/power { Reading }
 import ../planning/samples { all_at_home, start }
 import ./support/facts { fits, has_place, is_essential }
-import ./support/world { Load, Pace, World }
-
-type Position = Int where 0 <= it <= 2
-type Short = Int where 0 <= it <= 12
-type Long = Int where 0 <= it <= 300
-
-data MachineShape { watts: Short, spare: Short, boot_time: Short, halt_time: Short }
-
-data ServiceShape {
-  importance: Importance,
-  start_time: Short,
-  stop_time: Short,
-  memory: Position,
-  home: Position,
-  can_move_to: [Bool; 3],
-  // Counted from the next service in the list, so that there's no circle.
-  needs: [Position?; 2],
-}
-
-// A service may be found anywhere, even where it isn't allowed, doesn't fit or lacks its needs.
-type Whereabouts = at_home | stopped | on(Position)
-
-data Found { is_off: [Bool; 3], services: [Whereabouts; 6] }
-
-data Shape {
-  machines: [MachineShape; 3],
-  services: [ServiceShape; 6],
-  daemon_machine: Position?,
-  poll: Position,
-  margin: Short,
-  ride_through: Short,
-  shed_ahead: Long,
-  gather_ahead: Long,
-  steady_time: Short,
-  other_watts: Short,
-  retries: Position,
-  retry_wait: Short,
-  forget_time: Long,
-  fallback_time: Long,
-  load: Load,
-  // What the first census finds, or none if everything is running at home.
-  found: Found?,
-}
-
-fn Shape.setup(self) -> Setup {
-  services = List.filled_by(6, at => {
-    shape = @services[at]
-    Service {
-      importance: shape.importance,
-      start_time: u32(shape.start_time),
-      stop_time: u32(shape.stop_time),
-      memory: u32(shape.memory + 1),
-      needs: shape.needs.filter_map(gap => gap.map(n => at + 1 + n)).filter(need => need < 6),
-      home: shape.home,
-      can_move_to: [0, 1, 2].filter(machine => shape.can_move_to[machine]),
-    }
-  })
-
-  machines = List.filled_by(3, at => {
-    shape = @machines[at]
-    used = services.filter(service => service.home == at).sum(service => Int(service.memory))
-    Machine {
-      watts: u32(10 * (shape.watts + 1)),
-      memory: u32(used + shape.spare),
-      boot_time: u32(shape.boot_time),
-      halt_time: u32(shape.halt_time),
-    }
-  })
-
-  policy = Policy {
-    poll_time: u32(@poll + 1),
-    margin: u32(@margin),
-    ride_through: u32(@ride_through),
-    shed_ahead: u32(@shed_ahead),
-    gather_ahead: u32(@gather_ahead),
-    steady_time: u32(@steady_time),
-    other_watts: u32(10 * @other_watts),
-    retries: u32(@retries),
-    retry_wait: u32(@retry_wait),
-    forget_time: u32(@forget_time),
-    fallback_time: u32(@fallback_time),
-  }
-
-  Setup { machines, services, policy, daemon_machine: @daemon_machine.map(machine => Int(machine)) }
-}
-
-fn Shape.world(self) -> World {
-  setup = @setup()
-  var world =
-    World(setup, if @found is some(found) { found.census(setup) } else { all_at_home(setup) })
-  world.load = @load
-  world
-}
-
-fn Found.census(self, setup: Setup) -> Census {
-  machines_on = List.filled_by(3, at => setup.daemon_machine == at or not @is_off[at])
-  services_running_on: List<Int?> = List.filled_by(6, at => {
-    machine = match @services[at] {
-      :at_home => setup.services[at].home
-      :stopped => return none
-      :on(position) => Int(position)
-    }
-
-    if machines_on[machine] { some(machine) } else { none }
-  })
-
-  Census { machines_on, services_running_on }
-}
-
-type Prelude = nothing | free_hung_commands | restart_daemon(Bool)
-
-// A stretch of time in which the power and the pace of commands stay the same.
-data Spell { prelude: Prelude, is_on_mains: Bool, left: Long, polls: Short, pace: Pace }
-
-fn after_spells(shape: Shape, spells: [Spell]) -> World {
-  var world = shape.world()
-  world.live_through(spells)
-  world
-}
-
-fn World.live_through(edit self, spells: [Spell]) {
-  for spell in spells {
-    @pace = spell.pace
-    match spell.prelude {
-      :nothing => {}
-      :free_hung_commands => @free_hung_commands()
-      :restart_daemon(lets_commands_end) => @restart_daemon(lets_commands_end)
-    }
-
-    for poll in 0..=spell.polls {
-      @poll(spell.is_on_mains, spell.left)
-      @report_stale(poll)
-      @wait(@setup.policy.poll_time)
-    }
-  }
-}
-
-// Gives the planner steady power, a full battery and quick commands, for as long as it could need.
-fn World.recover(edit self) {
-  @pace = :quick
-  for _ in 0..100 {
-    @poll(true, 1000)
-    @wait(@setup.policy.poll_time)
-  }
-}
+import ./support/shapes { Found, Long, Position, Shape, Short, Situation }
+import ./support/spells { BadSpell, Mishap, Spell, Timely, Whim, after_spells, end_failures }
+import ./support/spells { indulge, live_through, live_through_bad, recover, stay_on, suffer }
+import ./support/world { Pace, World }
 
 test "whatever has happened, steady power brings everything home" (
   shape: Shape,
@@ -158,7 +17,7 @@ test "whatever has happened, steady power brings everything home" (
 ) {
   var world = after_spells(shape, spells)
   world.free_hung_commands()
-  world.recover()
+  recover(edit world)
   expect world.has_power == [true, true, true]
   expect world.processes.sorted() == List.filled_by(6, at => (at, world.setup.services[at].home))
   expect world.planner.services().all(state => state is :running(_))
@@ -174,7 +33,7 @@ test "a recovery loses no essential service, even if a machine is dead" (
   var world = Shape { ..shape, found }.world()
   was_running = List.filled_by(6, at => world.is_running(at))
   world.dead_machines = [dead]
-  world.recover()
+  recover(edit world)
   for at in 0..6 {
     if was_running[at] and is_essential(world.setup, at) { expect world.is_running(at) }
   }
@@ -194,10 +53,10 @@ test "whatever is dead or hung, a recovery settles, and leaves nothing stopped t
   for edit machine in machines { machine.spare = machine.spare % 4 }
   var world = Shape { ..shape, machines, found }.world()
   world.dead_machines = [dead]
-  world.live_through(spells.filter_map(spell => spell))
-  world.recover()
+  live_through(edit world, spells.filter_map(spell => spell))
+  recover(edit world)
   last_order = world.last_order
-  world.recover()
+  recover(edit world)
   expect world.last_order == last_order
 
   is_short_handed = [0, 1, 2].any(machine => not world.is_on(machine))
@@ -213,8 +72,6 @@ test "whatever is dead or hung, a recovery settles, and leaves nothing stopped t
     }
   }
 }
-
-type Timely = Pace where it != :late
 
 test "whatever has happened, every machine is off before the battery is empty" (
   shape: Shape,
@@ -340,55 +197,13 @@ test "flickers stop nothing while the battery stays full" (shape: Shape, flicker
   }
 }
 
-type ServiceAt = Int where 0 <= it <= 5
-
-// A service or a machine that breaks goes down, and fails whenever it's tried there again.
-type Mishap = crash(ServiceAt) | break_service(ServiceAt) | kill(Position) | break_machine(Position)
-
-fn World.suffer(edit self, mishap: Mishap) {
-  match mishap {
-    :crash(at) => @crash(at)
-    :break_service(at) => {
-      @broken.push(start(at, @place_of(at) else @setup.services[at].home))
-      @crash(at)
-    }
-    :kill(machine) => @kill(machine)
-    :break_machine(machine) => {
-      if @setup.daemon_machine != machine { @broken.push(:power_on(machine)) }
-      @kill(machine)
-    }
-  }
-
-  @report_old_runs()
-}
-
-data BadSpell { mishaps: [Mishap?; 2], spell: Spell }
-
-fn World.live_through_bad(edit self, spells: [BadSpell]) {
-  for bad in spells {
-    for mishap in bad.mishaps.filter_map(mishap => mishap) { @suffer(mishap) }
-    @live_through([bad.spell])
-  }
-
-  @report_old_runs()
-}
-
-// Mends everything, and gives the planner steady power until every bar has ended.
-fn World.end_failures(edit self) {
-  @broken = []
-  @free_hung_commands()
-  forgotten_at = @now + @setup.policy.forget_time
-  while @now <= forgotten_at { @recover() }
-  @recover()
-}
-
 test "once failures end and the power is back, everything runs at home again" (
   shape: Shape,
   spells: [BadSpell; 8],
 ) {
   var world = shape.world()
-  world.live_through_bad(spells)
-  world.end_failures()
+  live_through_bad(edit world, spells)
+  end_failures(edit world)
   expect world.has_power == [true, true, true]
   expect world.processes.sorted() == List.filled_by(6, at => (at, world.setup.services[at].home))
   expect world.planner.services().all(state => state is :running(_))
@@ -402,39 +217,21 @@ test "whatever fails, before or during the shutdown, every machine is off in tim
   extra: Long,
 ) {
   var world = shape.world()
-  world.live_through_bad(spells)
+  live_through_bad(edit world, spells)
   off_by = world.now + 105 + extra
   while world.now < off_by {
     world.pace = paces[world.now % 5]
     world.poll(false, off_by + shape.margin - world.now)
     for (ahead, mishap) in mishaps {
-      if 0 <= off_by - ahead / 2 - world.now < world.setup.policy.poll_time { world.suffer(mishap) }
+      if 0 <= off_by - ahead / 2 - world.now < world.setup.policy.poll_time {
+        suffer(edit world, mishap)
+      }
     }
 
     world.wait(min(world.setup.policy.poll_time, off_by - world.now))
   }
 
   expect world.has_power == world.stuck_machines()
-}
-
-// On battery there's always plenty of time, but with `gathering` it's due at once.
-type Situation = mains | battery | gathering
-
-fn World.stay_on(edit self, situation: Situation, polls: Int) {
-  for _ in 0..polls {
-    @poll(situation == :mains, 100_000)
-    @wait(@setup.policy.poll_time)
-  }
-}
-
-// There's little spare memory, so that services compete for it, and no bar ends.
-fn Shape.crowded_world(self, situation: Situation) -> World {
-  var machines = @machines
-  for edit machine in machines { machine.spare = machine.spare % 5 }
-  var setup = Shape { ..self, machines, ride_through: 3, retry_wait: @retry_wait % 4 }.setup()
-  setup.policy.forget_time = 100_000
-  if situation == :gathering { setup.policy.gather_ahead = 100_000 }
-  World(setup, all_at_home(setup))
 }
 
 test "while bars last, the cluster settles, and nothing that has a place stays stopped" (
@@ -444,20 +241,21 @@ test "while bars last, the cluster settles, and nothing that has a place stays s
 ) {
   var world = shape.crowded_world(situation)
   for (polls, mishap) in mishaps {
-    world.stay_on(situation, polls)
-    world.suffer(mishap)
+    stay_on(edit world, situation, polls)
+    suffer(edit world, mishap)
   }
 
   world.expect_to_settle(situation)
 }
 
 fn World.expect_to_settle(edit self, situation: Situation) {
-  @stay_on(
+  stay_on(
+    edit self,
     situation,
     100 + if situation == :gathering { Int(@setup.policy.fallback_time) } else { 0 },
   )
   last_order = @last_order
-  @stay_on(situation, 20)
+  stay_on(edit self, situation, 20)
   expect @last_order == last_order
 
   for at, service in @setup.services {
@@ -498,7 +296,7 @@ test "however many of gathering's moves fail, a service is only lost if another 
     }
   }
 
-  world.stay_on(:gathering, 200)
+  stay_on(edit world, :gathering, 200)
   var is_any_lost = false
   for at, service in setup.services {
     is_due_to_run =
@@ -520,18 +318,6 @@ test "however many of gathering's moves fail, a service is only lost if another 
   }
 }
 
-type Whim = hold(ServiceAt) | release(ServiceAt) | release_all
-
-fn World.indulge(edit self, whim: Whim) {
-  match whim {
-    :hold(at) => @hold(at)
-    :release(at) => @release(at)
-    :release_all => {
-      for at in 0..6 { @release(at) }
-    }
-  }
-}
-
 fn World.expect_all_home_but_the_held(self) {
   wanted = List.filled_by(6, at => at).filter(at => not @is_held_off(at))
   expect @has_power == [true, true, true]
@@ -545,14 +331,14 @@ test "whatever has happened, all but the held come home, and so do those once th
 ) {
   var world = shape.world()
   for (whims, spell) in spells {
-    for whim in whims { world.indulge(whim) }
-    world.live_through_bad([spell])
+    for whim in whims { indulge(edit world, whim) }
+    live_through_bad(edit world, [spell])
   }
 
-  world.end_failures()
+  end_failures(edit world)
   world.expect_all_home_but_the_held()
-  world.indulge(:release_all)
-  world.recover()
+  indulge(edit world, :release_all)
+  recover(edit world)
   expect world.processes.size == 6
   world.expect_all_home_but_the_held()
 }
@@ -564,9 +350,9 @@ test "a hold stops nothing but the held service and its users" (
 ) {
   var world = Shape { ..shape, found: none }.world(), was_held_off = [false; 6]
   for (whim, polls, pace) in whims {
-    world.indulge(whim)
+    indulge(edit world, whim)
     world.pace = pace
-    world.stay_on(if is_on_mains { :mains } else { :battery }, polls)
+    stay_on(edit world, if is_on_mains { :mains } else { :battery }, polls)
     for at in 0..6 {
       if polls > 0 and world.is_held_off(at) { was_held_off[at] = true }
       expect was_held_off[at] or world.is_running(at)
@@ -581,11 +367,13 @@ test "while bars and holds last, nothing else that has a place stays stopped" (
 ) {
   var world = shape.crowded_world(situation)
   for (polls, whim, mishap) in events {
-    world.stay_on(situation, polls)
-    if mishap is some(trouble) { world.suffer(trouble) }
+    stay_on(edit world, situation, polls)
+    if mishap is some(trouble) { suffer(edit world, trouble) }
 
     // On battery, what's released stays stopped though it has a place.
-    if whim is some(wish) and (wish is :hold(_) or situation == :mains) { world.indulge(wish) }
+    if whim is some(wish) and (wish is :hold(_) or situation == :mains) {
+      indulge(edit world, wish)
+    }
   }
 
   world.expect_to_settle(situation)
@@ -599,16 +387,16 @@ test "whatever is held or released around a gathering, no machine stays on for n
   setup.policy = Policy { ..setup.policy, gather_ahead: 100_000, fallback_time: 100_000 }
   var world = World(setup, all_at_home(setup)), was_held_off = [false; 6]
   for (polls, whim, is_slow) in whims {
-    world.indulge(whim)
+    indulge(edit world, whim)
     world.pace = if is_slow { :on_the_limit } else { :quick }
-    world.stay_on(:gathering, polls)
+    stay_on(edit world, :gathering, polls)
     for at in 0..6 {
       if polls > 0 and world.is_held_off(at) { was_held_off[at] = true }
     }
   }
 
   world.pace = :quick
-  world.stay_on(:gathering, 100)
+  stay_on(edit world, :gathering, 100)
   for at in 0..6 {
     if not was_held_off[at] and not world.is_held_off(at) {
       expect world.is_running(at) == is_essential(world.setup, at)

@@ -2,38 +2,10 @@
 // seed for many of them, since few have the contest that a test is looking for.
 
 import random
-import ../planning/cluster { Importance, Setup }
-import ../planning/ledger { Census }
-import ../planning/samples { found_at, machine, pair, service, stop }
+import ../planning/samples { found_at, stop }
 import ./support/daemon { Daemon }
 import ./support/facts { has_place, is_essential }
-
-const service_count = 4
-
-// A service may need any other, wherever that is in the list. Half the machines have no memory to
-// spare when all are at home.
-fn draw_setup(edit rng: random.Rng, machine_count: Int) -> Setup {
-  var order = List.filled_by(service_count, at => at)
-  rng.shuffle(edit order)
-  var services = List.filled(service_count, service(:essential, 0))
-  for position, at in order {
-    var can_move_to = List.filled_by(machine_count, host => host).filter(_ => rng.below(4) > 0)
-    rng.shuffle(edit can_move_to)
-    importance = if rng.below(3) > 0 { Importance.essential } else { :optional }
-    needs = order[..position].filter(_ => rng.below(3) == 0)
-    services[at] =
-      service(importance, rng.below(machine_count), needs, can_move_to, u32(1 + rng.below(3)))
-  }
-
-  machines = List.filled_by(machine_count, host => {
-    used = services.filter(one => one.home == host).sum(one => Int(one.memory))
-    machine(u32(20 + 20 * rng.below(6)), u32(used + rng.below(2) * rng.below(8)))
-  })
-
-  var setup = Setup { ..pair(), machines, services }
-  (setup.policy.steady_time, setup.policy.forget_time) = (10, 60)
-  setup
-}
+import ./support/tight { draw_census, draw_setup, only_lacks_room, service_count }
 
 test "on steady mains, a move ends where it was going, and the orders end though stops hang" (
   seed: Int,
@@ -68,13 +40,6 @@ test "on steady mains, a move ends where it was going, and the orders end though
   }
 }
 
-// It's essential and stopped, and has all that it needs.
-fn Daemon.only_lacks_room(self, setup: Setup, at: Int) -> Bool {
-  is_essential(setup, at)
-    and @place_of(at) is none
-    and setup.services[at].needs.all(need => @planner.services()[need] is :running(_))
-}
-
 test "at a restart or a release, only essential services keep a barred one from running" (
   seed: Int,
 ) {
@@ -103,7 +68,7 @@ test "at a restart or a release, only essential services keep a barred one from 
 
     _ = daemon.run_to(120)
     for at in 0..service_count {
-      if not daemon.only_lacks_room(setup, at) { continue }
+      if not only_lacks_room(daemon, setup, at) { continue }
       for host in 0..setup.machines.size {
         expect not has_place(
           daemon,
@@ -130,7 +95,7 @@ test "at a restart, only a hung guest and essential services keep an essential o
     daemon.hanging = [stop(guest, 0), stop(guest, 1)]
     _ = daemon.run_to(80)
     for at, one in setup.services {
-      expect not daemon.only_lacks_room(setup, at)
+      expect not only_lacks_room(daemon, setup, at)
         or not has_place(
           daemon,
           setup,
@@ -177,16 +142,6 @@ test "after gathering, a displaced service adds no more watts than it has to" (s
   }
 }
 
-// Each service is found stopped, or on any machine.
-fn draw_census(edit rng: random.Rng, setup: Setup) -> Census {
-  machine_count = setup.machines.size
-  found_at(setup, setup.services.map(_ => if rng.below(2) == 0 {
-    some(rng.below(machine_count))
-  } else {
-    none
-  }))
-}
-
 test "however an outage cuts a restart short, no essential service that was up waits beside room" (
   seed: Int,
 ) {
@@ -202,7 +157,7 @@ test "however an outage cuts a restart short, no essential service that was up w
     daemon.supply = :battery
     _ = daemon.run_to(60)
     for at, place in census.services_running_on {
-      if place is none or not daemon.only_lacks_room(setup, at) { continue }
+      if place is none or not only_lacks_room(daemon, setup, at) { continue }
       expect not [0, 1].any(
         host => has_place(daemon, setup, at, host, other => daemon.place_of(other) == host)
       )
