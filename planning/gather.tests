@@ -19,7 +19,7 @@ test "the closet's essential services fit on the machine that has the disks" {
   expect gather(Cluster(closet()), essentials_at_home, all_on) == [nas, nas, none, nas, nas, none]
 }
 
-test "if they don't all fit, the hungriest machine is the one that's emptied" {
+test "if the essential services don't fit on one machine, the hungriest machine is the one that's emptied" {
   var setup = closet()
   setup.machines[nas].memory = 3000
   expect gather(Cluster(setup), essentials_at_home, all_on) == [nas, nas, none, nas, mini, none]

@@ -1,8 +1,8 @@
 // Examples of services that crash, or fail to start.
 
 import ../planning/ledger { Action, Census }
-import ../planning/samples { app, chain_of_four, database, games, nas, pair, service, start, stop }
-import ../planning/samples { tower }
+import ../planning/samples { add, app, chain_of_four, database, games, nas, pair, service, start }
+import ../planning/samples { stop, tower }
 import ./support/daemon { Daemon, Supply, quiet_until }
 
 test "a crashed service starts again once its user has stopped, and the user follows it" {
@@ -51,30 +51,32 @@ test "a crashed service waits for a user that hangs, until it has timed out" {
 }
 
 test "users stop first and start last, even if the chain is broken in two places" {
+  (bottom, lower, upper, top) = (0, 1, 2, 3)
   var setup = chain_of_four()
-  setup.services[3].stop_time = 60
+  setup.services[top].stop_time = 60
   var daemon = quiet_until(200, setup, :mains)
-  daemon.crash(0)
-  daemon.crash(2)
-  daemon.hanging = [stop(3, tower)]
+  daemon.crash(bottom)
+  daemon.crash(upper)
+  daemon.hanging = [stop(top, tower)]
   expect daemon.run_to(2000) == [
-    (205, stop(3, tower)),
-    (270, stop(1, tower)),
-    (275, start(0, tower)),
-    (280, start(1, tower)),
-    (285, start(2, tower)),
+    (205, stop(top, tower)),
+    (270, stop(lower, tower)),
+    (275, start(bottom, tower)),
+    (280, start(lower, tower)),
+    (285, start(upper, tower)),
   ]
 }
 
 test "a crashed service waits for an indirect user, though the one between them is down too" {
+  (_, lower, upper, top) = (0, 1, 2, 3)
   var setup = chain_of_four()
-  setup.services[3].stop_time = 60
+  setup.services[top].stop_time = 60
   var daemon = quiet_until(200, setup, :mains)
-  daemon.crash(1)
-  daemon.crash(2)
-  daemon.hanging = [stop(3, tower)]
+  daemon.crash(lower)
+  daemon.crash(upper)
+  daemon.hanging = [stop(top, tower)]
   expect daemon.run_to(2000)
-    == [(205, stop(3, tower)), (270, start(1, tower)), (275, start(2, tower))]
+    == [(205, stop(top, tower)), (270, start(lower, tower)), (275, start(upper, tower))]
 }
 
 test "a service that crashes before the first reading is started again on battery" {
@@ -85,10 +87,10 @@ test "a service that crashes before the first reading is started again on batter
 
 test "a service that crashes after it was due to stop isn't started again" {
   var setup = pair()
-  setup.services.push(service(:optional, tower, needs: [games]))
+  user = add(edit setup, service(:optional, tower, needs: [games]))
   var daemon = Daemon(setup, :battery)
-  daemon.hanging = [stop(3, tower)]
-  expect daemon.run_to(710) == [(710, stop(3, tower))]
+  daemon.hanging = [stop(user, tower)]
+  expect daemon.run_to(710) == [(710, stop(user, tower))]
   daemon.crash(games)
   expect daemon.run_to(1000) == []
 }
@@ -120,7 +122,7 @@ test "a failure only adds to a count that hasn't been forgotten by the reading t
   expect daemon.run_to(2000) == [(start_at, start(games, tower))]
 }
 
-test "the wait runs its course even if the count is forgotten sooner" {
+test "the wait to retry runs its course even if the count of failures is forgotten sooner" {
   var setup = pair()
   (setup.policy.retries, setup.policy.forget_time) = (0, each(0, 5))
   var daemon = quiet_until(200, setup, :mains)
@@ -136,7 +138,7 @@ test "a start that only times out is no failure" {
   expect not daemon.planner.is_service_barred(games, tower)
 }
 
-test "a stop that a report confirms isn't counted" {
+test "a stop that a report confirms isn't counted as a failure" {
   var setup = pair()
   setup.policy.retries = 0
   var daemon = quiet_until(200, setup, :mains)

@@ -207,7 +207,7 @@ test "gathering keeps no machine on for a service whose storage can only run on 
   expect daemon.run_to(1900) == [(205, stop(user, nas)), (1010, :power_off(nas))]
 }
 
-test "if the machine that they were moving to dies, a service that's still up stays where it is" {
+test "a service that's still up stays where it is if the machine that it was moving to dies" {
   var daemon = Daemon(pair(), :battery)
   expect daemon.run_to(1010) == [(710, stop(games, tower)), (1010, stop(app, tower))]
   daemon.kill(nas)

@@ -2,8 +2,8 @@
 
 import ../planning/cluster { Setup }
 import ../planning/ledger { Census }
-import ../planning/samples { app, database, games, games_on_nas, machine, nas, pair, service }
-import ../planning/samples { start, stop, tower }
+import ../planning/samples { app, database, games, games_on_nas, machine, mini, nas, service }
+import ../planning/samples { start, stop, tower, two_machines }
 import ./support/daemon { Daemon, quiet_until }
 
 // The database is barred from tower from 230.
@@ -81,7 +81,7 @@ test "room that's kept for another try only goes to a barred service at a restar
 
 test "a service that's running only gives up going home if an essential one has no other room" {
   // The database is barred from tower by the time of the restart, and games is found there.
-  (mini, has_mini) = (2, each(true, false))
+  has_mini = each(true, false)
   var setup = games_on_nas()
   setup.machines.push(machine(20, if has_mini { 1000 } else { 0 }))
   setup.services[database].can_move_to = [nas, mini]
@@ -96,33 +96,40 @@ test "a service that's running only gives up going home if an essential one has 
 }
 
 test "while a guest has yet to leave, a restart keeps what room there is for an essential service" {
+  (extra, user, storage, guest) = (0, 1, 2, 3)
   services = [
     service(:optional, nas, memory: 2000),
-    service(:essential, nas, needs: [2], memory: 2000),
+    service(:essential, nas, needs: [storage], memory: 2000),
     service(:essential, tower),
     service(:optional, tower),
   ]
 
   census = Census { machines_on: [true, true], services_running_on: [none, none, none, nas] }
-  var daemon = Daemon(Setup { ..pair(), services }, :mains, census)
-  daemon.hanging = [stop(3, nas)]
-  expect daemon.run_to(1000) == [(120, stop(3, nas)), (120, start(2, tower)), (125, start(1, nas))]
+  var daemon = Daemon(Setup { ..two_machines(), services }, :mains, census)
+  daemon.hanging = [stop(guest, nas)]
+  expect daemon.run_to(1000)
+    == [(120, stop(guest, nas)), (120, start(storage, tower)), (125, start(user, nas))]
 
-  daemon.finish(stop(3, nas))
-  expect daemon.run_to(2000) == [(1005, start(0, nas)), (1005, start(3, tower))]
+  daemon.finish(stop(guest, nas))
+  expect daemon.run_to(2000) == [(1005, start(extra, nas)), (1005, start(guest, tower))]
 }
 
 test "a restart keeps no room for an essential service that has to wait for the guest anyway" {
+  (extra, user, storage) = (0, 1, 2)
   services = [
     service(:optional, nas, memory: 2000),
-    service(:essential, nas, needs: [2], memory: 2000),
+    service(:essential, nas, needs: [storage], memory: 2000),
     service(:essential, tower),
   ]
 
   census = Census { machines_on: [true, true], services_running_on: [none, none, nas] }
-  var daemon = Daemon(Setup { ..pair(), services }, :mains, census)
-  expect daemon.run_to(1000)
-    == [(120, stop(2, nas)), (120, start(0, nas)), (125, start(2, tower)), (130, start(1, nas))]
+  var daemon = Daemon(Setup { ..two_machines(), services }, :mains, census)
+  expect daemon.run_to(1000) == [
+    (120, stop(storage, nas)),
+    (120, start(extra, nas)),
+    (125, start(storage, tower)),
+    (130, start(user, nas)),
+  ]
 }
 
 test "on a machine that has come back, a barred essential service has first call on free room" {

@@ -2,7 +2,8 @@
 
 import ../planning/cluster { Importance, Setup }
 import ../planning/ledger { Census }
-import ../planning/samples { database, nas, pair, service, start, stop, tower }
+import ../planning/samples { add, database, found_at, nas, pair, service, start, stop, tower }
+import ../planning/samples { two_machines }
 import ./support/daemon { Daemon }
 
 // The tests take the roamer and the user in either order.
@@ -50,60 +51,61 @@ test "a service goes home once when its bar ends, though another there waits for
     == [(1005, start(roamer, tower)), (1605, stop(roamer, tower)), (1610, start(roamer, nas))]
 }
 
-// Service 0 has hung on nas. Service 1 is on tower, and waits for room at home on nas.
-// Service 2 has just crashed there.
-fn behind_hung_guest(guest: u32, mover: u32, local: u32) -> Daemon {
+const hung_guest = 0
+const homebound = 1
+const retried = 2
+
+// The guest has hung on nas, and the service that's to be retried has just crashed there. The
+// homebound one is on tower, and waits for room on nas.
+fn behind_hung_guest(guest_memory: u32, homebound_memory: u32, retried_memory: u32) -> Daemon {
   services = [
-    service(:optional, tower, memory: guest),
-    service(:essential, nas, can_move_to: [tower], memory: mover),
-    service(:essential, nas, memory: local),
+    service(:optional, tower, memory: guest_memory),
+    service(:essential, nas, can_move_to: [tower], memory: homebound_memory),
+    service(:essential, nas, memory: retried_memory),
   ]
 
-  census = Census { machines_on: [true, true], services_running_on: [nas, tower, nas] }
-  var daemon = Daemon(Setup { ..pair(), services }, :battery, census)
-  daemon.hanging = [stop(0, nas)]
-  daemon.hold(0)
-  expect daemon.run_to(20) == [(0, stop(0, nas))]
+  setup = Setup { ..two_machines(), services }
+  var daemon = Daemon(setup, :battery, found_at(setup, [nas, tower, nas]))
+  daemon.hanging = [stop(hung_guest, nas)]
+  daemon.hold(hung_guest)
+  expect daemon.run_to(20) == [(0, stop(hung_guest, nas))]
   daemon.supply = :mains
   expect daemon.run_to(200) == []
-  daemon.crash(2)
+  daemon.crash(retried)
   daemon
 }
 
 test "a service isn't stopped for room that one which waits to be tried again will take" {
   var daemon = behind_hung_guest(1000, 2000, 2000)
-  expect daemon.run_to(2000) == [(225, start(2, nas))]
+  expect daemon.run_to(2000) == [(225, start(retried, nas))]
 }
 
 test "a move isn't turned back by a service that couldn't use the room" {
   var daemon = behind_hung_guest(3000, 1000, 2000)
-  expect daemon.run_to(2000) == [(205, stop(1, tower)), (210, start(1, nas))]
+  expect daemon.run_to(2000) == [(205, stop(homebound, tower)), (210, start(homebound, nas))]
 }
 
-// Games has hung on nas, web is waiting for room there, and dns has just crashed there.
 test "a service that's going home takes the room of one that waits to be tried again, if it's essential" {
-  (games, dns, web) = (0, 1, 2)
   importance = each(Importance.essential, Importance.optional)
-  services = [
-    service(:optional, tower),
-    service(:essential, nas, memory: 2000),
-    service(importance, nas, can_move_to: [tower], memory: 2000),
-  ]
+  var setup = two_machines()
+  guest = add(edit setup, service(:optional, tower))
+  local = add(edit setup, service(:essential, nas, memory: 2000))
+  mover = add(edit setup, service(importance, nas, can_move_to: [tower], memory: 2000))
 
-  census = Census { machines_on: [true, true], services_running_on: [nas, nas, tower] }
-  var daemon = Daemon(Setup { ..pair(), services }, :mains, census)
-  daemon.hanging = [stop(games, nas)]
+  census = found_at(setup, [nas, nas, tower])
+  var daemon = Daemon(setup, :mains, census)
+  daemon.hanging = [stop(guest, nas)]
   expect daemon.run_to(0) == []
-  daemon.hold(games)
-  expect daemon.run_to(200) == [(5, stop(games, nas))]
-  daemon.crash(dns)
-  beside_games = daemon.run_to(1000)
-  daemon.finish(stop(games, nas))
+  daemon.hold(guest)
+  expect daemon.run_to(200) == [(5, stop(guest, nas))]
+  daemon.crash(local)
+  beside_guest = daemon.run_to(1000)
+  daemon.finish(stop(guest, nas))
   if importance == :essential {
-    expect beside_games == [(205, stop(web, tower)), (210, start(web, nas))]
-    expect daemon.run_to(2000) == [(1005, start(dns, nas))]
+    expect beside_guest == [(205, stop(mover, tower)), (210, start(mover, nas))]
+    expect daemon.run_to(2000) == [(1005, start(local, nas))]
   } else {
-    expect beside_games == [(225, start(dns, nas))]
-    expect daemon.run_to(2000) == [(1005, stop(web, tower)), (1010, start(web, nas))]
+    expect beside_guest == [(225, start(local, nas))]
+    expect daemon.run_to(2000) == [(1005, stop(mover, tower)), (1010, start(mover, nas))]
   }
 }

@@ -1,9 +1,9 @@
 // Examples of services that the daemon holds off on purpose.
 
-import ../planning/cluster { Importance, Setup }
+import ../planning/cluster { Importance }
 import ../planning/ledger { Census }
-import ../planning/samples { app, chain_of_four, database, games, games_on_nas, nas, pair, service }
-import ../planning/samples { start, stop, tower }
+import ../planning/samples { add, app, chain_of_four, database, found_at, games, games_on_nas, nas }
+import ../planning/samples { pair, service, start, stop, tower, two_machines }
 import ./support/daemon { Daemon, Supply, quiet_until }
 
 fn Daemon.holds(self) -> List<Int> {
@@ -49,7 +49,7 @@ test "an unknown service, a needless release and a hold between two readings cha
   expect daemon.run_to(2000) == []
 }
 
-test "an essential service is stopped at once, even during the ride-through" {
+test "a hold stops an essential service at once, even during the ride-through" {
   var daemon = Daemon(pair(), each(Supply.all))
   daemon.hold(app)
   expect daemon.run_to(700) == [(0, stop(app, tower))]
@@ -129,10 +129,10 @@ test "storage that's released before it was told to stop runs on" {
 
 test "a release doesn't call off a stop that has come due" {
   var setup = pair()
-  setup.services.push(service(:optional, tower, needs: [games]))
+  user = add(edit setup, service(:optional, tower, needs: [games]))
   var daemon = quiet_until(705, setup, :battery)
   daemon.hold(games)
-  expect daemon.run_to(710) == [(710, stop(3, tower))]
+  expect daemon.run_to(710) == [(710, stop(user, tower))]
   daemon.release(games)
   daemon.supply = :mains
   expect daemon.run_to(800) == [(715, stop(games, tower))]
@@ -156,12 +156,13 @@ test "a user that the census found running without its held storage is stopped" 
 }
 
 test "a hold's stop only waits for direct users, even after a failure" {
+  (bottom, lower, upper, top) = (0, 1, 2, 3)
   var daemon = quiet_until(200, chain_of_four(), :mains)
-  daemon.hold(1)
-  for at in [0, 2] { daemon.crash(at) }
-  daemon.hanging = [stop(3, tower)]
+  daemon.hold(lower)
+  for at in [bottom, upper] { daemon.crash(at) }
+  daemon.hanging = [stop(top, tower)]
   expect daemon.run_to(2000)
-    == [(205, stop(1, tower)), (205, stop(3, tower)), (225, start(0, tower))]
+    == [(205, stop(lower, tower)), (205, stop(top, tower)), (225, start(bottom, tower))]
 }
 
 test "a hold changes neither the plan nor the charge for a restart" {
@@ -212,16 +213,16 @@ test "a released service whose room was taken waits until the guests have gone h
 }
 
 test "a service goes home to room that a held one would have needed too" {
-  // Service 2 hangs on nas as it's held, and leaves room for only one of the others.
-  services = [
-    service(:normal, nas, memory: 2000),
-    service(:normal, nas, can_move_to: [tower], memory: 2000),
-    service(:normal, tower, can_move_to: [nas], memory: 2000),
-  ]
+  // The guest hangs on nas as it's held, and leaves room for only one of the others.
+  var setup = two_machines()
+  held = add(edit setup, service(:normal, nas, memory: 2000))
+  mover = add(edit setup, service(:normal, nas, can_move_to: [tower], memory: 2000))
+  guest = add(edit setup, service(:normal, tower, can_move_to: [nas], memory: 2000))
 
-  census = Census { machines_on: [true, true], services_running_on: [none, tower, nas] }
-  var daemon = Daemon(Setup { ..pair(), services }, :mains, census)
-  daemon.hanging = [stop(2, nas)]
-  for at in [0, 2] { daemon.hold(at) }
-  expect daemon.run_to(2000) == [(0, stop(2, nas)), (120, stop(1, tower)), (125, start(1, nas))]
+  census = found_at(setup, [none, tower, nas])
+  var daemon = Daemon(setup, :mains, census)
+  daemon.hanging = [stop(guest, nas)]
+  for at in [held, guest] { daemon.hold(at) }
+  expect daemon.run_to(2000)
+    == [(0, stop(guest, nas)), (120, stop(mover, tower)), (125, start(mover, nas))]
 }

@@ -1,8 +1,8 @@
 // Examples of how holds bear on gathering, and on the machines that stay on.
 
-import ../planning/cluster { Setup }
 import ../planning/ledger { Action }
-import ../planning/samples { app, database, games, nas, pair, service, start, stop, tower }
+import ../planning/samples { add, app, database, games, nas, pair, service, start, stop, tower }
+import ../planning/samples { two_machines }
 import ./support/daemon { Daemon, quiet_until }
 
 test "gathering leaves a held service out, and its storage is still essential" {
@@ -98,7 +98,7 @@ test "no machine stays on for held storage or its user, whenever in the gatherin
   expect daemon.run_to(2025) == expected
 }
 
-test "an emptied machine still waits for the others, but not again for one that's released" {
+test "an emptied machine waits for movers that aren't held, but not again for one that's released" {
   var daemon = Daemon(pair(), :battery)
   _ = daemon.run_to(1015)
   daemon.hold(app)
@@ -131,22 +131,21 @@ test "a hold between two readings doesn't upset a move" {
 }
 
 test "a hold makes a move an early stop, and no machine stays on for a user that stops with it" {
-  // Service 0 is moving to nas, and its users are there already.
-  services = [
-    service(:essential, tower, can_move_to: [nas]),
-    service(:essential, nas, needs: [0]),
-    service(:essential, nas, needs: [1]),
-  ]
+  // The storage is moving to nas, and its users are there already.
+  var setup = two_machines()
+  storage = add(edit setup, service(:essential, tower, can_move_to: [nas]))
+  user = add(edit setup, service(:essential, nas, needs: [storage]))
+  top_user = add(edit setup, service(:essential, nas, needs: [user]))
 
-  var daemon = Daemon(Setup { ..pair(), services }, :battery)
-  daemon.hanging = [stop(2, nas)]
-  expect daemon.run_to(995) == [(995, stop(2, nas))]
-  daemon.hold(0)
+  var daemon = Daemon(setup, :battery)
+  daemon.hanging = [stop(top_user, nas)]
+  expect daemon.run_to(995) == [(995, stop(top_user, nas))]
+  daemon.hold(storage)
   expect daemon.run_to(1000) == []
-  daemon.release(0)
+  daemon.release(storage)
   expect daemon.run_to(2025) == [
-    (1010, stop(1, nas)),
-    (1015, stop(0, tower)),
+    (1010, stop(user, nas)),
+    (1015, stop(storage, tower)),
     (1015, :power_off(nas)),
     (1020, :power_off(tower)),
   ]

@@ -1,10 +1,9 @@
 // Examples of the known limits that README.md lists. They record what the library does today, and
 // not what it has to do.
 
-import ../planning/cluster { Setup }
 import ../planning/ledger { Census }
-import ../planning/samples { app, database, games, games_on_nas, machine, nas, pair, service }
-import ../planning/samples { start, stop, tower }
+import ../planning/samples { add, app, database, found_at, games, games_on_nas, mini, nas, pair }
+import ../planning/samples { service, start, stop, three_machines, tower, two_machines }
 import ./support/daemon { Daemon }
 
 // The database has been gathered on nas, and has failed twice on tower since the power came back.
@@ -47,18 +46,15 @@ test "a service that has failed to go home gets its old room back if its new ten
 }
 
 test "a hang on the way home keeps a second service down" {
-  dns = 1
-  var setup = pair()
-  setup.services = [
-    setup.services[database],
-    service(:essential, nas, can_move_to: [tower], memory: 3500),
-  ]
-  census = Census { machines_on: [true, true], services_running_on: [nas, tower] }
+  var setup = two_machines()
+  guest = add(edit setup, service(:essential, tower, can_move_to: [nas]))
+  second = add(edit setup, service(:essential, nas, can_move_to: [tower], memory: 3500))
+  census = found_at(setup, [nas, tower])
   var daemon = Daemon(setup, :mains, census)
-  daemon.hanging = [stop(database, nas)]
-  expect daemon.run_to(1000) == [(120, stop(database, nas)), (120, stop(dns, tower))]
-  daemon.finish(stop(database, nas))
-  expect daemon.run_to(2000) == [(1005, start(database, tower)), (1005, start(dns, nas))]
+  daemon.hanging = [stop(guest, nas)]
+  expect daemon.run_to(1000) == [(120, stop(guest, nas)), (120, stop(second, tower))]
+  daemon.finish(stop(guest, nas))
+  expect daemon.run_to(2000) == [(1005, start(guest, tower)), (1005, start(second, nas))]
 }
 
 test "gathering waits for a held service that hangs in the room that it needs" {
@@ -94,15 +90,13 @@ test "a daemon that restarts in mid-move leaves the movers stopped until the pow
 }
 
 test "beside a hung guest, a crashed service stays down while room is kept for its own user" {
-  (storage, user, guest) = (0, 1, 2)
-  services = [
-    service(:essential, nas, memory: 2000),
-    service(:essential, nas, needs: [storage], memory: 2000),
-    service(:optional, tower, memory: 2000),
-  ]
+  var setup = two_machines()
+  storage = add(edit setup, service(:essential, nas, memory: 2000))
+  user = add(edit setup, service(:essential, nas, needs: [storage], memory: 2000))
+  guest = add(edit setup, service(:optional, tower, memory: 2000))
 
-  census = Census { machines_on: [true, true], services_running_on: [nas, none, nas] }
-  var daemon = Daemon(Setup { ..pair(), services }, :mains, census)
+  census = found_at(setup, [nas, none, nas])
+  var daemon = Daemon(setup, :mains, census)
   daemon.hanging = [stop(guest, nas)]
   expect daemon.run_to(200) == [(120, stop(guest, nas))]
   daemon.crash(storage)
@@ -113,10 +107,9 @@ test "beside a hung guest, a crashed service stays down while room is kept for i
 }
 
 test "storage that was found without a need is stopped by a hold, even if it's released in time" {
-  disks = 3
   var setup = pair()
-  setup.services.push(service(:essential, tower))
-  setup.services[database].needs = [disks]
+  storage = add(edit setup, service(:essential, tower))
+  setup.services[database].needs = [storage]
   census = Census { machines_on: [true, true], services_running_on: [tower, tower, tower, none] }
   var daemon = Daemon(setup, :battery, census)
   expect daemon.run_to(10) == []
@@ -128,16 +121,14 @@ test "storage that was found without a need is stopped by a hold, even if it's r
 
 test "after an untidy census, a dead machine keeps a guest in the only room of essential storage" {
   // The guest fills nas, and the user fills the guest's home, tower.
-  (storage, user, guest, mini) = (0, 1, 2, 2)
-  services = [
-    service(:essential, nas, memory: 3000),
-    service(:essential, nas, needs: [storage], can_move_to: [tower]),
-    service(:optional, tower, memory: 3000),
-  ]
+  var setup = three_machines()
+  storage = add(edit setup, service(:essential, nas, memory: 3000))
+  user = add(edit setup, service(:essential, nas, needs: [storage], can_move_to: [tower]))
+  guest = add(edit setup, service(:optional, tower, memory: 3000))
 
-  machines = [machine(120, 3000), machine(40, 4000), machine(20, 2000)]
-  census = Census { machines_on: [true, true, false], services_running_on: [none, tower, nas] }
-  var daemon = Daemon(Setup { ..pair(), machines, services }, :mains, census)
+  setup.machines[tower].memory = 3000
+  census = found_at(setup, [none, tower, nas], off: [mini])
+  var daemon = Daemon(setup, :mains, census)
   daemon.hanging = [:power_on(mini)]
   expect daemon.run_to(1000) == [(120, :power_on(mini))]
   daemon.finish(:power_on(mini))

@@ -2,7 +2,7 @@
 
 import ../planning/cluster { Setup }
 import ../planning/samples { app, database, games, machine, mini, nas, pair, service, start, stop }
-import ../planning/samples { tower }
+import ../planning/samples { tower, two_machines }
 import ./support/daemon { Daemon }
 
 // The database has stopped on tower, and is about to start on nas.
@@ -29,14 +29,14 @@ test "an emptied machine stays on until all that left it are running" {
     == [(1020, start(database, nas)), (1025, start(app, nas)), (1030, :power_off(tower))]
 }
 
-test "it waits no longer than the fallback time, and never past the final power-offs" {
+test "an emptied machine waits no longer than the fallback time, and never past the final power-offs" {
   (fallback_time, off_at) = each((0, 1020), (100, 1120), (101, 1125), (u32.max_value(), 1940))
   var daemon = in_mid_move(with_fallback(fallback_time))
   daemon.hanging = [start(database, nas)]
   expect daemon.powers_tower_off_at() == off_at
 }
 
-test "it doesn't wait if a service has hung there" {
+test "an emptied machine doesn't wait if a service has hung there" {
   (hung, off_at) = each((games, 1020), (app, 1030), (database, 1030))
   var daemon = Daemon(pair(), :battery)
   daemon.hanging = [stop(hung, tower), start(database, nas)]
@@ -90,7 +90,7 @@ test "a service that's barred from both machines waits on the one that draws les
     == [(1120, :power_off(tower)), (1650, start(database, nas)), (1655, start(app, nas))]
 }
 
-test "if the power comes back while it waits, it's never powered off" {
+test "if the power comes back while an emptied machine waits, it's never powered off" {
   var daemon = in_mid_move(with_fallback(200))
   (daemon.supply, daemon.hanging) = (:mains, [start(database, nas)])
   expect daemon.run_to(2025) == [
@@ -103,18 +103,18 @@ test "if the power comes back while it waits, it's never powered off" {
 }
 
 test "no room is kept on the way back, so a service that fails first may take another's" {
-  // All gather on nas. Service 2 can't start there, and then neither can its user.
+  // All gather on nas. The storage can't start there, and then neither can its user, the second.
+  (first, second, storage) = (0, 1, 2)
   services = [
     service(:essential, tower, can_move_to: [nas]),
-    service(:essential, tower, needs: [2], can_move_to: [nas]),
+    service(:essential, tower, needs: [storage], can_move_to: [nas]),
     service(:essential, mini, can_move_to: [tower, nas]),
   ]
 
   machines = [machine(120, 2000), machine(10, 4000), machine(20, 1000)]
-  var setup = Setup { ..pair(), machines, services }
-  setup.policy.retries = 0
+  setup = Setup { ..two_machines(retries: 0), machines, services }
   var daemon = Daemon(setup, :battery)
-  daemon.failing = [start(0, nas), start(1, nas), start(2, nas)]
+  daemon.failing = [start(first, nas), start(second, nas), start(storage, nas)]
   _ = daemon.run_to(1100)
   expect daemon.planner.services().map(state => state.active_on()) == [tower, none, tower]
 }
