@@ -1,6 +1,7 @@
 import ./planning/cluster { Machine, Policy, Service }
 import ./planning/ledger { Action }
-import ./planning/samples { all_at_home, closet, database, disks, dns, games, app }
+import ./planning/samples { add, all_at_home, bare_closet, found_at, tied_closet }
+import ./planning/samples { closet, database, disks, dns, games, app }
 import ./planning/samples { machine, mini, nas, photos, service, start, stop, tower }
 
 fn running(setup: Setup) -> Planner { Planner(setup, all_at_home(setup)) }
@@ -34,13 +35,6 @@ fn Planner.drain(edit self, empty_at: Int, does_hang: Bool = false) -> List<(Int
   }
 
   log
-}
-
-// The closet, with every service tied to its home.
-fn tied_closet() -> Setup {
-  var setup = closet()
-  for edit service in setup.services { service.can_move_to = [] }
-  setup
 }
 
 test "a long outage stops services by importance, storage last, and each machine once it's empty" {
@@ -357,10 +351,9 @@ test "a machine that hangs as it halts is powered on only once it's known to be 
   expect planner.settle(mains(170, 3600)) == [:power_on(mini), stop(dns, nas), start(dns, mini)]
 }
 
-// The daemon is outside the cluster, and has taken its first reading on mains at 0.
-fn found(machines: [Machine], services: [Service], machines_on: [Bool], places: [Int?]) -> Planner {
-  setup = Setup { ..closet(), machines, services, daemon_machine: none }
-  var planner = Planner(setup, Census { machines_on, services_running_on: places })
+// The planner has taken its first reading, on mains at 0.
+fn begun(setup: Setup, census: Census) -> Planner {
+  var planner = Planner(setup, census)
   expect planner.obey(mains(0, 3600)) == []
   planner
 }
@@ -385,22 +378,25 @@ test "a service that's on its way home when gathering comes due is still started
 }
 
 test "nothing is gathered on a machine that's still booting" {
-  machines = [machine(120, 1000), machine(20, 1000)]
-  var planner = found(machines, [service(:essential, 0, [], [1])], [true, false], [0])
-  expect planner.hang(mains(120, 700)) == [:power_on(1)]
+  var setup = Setup { ..bare_closet(), machines: [machine(120, 1000), machine(20, 1000)] }
+  _roamer = add(edit setup, service(:essential, tower, can_move_to: [nas]))
+  var planner = begun(setup, found_at(setup, [tower], off: [nas]))
+  expect planner.hang(mains(120, 700)) == [:power_on(nas)]
   _ = planner.obey(battery(130, 600))
-  expect planner.settle(battery(160, 570)) == [:power_off(1)]
+  expect planner.settle(battery(160, 570)) == [:power_off(nas)]
 }
 
 test "room that the final shutdown frees doesn't start a second gathering" {
-  machines = [machine(120, 1000), machine(20, 1000)]
-  services = [
-    service(:essential, 0, [], [1], stop_time: 30),
-    service(:essential, 1, stop_time: 300),
+  var setup = Setup { ..bare_closet(), machines: [machine(120, 1000), machine(20, 1000)] }
+  roamer = add(edit setup, service(:essential, tower, can_move_to: [nas], stop_time: 30))
+  slow = add(edit setup, service(:essential, nas, stop_time: 300))
+  var planner = begun(setup, all_at_home(setup))
+  expect planner.drain(3600) == [
+    (3210, stop(slow, nas)),
+    (3215, :power_off(nas)),
+    (3480, stop(roamer, tower)),
+    (3485, :power_off(tower)),
   ]
-  var planner = found(machines, services, [true, true], [0, 1])
-  expect planner.drain(3600)
-    == [(3210, stop(1, 1)), (3215, :power_off(1)), (3480, stop(0, 0)), (3485, :power_off(0))]
 }
 
 test "a stuck gauge doesn't let a move finish too late" {
@@ -412,102 +408,106 @@ test "a stuck gauge doesn't let a move finish too late" {
 }
 
 test "only essential services leave a dead machine, and only for room that those at home don't need" {
-  services = [
-    service(:normal, tower, can_move_to: [mini]),
-    service(:essential, tower, can_move_to: [nas, mini]),
-    service(:essential, nas, memory: 4000),
-  ]
+  var setup = bare_closet()
+  _ordinary = add(edit setup, service(:normal, tower, can_move_to: [mini]))
+  roamer = add(edit setup, service(:essential, tower, can_move_to: [nas, mini]))
+  local = add(edit setup, service(:essential, nas, memory: 4000))
 
-  var planner = found(closet().machines, services, [false, true, true], [none, none, none])
+  var planner = begun(setup, found_at(setup, [none, none, none], off: [tower]))
   expect planner.hang(mains(120, 3600)) == [:power_on(tower)]
-  expect planner.settle(mains(181, 3600)) == [start(1, mini), start(2, nas)]
+  expect planner.settle(mains(181, 3600)) == [start(roamer, mini), start(local, nas)]
 }
 
 test "no room is kept for a service whose storage is on a dead machine" {
-  services = [
-    service(:essential, tower),
-    service(:essential, tower, needs: [0], can_move_to: [nas], memory: 4000),
-    service(:essential, tower, can_move_to: [nas]),
-    service(:normal, nas),
-  ]
+  var setup = bare_closet()
+  storage = add(edit setup, service(:essential, tower))
+  _user =
+    add(edit setup, service(:essential, tower, needs: [storage], can_move_to: [nas], memory: 4000))
+  roamer = add(edit setup, service(:essential, tower, can_move_to: [nas]))
+  local = add(edit setup, service(:normal, nas))
 
-  var planner = found(closet().machines, services, [false, true, true], [none, none, none, none])
+  var planner = begun(setup, found_at(setup, [none, none, none, none], off: [tower]))
   expect planner.hang(mains(120, 3600)) == [:power_on(tower)]
-  expect planner.settle(mains(181, 3600)) == [start(2, nas), start(3, nas)]
+  expect planner.settle(mains(181, 3600)) == [start(roamer, nas), start(local, nas)]
 }
 
 test "room that a service can't use goes to an essential one before a normal one" {
-  services = [
-    service(:essential, tower),
-    service(:essential, tower, can_move_to: [nas], memory: 4000),
-    service(:essential, nas, needs: [0]),
-    service(:normal, nas),
-  ]
+  var setup = bare_closet()
+  storage = add(edit setup, service(:essential, tower))
+  roamer = add(edit setup, service(:essential, tower, can_move_to: [nas], memory: 4000))
+  _user = add(edit setup, service(:essential, nas, needs: [storage]))
+  _ordinary = add(edit setup, service(:normal, nas))
 
-  var planner = found(closet().machines, services, [false, true, true], [none, none, none, none])
+  var planner = begun(setup, found_at(setup, [none, none, none, none], off: [tower]))
   expect planner.hang(mains(120, 3600)) == [:power_on(tower)]
-  expect planner.settle(mains(181, 3600)) == [start(1, nas)]
+  expect planner.settle(mains(181, 3600)) == [start(roamer, nas)]
 }
 
 test "a service whose machine is dead doesn't wait for room that a hung one holds" {
-  services = [
-    service(:optional, tower, memory: 4000),
-    service(:essential, tower, can_move_to: [nas, mini]),
-  ]
+  var setup = bare_closet()
+  guest = add(edit setup, service(:optional, tower, memory: 4000))
+  roamer = add(edit setup, service(:essential, tower, can_move_to: [nas, mini]))
 
-  var planner = found(closet().machines, services, [false, true, true], [nas, none])
+  var planner = begun(setup, found_at(setup, [nas, none], off: [tower]))
   _ = planner.obey(battery(0, 1000))
-  expect planner.hang(battery(30, 970)) == [stop(0, nas)]
+  expect planner.hang(battery(30, 970)) == [stop(guest, nas)]
   _ = planner.obey(mains(40, 3600))
   expect planner.hang(mains(160, 3600)) == [:power_on(tower)]
-  expect planner.settle(mains(221, 3600)) == [start(1, mini)]
+  expect planner.settle(mains(221, 3600)) == [start(roamer, mini)]
 }
 
 test "a service gives up its new place if what it was waiting for there hangs" {
-  services = [
-    service(:optional, tower, memory: 4000, stop_time: 300),
-    service(:essential, tower, can_move_to: [nas, mini]),
-  ]
+  var setup = bare_closet()
+  guest = add(edit setup, service(:optional, tower, memory: 4000, stop_time: 300))
+  roamer = add(edit setup, service(:essential, tower, can_move_to: [nas, mini]))
 
-  var planner = found(closet().machines, services, [false, true, true], [nas, none])
+  var planner = begun(setup, found_at(setup, [nas, none], off: [tower]))
   _ = planner.obey(battery(0, 1300))
-  expect planner.hang(battery(30, 1270)) == [stop(0, nas)]
+  expect planner.hang(battery(30, 1270)) == [stop(guest, nas)]
   _ = planner.obey(mains(40, 3600))
   expect planner.hang(mains(160, 3600)) == [:power_on(tower)]
   expect planner.obey(mains(330, 3600)) == []
-  expect planner.obey(mains(331, 3600)) == [start(1, mini)]
+  expect planner.obey(mains(331, 3600)) == [start(roamer, mini)]
 }
 
 test "storage doesn't go home if a user whose own home is dead couldn't start again" {
-  services = [service(:essential, nas, can_move_to: [mini]), service(:essential, tower, needs: [0])]
+  var setup = bare_closet()
+  storage = add(edit setup, service(:essential, nas, can_move_to: [mini]))
+  _user = add(edit setup, service(:essential, tower, needs: [storage]))
 
-  var planner = found(closet().machines, services, [false, true, true], [mini, mini])
+  var planner = begun(setup, found_at(setup, [mini, mini], off: [tower]))
   expect planner.hang(mains(120, 3600)) == [:power_on(tower)]
   expect planner.settle(mains(181, 3600)) == []
 }
 
-// Service 0 belongs on machine 2, but has hung on machine 0, and fills it. That's service 1's home.
-// Service 2 belongs on machine 1.
-fn with_hung_stray(second_on: Int?, third_on: Int?) -> Planner {
+const stray = 0
+const from_tower = 1
+const from_nas = 2
+
+// The stray belongs on mini, but has hung on tower, and fills it. The other two are named for their
+// homes, and are found at the given places.
+fn with_hung_stray(from_tower_on: Int?, from_nas_on: Int?) -> Planner {
   machines = [machine(60, 1000), machine(60, 1000), machine(60, 2000)]
-  services = [service(:optional, 2), service(:essential, 0), service(:essential, 1)]
-  var planner = found(machines, services, [true, true, true], [0, second_on, third_on])
+  services = [service(:optional, mini), service(:essential, tower), service(:essential, nas)]
+  setup = Setup { ..bare_closet(), machines, services }
+  var planner = begun(setup, found_at(setup, [tower, from_tower_on, from_nas_on]))
   _ = planner.obey(battery(0, 1000))
-  expect planner.hang(battery(30, 970)) == [stop(0, 0)]
+  expect planner.hang(battery(30, 970)) == [stop(stray, tower)]
   expect planner.obey(mains(40, 3600)) == []
   planner
 }
 
 test "a service doesn't set off for home while a hung one holds its room" {
-  var planner = with_hung_stray(2, 1)
+  var planner = with_hung_stray(mini, nas)
   expect planner.settle(mains(160, 3600)) == []
   expect planner.confirm(1)
-  expect planner.settle(mains(170, 3600)) == [stop(1, 2), start(0, 2), start(1, 0)]
+  expect planner.settle(mains(170, 3600))
+    == [stop(from_tower, mini), start(stray, mini), start(from_tower, tower)]
 }
 
 test "a hung service doesn't hold up a move that has no use for its room" {
-  var planner = with_hung_stray(none, 2)
-  expect planner.settle(mains(160, 3600)) == [stop(2, 2), start(2, 1)]
+  var planner = with_hung_stray(none, mini)
+  expect planner.settle(mains(160, 3600)) == [stop(from_nas, mini), start(from_nas, nas)]
 }
 
 test "the daemon's machine stays on if the estimate rises before it can be powered off" {
@@ -518,11 +518,13 @@ test "the daemon's machine stays on if the estimate rises before it can be power
   expect planner.obey(battery(3, left)).has(:power_off(nas)) == (left == 0)
 }
 
+const lone_service = 0
+
 // One machine of 100 W with one essential service, and the daemon outside the cluster.
 fn lone_machine() -> Planner {
   running(Setup {
     machines: [machine(100, 1000)],
-    services: [service(:essential, 0)],
+    services: [service(:essential, tower)],
     policy: Policy { ..closet().policy, gather_ahead: 900 },
     daemon_machine: none,
   })
@@ -545,7 +547,7 @@ test "a stuck gauge is counted down while the draw wavers" {
     empty_times.push(planner.plan()?.empty_at)
   }
 
-  expect log == [(260, stop(0, 0)), (275, :power_off(0))]
+  expect log == [(260, stop(lone_service, tower)), (275, :power_off(tower))]
   expect empty_times[..4] == [360, 356, 359, 356]
 }
 
@@ -581,12 +583,11 @@ test "the largest draw for the longest time is counted without overflow" {
   expect planner.empty_time_after(Reading { ..stuck(most, 1), charge: most }) == most
 }
 
-// Machine 0 draws 120 W and has every service. Machines 1 and 2 draw 40 W and 20 W, and have
-// `room`.
+// Tower has every service, and `room` is the memory of nas and of mini.
 fn crowded_tower(room: [u32; 2], sizes: [u32]) -> Planner {
   running(Setup {
     machines: [machine(120, 16_000), machine(40, room[0]), machine(20, room[1])],
-    services: sizes.map(size => service(:essential, 0, [], [1, 2], size)),
+    services: sizes.map(size => service(:essential, tower, [], [nas, mini], size)),
     policy: Policy { ..closet().policy, gather_ahead: 900 },
     daemon_machine: none,
   })
@@ -596,34 +597,36 @@ fn crowded_tower(room: [u32; 2], sizes: [u32]) -> Planner {
 fn Planner.after_gathering(edit self) -> (List<Int?>, List<Int>) {
   expect @obey(battery(0, 700)) == []
   for now in 5..=100 by 5 { _ = @obey(battery(now, 700 - now)) }
-  (@services().map(state => state.active_on()), [0, 1, 2].filter(at => @machines()[at] is :off))
+  (
+    @services().map(state => state.active_on()),
+    [tower, nas, mini].filter(at => @machines()[at] is :off),
+  )
 }
 
 test "gathering finds a fit that needs the largest service on the smaller machine" {
   var planner = crowded_tower([5000, 4000], [4000, 3000, 2000])
-  expect planner.after_gathering() == ([2, 1, 1], [0])
+  expect planner.after_gathering() == ([mini, nas, nas], [tower])
 }
 
-test "nothing moves if the services are a megabyte too large" {
+test "gathering moves nothing if the services are a megabyte too large" {
   var planner = crowded_tower([5000, 4000], [4000, 3000, 2001])
-  expect planner.after_gathering() == ([0, 0, 0], [1, 2])
+  expect planner.after_gathering() == ([tower, tower, tower], [nas, mini])
 }
 
 test "gathering finds a fit that needs both large services on one machine" {
   var planner = crowded_tower([4000, 6000], [3000, 3000, 2000, 2000])
-  expect planner.after_gathering() == ([2, 2, 1, 1], [0])
+  expect planner.after_gathering() == ([mini, mini, nas, nas], [tower])
 }
 
 test "two machines are emptied together, though neither could be emptied alone" {
   // Each has a service that's out of place, and would have to stop for its storage on the other.
-  services = [
-    service(:essential, 0, can_move_to: [2]),
-    service(:essential, 1, can_move_to: [2]),
-    service(:essential, 2, needs: [0]),
-    service(:essential, 2, needs: [1]),
-  ]
+  var setup = bare_closet()
+  tower_storage = add(edit setup, service(:essential, tower, can_move_to: [mini]))
+  nas_storage = add(edit setup, service(:essential, nas, can_move_to: [mini]))
+  _user_on_nas = add(edit setup, service(:essential, mini, needs: [tower_storage]))
+  _user_on_tower = add(edit setup, service(:essential, mini, needs: [nas_storage]))
 
-  machines = [machine(120, 4000), machine(40, 4000), machine(20, 4000)]
-  var planner = found(machines, services, [true, true, true], [0, 1, 1, 0])
-  expect planner.after_gathering() == ([2, 2, 2, 2], [0, 1])
+  setup.machines = [machine(120, 4000), machine(40, 4000), machine(20, 4000)]
+  var planner = begun(setup, found_at(setup, [tower, nas, nas, tower]))
+  expect planner.after_gathering() == ([mini, mini, mini, mini], [tower, nas])
 }

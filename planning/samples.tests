@@ -110,6 +110,16 @@ pub fn closet() -> Setup {
   }
 }
 
+// The closet, with every service tied to its home.
+pub fn tied_closet() -> Setup {
+  var setup = closet()
+  for edit each_one in setup.services { each_one.can_move_to = [] }
+  setup
+}
+
+// The closet's machines and policy, with no services yet. The daemon is outside the cluster.
+pub fn bare_closet() -> Setup { Setup { ..closet(), services: [], daemon_machine: none } }
+
 // The census finds every machine on, apart from those that are listed.
 pub fn found_at(setup: Setup, places: [Int?], off: [Int] = []) -> Census {
   machines_on = List.filled_by(setup.machines.size, at => not off.has(at))
