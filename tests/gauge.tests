@@ -1,8 +1,12 @@
-// Compares the empty time with a plain model, which works it out from all the readings so far.
+// The empty time, when the gauge is stuck or reports no draw. It's compared with a plain model,
+// which works it out from all the readings so far, and examples follow.
 
 import ../outage { Planner }
+import ../planning/cluster { Policy, Setup }
+import ../planning/ledger { Action, Census }
 import ../planning/power { Reading }
-import ../planning/samples { all_at_home, closet }
+import ../planning/samples { all_at_home, closet, machine, nas, service, stop, tied_closet, tower }
+import ./support/by_hand { battery, hang, obey, running }
 
 // A reading, with the watts that its draw stands for.
 data Entry { reading: Reading, watts: Int }
@@ -69,4 +73,97 @@ test "the empty time counts all that was drawn while the gauge was stuck, and no
 
     if not reading.is_on_mains { expect planner.plan()?.empty_at == empty_time(entries) }
   }
+}
+
+test "a gauge that's stuck doesn't put off the shutdown" {
+  var planner = running(tied_closet())
+  for now in 0..=600 by 5 { _ = obey(edit planner, battery(now, 600)) }
+  expect planner.machines().all(state => state is :off)
+}
+
+test "a draw of 0 stands for the full load of the machines that aren't off" {
+  var planner = running(closet())
+  _ = obey(edit planner, Reading { ..battery(0, 3600), draw: 0 })
+  expect planner.plan()?.empty_at == 3600
+}
+
+test "with no draw reported, a machine counts until its power-off is confirmed" {
+  var setup = closet()
+  setup.policy.other_watts = 20
+  services_running_on: List<Int?> = [none, none, none, nas, none, none]
+  var planner = Planner(setup, Census { machines_on: [true, true, false], services_running_on })
+  expect obey(edit planner, Reading { ..battery(0, 730), draw: 0 }) == []
+
+  [power_off] = planner.step(Reading { ..battery(30, 700), draw: 0 }) else panic("tower is spare")
+  expect obey(edit planner, Reading { ..battery(40, 690), draw: 0 }) == []
+  expect planner.plan()?.empty_at == 730
+
+  expect planner.confirm(power_off.id)
+  expect obey(edit planner, Reading { ..battery(50, 680), draw: 0 }) == []
+  expect planner.plan()?.empty_at == 50 + 680 * 180 / (40 + 20)
+}
+
+const lone_service = 0
+
+// One machine of 100 W with one essential service, and the daemon outside the cluster.
+fn lone_machine() -> Planner {
+  running(Setup {
+    machines: [machine(100, 1000)],
+    services: [service(:essential, tower)],
+    policy: Policy { ..closet().policy, gather_ahead: 900 },
+    daemon_machine: none,
+  })
+}
+
+// The charge is six minutes' worth at 100 W.
+fn stuck(now: Int, draw: u32) -> Reading {
+  Reading { now: u32(now), is_on_mains: false, charge: 10_000, draw }
+}
+
+fn Planner.empty_time_after(edit self, reading: Reading) -> Int? {
+  _ = @step(reading)
+  @plan()?.empty_at
+}
+
+test "a stuck gauge is counted down while the draw wavers" {
+  var planner = lone_machine(), empty_times = List<Int?>(), log = List<(Int, Action)>()
+  for now in 0..7200 by 5 {
+    for action in hang(edit planner, stuck(now, u32(100 + now % 2))) { log.push((now, action)) }
+    empty_times.push(planner.plan()?.empty_at)
+  }
+
+  expect log == [(260, stop(lone_service, tower)), (275, :power_off(tower))]
+  expect empty_times[..4] == [360, 356, 359, 356]
+}
+
+test "a lighter load only stretches what hasn't been drawn, and a new charge starts a new count" {
+  var planner = lone_machine()
+  for now in [0, 5] { _ = planner.step(stuck(now, 100)) }
+  expect planner.empty_time_after(stuck(10, 50)) == 710
+  expect planner.empty_time_after(Reading { ..stuck(15, 50), charge: 9990 }) == 710
+  expect planner.empty_time_after(Reading { ..stuck(20, 40), charge: 9990 }) == 912
+}
+
+test "what was drawn is kept through a flicker, and forgotten once mains has been steady" {
+  (mains_until, empty_at) = each((60, 423), (125, 493))
+  var planner = lone_machine()
+  _ = planner.step(stuck(0, 100))
+  for now in 5..=mains_until by 5 {
+    _ = planner.step(Reading { ..stuck(now, 100), is_on_mains: true })
+  }
+
+  expect planner.empty_time_after(stuck(mains_until + 5, 99)) == empty_at
+}
+
+test "a draw of 0 is counted at the full load" {
+  var planner = lone_machine()
+  _ = planner.step(stuck(0, 0))
+  expect planner.empty_time_after(stuck(5, 50)) == 715
+}
+
+test "the largest draw for the longest time is counted without overflow" {
+  most = u32.max_value()
+  var planner = lone_machine()
+  _ = planner.step(Reading { ..stuck(0, most), charge: most })
+  expect planner.empty_time_after(Reading { ..stuck(most, 1), charge: most }) == most
 }

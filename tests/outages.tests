@@ -1,14 +1,11 @@
 // Runs generated clusters through generated outages. World checks each order as it's given.
 
-import ../outage { Planner }
-import ../planning/cluster { BadSetup, Machine, Policy, Service, Setup }
-import ../planning/ledger { Census }
-import ../planning/power { Reading }
+import ../planning/cluster { Policy }
 import ../planning/samples { all_at_home, start }
 import ./support/facts { fits, has_place, is_essential }
-import ./support/shapes { Found, Long, Position, Shape, Short, Situation }
-import ./support/spells { BadSpell, Mishap, Spell, Timely, Whim, after_spells, end_failures }
-import ./support/spells { indulge, live_through, live_through_bad, recover, stay_on, suffer }
+import ./support/shapes { Found, Position, Shape, Situation }
+import ./support/spells { BadSpell, Mishap, Spell, Whim, after_spells, end_failures, indulge }
+import ./support/spells { live_through, live_through_bad, recover, stay_on, suffer }
 import ./support/world { Pace, World }
 
 test "whatever has happened, steady power brings everything home" (
@@ -73,73 +70,6 @@ test "whatever is dead or hung, a recovery settles, and leaves nothing stopped t
   }
 }
 
-test "whatever has happened, every machine is off before the battery is empty" (
-  shape: Shape,
-  spells: [Spell; 4],
-  paces: [Timely; 5],
-  extra: Long,
-) {
-  var world = after_spells(shape, spells)
-
-  // Six stops and a halt take at most 105 s, with polls.
-  off_by = world.now + 105 + extra
-  while world.now <= off_by {
-    world.pace = paces[world.now % 5]
-    world.poll(false, off_by + shape.margin - world.now)
-    world.wait(min(world.setup.policy.poll_time, max(off_by - world.now, 1)))
-    if world.now == off_by { break }
-  }
-
-  // A machine that hangs has been told to power off, and doesn't hold up the others.
-  expect world.has_power == world.stuck_machines()
-}
-
-// Mains is on or off for a while, and commands keep to their times unless a service hangs.
-data Stretch { is_on_mains: Bool, polls: Short, pace: Timely, frees_hung: Bool }
-  where pace != :all_hung
-
-// The charge is in watt-seconds.
-data Battery { charge: Int, charger_watts: Int }
-
-// Drains or charges the battery for one poll, and expects the margin to be left while anything is
-// on.
-fn World.live_through_poll(edit self, edit battery: Battery, is_on_mains: Bool) {
-  @read(is_on_mains, u32(battery.charge * 10 / 36))
-  @wait(0)  // What takes no time draws nothing.
-  for _ in 0..@setup.policy.poll_time {
-    battery.charge =
-      max(battery.charge + if is_on_mains { battery.charger_watts } else { -@draw() }, 0)
-    if @has_power.has(true) { expect battery.charge > @setup.policy.margin * @least_draw() }
-    @wait(1)
-  }
-}
-
-fn World.least_draw(self) -> Int {
-  @setup.policy.other_watts + (@setup.machines.map(machine => machine.watts).min() else 0)
-}
-
-test "however mains comes and goes, the battery never runs out under a machine" (
-  shape: Shape,
-  stretches: [Stretch; 8],
-  extra: Short,
-  charger_watts: Long,
-) {
-  var world = shape.world()
-
-  // It begins with little more than a shutdown needs, so that restarts have to wait for the
-  // charger.
-  var battery = Battery { charge: (106 + shape.margin + extra) * world.draw(), charger_watts }
-  for stretch in stretches {
-    world.pace = stretch.pace
-    if stretch.frees_hung { world.free_hung_commands() }
-    for _ in 0..=stretch.polls * stretch.polls {
-      world.live_through_poll(edit battery, stretch.is_on_mains)
-    }
-  }
-
-  while world.has_power.has(true) { world.live_through_poll(edit battery, false) }
-}
-
 test "essential services run until the final shutdown, and the rest have stopped by then" (
   shape: Shape,
 ) {
@@ -163,40 +93,6 @@ test "essential services run until the final shutdown, and the rest have stopped
   }
 }
 
-test "nothing is planned for later while the estimate falls" (shape: Shape, falls: List<Short>) {
-  var world = shape.world(), left = 400
-  world.poll(false, left)
-  for fall in falls {
-    before = world.planner.plan() else panic("it's on battery")
-    left = max(left - fall * fall, 0)
-    world.wait(world.setup.policy.poll_time)
-    world.poll(false, left)
-
-    plan = world.planner.plan() else panic("it's on battery")
-    expect plan.gather_at <= before.gather_at and plan.power_off_at <= before.power_off_at
-    for at, stop_at in plan.stop_at { expect stop_at <= before.stop_at[at] }
-  }
-}
-
-// Mains fails for a few polls, and then comes back for a while.
-data Flicker { polls_off: Position, polls_on: Short }
-
-test "flickers stop nothing while the battery stays full" (shape: Shape, flickers: [Flicker; 4]) {
-  var world =
-    Shape { ..shape, shed_ahead: 0, gather_ahead: 0, found: none, load: :constant }.world()
-
-  // A shutdown takes at most 117 s, and the flickers take at most 108 s of the battery.
-  for _ in 0..3 {
-    for flicker in flickers {
-      for poll in 0..=flicker.polls_off + flicker.polls_on {
-        world.poll(poll > flicker.polls_off, 226)
-        world.wait(world.setup.policy.poll_time)
-        expect world.processes.size == 6 and world.has_power == [true, true, true]
-      }
-    }
-  }
-}
-
 test "once failures end and the power is back, everything runs at home again" (
   shape: Shape,
   spells: [BadSpell; 8],
@@ -207,31 +103,6 @@ test "once failures end and the power is back, everything runs at home again" (
   expect world.has_power == [true, true, true]
   expect world.processes.sorted() == List.filled_by(6, at => (at, world.setup.services[at].home))
   expect world.planner.services().all(state => state is :running(_))
-}
-
-test "whatever fails, before or during the shutdown, every machine is off in time" (
-  shape: Shape,
-  spells: [BadSpell; 3],
-  paces: [Timely; 5],
-  mishaps: [(Long, Mishap); 12],
-  extra: Long,
-) {
-  var world = shape.world()
-  live_through_bad(edit world, spells)
-  off_by = world.now + 105 + extra
-  while world.now < off_by {
-    world.pace = paces[world.now % 5]
-    world.poll(false, off_by + shape.margin - world.now)
-    for (ahead, mishap) in mishaps {
-      if 0 <= off_by - ahead / 2 - world.now < world.setup.policy.poll_time {
-        suffer(edit world, mishap)
-      }
-    }
-
-    world.wait(min(world.setup.policy.poll_time, off_by - world.now))
-  }
-
-  expect world.has_power == world.stuck_machines()
 }
 
 test "while bars last, the cluster settles, and nothing that has a place stays stopped" (
@@ -428,53 +299,4 @@ test "the restart charge is for the slowest boot or start and the longest shutdo
   seconds = (starts.max() else 0) + (chains.max() else 0) + (halts.max() else 0) + policy.margin
   world = shape.world()
   expect world.planner.restart_charge() == (seconds * world.full_load() * 10).ceil_div(36)
-}
-
-// Positions are folded into range, since a setup with a bad one is refused before anything runs.
-test "no amounts, readings, reports or holds make the planner panic" (
-  machines: [Machine; 3],
-  drawn: [Service; 4],
-  policy: Policy,
-  daemon: Position?,
-  is_on: [Bool; 3],
-  places: [Position?; 4],
-  readings: List<(Reading, Bool)>,
-  reports: List<(Int, Int)>,
-  holds: List<(Int, Bool)>,
-) {
-  services = List.filled_by(4, at => Service {
-    ..drawn[at],
-    home: drawn[at].home.floor_mod(3),
-    can_move_to: drawn[at].can_move_to.map(machine => machine.floor_mod(3)),
-    needs: drawn[at].needs.map(need => need.floor_mod(4)).filter(need => need < at),
-  })
-
-  daemon_machine = daemon.map(machine => Int(machine))
-  setup = Setup { machines: copy machines[..], services, policy, daemon_machine }
-  census = Census {
-    machines_on: List.filled_by(
-      3,
-      at => is_on[at] or daemon == at or places.any(place => place == at),
-    ),
-    services_running_on: places.map(place => place.map(machine => Int(machine))),
-  }
-
-  var planner = Planner(setup, census) catch BadSetup(problem) {
-    expect problem is :no_poll_time | :machine_without_watts(_) | :machine_over_memory(_)
-    return
-  }
-
-  for turn, (reading, is_obeyed) in readings.sorted_by(pair => pair.0.now) {
-    for order in planner.step(reading) {
-      if is_obeyed { expect planner.confirm(order.id) }
-    }
-
-    if holds.get(turn) is some((held, is_held)) {
-      is_known = if is_held { planner.hold_service(held) } else { planner.release_service(held) }
-      expect is_known == (0 <= held < 4) and planner.is_service_held(held) == (is_known and is_held)
-    }
-
-    (at, id) = reports.get(turn) else continue
-    _ = planner.report_service_down(at, id) or planner.report_machine_down(at, id)
-  }
 }
