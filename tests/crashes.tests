@@ -1,4 +1,4 @@
-// Examples of services that crash, or fail to start.
+// Services that crash, or fail to start.
 
 import ../planning/ledger { Action, Census }
 import ../planning/samples { add, app, chain_of_four, database, games, nas, pair, service, start }

@@ -1,4 +1,4 @@
-// Examples of machines that die, or fail to boot.
+// Machines that die, or fail to boot.
 
 import ../planning/cluster { Setup }
 import ../planning/ledger { Census }

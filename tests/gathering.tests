@@ -4,10 +4,13 @@ import ../outage { Planner }
 import ../planning/cluster { Policy, Setup }
 import ../planning/power { Reading }
 import ../planning/samples { add, all_at_home, app, bare_closet, closet, database, dns, found_at }
-import ../planning/samples { games, machine, mini, nas, photos, service, start, stop, tied_closet }
-import ../planning/samples { tower }
-import ./support/by_hand { about_to_gather, battery, begun, cold, drain, hang, is_closet_at_home }
-import ./support/by_hand { mains, obey, places, running, settle }
+import ../planning/samples { games, machine, mini, nas, pair, photos, service, start, stop }
+import ../planning/samples { three_machines, tower }
+import ./support/by_hand { about_to_gather, battery, begun, drain, hang, is_closet_at_home, mains }
+import ./support/by_hand { obey, places, running, settle }
+import ./support/daemon { Daemon, quiet_until }
+import ./support/facts { is_essential }
+import ./support/shapes { Shape }
 
 test "essential services gather on one machine, and go home when the power is back" {
   var planner = about_to_gather(closet())
@@ -47,15 +50,6 @@ test "a user that stays put is stopped while its storage moves" {
   expect places(planner) == [nas, nas, none, nas, nas, none]
 }
 
-test "essential services stay where they are while a hung one holds the room they need" {
-  var planner = about_to_gather(closet())
-  [games_stop, photos_stop] = planner.step(battery(30, 700)) else panic("two are shed")
-  expect planner.confirm(games_stop.id)
-  expect settle(edit planner, battery(100, 630)) == []
-  expect planner.confirm(photos_stop.id)
-  expect obey(edit planner, battery(110, 620)) == [stop(app, tower), stop(dns, mini)]
-}
-
 test "a service that hangs in a move starts only once its old machine is known to be off" {
   var planner = about_to_gather(closet())
   _ = obey(edit planner, battery(30, 700))
@@ -77,16 +71,6 @@ test "a move is finished only if there's time to start and then shut down" {
   left = each(199, 200)
   reading = each(battery(32, left), mains(32, left))
   expect obey(edit planner, reading).has(start(dns, nas)) == (left == 200)
-}
-
-test "gathering doesn't start what a flicker kept from restarting" {
-  var planner = cold(closet())
-  _ = obey(edit planner, mains(0, 700))
-  _ = obey(edit planner, mains(120, 700))
-  _ = obey(edit planner, mains(125, 700))
-  _ = obey(edit planner, battery(130, 700))
-  expect settle(edit planner, battery(160, 670)).filter(action => action is :start(_))
-    == [start(dns, nas)]
 }
 
 test "a service that's found where it isn't allowed is never started there" {
@@ -119,13 +103,6 @@ test "gathering doesn't stop an essential service that couldn't start again" {
   _ = settle(edit planner, battery(30, 700))
   expect planner.services()[app] is :running(_)
   expect planner.machines()[mini] is :off
-}
-
-test "a machine isn't kept on for services that were still waiting to restart" {
-  var planner = cold(tied_closet())
-  for now in [0, 120, 125] { _ = obey(edit planner, mains(now, 700)) }
-  _ = obey(edit planner, battery(130, 700))
-  expect settle(edit planner, battery(160, 670)) == [stop(games, tower), :power_off(tower)]
 }
 
 test "a service that's on its way home when gathering comes due is still started" {
@@ -216,4 +193,92 @@ test "two machines are emptied together, though neither could be emptied alone" 
   setup.machines = [machine(120, 4000), machine(40, 4000), machine(20, 4000)]
   var planner = begun(setup, found_at(setup, [tower, nas, nas, tower]))
   expect planner.after_gathering() == ([mini, mini, mini, mini], [tower, nas])
+}
+
+test "gathering keeps no machine on for a service whose storage can only run on a dead one" {
+  var setup = three_machines(retries: 0)
+  storage = add(edit setup, service(:essential, tower))
+  user = add(edit setup, service(:essential, nas, needs: [storage]))
+  _bystander = add(edit setup, service(:essential, mini))
+  var daemon = quiet_until(200, setup, :battery)
+  daemon.kill(tower)
+  expect daemon.run_to(1900) == [(205, stop(user, nas)), (1010, :power_off(nas))]
+}
+
+test "gathering moves nothing to where it's barred" {
+  // It's barred from mini from 505 until 1105, and is on tower meanwhile.
+  var setup = three_machines(retries: 0)
+  roamer = add(edit setup, service(:essential, mini, can_move_to: [tower, nas]))
+  var daemon = Daemon(setup, :battery)
+  _ = daemon.run_to(500)
+  daemon.crash(roamer)
+  expect daemon.run_to(1900) == [
+    (505, start(roamer, tower)),
+    (1025, stop(roamer, tower)),
+    (1025, :power_off(mini)),
+    (1030, start(roamer, nas)),
+    (1035, :power_off(tower)),
+  ]
+}
+
+test "gathering doesn't count on a machine whose service is about to stop for a failure" {
+  var setup = three_machines(retries: 0)
+  storage = add(edit setup, service(:essential, tower))
+  user = add(edit setup, service(:essential, nas, needs: [storage]))
+  _roamer = add(edit setup, service(:essential, mini, can_move_to: [nas]))
+
+  var daemon = quiet_until(1005, setup, :battery)
+  daemon.kill(tower)
+  expect daemon.run_to(1900) == [(1010, stop(user, nas)), (1015, :power_off(nas))]
+}
+
+test "a service that's still up stays where it is if the machine that it was moving to dies" {
+  var daemon = Daemon(pair(), :battery)
+  expect daemon.run_to(1010) == [(710, stop(games, tower)), (1010, stop(app, tower))]
+  daemon.kill(nas)
+  expect daemon.run_to(1900) == [(1015, start(app, tower))]
+}
+
+test "a second outage gathers afresh" {
+  var daemon = Daemon(pair(), :battery)
+  _ = daemon.run_to(1195)
+  daemon.supply = :mains
+  _ = daemon.run_to(1340)
+  expect daemon.planner.services() == List.filled(3, :running(tower))
+  expect daemon.run_to(1495) == []
+  daemon.supply = :battery
+  expect daemon.run_to(3525) == [
+    (2210, stop(games, tower)),
+    (2510, stop(app, tower)),
+    (2515, stop(database, tower)),
+    (2520, start(database, nas)),
+    (2525, start(app, nas)),
+    (2530, :power_off(tower)),
+    (3410, stop(app, nas)),
+    (3425, stop(database, nas)),
+    (3430, :power_off(nas)),
+  ]
+}
+
+test "essential services run until the final shutdown, and the rest have stopped by then" (
+  shape: Shape,
+) {
+  var world = Shape { ..shape, gather_ahead: 300 }.world()
+  was_running = List.filled_by(6, at => world.is_running(at))
+
+  // The final shutdown begins with at most 117 s left.
+  while world.now < 400 {
+    world.poll(false, 520 - world.now)
+    world.wait(world.setup.policy.poll_time)
+  }
+
+  for at, state in world.planner.services() {
+    is_kept = was_running[at] and is_essential(world.setup, at)
+    expect if is_kept { state is :running(_) } else { state is :stopped }
+  }
+
+  for machine, has_power in world.has_power {
+    is_used = world.processes.any(process => process.1 == machine)
+    expect has_power == (is_used or world.setup.daemon_machine == machine)
+  }
 }

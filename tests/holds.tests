@@ -1,10 +1,13 @@
-// Examples of services that the daemon holds off on purpose.
+// Services that the daemon holds off on purpose.
 
-import ../planning/cluster { Importance }
 import ../planning/ledger { Census }
-import ../planning/samples { add, app, chain_of_four, database, found_at, games, games_on_nas, nas }
-import ../planning/samples { pair, service, start, stop, tower, two_machines }
+import ../planning/samples { add, app, chain_of_four, database, games, pair, service, start, stop }
+import ../planning/samples { tower }
 import ./support/daemon { Daemon, Supply, quiet_until }
+import ./support/shapes { Position, Shape }
+import ./support/spells { BadSpell, Whim, end_failures, indulge, live_through_bad, recover }
+import ./support/spells { stay_on }
+import ./support/world { Pace, World }
 
 fn Daemon.holds(self) -> List<Int> {
   [-1, database, app, games, 3].filter(at => @planner.is_service_held(at))
@@ -176,53 +179,44 @@ test "a hold changes neither the plan nor the charge for a restart" {
   expect held.planner.restart_charge() == plain.planner.restart_charge()
 }
 
-// Tower is dead from 200, and games leaves no room on nas for the database.
-fn crowded_out(importance: Importance, supply: Supply) -> Daemon {
-  var setup = games_on_nas(importance)
-  setup.policy.retry_wait = 10_000
-  var daemon = quiet_until(200, setup, supply)
-  daemon.kill(tower)
-  expect daemon.run_to(300) == []
-  daemon
+fn World.expect_all_home_but_the_held(self) {
+  wanted = List.filled_by(6, at => at).filter(at => not @is_held_off(at))
+  expect @has_power == [true, true, true]
+  expect @processes.sorted() == wanted.map(at => (at, @setup.services[at].home))
+  expect wanted.all(at => @is_running(at))
 }
 
-test "a held service's room goes to those that had no place" {
-  var daemon = crowded_out(each(Importance.all), each(Supply.all))
-  daemon.hold(games)
-  expect daemon.run_to(1900)
-    == [(305, stop(games, nas)), (310, start(database, nas)), (315, start(app, nas))]
+test "whatever has happened, all but the held come home, and so do those once they're released" (
+  shape: Shape,
+  spells: [([Whim; 2], BadSpell); 8],
+) {
+  var world = shape.world()
+  for (whims, spell) in spells {
+    for whim in whims { indulge(edit world, whim) }
+    live_through_bad(edit world, [spell])
+  }
+
+  end_failures(edit world)
+  world.expect_all_home_but_the_held()
+  indulge(edit world, :release_all)
+  recover(edit world)
+  expect world.processes.size == 6
+  world.expect_all_home_but_the_held()
 }
 
-test "a held service that hangs keeps its room until its stop is confirmed" {
-  var daemon = crowded_out(:optional, each(Supply.all))
-  daemon.hanging = [stop(games, nas)]
-  daemon.hold(games)
-  expect daemon.run_to(400) == [(305, stop(games, nas))]
-  daemon.finish(stop(games, nas))
-  expect daemon.run_to(1900) == [(405, start(database, nas)), (410, start(app, nas))]
-}
-
-test "a released service whose room was taken waits until the guests have gone home" {
-  var daemon = crowded_out(each(Importance.all), :mains)
-  daemon.hold(games)
-  _ = daemon.run_to(400)
-  daemon.release(games)
-  expect daemon.run_to(10_205) == [(10_205, :power_on(tower))]
-  _ = daemon.run_to(10_300)
-  expect daemon.planner.services().map(state => state.active_on()) == [tower, tower, nas]
-}
-
-test "a service goes home to room that a held one would have needed too" {
-  // The guest hangs on nas as it's held, and leaves room for only one of the others.
-  var setup = two_machines()
-  held = add(edit setup, service(:normal, nas, memory: 2000))
-  mover = add(edit setup, service(:normal, nas, can_move_to: [tower], memory: 2000))
-  guest = add(edit setup, service(:normal, tower, can_move_to: [nas], memory: 2000))
-
-  census = found_at(setup, [none, tower, nas])
-  var daemon = Daemon(setup, :mains, census)
-  daemon.hanging = [stop(guest, nas)]
-  for at in [held, guest] { daemon.hold(at) }
-  expect daemon.run_to(2000)
-    == [(0, stop(guest, nas)), (120, stop(mover, tower)), (125, start(mover, nas))]
+test "a hold stops nothing but the held service and its users" (
+  shape: Shape,
+  is_on_mains: Bool,
+  whims: [(Whim, Position, Pace); 10],
+) {
+  var world = Shape { ..shape, found: none }.world(), was_held_off = [false; 6]
+  for (whim, polls, pace) in whims {
+    indulge(edit world, whim)
+    world.pace = pace
+    stay_on(edit world, if is_on_mains { :mains } else { :battery }, polls)
+    for at in 0..6 {
+      if polls > 0 and world.is_held_off(at) { was_held_off[at] = true }
+      expect was_held_off[at] or world.is_running(at)
+    }
+  }
 }

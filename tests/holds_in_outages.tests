@@ -1,9 +1,14 @@
-// Examples of how holds bear on gathering, and on the machines that stay on.
+// How holds bear on gathering, and on the machines that stay on.
 
+import ../planning/cluster { Policy }
 import ../planning/ledger { Action }
-import ../planning/samples { add, app, database, games, nas, pair, service, start, stop, tower }
-import ../planning/samples { two_machines }
+import ../planning/samples { add, all_at_home, app, database, games, nas, pair, service, start }
+import ../planning/samples { stop, tower, two_machines }
 import ./support/daemon { Daemon, quiet_until }
+import ./support/facts { is_essential }
+import ./support/shapes { Position, Shape }
+import ./support/spells { Whim, indulge, stay_on }
+import ./support/world { World }
 
 test "gathering leaves a held service out, and its storage is still essential" {
   var setup = pair()
@@ -149,4 +154,34 @@ test "a hold makes a move an early stop, and no machine stays on for a user that
     (1015, :power_off(nas)),
     (1020, :power_off(tower)),
   ]
+}
+
+test "whatever is held or released around a gathering, no machine stays on for nothing" (
+  shape: Shape,
+  whims: [(Position, Whim, Bool); 8],
+) {
+  var setup = shape.setup()
+  setup.policy = Policy { ..setup.policy, gather_ahead: 100_000, fallback_time: 100_000 }
+  var world = World(setup, all_at_home(setup)), was_held_off = [false; 6]
+  for (polls, whim, is_slow) in whims {
+    indulge(edit world, whim)
+    world.pace = if is_slow { :on_the_limit } else { :quick }
+    stay_on(edit world, :gathering, polls)
+    for at in 0..6 {
+      if polls > 0 and world.is_held_off(at) { was_held_off[at] = true }
+    }
+  }
+
+  world.pace = :quick
+  stay_on(edit world, :gathering, 100)
+  for at in 0..6 {
+    if not was_held_off[at] and not world.is_held_off(at) {
+      expect world.is_running(at) == is_essential(world.setup, at)
+    }
+  }
+
+  for machine, has_power in world.has_power {
+    is_used = world.processes.any(process => process.1 == machine)
+    expect has_power == (is_used or setup.daemon_machine == machine)
+  }
 }

@@ -1,13 +1,15 @@
 // The restart: what it waits for, what it starts first, and that everything comes home.
 
 import ../outage { Planner }
-import ../planning/cluster { Setup }
 import ../planning/ledger { Census }
 import ../planning/power { Reading }
 import ../planning/samples { add, app, bare_closet, closet, database, disks, dns, found_at, games }
-import ../planning/samples { machine, mini, nas, photos, service, start, stop, tower }
+import ../planning/samples { mini, nas, photos, service, start, stop, tower }
 import ./support/by_hand { battery, begun, cold, hang, is_closet_at_home, mains, obey, places }
 import ./support/by_hand { running, settle }
+import ./support/facts { is_essential }
+import ./support/shapes { Found, Position, Shape }
+import ./support/spells { BadSpell, Spell, after_spells, end_failures, live_through_bad, recover }
 
 test "a restart powers the machines on, and then starts storage before its users" {
   var planner = cold(closet())
@@ -90,95 +92,63 @@ test "storage doesn't go home if a user whose own home is dead couldn't start ag
   expect settle(edit planner, mains(181, 3600)) == []
 }
 
-test "only essential services leave a dead machine, and only for room that those at home don't need" {
-  var setup = bare_closet()
-  _ordinary = add(edit setup, service(:normal, tower, can_move_to: [mini]))
-  roamer = add(edit setup, service(:essential, tower, can_move_to: [nas, mini]))
-  local = add(edit setup, service(:essential, nas, memory: 4000))
-
-  var planner = begun(setup, found_at(setup, [none, none, none], off: [tower]))
-  expect hang(edit planner, mains(120, 3600)) == [:power_on(tower)]
-  expect settle(edit planner, mains(181, 3600)) == [start(roamer, mini), start(local, nas)]
+test "whatever has happened, steady power brings everything home" (
+  shape: Shape,
+  spells: [Spell; 8],
+) {
+  var world = after_spells(shape, spells)
+  world.free_hung_commands()
+  recover(edit world)
+  expect world.has_power == [true, true, true]
+  expect world.processes.sorted() == List.filled_by(6, at => (at, world.setup.services[at].home))
+  expect world.planner.services().all(state => state is :running(_))
 }
 
-test "no room is kept for a service whose storage is on a dead machine" {
-  var setup = bare_closet()
-  storage = add(edit setup, service(:essential, tower))
-  _user =
-    add(edit setup, service(:essential, tower, needs: [storage], can_move_to: [nas], memory: 4000))
-  roamer = add(edit setup, service(:essential, tower, can_move_to: [nas]))
-  local = add(edit setup, service(:normal, nas))
-
-  var planner = begun(setup, found_at(setup, [none, none, none, none], off: [tower]))
-  expect hang(edit planner, mains(120, 3600)) == [:power_on(tower)]
-  expect settle(edit planner, mains(181, 3600)) == [start(roamer, nas), start(local, nas)]
+test "a recovery loses no essential service, even if a machine is dead" (
+  shape: Shape,
+  drawn: Found,
+  dead: Position,
+) {
+  var found = drawn
+  found.is_off[dead] = true
+  var world = Shape { ..shape, found }.world()
+  was_running = List.filled_by(6, at => world.is_running(at))
+  world.dead_machines = [dead]
+  recover(edit world)
+  for at in 0..6 {
+    if was_running[at] and is_essential(world.setup, at) { expect world.is_running(at) }
+  }
 }
 
-test "room that a service can't use goes to an essential one before a normal one" {
-  var setup = bare_closet()
-  storage = add(edit setup, service(:essential, tower))
-  roamer = add(edit setup, service(:essential, tower, can_move_to: [nas], memory: 4000))
-  _user = add(edit setup, service(:essential, nas, needs: [storage]))
-  _ordinary = add(edit setup, service(:normal, nas))
-
-  var planner = begun(setup, found_at(setup, [none, none, none, none], off: [tower]))
-  expect hang(edit planner, mains(120, 3600)) == [:power_on(tower)]
-  expect settle(edit planner, mains(181, 3600)) == [start(roamer, nas)]
+test "once failures end and the power is back, everything runs at home again" (
+  shape: Shape,
+  spells: [BadSpell; 8],
+) {
+  var world = shape.world()
+  live_through_bad(edit world, spells)
+  end_failures(edit world)
+  expect world.has_power == [true, true, true]
+  expect world.processes.sorted() == List.filled_by(6, at => (at, world.setup.services[at].home))
+  expect world.planner.services().all(state => state is :running(_))
 }
 
-test "a service whose machine is dead doesn't wait for room that a hung one holds" {
-  var setup = bare_closet()
-  guest = add(edit setup, service(:optional, tower, memory: 4000))
-  roamer = add(edit setup, service(:essential, tower, can_move_to: [nas, mini]))
+// The proofs show that it's long enough. This shows that it doesn't keep a restart waiting for
+// nothing.
+test "the restart charge is for the slowest boot or start and the longest shutdown, and no more" (
+  shape: Shape,
+) {
+  setup = shape.setup()
+  policy = setup.policy
+  var chains = List.filled(6, 0)
+  for at, service in reverse setup.services {
+    chains[at] =
+      policy.poll_time + service.stop_time + (service.needs.map(need => chains[need]).max() else 0)
+  }
 
-  var planner = begun(setup, found_at(setup, [nas, none], off: [tower]))
-  _ = obey(edit planner, battery(0, 1000))
-  expect hang(edit planner, battery(30, 970)) == [stop(guest, nas)]
-  _ = obey(edit planner, mains(40, 3600))
-  expect hang(edit planner, mains(160, 3600)) == [:power_on(tower)]
-  expect settle(edit planner, mains(221, 3600)) == [start(roamer, mini)]
-}
-
-test "a service gives up its new place if what it was waiting for there hangs" {
-  var setup = bare_closet()
-  guest = add(edit setup, service(:optional, tower, memory: 4000, stop_time: 300))
-  roamer = add(edit setup, service(:essential, tower, can_move_to: [nas, mini]))
-
-  var planner = begun(setup, found_at(setup, [nas, none], off: [tower]))
-  _ = obey(edit planner, battery(0, 1300))
-  expect hang(edit planner, battery(30, 1270)) == [stop(guest, nas)]
-  _ = obey(edit planner, mains(40, 3600))
-  expect hang(edit planner, mains(160, 3600)) == [:power_on(tower)]
-  expect obey(edit planner, mains(330, 3600)) == []
-  expect obey(edit planner, mains(331, 3600)) == [start(roamer, mini)]
-}
-
-const stray = 0
-const from_tower = 1
-const from_nas = 2
-
-// The stray belongs on mini, but has hung on tower, and fills it. The other two are named for their
-// homes, and are found at the given places.
-fn with_hung_stray(from_tower_on: Int?, from_nas_on: Int?) -> Planner {
-  machines = [machine(60, 1000), machine(60, 1000), machine(60, 2000)]
-  services = [service(:optional, mini), service(:essential, tower), service(:essential, nas)]
-  setup = Setup { ..bare_closet(), machines, services }
-  var planner = begun(setup, found_at(setup, [tower, from_tower_on, from_nas_on]))
-  _ = obey(edit planner, battery(0, 1000))
-  expect hang(edit planner, battery(30, 970)) == [stop(stray, tower)]
-  expect obey(edit planner, mains(40, 3600)) == []
-  planner
-}
-
-test "a service doesn't set off for home while a hung one holds its room" {
-  var planner = with_hung_stray(mini, nas)
-  expect settle(edit planner, mains(160, 3600)) == []
-  expect planner.confirm(1)
-  expect settle(edit planner, mains(170, 3600))
-    == [stop(from_tower, mini), start(stray, mini), start(from_tower, tower)]
-}
-
-test "a hung service doesn't hold up a move that has no use for its room" {
-  var planner = with_hung_stray(none, mini)
-  expect settle(edit planner, mains(160, 3600)) == [stop(from_nas, mini), start(from_nas, nas)]
+  halts = setup.machines.map(machine => policy.poll_time + machine.halt_time)
+  starts = setup.machines.map(machine => machine.boot_time)
+    + setup.services.map(service => service.start_time)
+  seconds = (starts.max() else 0) + (chains.max() else 0) + (halts.max() else 0) + policy.margin
+  world = shape.world()
+  expect world.planner.restart_charge() == (seconds * world.full_load() * 10).ceil_div(36)
 }

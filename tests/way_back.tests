@@ -1,9 +1,13 @@
-// Examples of a machine that stays on after gathering has emptied it, in case a move fails.
+// A machine that stays on after gathering has emptied it, in case a move fails.
 
-import ../planning/cluster { Setup }
-import ../planning/samples { app, database, games, machine, mini, nas, pair, service, start, stop }
-import ../planning/samples { tower, two_machines }
+import ../planning/cluster { Policy, Setup }
+import ../planning/samples { all_at_home, app, database, games, machine, mini, nas, pair, service }
+import ../planning/samples { start, stop, tower, two_machines }
 import ./support/daemon { Daemon }
+import ./support/facts { fits, is_essential }
+import ./support/shapes { Shape }
+import ./support/spells { stay_on }
+import ./support/world { World }
 
 // The database has stopped on tower, and is about to start on nas.
 fn in_mid_move(setup: Setup) -> Daemon {
@@ -119,23 +123,45 @@ test "no room is kept on the way back, so a service that fails first may take an
   expect daemon.planner.services().map(state => state.active_on()) == [tower, none, tower]
 }
 
-test "a second outage gathers afresh" {
-  var daemon = Daemon(pair(), :battery)
-  _ = daemon.run_to(1195)
-  daemon.supply = :mains
-  _ = daemon.run_to(1340)
-  expect daemon.planner.services() == List.filled(3, :running(tower))
-  expect daemon.run_to(1495) == []
-  daemon.supply = :battery
-  expect daemon.run_to(3525) == [
-    (2210, stop(games, tower)),
-    (2510, stop(app, tower)),
-    (2515, stop(database, tower)),
-    (2520, start(database, nas)),
-    (2525, start(app, nas)),
-    (2530, :power_off(tower)),
-    (3410, stop(app, nas)),
-    (3425, stop(database, nas)),
-    (3430, :power_off(nas)),
-  ]
+test "however many of gathering's moves fail, a service is only lost if another took its home" (
+  shape: Shape,
+  works: [[Bool; 3]; 6],
+) {
+  var setup = Shape { ..shape, retry_wait: shape.retry_wait % 4 }.setup()
+  setup.policy = Policy {
+    ..setup.policy,
+    gather_ahead: 100_000,
+    forget_time: 100_000,
+    fallback_time: 100_000,
+  }
+
+  var world = World(setup, all_at_home(setup))
+  for at, service in setup.services {
+    for machine in service.can_move_to {
+      if machine != service.home and not works[at][machine] {
+        world.broken.push(start(at, machine))
+      }
+    }
+  }
+
+  stay_on(edit world, :gathering, 200)
+  var is_any_lost = false
+  for at, service in setup.services {
+    is_due_to_run =
+      is_essential(world.setup, at) and service.needs.all(need => world.is_running(need))
+    is_lost = is_due_to_run and not world.is_running(at)
+    expect if is_lost {
+      not fits(setup, at, service.home, other => world.takes_room(other, service.home))
+    } else {
+      world.is_running(at) == is_due_to_run
+    }
+
+    is_any_lost = is_any_lost or is_lost
+  }
+
+  // One that's lost may keep a machine on while it waits out its bar.
+  for machine, has_power in world.has_power {
+    is_used = world.processes.any(process => process.1 == machine)
+    expect is_any_lost or has_power == (is_used or setup.daemon_machine == machine)
+  }
 }

@@ -1,10 +1,15 @@
-// Examples of an outage that cuts a restart short, so that some services have to wait for the next.
+// Who gets the room when an outage cuts a restart short, so that some have to wait for the next.
 
-import ../planning/cluster { Setup }
-import ../planning/ledger { Census }
-import ../planning/samples { add, database, found_at, machine, mini, nas, pair, service, start }
-import ../planning/samples { stop, tower, two_machines }
-import ./support/daemon { Daemon }
+import random
+import ../../planning/cluster { Setup }
+import ../../planning/ledger { Census }
+import ../../planning/samples { add, closet, database, dns, found_at, games, machine, mini, nas }
+import ../../planning/samples { pair, service, start, stop, three_machines, tied_closet, tower }
+import ../../planning/samples { two_machines }
+import ../support/by_hand { battery, cold, mains, obey, settle }
+import ../support/daemon { Daemon }
+import ../support/facts { has_place }
+import ../support/tight { draw_census, draw_setup, only_lacks_room }
 
 test "no room is kept for a service that has to wait for a restart" {
   var setup = two_machines()
@@ -115,4 +120,77 @@ test "an emptied machine doesn't wait for services that one low reading has stop
   expect daemon.run_to(1020) == [(1020, :power_off(nas))]
   daemon.charge = 90_000
   expect daemon.run_to(1900) == [(1025, :power_off(tower))]
+}
+
+test "no room is kept for a service whose restart a flicker has put off" {
+  var setup = three_machines(retries: 0)
+  roamer = add(edit setup, service(:essential, tower, can_move_to: [nas]))
+  storage = add(edit setup, service(:normal, mini))
+  _user = add(edit setup, service(:normal, nas, needs: [storage], memory: 4000))
+
+  census = found_at(setup, [tower, none, none])
+  var daemon = Daemon(setup, :mains, census)
+  expect daemon.run_to(120) == [(120, start(storage, mini))]
+  daemon.supply = :battery
+  daemon.kill(tower)
+  expect daemon.run_to(1000) == [(125, start(roamer, nas))]
+}
+
+test "gathering doesn't start what a flicker kept from restarting" {
+  var planner = cold(closet())
+  _ = obey(edit planner, mains(0, 700))
+  _ = obey(edit planner, mains(120, 700))
+  _ = obey(edit planner, mains(125, 700))
+  _ = obey(edit planner, battery(130, 700))
+  expect settle(edit planner, battery(160, 670)).filter(action => action is :start(_))
+    == [start(dns, nas)]
+}
+
+test "a machine isn't kept on for services that were still waiting to restart" {
+  var planner = cold(tied_closet())
+  for now in [0, 120, 125] { _ = obey(edit planner, mains(now, 700)) }
+  _ = obey(edit planner, battery(130, 700))
+  expect settle(edit planner, battery(160, 670)) == [stop(games, tower), :power_off(tower)]
+}
+
+test "however an outage cuts a restart short, no essential service that was up waits beside room" (
+  seed: Int,
+) {
+  var rng = random.new(seed)
+  for _ in 0..40 {
+    setup = draw_setup(edit rng, 2)
+    census = draw_census(edit rng, setup)
+    var daemon = Daemon(setup, :mains, census)
+    daemon.kill(rng.below(2))
+
+    // The restart begins at 10.
+    _ = daemon.run_to(10 + 5 * rng.below(2))
+    daemon.supply = :battery
+    _ = daemon.run_to(60)
+    for at, place in census.services_running_on {
+      if place is none or not only_lacks_room(daemon, setup, at) { continue }
+      expect not [0, 1].any(
+        host => has_place(daemon, setup, at, host, other => daemon.place_of(other) == host)
+      )
+    }
+  }
+}
+
+test "however an outage cuts a restart short, gathering leaves no machine on and empty" (
+  seed: Int,
+) {
+  var rng = random.new(seed)
+  for _ in 0..20 {
+    var setup = draw_setup(edit rng, 3)
+    for edit host in setup.machines { host.memory = 100 }
+    (setup.policy.ride_through, setup.policy.gather_ahead) = (u32(5 * rng.below(4)), 10_000)
+    setup.policy.fallback_time = 10_000
+    var daemon = Daemon(setup, :mains, draw_census(edit rng, setup))
+    _ = daemon.run_to(10 + 5 * rng.below(3))
+    daemon.supply = :battery
+    _ = daemon.run_to(100)
+    for host, state in daemon.planner.machines() {
+      expect (state is :on) == daemon.planner.services().has(:running(host))
+    }
+  }
 }
