@@ -53,8 +53,8 @@ README.md explains the words, and has the rules that are proved and the known li
 - Gathering leaves out any service that's held, or has to wait for a restart. A running user of one that has to wait
   runs on where it is, unless it has to stop anyway.
 - A machine that gathering empties stays on until all the services that left it are running at once. It's powered off
-  anyway at the first reading when it has been empty for `fallback_time`, or at the final power-offs. It doesn't
-  wait at all if a service's stop is hung there at any reading from the gathering on. It doesn't wait for a held service, nor
+  anyway at the first reading when it has been empty for `fallback_time`, or at the final power-offs. It doesn't wait at
+  all if a service's stop is hung there at any reading from the gathering on. It doesn't wait for a held service, nor
   outside the final shutdown for one that has to wait for a restart.
 - A service that the census finds where it isn't allowed may run on there. Neither gathering nor making do without a
   machine moves anything if that would stop a service which couldn't start again, as when the census found it out of
@@ -64,8 +64,8 @@ README.md explains the words, and has the rules that are proved and the known li
 - The charge for a restart covers the present draw, if that's more than the full load.
 - A restart powers on every machine and starts every service, including those that the census found off. A new planner
   waits for steady power too.
-- Services wait for all the machines to boot. If one is overdue, its essential services run elsewhere if they can, and go
-  home when it's confirmed. A machine whose power-off isn't confirmed is never powered on.
+- Services wait for all the machines to boot. If one is overdue, its essential services run elsewhere if they can, and
+  go home when it's confirmed. A machine whose power-off isn't confirmed is never powered on.
 - Services go home when a restart is allowed, nothing bars them and there's room. One that's running doesn't set off
   for a machine until its `retry_wait` there is over.
 - A stopped service has to wait for a restart if anything that it needs does, directly or not. If its room was holding
@@ -83,7 +83,8 @@ README.md explains the words, and has the rules that are proved and the known li
 - After gathering, it takes the one that adds the least rated watts, with ties in that order. If it's barred from all
   that have room, the one of those that adds the least stays on for it.
 - In judging those watts, a service that's held, is stopping for good, or is barred from a machine and leaves, is no
-  reason for that machine to be on. A displaced service waits for the room of the last two kinds only if that saves watts.
+  reason for that machine to be on. A displaced service waits for the room of the last two kinds only if that saves
+  watts.
 - A service that's still running when the machine that it was to move to goes down stays where it is.
 - Services that aren't essential wait for their home. One with no place stays stopped, with its users, until it has one.
 
@@ -101,8 +102,8 @@ README.md explains the words, and has the rules that are proved and the known li
   first call on free room. It comes ahead of any that isn't essential and isn't running, even one that waits to be tried
   again. One that's running only gives up going home if an essential one has no other room.
 - While a guest has yet to leave a machine, a restart starts what isn't essential there only if that leaves room for the
-  essential services. None is kept for one that waits for a hung command, and one that still waits for a stop, its own or
-  its storage's, counts on the guest's room.
+  essential services. None is kept for one that waits for a hung command, and one that still waits for a stop, its own
+  or its storage's, counts on the guest's room.
 
 ### Holds
 - A hold keeps off even a user that the census found running without the held service. The users don't count as held,

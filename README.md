@@ -44,9 +44,10 @@ To check the library, run `stet prove --thorough` and then `stet test --thorough
 ## The words used here
 - The **setup** lists your machines and services, and has a **policy** with the times that the planner keeps to.
 - The **census** is what the daemon finds when it starts: which machines are on, and where each service is running.
-- A **reading** gives the time, the battery's charge, the draw, and whether **mains** power is on. A **step** is the call
-  that takes one. Mains is **steady** once it has stayed on for `steady_time`, and a **flicker** is a brief outage.
-- A service is optional, normal or **essential**. It counts as being as important as the most important one that needs it.
+- A **reading** gives the time, the battery's charge, the draw, and whether **mains** power is on. A **step** is the
+  call that takes one. Mains is **steady** once it has stayed on for `steady_time`, and a **flicker** is a brief outage.
+- A service is optional, normal or **essential**. It counts as being as important as the most important one that needs
+  it.
 - **Storage** is any service that another needs, and those that need it are its **users**.
 - A service's **home** is the machine that it runs on in normal times. On any other machine, it's a **guest**.
 - **Gathering** moves the essential services onto fewer machines, once in an outage. A machine that it empties stays on
@@ -57,8 +58,8 @@ To check the library, run `stet prove --thorough` and then `stet test --thorough
 - A **failure** is a crash, a dead machine, or a start or a boot that the daemon reports as failed. The planner stops
   the users of what went down, and tries it again after `retry_wait`.
 - A machine, or a service on one machine, is **barred** while it has more than `retries` failures. It isn't tried again
-  until `forget_time` after the last one. An essential service that's barred, or whose machine has died, is **displaced**
-  to another machine, if it's allowed on one that has **room**, which means enough free memory.
+  until `forget_time` after the last one. An essential service that's barred, or whose machine has died, is
+  **displaced** to another machine, if it's allowed on one that has **room**, which means enough free memory.
 - A **hold** keeps a service off on purpose, until the daemon **releases** it.
 
 [NOTES.md](NOTES.md) has the rules that must always hold, and the finer ones that aren't given here.
@@ -77,7 +78,8 @@ MB. Machines and services are known by their positions in your lists.
   service is unknown.
 - `outage_Planner_is_service_held` says whether a service is held now, which doesn't mean that it has stopped yet.
 - `outage_Planner_plan` says when each thing is due, while on battery. Free it with `outage_drop_PlanOrNone`.
-- `outage_Planner_services` and `outage_Planner_machines` lend their states, until the next step, confirmation or report.
+- `outage_Planner_services` and `outage_Planner_machines` lend their states, until the next step, confirmation or
+  report.
 - `outage_Planner_restart_charge` gives the least charge for a restart. Check that your battery holds it.
 
 ### What the daemon has to do

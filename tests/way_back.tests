@@ -62,7 +62,7 @@ test "a move that keeps failing goes back, and the rest of the gathering stands"
   ]
 }
 
-test "if the new machine dies, all that were moving go back" {
+test "if the machine that gathering chose dies, all the services that were moving go back" {
   var daemon = in_mid_move(pair())
   _ = daemon.run_to(1020)
   daemon.kill(nas)
